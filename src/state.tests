@@ -1,0 +1,23 @@
+// These tests break each rule in `State.rules` on purpose. The routes never do, so nothing else
+// would notice if a rule were weakened or removed.
+import ./district_map { Label }
+
+fn one_cell_map() -> DistrictMap {
+  DistrictMap { districts: [Label { id: "coast", name: "The Coast" }], rows: [["coast"]] }
+}
+
+// Returns whether the rules let someone in `role` make this edit.
+fn is_allowed(role: Role, make_edit: fn(edit State)) -> Bool {
+  var before = State {}
+  before.maps.insert(1, one_cell_map())
+  var after = copy before, tx = saved_state.fake_tx("ann", Moment.epoch(), role.rank)
+  make_edit(edit after)
+  saved_state.run_rules(before, after, edit tx)
+  tx.broken_rule is none
+}
+
+test "only an admin adds a map, and nobody changes one" {
+  expect is_allowed(:admin, state => state.maps.insert(2, one_cell_map()))
+  expect not is_allowed(:senior, state => state.maps.insert(2, one_cell_map()))
+  expect not is_allowed(:admin, state => state.maps.remove(1))
+}
