@@ -22,6 +22,10 @@ pub data DistrictMap { districts: List<Label>, rows: List<List<DistrictId?>> }
 
 pub DistrictMap is Json
 
+pub fn DistrictMap.width(self) -> u16 { u16(@rows[0].size) }
+
+pub fn DistrictMap.height(self) -> u16 { u16(@rows.size) }
+
 fn is_rectangle(rows: [List<DistrictId?>]) -> Bool {
   1 <= rows.size <= max_side
     and 1 <= rows[0].size <= max_side

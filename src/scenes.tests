@@ -1,6 +1,7 @@
 // Helpers for the tests that run the real server on a simulated network, disk and clock.
 import json
 import server/scenarios { Reply, TestClient, anonymous, as_user }
+import ./grid { Edit, Layers }
 import ./main
 
 pub fn with_server(scene: fn()) {
@@ -27,3 +28,36 @@ pub const two_districts = """
   \{"districts":[\{"id":"hills","name":"The Hills"},\{"id":"coast","name":"The Coast"}],
   "rows":[["hills","hills","coast","coast",null],["hills","hills","coast","coast",null]]}
   """
+
+// Dry, mild hours with light winds, on that map.
+pub fn fine_hours(count: Int) -> List<Layers> {
+  List.filled(count, Layers {
+    rain: [[0, 0, 0, 0, 0], [0, 0, 0, 0, 0]],
+    wind: [[10, 10, 10, 10, 10], [10, 10, 10, 10, 10]],
+    temperature: [[20, 20, 20, 20, 20], [20, 20, 20, 20, 20]],
+  })
+}
+
+pub fn post_forecast(client: TestClient, starts: Str, hours: Int) -> Reply {
+  client.post(
+    "/forecasts",
+    json.object().put("starts", starts).put("hours", fine_hours(hours)).finish(),
+  )
+}
+
+// `today` is the path of a fine forecast of six hours from noon. A scene begins at 09:00.
+pub data Office { chief: TestClient, senior: TestClient, forecaster: TestClient, today: Text }
+
+pub fn with_office(scene: fn(Office)) {
+  with_server(() => {
+    (chief, senior, forecaster) =
+      (log_in("chief"), hire("sue", "senior"), hire("fay", "forecaster"))
+    expect chief.put("/map", two_districts).status() == 204
+    id = post_forecast(forecaster, "2027-03-01T12:00:00Z", 6).text_at("id")
+    scene(Office { chief, senior, forecaster, today: "/forecasts/{id}" })
+  })
+}
+
+pub fn Office.send_edits(self, edits: [Edit]) -> Reply {
+  @forecaster.post("{@today}/edits", json.object().put("edits", edits).finish())
+}

@@ -3,10 +3,27 @@ import server/saved_state { Tx }
 import server/store
 import ./access { Role }
 import ./district_map { DistrictMap }
+import ./grid { Frame, Shape }
+
+// One period, such as today or tonight. It keeps the map that it was created on.
+pub data Forecast { starts: Moment, shape: Shape, map_version: Int }
+
+pub fn Forecast.start_of(self, hour: Int) -> Moment { @starts + 1h * hour }
+
+pub fn Forecast.ends(self) -> Moment { @start_of(@shape.hours) }
+
+pub data ForecastIndexes { ends: store.Index<Moment> }
+
+pub ForecastIndexes is store.Indexes<Text, Forecast> {
+  fn add_keys(edit self, _id: Text, forecast: Forecast) { @ends.add(forecast.ends()) }
+}
 
 pub type State {
   // Every version of the map, numbered from 1.
   pub maps: store.Table<Int, DistrictMap> = store.Table(),
+  pub forecasts: store.Table<Text, Forecast, store.InMemory, ForecastIndexes> = store.Table(),
+  // The grids that forecasters edit, by forecast and hour.
+  pub frames: store.Table<(Text, Int), Frame, store.OnDisk> = store.Table(),
 }
 
 pub State is store.Tables
@@ -20,10 +37,17 @@ pub State is saved_state.Stored {
   keeps_members = true
 
   fn rules(before: State, after: State, edit tx: Tx) {
-    State { maps } = after  // A new table won't compile until it's listed here.
+    // A new table won't compile until it's listed here.
+    State { maps, forecasts, frames: _ } = after
 
     is_admin = tx.role >= Role.admin.rank
     maps_are_added = maps.all_changes(before.maps, (_, earlier, _) => is_admin and earlier is none)
     tx.guard_rule("only an admin adds a map, and nobody changes one", maps_are_added)
+
+    forecasts_are_fixed = forecasts.all_changes(
+      before.forecasts,
+      (_, earlier, later) => earlier is none or later is none,
+    )
+    tx.guard_rule("a forecast's period and map never change", forecasts_are_fixed)
   }
 }

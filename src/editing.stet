@@ -1,0 +1,71 @@
+// Creating a stored forecast, and changing its grid. A call that fails may have made part of its
+// change, which the store then discards.
+import error
+import ./grid { Edit, Frame, GridError, Layers, Shape }
+import ./state { Forecast, State }
+
+pub fn create(edit state: State, id: Str, starts: Moment, hours: [Layers]) -> Forecast {
+  map_version = state.map_version()
+  map = state.maps.get(map_version) else fail error.conflict("set the map first", "no_map")
+  shape = Shape { width: map.width(), height: map.height(), hours: u16(hours.size) }
+  if Int(shape.width) * shape.height * shape.hours > grid.max_cell_hours {
+    fail error.new(413, "a forecast has at most 1,000,000 cells times hours", "too_large")
+  }
+
+  // A second forecast for the same hour could contradict what was issued, with no amendment.
+  forecast = Forecast { starts, shape, map_version }
+  next = state.forecasts.all_by(it => it.ends).after(starts).limit(1).values()
+  if next.any(other => other.starts < forecast.ends()) {
+    fail error.conflict("another forecast covers some of those hours", "overlap")
+  }
+
+  state.forecasts.insert(id, forecast)
+  replace_grid(edit state, id, hours)
+  forecast
+}
+
+pub fn replace_grid(edit state: State, id: Str, hours: [Layers]) {
+  shape = error.found(state.forecasts.get(id)).shape
+  if hours.size != shape.hours { fail refusal(:wrong_shape) }
+  for hour, layers in hours {
+    frame = layers.to_frame(shape) catch e { fail refusal(e) }
+    state.frames.put((id, hour), frame)
+  }
+}
+
+pub fn apply_edits(edit state: State, id: Str, edits: [Edit]) {
+  shape = error.found(state.forecasts.get(id)).shape
+  for wanted in edits {
+    wanted.check_inside(shape) catch e { fail refusal(e) }
+  }
+
+  for hour in 0..Int(shape.hours) {
+    due = edits.filter(wanted => wanted.touches(hour))
+    if due.is_empty() { continue }
+    var frame = state.frames.get((id, hour)) else panic("a forecast has a frame for every hour")
+    for wanted in due {
+      frame.apply(wanted) catch e { fail refusal(e) }
+    }
+
+    state.frames.put((id, hour), frame)
+  }
+}
+
+pub fn discard(edit state: State, id: Str) {
+  shape = error.found(state.forecasts.get(id)).shape
+  state.forecasts.remove(id)
+  for hour in 0..Int(shape.hours) { state.frames.remove((id, hour)) }
+}
+
+pub fn frames(state: State, id: Str) -> List<Frame> { state.frames.all().under(id).values() }
+
+fn refusal(problem: GridError) -> error.Error {
+  match problem {
+    :wrong_shape => error.bad_request(
+      "the grid has to have the forecast's hours, rows and columns",
+      "wrong_shape",
+    )
+    :outside_grid => error.bad_request("an edit reaches outside the grid", "outside_grid")
+    :out_of_range => error.bad_request("an edit takes a value out of its range", "out_of_range")
+  }
+}

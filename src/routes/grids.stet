@@ -1,0 +1,83 @@
+// The routes by which forecasters create forecasts and edit their grids.
+import error
+import json { Json }
+import server/http { Created, Reply, Request, Response }
+import server/verbs { Verbs }
+import ../access { Forecaster, Senior }
+import ../editing
+import ../grid { Edit, Layers, Shape }
+import ../state { database, Forecast }
+
+pub fn add_routes(edit router: http.Router<Text>) {
+  router.read("GET /forecasts", list)
+  router.write("DELETE /forecasts/:id", discard)
+  router.write("POST /forecasts/:id/edits", apply_edits)
+
+  // These read or write a whole grid as JSON.
+  router.with(http.Options { max_body: 32 << 20, cpu: 5s }, group => {
+    group.write("POST /forecasts", create)
+    group.read("GET /forecasts/:id/grid", show_grid)
+    group.write("PUT /forecasts/:id/grid", replace_grid)
+  })
+}
+
+data ForecastView is Json { id: Text, starts: Moment, ends: Moment, shape: Shape }
+
+fn ForecastView.of(id: Str, forecast: Forecast) -> ForecastView {
+  ForecastView { id, starts: forecast.starts, ends: forecast.ends(), shape: forecast.shape }
+}
+
+type PageSize = Int where 1 <= it <= 200
+data Wanted is http.Query { from: Text = "", limit: PageSize = 50 }
+data ForecastPage is Json { forecasts: List<ForecastView>, next: Text? }
+
+fn list(_: Forecaster, request: Request, wanted: Wanted) -> ForecastPage {
+  database.read(request, state => {
+    latest_first = state.forecasts.all_by(it => it.ends).reversed()
+    page = latest_first.page(wanted.from, wanted.limit, (id, row) => ForecastView.of(id, row))
+    ForecastPage { forecasts: page.items, next: page.next }
+  })
+}
+
+type Hours = List<Layers> where 1 <= it.size <= grid.max_hours, "must have 1 to 168 hours"
+data NewForecast is Json { starts: Moment, hours: Hours }
+
+fn create(caller: Forecaster, request: Request, new: NewForecast) -> Response {
+  database.write(request, caller, (state, tx) => {
+    id = tx.new_id()
+    Created(ForecastView.of(id, editing.create(edit state, id, new.starts, new.hours))).respond()
+  })
+}
+
+fn discard(senior: Senior, request: Request, id: Str) -> Response {
+  database.write(request, senior.caller, (state, _) => {
+    editing.discard(edit state, id)
+    http.empty(204)
+  })
+}
+
+data WholeGrid is Json { hours: Hours }
+
+fn show_grid(_: Forecaster, request: Request, id: Str) -> WholeGrid {
+  database.read(request, state => {
+    _ = error.found(state.forecasts.get(id))
+    WholeGrid { hours: editing.frames(state, id).map(frame => frame.to_layers()) }
+  })
+}
+
+fn replace_grid(caller: Forecaster, request: Request, id: Str, new: WholeGrid) -> Response {
+  database.write(request, caller, (state, _) => {
+    editing.replace_grid(edit state, id, new.hours)
+    http.empty(204)
+  })
+}
+
+type Batch = List<Edit> where it.size <= 100, "must have at most 100 edits"
+data Edits is Json { edits: Batch }
+
+fn apply_edits(caller: Forecaster, request: Request, id: Str, sent: Edits) -> Response {
+  database.write(request, caller, (state, _) => {
+    editing.apply_edits(edit state, id, sent.edits)
+    http.empty(204)
+  })
+}

@@ -1,0 +1,69 @@
+import tasks
+import server/scenarios { anonymous, power_loss, start }
+import ../grid { Span }
+import ../scenes { fine_hours, log_in, post_forecast, with_office, with_server }
+
+test "a forecast needs a map" with scenarios {
+  with_server(() => {
+    expect post_forecast(log_in("chief"), "2027-03-01T12:00:00Z", 6).text_at("error") == "no_map"
+  })
+}
+
+test "forecasts may meet, but not overlap" with scenarios {
+  with_office(office => {
+    for (hour, length) in [("12", 6), ("11", 2), ("17", 2), ("13", 1), ("10", 12)] {
+      expect post_forecast(office.forecaster, "2027-03-01T{hour}:00:00Z", length).status() == 409
+    }
+
+    expect post_forecast(office.forecaster, "2027-03-01T18:00:00Z", 2).status() == 201
+    expect post_forecast(office.forecaster, "2027-03-01T10:00:00Z", 2).status() == 201
+    expect office.forecaster.get("/forecasts").text_at("forecasts.0.ends")
+      == "2027-03-01T20:00:00.000Z"
+  })
+}
+
+test "a senior can discard a forecast, which frees its hours" with scenarios {
+  with_office(office => {
+    expect office.forecaster.delete(office.today).status() == 403
+    expect office.senior.delete(office.today).status() == 204
+    expect office.senior.get("{office.today}/grid").status() == 404
+    expect post_forecast(office.forecaster, "2027-03-01T12:00:00Z", 6).status() == 201
+  })
+}
+
+test "an edit changes just its hours, and outlasts a power failure" with scenarios {
+  with_office(office => {
+    shower = Edit { element: :rain, change: :set(1.5), hours: Span { first: 1, last: 2 } }
+    expect office.send_edits([shower]).status() == 204
+
+    power_loss()
+    start([])
+    saved = office.forecaster.get("{office.today}/grid")
+    expect [0, 1, 2, 3].map(hour => saved.json_at("hours.{hour}.rain.0.0"))
+      == ["0.0", "1.5", "1.5", "0.0"]
+    expect anonymous().get("{office.today}/grid").status() == 401
+  })
+}
+
+test "a batch with one bad edit, or a grid of the wrong shape, changes nothing" with scenarios {
+  with_office(office => {
+    before = office.forecaster.get("{office.today}/grid").body
+    good = Edit { element: :rain, change: :set(1) }
+    bad = Edit { element: :wind, change: :add(-11), hours: Span { first: 5, last: 5 } }
+    expect office.send_edits([good, bad]).text_at("error") == "out_of_range"
+
+    short = json.object().put("hours", fine_hours(5)).finish()
+    expect office.forecaster.put("{office.today}/grid", short).text_at("error") == "wrong_shape"
+    expect office.forecaster.get("{office.today}/grid").body == before
+  })
+}
+
+test "edits that are made at the same time all count" with scenarios {
+  with_office(office => {
+    nudge = Edit { element: :temperature, change: :add(0.1) }
+    statuses =
+      simulate(only: [], () => tasks.map_index(3, _ => office.send_edits([nudge]).status()))
+    expect statuses == [204, 204, 204]
+    expect office.forecaster.get("{office.today}/grid").json_at("hours.5.temperature.1.4") == "20.3"
+  })
+}
