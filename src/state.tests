@@ -30,3 +30,8 @@ test "a forecast's period and map never change" {
     _ = state.forecasts.update("today", forecast => { forecast.map_version = 2 })
   })
 }
+
+test "only an admin sets the rulebook" {
+  expect is_allowed(:admin, state => state.rulebooks.insert(1, rulebook.standard()))
+  expect not is_allowed(:senior, state => state.rulebooks.insert(1, rulebook.standard()))
+}
