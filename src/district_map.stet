@@ -26,6 +26,22 @@ pub fn DistrictMap.width(self) -> u16 { u16(@rows[0].size) }
 
 pub fn DistrictMap.height(self) -> u16 { u16(@rows.size) }
 
+pub data Cell { column: u16, row: u16 }
+pub data District { id: DistrictId, name: DistrictName, cells: List<Cell> = [] }
+
+pub fn DistrictMap.list_districts(self) -> List<District> {
+  var by_id = Map.of(@districts, label => (label.id, District { id: label.id, name: label.name }))
+  for y, row in @rows {
+    for x, owner in row {
+      id = owner else continue
+      edit district = by_id.get(id) else panic("every id in a map's rows has a label")
+      district.cells.push(Cell { column: u16(x), row: u16(y) })
+    }
+  }
+
+  by_id.values()
+}
+
 fn is_rectangle(rows: [List<DistrictId?>]) -> Bool {
   1 <= rows.size <= max_side
     and 1 <= rows[0].size <= max_side

@@ -15,3 +15,10 @@ test "every district has a cell, and is listed once" {
 }
 
 test "an id has to suit a URL" { expect not is_accepted(["a/b"], `[["a/b"]]`) }
+
+test "each district is listed with its cells" {
+  districts = [Label { id: "b", name: "B" }, Label { id: "a", name: "A" }]
+  map = DistrictMap { districts, rows: [["a", none, "b"], ["a", "a", none]] }
+  found = map.list_districts().map(it => (it.id, it.cells.map(cell => (cell.column, cell.row))))
+  expect found == [("b", [(2, 0)]), ("a", [(0, 0), (0, 1), (1, 1)])]
+}

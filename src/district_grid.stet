@@ -1,0 +1,45 @@
+// One district's share of a forecast's grid. It's all that wording and amendment look at.
+import ./area { Quadrant }
+import ./district_map { Cell }
+import ./grid { Frame }
+import ./weather { Weather }
+
+// One cell in one hour.
+pub data Sample { quadrant: Quadrant, weather: Weather }
+
+// Each hour has a sample for each of the district's cells, in their order.
+pub data DistrictGrid { hours: List<List<Sample>> } where 1 <= hours.size <= grid.max_hours
+
+pub fn DistrictGrid.cut_from(frames: [Frame], cells: [Cell]) -> DistrictGrid {
+  // No hour or cell is left out, and each has the forecaster's own values.
+  claim result.hours.size == frames.size
+  claim every hour, samples in result.hours {
+    samples.size == cells.size and every i, cell in cells {
+      samples[i].weather == frames[hour].rows[cell.row][cell.column]
+    }
+  }
+
+  quadrants = quadrants_of(cells)
+  DistrictGrid {
+    hours: frames.map(frame => List.filled_by(cells.size, i => {
+      Sample { quadrant: quadrants[i], weather: frame.rows[cells[i].row][cells[i].column] }
+    })),
+  }
+}
+
+// A district is divided at the mean position of its cells. A cell on a dividing line is in the
+// south or the east.
+fn quadrants_of(cells: [Cell]) -> List<Quadrant> {
+  row_total = cells.sum(cell => Int(cell.row))
+  column_total = cells.sum(cell => Int(cell.column))
+  cells.map(cell => {
+    quadrant(Int(cell.row) * cells.size < row_total, Int(cell.column) * cells.size < column_total)
+  })
+}
+
+table quadrant(is_north: Bool, is_west: Bool) -> Quadrant {
+  true  | true  => :north_west
+  true  | false => :north_east
+  false | true  => :south_west
+  false | false => :south_east
+}
