@@ -1,4 +1,8 @@
 // The parts of a district that wording can name.
+import ./grid { Span }
+
+// Where and when something is said to be so.
+pub data Scope { area: Area, hours: Span }
 
 pub type Quadrant = north_west | north_east | south_west | south_east
 

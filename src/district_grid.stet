@@ -1,7 +1,7 @@
 // One district's share of a forecast's grid. It's all that wording and amendment look at.
 import ./area { Quadrant }
 import ./district_map { Cell }
-import ./grid { Frame }
+import ./grid { Frame, Span }
 import ./weather { Weather }
 
 // One cell in one hour.
@@ -25,6 +25,10 @@ pub fn DistrictGrid.cut_from(frames: [Frame], cells: [Cell]) -> DistrictGrid {
       Sample { quadrant: quadrants[i], weather: frame.rows[cells[i].row][cells[i].column] }
     })),
   }
+}
+
+pub fn DistrictGrid.during(self, span: Span) -> [List<Sample>] {
+  @hours[span.first..Int(span.last) + 1]
 }
 
 // A district is divided at the mean position of its cells. A cell on a dividing line is in the
