@@ -43,3 +43,33 @@ pub fn whole_map(frames: [Frame]) -> DistrictGrid {
 pub fn scope_of(area: Area, first: u16, last: u16) -> Scope {
   Scope { area, hours: Span { first, last } }
 }
+
+type Side = Int where 1 <= it <= 5
+type Length = Int where 1 <= it <= 30
+
+// A box of one kind of weather. Its numbers wrap around the grid, so that every one lands on it.
+pub data Patch { symbol: u8, corner: (u8, u8, u8), opposite: (u8, u8, u8) }
+
+// A grid for a test to generate, made of boxes so that it has edges to find.
+pub data Scribble { width: Side, height: Side, hours: Length, patches: List<Patch> }
+
+pub fn Scribble.to_grid(self) -> DistrictGrid {
+  symbols = ".rRTwGShcF"
+  var frames = List.filled(@hours, Frame { rows: List.filled(@height, List.filled(@width, fine)) })
+  for Patch { symbol, corner, opposite } in @patches {
+    for hour in between(corner.0, opposite.0, @hours) {
+      for y in between(corner.1, opposite.1, @height) {
+        for x in between(corner.2, opposite.2, @width) {
+          frames[hour].rows[y][x] = weather_of(symbols[symbol % symbols.size])
+        }
+      }
+    }
+  }
+
+  whole_map(frames)
+}
+
+fn between(a: Int, b: Int, size: Int) -> List<Int> {
+  (low, high) = (min(a % size, b % size), max(a % size, b % size))
+  List.filled_by(high - low + 1, i => low + i)
+}

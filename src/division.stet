@@ -1,0 +1,168 @@
+// Finding the division of a district, in space and time, that's most worth describing.
+//
+// A district is left whole or cut in two, and each area's hours are cut into at most three spans.
+// A division costs the variance that's left within its scopes, plus a price for each scope, and the
+// cheapest wins. The variance is of whether each phrase's condition holds, and not of the raw
+// values, so one extreme cell or a difference that the table has no words for doesn't decide it.
+//
+// This only proposes scopes. Their phrases are chosen in statements.stet, from the grid itself, so
+// a mistake here could make wording dull but not false.
+import ./area { Area, Quadrant, Scope }
+import ./district_grid { DistrictGrid }
+import ./grid { Span }
+import ./rulebook { Phrase, reaches }
+
+// Each extra clause has to explain this share of the whole district's variance.
+const clause_price = 0.05
+
+// A period with more hours than this is only cut at every second or third hour, and so on.
+const max_steps = 24
+
+// An earlier pair wins a tie.
+const area_pairs: List<(Area, Area)> = [
+  (:north, :south),
+  (:west, :east),
+  (:north_west, :all_but_north_west),
+  (:north_east, :all_but_north_east),
+  (:south_west, :all_but_south_west),
+  (:south_east, :all_but_south_east),
+]
+
+// Returns scopes that cover each cell-hour once, by area and then by time.
+pub fn best_scopes(grid: DistrictGrid, phrases: [Phrase]) -> List<Scope> {
+  counts = count_by_quadrant(grid, phrases)
+  whole = Tally.of(:whole, counts, phrases)
+  price = clause_price * whole.variance(0, whole.hours())
+
+  var best = whole.best_timeline(price)
+  for (one, other) in area_pairs {
+    tallies = [Tally.of(one, counts, phrases), Tally.of(other, counts, phrases)]
+    if tallies.any(tally => tally.is_empty()) { continue }
+    (first, second) = (tallies[0].best_timeline(price), tallies[1].best_timeline(price))
+    cost = first.cost + second.cost
+    if cost < best.cost and first.gists != second.gists {
+      best = Division {
+        scopes: first.scopes + second.scopes,
+        gists: first.gists + second.gists,
+        cost,
+      }
+    }
+  }
+
+  best.scopes
+}
+
+data Division { scopes: List<Scope>, gists: List<Gist>, cost: F64 }
+
+// What a scope would tell a reader. A cut is only useful if that differs on its two sides.
+type Gist = nothing_much | phrase(Int)
+
+// A number of cell-hours, and how many of them meet each phrase's condition.
+data Counts { total: Size, matches: List<Size> }
+
+fn Counts.zero(phrases: [Phrase]) -> Counts {
+  Counts { total: 0, matches: List.filled(phrases.size, 0) }
+}
+
+// The result is indexed by hour and then by quadrant.
+fn count_by_quadrant(grid: DistrictGrid, phrases: [Phrase]) -> List<List<Counts>> {
+  grid.hours.map(samples => {
+    var quadrants = List.filled(Quadrant.all.size, Counts.zero(phrases))
+    for sample in samples {
+      edit counts = quadrants[Int(sample.quadrant)]
+      counts.total += 1
+      for i, phrase in phrases { counts.matches[i] += Int(phrase.when.holds(sample.weather)) }
+    }
+
+    quadrants
+  })
+}
+
+// One area's running counts: `before[hour]` covers the hours before that one. Its methods take
+// the hours `from..to`.
+type Tally { area: Area, phrases: [Phrase], before: List<Counts> }
+
+fn Tally.of(area: Area, counts: [List<Counts>], phrases: [Phrase]) -> Tally {
+  var running = Counts.zero(phrases)
+  var before: List<Counts> = [running]
+  for quadrants in counts {
+    for i, quadrant in Quadrant.all {
+      if not area.has(quadrant) { continue }
+      running.total += quadrants[i].total
+      for phrase, count in quadrants[i].matches { running.matches[phrase] += count }
+    }
+
+    before.push(running)
+  }
+
+  Tally { area, phrases, before }
+}
+
+fn Tally.hours(self) -> Int { @before.size - 1 }
+
+fn Tally.is_empty(self) -> Bool { @total(0, @hours()) == 0 }
+
+fn Tally.total(self, from: Int, to: Int) -> Size { @before[to].total - @before[from].total }
+
+fn Tally.matches(self, phrase: Int, from: Int, to: Int) -> Size {
+  @before[to].matches[phrase] - @before[from].matches[phrase]
+}
+
+// This is summed over the cell-hours, so that the parts of a division can be added up.
+fn Tally.variance(self, from: Int, to: Int) -> F64 {
+  total = @total(from, to)
+  var pairs_that_differ = 0
+  for phrase in 0..@phrases.size {
+    count = @matches(phrase, from, to)
+    pairs_that_differ += count * (total - count)
+  }
+
+  F64(pairs_that_differ) / F64(total)
+}
+
+fn Tally.gist(self, from: Int, to: Int) -> Gist {
+  for i, phrase in @phrases {
+    if reaches(@matches(i, from, to), @total(from, to), phrase.coverage) {
+      return if phrase.is_quiet { :nothing_much } else { :phrase(i) }
+    }
+  }
+
+  :nothing_much
+}
+
+fn Tally.best_timeline(self, price: F64) -> Division {
+  end = @hours()
+  step = end.ceil_div(max_steps)
+  var best = @cut_at([0, end], @variance(0, end) + price)
+  for first in step..end by step {
+    @consider([0, first, end], price, edit best)
+    for second in first + step..end by step { @consider([0, first, second, end], price, edit best) }
+  }
+
+  best
+}
+
+// `edges` has the hour at which each span begins, and then the end of the period.
+fn Tally.consider(self, edges: [Int], price: F64, edit best: Division) {
+  var cost = 0.0
+  for i in 1..edges.size { cost += @variance(edges[i - 1], edges[i]) + price }
+  if cost >= best.cost { return }
+
+  candidate = @cut_at(edges, cost)
+  for i in 1..candidate.gists.size {
+    if candidate.gists[i - 1] == candidate.gists[i] { return }
+  }
+
+  best = candidate
+}
+
+fn Tally.cut_at(self, edges: [Int], cost: F64) -> Division {
+  var division = Division { scopes: [], gists: [], cost }
+  for i in 1..edges.size {
+    hours = Span { first: u16(edges[i - 1]), last: u16(edges[i] - 1) }
+    division.scopes.push(Scope { area: @area, hours })
+    division.gists.push(@gist(edges[i - 1], edges[i]))
+  }
+
+  division
+}
