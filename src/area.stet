@@ -39,3 +39,6 @@ pub fn Area.has(self, quadrant: Quadrant) -> Bool {
     :all_but_south_east => quadrant is not :south_east
   }
 }
+
+// "Elsewhere" only makes sense after the area that it leaves out.
+pub fn Area.stands_alone(self) -> Bool { @words != "elsewhere" }

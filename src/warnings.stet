@@ -1,0 +1,78 @@
+// Finding hazards. They have no coverage to meet, so one cell for one hour is enough.
+import ./area { Area, Quadrant, Scope }
+import ./district_grid { DistrictGrid, Sample }
+import ./grid { Span }
+import ./rulebook { Hazard }
+
+pub data Warning { scope: Scope, hazard: Hazard }
+
+pub fn Warning.covers(self, hour: Int, quadrant: Quadrant) -> Bool {
+  @scope.hours.has(hour) and @scope.area.has(quadrant)
+}
+
+// Wherever and whenever the grid has this hazard, a warning of it covers that place and hour.
+pub spec fn warns_of(warnings: [Warning], grid: DistrictGrid, hazard: Hazard) -> Bool {
+  every hour, samples in grid.hours {
+    every sample in samples {
+      if hazard.when.holds(sample.weather) {
+        any warning in warnings {
+          warning.hazard == hazard and warning.covers(hour, sample.quadrant)
+        }
+      }
+    }
+  }
+}
+
+// The grid has the warning's hazard at some place and hour that the warning covers.
+pub spec fn is_warranted(warning: Warning, grid: DistrictGrid) -> Bool {
+  any hour, samples in grid.hours {
+    any sample in samples {
+      warning.hazard.when.holds(sample.weather) and warning.covers(hour, sample.quadrant)
+    }
+  }
+}
+
+pub fn find_all(grid: DistrictGrid, hazards: [Hazard]) -> List<Warning> {
+  claim every hazard in hazards { warns_of(result, grid, hazard) }
+  claim every warning in result { hazards.has(warning.hazard) and is_warranted(warning, grid) }
+
+  hazards.filter_map(hazard => find(grid, hazard))
+}
+
+// The warning runs from the hazard's first hour to its last, in the smallest area that has all of
+// it.
+fn find(grid: DistrictGrid, hazard: Hazard) -> Warning? {
+  claim if result is some(warning) { warning.hazard == hazard and is_warranted(warning, grid) }
+  claim every hour, samples in grid.hours {
+    every sample in samples {
+      if hazard.when.holds(sample.weather) {
+        result is some(warning) and warning.covers(hour, sample.quadrant)
+      }
+    }
+  }
+
+  first = try grid.hours.find_where(samples => has_hazard(samples, hazard))
+  last = try grid.hours.find_last_where(samples => has_hazard(samples, hazard))
+  hours = Span { first: u16(first), last: u16(last) }
+  Warning { scope: Scope { area: smallest_area(grid, hazard), hours }, hazard }
+}
+
+fn has_hazard(samples: [Sample], hazard: Hazard) -> Bool {
+  samples.any(sample => hazard.when.holds(sample.weather))
+}
+
+// Of two areas with the same cells, the plainer name wins, so a district of one row has an "east"
+// and no "south-east".
+fn smallest_area(grid: DistrictGrid, hazard: Hazard) -> Area {
+  claim has_all_of(result, grid, hazard)
+
+  candidates = Area.all.filter(area => area.stands_alone() and has_all_of(area, grid, hazard))
+  candidates.min_by(area => grid.hours[0].count(sample => area.has(sample.quadrant)))
+    else panic("the whole district has all of any hazard")
+}
+
+fn has_all_of(area: Area, grid: DistrictGrid, hazard: Hazard) -> Bool {
+  grid.hours.all(samples => {
+    samples.all(sample => area.has(sample.quadrant) or not hazard.when.holds(sample.weather))
+  })
+}
