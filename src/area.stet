@@ -6,20 +6,20 @@ pub data Scope { area: Area, hours: Span }
 
 pub type Quadrant = north_west | north_east | south_west | south_east
 
-pub table Area       | words: Str {
-  whole              | ""
-  north              | "in the north"
-  south              | "in the south"
-  west               | "in the west"
-  east               | "in the east"
-  north_west         | "in the north-west"
-  north_east         | "in the north-east"
-  south_west         | "in the south-west"
-  south_east         | "in the south-east"
-  all_but_north_west | "elsewhere"
-  all_but_north_east | "elsewhere"
-  all_but_south_west | "elsewhere"
-  all_but_south_east | "elsewhere"
+pub table Area       | words: Str                 | is_remainder: Bool {
+  whole              | ""                         | false
+  north              | "in the north"             | false
+  south              | "in the south"             | false
+  west               | "in the west"              | false
+  east               | "in the east"              | false
+  north_west         | "in the north-west"        | false
+  north_east         | "in the north-east"        | false
+  south_west         | "in the south-west"        | false
+  south_east         | "in the south-east"        | false
+  all_but_north_west | "except in the north-west" | true
+  all_but_north_east | "except in the north-east" | true
+  all_but_south_west | "except in the south-west" | true
+  all_but_south_east | "except in the south-east" | true
 }
 
 pub fn Area.has(self, quadrant: Quadrant) -> Bool {
@@ -39,6 +39,3 @@ pub fn Area.has(self, quadrant: Quadrant) -> Bool {
     :all_but_south_east => quadrant is not :south_east
   }
 }
-
-// "Elsewhere" only makes sense after the area that it leaves out.
-pub fn Area.stands_alone(self) -> Bool { @words != "elsewhere" }

@@ -10,6 +10,8 @@ pub data Span { first: u16, last: u16 } where first <= last, "first can't be aft
 
 pub fn Span.whole(size: Int) -> Span { Span { first: 0, last: u16(size - 1) } }
 
+pub fn Span.size(self) -> Int { Int(@last) - @first + 1 }
+
 pub fn Span.has(self, index: Int) -> Bool { @first <= index <= @last }
 
 pub data Shape { width: u16, height: u16, hours: u16 }

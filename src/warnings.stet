@@ -66,7 +66,7 @@ fn has_hazard(samples: [Sample], hazard: Hazard) -> Bool {
 fn smallest_area(grid: DistrictGrid, hazard: Hazard) -> Area {
   claim has_all_of(result, grid, hazard)
 
-  candidates = Area.all.filter(area => area.stands_alone() and has_all_of(area, grid, hazard))
+  candidates = Area.all.filter(area => not area.is_remainder and has_all_of(area, grid, hazard))
   candidates.min_by(area => grid.hours[0].count(sample => area.has(sample.quadrant)))
     else panic("the whole district has all of any hazard")
 }

@@ -1,0 +1,88 @@
+// Putting statements and warnings into English. `period` is always the forecast's length in hours.
+import unicode
+import ./grid { Span }
+import ./statements { Statement }
+import ./warnings { Warning }
+
+table Timing | words: Str {
+  throughout | ""
+  mostly     | "for most of the period"
+  at_first   | "at first"
+  for_a_time | "for a time"
+  later      | "later"
+}
+
+fn Timing.of(span: Span, period: Int) -> Timing {
+  if span.size() == period { return :throughout }
+  if span.size() * 3 > period * 2 { return :mostly }
+  if span.first == 0 { return :at_first }
+  if span.last == period - 1 { :later } else { :for_a_time }
+}
+
+pub fn warning_sentence(warning: Warning, period: Int) -> Text {
+  timing = Timing.of(warning.scope.hours, period)
+  "Warning: {warning.hazard.text}{spaced(warning.scope.area.words)}{spaced(timing.words)}."
+}
+
+// The statements are one element's, by area and then by time.
+pub fn sentence(said: [Statement], period: Int) -> Text {
+  require not said.is_empty()
+
+  is_all_quiet = said.all(statement => statement.phrase.is_quiet)
+  var parts = List<Text>()
+  for timeline in said.chunks_by(statement => statement.scope.area) {
+    // Beside other weather, quiet weather is only worth saying as the end of it.
+    start = if is_all_quiet {
+      0
+    } else {
+      timeline.find_where(statement => not statement.phrase.is_quiet) else continue
+    }
+
+    area = timeline[0].scope.area
+    place = if area.is_remainder and not parts.is_empty() { "elsewhere" } else { area.words }
+    parts.push(timeline_text(timeline[start..], place, period))
+  }
+
+  capitalized("{parts.join("; ")}.")
+}
+
+fn timeline_text(timeline: [Statement], place: Str, period: Int) -> Text {
+  var text = "{timeline[0].phrase.text}{spaced(place)}"
+  if not is_one_change_later(timeline, period) {
+    text.add(spaced(Timing.of(timeline[0].scope.hours, period).words))
+  }
+
+  for i in 1..timeline.size {
+    phrase = timeline[i].phrase
+    words = if timeline[i - 1].phrase.is_quiet {
+      phrase.text
+    } else {
+      phrase.change_text else phrase.text
+    }
+
+    timing = Timing.of(timeline[i].scope.hours, period)
+    text.add(if timing is :mostly { ", then {words}" } else { ", {words} {timing.words}" })
+  }
+
+  text
+}
+
+// "Showers, clearing later" needs no word for when the showers are.
+fn is_one_change_later(timeline: [Statement], period: Int) -> Bool {
+  [first, second] = timeline else return false
+  first.scope.hours.size() + second.scope.hours.size() == period
+    and Timing.of(second.scope.hours, period) is :later
+}
+
+fn spaced(words: Str) -> Text {
+  if words.is_empty() { "" } else { " {words}" }
+}
+
+fn capitalized(text: Str) -> Text {
+  var output = ""
+  for c in text.chars {
+    output.push_char(if output.is_empty() { unicode.title_char(c) } else { c })
+  }
+
+  output
+}

@@ -1,0 +1,66 @@
+import ./sketches { Scribble, sketch }
+
+fn text_of(hours: [Str]) -> Text { describe(sketch(hours), rulebook.standard()).text }
+
+fn opening(hours: [Str]) -> Text { "{text_of(hours).cut('.').0}." }
+
+expect text_of(["../.."]) == "Dry. Light winds. Mild."
+
+test "the specification's sentence" {
+  (showers, dry) = ("r.r./.r.r/..../....", "..../..../..../....")
+  expect opening([showers, showers, dry, dry]) == "Showers in the north, clearing later."
+}
+
+test "places" {
+  expect opening(["RR/rr"]) == "Heavy rain in the north; rain in the south."
+  expect opening([".r/.r"]) == "Rain in the east."
+  expect opening(["rr/Rr"]) == "Heavy rain in the south-west; rain elsewhere."
+  expect opening(["r./rr"]) == "Rain except in the north-east."
+}
+
+test "times" {
+  expect opening([".", "r"]) == "Rain later."
+  expect opening([".", "r", "r", "r"]) == "Rain for most of the period."
+  expect opening(["r", ".", ".", "."]) == "Rain at first, then clearing."
+  expect opening([".", "r", "."]) == "Rain for a time, clearing later."
+  expect opening(["r", ".", "R"]) == "Rain at first, clearing for a time, heavy rain later."
+}
+
+test "each element has its own division" {
+  expect text_of(["wh", ".h"])
+    == "Dry. Strong winds in the west, easing later. Mild in the west; hot in the east."
+}
+
+test "a hazard too small to change any phrase still leads the text" {
+  calm = "..../..../..../...."
+  expect text_of([calm, calm, calm, "...G/..../..../...."])
+    == "Warning: gales in the north-east later. Dry. Light winds. Mild."
+}
+
+test "a hazard that starts early isn't put off till later" {
+  expect opening([".", "G", "G", "G"]) == "Warning: gales for most of the period."
+}
+
+test "where the table has no true phrase, nothing is said" {
+  var book = rulebook.standard()
+  book = Rulebook { ..book, phrases: book.phrases.filter(phrase => not phrase.is_quiet) }
+  expect describe(sketch(["r", "."]), book).text == "Rain at first. Mild."
+}
+
+test "the text has every phrase that isn't quiet, and just the hazards that are there" (
+  scribble: Scribble,
+) {
+  (drawn, book) = (scribble.to_grid(), rulebook.standard())
+  worded = describe(drawn, book)
+  for hazard in book.hazards {
+    is_there = drawn.hours.any(samples => samples.any(sample => hazard.when.holds(sample.weather)))
+    expect worded.text.contains("Warning: {hazard.text}") == is_there
+  }
+
+  for said in worded.statements {
+    expect said.phrase.is_quiet or worded.text.lower_ascii().contains(said.phrase.text)
+  }
+
+  // The standard table has no gaps, so each element has its sentence.
+  expect worded.text.count(".") == worded.warnings.size + 3
+}
