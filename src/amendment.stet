@@ -1,0 +1,111 @@
+// Deciding whether a district's issued forecast needs amending. That depends on the issued grid and
+// the present one alone, so it can't matter how many edits led from one to the other.
+import json { Json }
+import ./district_grid { DistrictGrid, Sample }
+import ./rulebook { Hazard, Rulebook, Threshold, reaches }
+import ./warnings { Warning, is_warranted, warns_of }
+import ./weather { Weather }
+
+pub type Reason = threshold_crossed(Threshold) | hazard_not_warned(Hazard) | hazard_gone(Hazard)
+pub Reason is Json { tag = :member("kind") }
+
+// Rules 3 and 4 of NOTES.md. `warned` has the warnings that were issued with `issued`.
+pub spec fn is_due(
+  issued: DistrictGrid,
+  warned: [Warning],
+  now: DistrictGrid,
+  book: Rulebook,
+) -> Bool {
+  (any threshold in book.thresholds { is_crossed(threshold, issued, now) })
+    or (any hazard in book.hazards { not warns_of(warned, now, hazard) })
+    or (any warning in warned { not is_warranted(warning, now) })
+}
+
+spec fn is_crossed(threshold: Threshold, issued: DistrictGrid, now: DistrictGrid) -> Bool {
+  any hour, samples in now.hours {
+    changed_cells(threshold, issued.hours[hour], samples) >= 1
+      and 100 * changed_cells(threshold, issued.hours[hour], samples)
+        >= threshold.coverage * samples.size
+  }
+}
+
+spec fn changed_cells(threshold: Threshold, issued: [Sample], now: [Sample]) -> Int {
+  range_list(0, now.size).count(i => has_changed(threshold, issued[i].weather, now[i].weather))
+}
+
+// Both grids have to be of the same cells and hours.
+pub fn reasons(
+  issued: DistrictGrid,
+  warned: [Warning],
+  now: DistrictGrid,
+  book: Rulebook,
+) -> List<Reason> {
+  claim result.is_empty() == not is_due(issued, warned, now, book)
+
+  unwarned = book.hazards.filter(hazard => not is_covered(hazard, warned, now))
+  gone = warned.filter(warning => not is_still_needed(warning, now))
+  crossed = book.thresholds.filter(threshold => has_crossed(threshold, issued, now))
+  unwarned.map(hazard => Reason.hazard_not_warned(hazard))
+    + gone.map(warning => Reason.hazard_gone(warning.hazard))
+    + crossed.map(threshold => Reason.threshold_crossed(threshold))
+}
+
+fn has_crossed(threshold: Threshold, issued: DistrictGrid, now: DistrictGrid) -> Bool {
+  claim result == is_crossed(threshold, issued, now)
+
+  for hour, samples in now.hours {
+    count = count_changed(threshold, issued.hours[hour], samples)
+    if reaches(count, samples.size, threshold.coverage) { return true }
+  }
+
+  false
+}
+
+fn count_changed(threshold: Threshold, issued: [Sample], now: [Sample]) -> Size {
+  claim result == changed_cells(threshold, issued, now)
+
+  var count = 0
+  for i, sample in now {
+    if has_changed(threshold, issued[i].weather, sample.weather) { count += 1 }
+  }
+
+  count
+}
+
+fn has_changed(threshold: Threshold, issued: Weather, now: Weather) -> Bool {
+  claim if issued == now { not result }
+
+  (from, to) = (issued.value(threshold.element), now.value(threshold.element))
+  (to - from).abs() >= threshold.moves_by
+    or threshold.crosses.any(level => (from >= level) != (to >= level))
+}
+
+fn is_covered(hazard: Hazard, warned: [Warning], now: DistrictGrid) -> Bool {
+  claim result == warns_of(warned, now, hazard)
+
+  of_hazard = warned.filter(warning => warning.hazard == hazard)
+  for hour, samples in now.hours {
+    for sample in samples {
+      if hazard.when.holds(sample.weather)
+          and not of_hazard.any(warning => warning.covers(hour, sample.quadrant)) {
+        return false
+      }
+    }
+  }
+
+  true
+}
+
+fn is_still_needed(warning: Warning, now: DistrictGrid) -> Bool {
+  claim result == is_warranted(warning, now)
+
+  for hour, samples in now.hours {
+    for sample in samples {
+      if warning.covers(hour, sample.quadrant) and warning.hazard.when.holds(sample.weather) {
+        return true
+      }
+    }
+  }
+
+  false
+}

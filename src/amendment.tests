@@ -1,0 +1,55 @@
+import ./grid { Frame }
+import ./sketches { Scribble, fine, sketch, whole_map }
+import ./warnings
+
+fn reasons_between(issued: DistrictGrid, now: DistrictGrid) -> List<Text> {
+  book = rulebook.standard()
+  reasons(issued, warnings.find_all(issued, book.hazards), now, book).map(reason => match reason {
+    :threshold_crossed(threshold) => "{threshold.element.name} changed"
+    :hazard_not_warned(hazard) => "new {hazard.text}"
+    :hazard_gone(hazard) => "no more {hazard.text}"
+  })
+}
+
+fn why(issued: [Str], now: [Str]) -> List<Text> { reasons_between(sketch(issued), sketch(now)) }
+
+fn why_from_fine(now: Weather) -> List<Text> {
+  reasons_between(sketch(["."]), whole_map([Frame { rows: [[now]] }]))
+}
+
+test "a threshold is crossed at its exact distance, in either direction" {
+  expect why_from_fine(Weather { ..fine, temperature: 22.9 }) == []
+  expect why_from_fine(Weather { ..fine, temperature: 17.1 }) == []
+  expect why_from_fine(Weather { ..fine, temperature: 23 }) == ["temperature changed"]
+  expect why_from_fine(Weather { ..fine, temperature: 17 }) == ["temperature changed"]
+}
+
+test "a small move counts if it crosses a listed level" {
+  expect why_from_fine(Weather { ..fine, rain: 0.1 }) == []
+  expect why_from_fine(Weather { ..fine, rain: 0.2 }) == ["rain changed"]
+  expect why(["r"], ["."]) == ["rain changed"]
+}
+
+test "enough cells have to change in the same hour" {
+  expect why([".....", "....."], [".....", "w...."]) == ["wind changed"]
+  expect why(["......", "......"], [".w....", "w....."]) == []
+}
+
+test "changes don't cancel out" { expect why(["rr/.."], ["../rr"]) == ["rain changed"] }
+
+test "one cell is enough if its hazard is new, moves, worsens or ends" {
+  (calm, gale) = ("..../....", "G.../....")
+  expect why(["w.../...."], [gale]) == ["new gales"]
+  expect why([gale], ["G.../...G"]) == ["new gales"]
+  expect why([gale, calm], [gale, gale]) == ["new gales"]
+  expect why([gale], ["S.../...."]) == ["new storm-force winds"]
+  expect why([gale], ["w.../...."]) == ["no more gales"]
+}
+
+test "a hazard that stays within its warning needs no amendment" {
+  expect why(["G.../...."], ["GG../...."]) == []
+}
+
+test "a grid that's just been issued needs no amendment" (scribble: Scribble) {
+  expect reasons_between(scribble.to_grid(), scribble.to_grid()) == []
+}
