@@ -5,6 +5,7 @@ import ./district_grid { DistrictGrid, Sample }
 import ./rulebook { Hazard, Rulebook, Threshold, reaches }
 import ./warnings { Warning, is_warranted, warns_of }
 import ./weather { Weather }
+import ./wording { Wording }
 
 pub type Reason = threshold_crossed(Threshold) | hazard_not_warned(Hazard) | hazard_gone(Hazard)
 pub Reason is Json { tag = :member("kind") }
@@ -33,13 +34,19 @@ spec fn changed_cells(threshold: Threshold, issued: [Sample], now: [Sample]) -> 
   range_list(0, now.size).count(i => has_changed(threshold, issued[i].weather, now[i].weather))
 }
 
-// Both grids have to be of the same cells and hours.
+// Issuing a draft always settles it, so a district is never amended again without an edit.
+pub proof fn fresh_wording_is_not_due(worded: Wording, grid: DistrictGrid, book: Rulebook) {
+  require worded.is_true_of(grid, book)
+  claim not is_due(grid, worded.warnings, grid, book)
+}
+
 pub fn reasons(
   issued: DistrictGrid,
   warned: [Warning],
   now: DistrictGrid,
   book: Rulebook,
 ) -> List<Reason> {
+  require issued.has_shape_of(now)
   claim result.is_empty() == not is_due(issued, warned, now, book)
 
   unwarned = book.hazards.filter(hazard => not is_covered(hazard, warned, now))
@@ -51,6 +58,7 @@ pub fn reasons(
 }
 
 fn has_crossed(threshold: Threshold, issued: DistrictGrid, now: DistrictGrid) -> Bool {
+  require issued.has_shape_of(now)
   claim result == is_crossed(threshold, issued, now)
 
   for hour, samples in now.hours {

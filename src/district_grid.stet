@@ -31,6 +31,11 @@ pub fn DistrictGrid.during(self, span: Span) -> [List<Sample>] {
   @hours[span.first..Int(span.last) + 1]
 }
 
+pub fn DistrictGrid.has_shape_of(self, other: DistrictGrid) -> Bool {
+  @hours.size == other.hours.size
+    and every hour, samples in @hours { samples.size == other.hours[hour].size }
+}
+
 // A district is divided at the mean position of its cells. A cell on a dividing line is in the
 // south or the east.
 fn quadrants_of(cells: [Cell]) -> List<Quadrant> {
