@@ -53,6 +53,10 @@ pub fn apply_edits(edit state: State, id: Str, edits: [Edit]) {
 
 pub fn discard(edit state: State, id: Str) {
   shape = error.found(state.forecasts.get(id)).shape
+  if state.bulletins.count_under(id) > 0 {
+    fail error.conflict("a forecast that has been issued is kept", "issued")
+  }
+
   state.forecasts.remove(id)
   for hour in 0..Int(shape.hours) { state.frames.remove((id, hour)) }
 }

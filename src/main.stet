@@ -13,6 +13,7 @@ import server/saved_state_disk
 import ./access { Role }
 import ./routes/accounts
 import ./routes/bureau
+import ./routes/drafts
 import ./routes/grids
 import ./state { database }
 
@@ -20,6 +21,7 @@ fn add_routes(edit router: http.Router<Text>) {
   accounts.add_routes(edit router)
   bureau.add_routes(edit router)
   grids.add_routes(edit router)
+  drafts.add_routes(edit router)
   router.health("/healthz", () => true)
 }
 

@@ -1,8 +1,9 @@
 // Helpers for the tests that run the real server on a simulated network, disk and clock.
 import json
 import server/scenarios { Reply, TestClient, anonymous, as_user }
-import ./grid { Edit, Layers }
+import ./grid { Change, Edit, Layers, Span }
 import ./main
+import ./weather { Element }
 
 pub fn with_server(scene: fn()) {
   scenarios.run(main.main, settings: ["ADMIN_NAME=chief", "ADMIN_PASSWORD=chief password"], scene)
@@ -61,3 +62,16 @@ pub fn with_office(scene: fn(Office)) {
 pub fn Office.send_edits(self, edits: [Edit]) -> Reply {
   @forecaster.post("{@today}/edits", json.object().put("edits", edits).finish())
 }
+
+pub const hills = Span { first: 0, last: 1 }
+pub const coast = Span { first: 2, last: 3 }
+
+pub fn Office.change(self, columns: Span, element: Element, change: Change) {
+  expect @send_edits([Edit { element, change, columns }]).status() == 204
+}
+
+pub fn Office.preview(self) -> Reply { @senior.get("{@today}/drafts") }
+
+pub fn Office.issue(self, preview: Reply) -> Reply { @senior.post("{@today}/issue", preview.body) }
+
+pub fn Office.issue_all(self) { expect @issue(@preview()).status() == 204 }

@@ -2,22 +2,42 @@
 import server/saved_state { Tx }
 import server/store
 import ./access { Role }
+import ./amendment { Reason }
+import ./district_grid { DistrictGrid }
 import ./district_map { DistrictMap }
-import ./grid { Frame, Shape }
+import ./grid { Frame, Shape, Span }
 import ./rulebook { Rulebook }
+import ./wording { Wording }
 
 // One period, such as today or tonight. It keeps the map that it was created on.
 pub data Forecast { starts: Moment, shape: Shape, map_version: Int }
 
-pub fn Forecast.start_of(self, hour: Int) -> Moment { @starts + 1h * hour }
+fn Forecast.start_of(self, hour: Int) -> Moment { @starts + 1h * hour }
 
 pub fn Forecast.ends(self) -> Moment { @start_of(@shape.hours) }
+
+// Returns when the span's first hour starts, and when its last ends.
+pub fn Forecast.times_of(self, hours: Span) -> (Moment, Moment) {
+  (@start_of(hours.first), @start_of(hours.last + 1))
+}
 
 pub data ForecastIndexes { ends: store.Index<Moment> }
 
 pub ForecastIndexes is store.Indexes<Text, Forecast> {
   fn add_keys(edit self, _id: Text, forecast: Forecast) { @ends.add(forecast.ends()) }
 }
+
+// One district's issued text. `reasons` says why it amended the one before.
+pub data Bulletin {
+  district_name: Text,
+  issued_at: Moment,
+  issued_by: Text,
+  wording: Wording,
+  reasons: List<Reason>,
+}
+
+// A forecast, a district, and a number that counts that district's bulletins from 1.
+pub type BulletinKey = (Text, Text, Int)
 
 pub type State {
   // Every version of the map and of the rulebook, numbered from 1.
@@ -26,6 +46,9 @@ pub type State {
   pub forecasts: store.Table<Text, Forecast, store.InMemory, ForecastIndexes> = store.Table(),
   // The grids that forecasters edit, by forecast and hour.
   pub frames: store.Table<(Text, Int), Frame, store.OnDisk> = store.Table(),
+  pub bulletins: store.Table<BulletinKey, Bulletin, store.OnDisk> = store.Table(),
+  // The values that each bulletin was worded from, which later edits are compared with.
+  pub issued_grids: store.Table<BulletinKey, DistrictGrid, store.OnDisk> = store.Table(),
 }
 
 pub State is store.Tables
@@ -39,12 +62,17 @@ pub fn State.rulebook(self) -> Rulebook {
   @rulebooks.get(@rulebooks.size()) else rulebook.standard()
 }
 
+// This is 0 until the district has been issued.
+pub fn State.last_number(self, id: Str, district: Str) -> Int {
+  @bulletins.count_under((id, district))
+}
+
 pub State is saved_state.Stored {
   keeps_members = true
 
   fn rules(before: State, after: State, edit tx: Tx) {
     // A new table won't compile until it's listed here.
-    State { maps, rulebooks, forecasts, frames: _ } = after
+    State { maps, rulebooks, forecasts, frames: _, bulletins, issued_grids } = after
 
     is_admin = tx.role >= Role.admin.rank
     maps_are_added = maps.all_changes(before.maps, (_, earlier, _) => is_admin and earlier is none)
@@ -58,5 +86,20 @@ pub State is saved_state.Stored {
       (_, earlier, later) => earlier is none or later is none,
     )
     tx.guard_rule("a forecast's period and map never change", forecasts_are_fixed)
+
+    senior_issues =
+      bulletins.all_changes(before.bulletins, (_, _, _) => tx.role >= Role.senior.rank)
+    tx.guard_rule("only a senior forecaster issues", senior_issues)
+
+    has_grid = bulletins.all_changes(before.bulletins, (key, _, _) => issued_grids.has(key))
+    tx.guard_rule("a bulletin is saved with its grid", has_grid)
+
+    issues_are_kept = bulletins.all_old_rows(before.bulletins, _ => false)
+      and issued_grids.all_old_rows(before.issued_grids, _ => false)
+      and forecasts.all_changes(
+        before.forecasts,
+        (id, _, _) => before.bulletins.count_under(id) == 0,
+      )
+    tx.guard_rule("what has been issued is never changed or removed", issues_are_kept)
   }
 }

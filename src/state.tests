@@ -1,9 +1,26 @@
 // These tests break each rule in `State.rules` on purpose. The routes never do, so nothing else
 // would notice if a rule were weakened or removed.
 import ./district_map { Label }
+import ./sketches { sketch }
 
 fn one_cell_map() -> DistrictMap {
   DistrictMap { districts: [Label { id: "coast", name: "The Coast" }], rows: [["coast"]] }
+}
+
+fn bulletin() -> Bulletin {
+  worded = wording.describe(sketch(["."]), rulebook.standard())
+  Bulletin {
+    district_name: "The Coast",
+    issued_at: Moment.epoch(),
+    issued_by: "ann",
+    wording: worded,
+    reasons: [],
+  }
+}
+
+fn issue(edit state: State, number: Int) {
+  state.bulletins.insert(("issued", "coast", number), bulletin())
+  state.issued_grids.insert(("issued", "coast", number), sketch(["."]))
 }
 
 // Returns whether the rules let someone in `role` make this edit.
@@ -12,6 +29,8 @@ fn is_allowed(role: Role, make_edit: fn(edit State)) -> Bool {
   before.maps.insert(1, one_cell_map())
   shape = Shape { width: 1, height: 1, hours: 1 }
   before.forecasts.insert("today", Forecast { starts: Moment.epoch(), shape, map_version: 1 })
+  before.forecasts.insert("issued", Forecast { starts: Moment.epoch() + 1h, shape, map_version: 1 })
+  issue(edit before, 1)
   var after = copy before, tx = saved_state.fake_tx("ann", Moment.epoch(), role.rank)
   make_edit(edit after)
   saved_state.run_rules(before, after, edit tx)
@@ -34,4 +53,23 @@ test "a forecast's period and map never change" {
 test "only an admin sets the rulebook" {
   expect is_allowed(:admin, state => state.rulebooks.insert(1, rulebook.standard()))
   expect not is_allowed(:senior, state => state.rulebooks.insert(1, rulebook.standard()))
+}
+
+test "only a senior forecaster issues" {
+  expect is_allowed(:senior, state => issue(edit state, 2))
+  expect not is_allowed(:forecaster, state => issue(edit state, 2))
+}
+
+test "a bulletin is saved with its grid" {
+  expect not is_allowed(
+    :senior,
+    state => state.bulletins.insert(("issued", "coast", 2), bulletin()),
+  )
+}
+
+test "what has been issued is never changed or removed" {
+  key: BulletinKey = ("issued", "coast", 1)
+  expect not is_allowed(:admin, state => state.bulletins.remove(key))
+  expect not is_allowed(:admin, state => state.issued_grids.put(key, sketch(["r"])))
+  expect not is_allowed(:admin, state => state.forecasts.remove("issued"))
 }

@@ -1,0 +1,57 @@
+// Previewing drafts, and issuing them.
+import error
+import json { Json }
+import server/http { Request, Response }
+import server/verbs { Verbs }
+import ../access { Forecaster, Senior }
+import ../amendment { Reason }
+import ../issuing { Approval }
+import ../state { database }
+import ./views { StatementView, WarningView }
+
+pub fn add_routes(edit router: http.Router<Text>) {
+  // Unknown fields are ignored so that a preview can be sent back just as it came.
+  router.with(http.Options { max_body: 32 << 20, cpu: 5s, ignores_unknown_names: true }, group => {
+    group.read("GET /forecasts/:id/drafts", preview)
+    group.write("POST /forecasts/:id/issue", issue)
+  })
+}
+
+data DraftView {
+  district: Text,
+  number: Int,
+  text: Text,
+  replaces: Text?,
+  reasons: List<Reason>,
+  statements: List<StatementView>,
+  warnings: List<WarningView>,
+}
+
+data Preview is Json { drafts: List<DraftView> }
+
+fn preview(_: Forecaster, request: Request, id: Str) -> Preview {
+  database.read(request, state => {
+    forecast = error.found(state.forecasts.get(id))
+    drafts = issuing.drafts(state, id).map(draft => DraftView {
+      district: draft.district,
+      number: draft.number,
+      text: draft.wording.text,
+      replaces: draft.replaces,
+      reasons: draft.reasons,
+      statements: views.statements(draft.wording, forecast),
+      warnings: views.warnings(draft.wording, forecast),
+    })
+
+    Preview { drafts }
+  })
+}
+
+type Approvals = List<Approval> where not it.is_empty(), "must have a draft to issue"
+data Approved is Json { drafts: Approvals }
+
+fn issue(senior: Senior, request: Request, id: Str, approved: Approved) -> Response {
+  database.write(request, senior.caller, (state, tx) => {
+    issuing.issue_all(edit state, tx, id, approved.drafts)
+    http.empty(204)
+  })
+}

@@ -1,0 +1,122 @@
+import tasks
+import server/scenarios { kill, start }
+import ../grid { Edit, Span }
+import ../scenes { Office, coast, hills, two_districts, with_office }
+
+fn drafted(office: Office) -> List<Text> {
+  reply = office.preview()
+  List.filled_by(reply.int_at("drafts.size"), i => reply.text_at("drafts.{i}.district"))
+}
+
+test "every district has a draft until a senior issues it" with scenarios {
+  with_office(office => {
+    first = office.preview()
+    expect drafted(office) == ["hills", "coast"]
+    expect first.text_at("drafts.0.text") == "Dry. Light winds. Mild."
+    expect office.forecaster.post("{office.today}/issue", first.body).status() == 403
+
+    just_hills = "\{\"drafts\":[{first.json_at("drafts.0")}]}"
+    expect office.senior.post("{office.today}/issue", just_hills).status() == 204
+    expect drafted(office) == ["coast"]
+    expect office.senior.delete(office.today).text_at("error") == "issued"
+  })
+}
+
+test "small edits add up, through a restart and a neighbor's amendment" with scenarios {
+  with_office(office => {
+    office.issue_all()
+    for _ in 0..5 {
+      office.change(hills, :temperature, :add(0.5))
+      expect drafted(office) == []
+    }
+
+    office.change(coast, :rain, :set(1))
+    expect drafted(office) == ["coast"]
+    office.issue_all()
+    kill()
+    start([])
+
+    office.change(hills, :temperature, :add(0.5))
+    expect drafted(office) == ["hills"]
+    amended = office.preview()
+    expect amended.text_at("drafts.0.text") == "Dry. Light winds. Warm."
+    expect amended.text_at("drafts.0.replaces") == "Dry. Light winds. Mild."
+    expect amended.text_at("drafts.0.reasons.0.kind") == "threshold_crossed"
+
+    // Drift is now measured from the amendment.
+    office.issue_all()
+    office.change(hills, :temperature, :add(2.9))
+    expect drafted(office) == []
+  })
+}
+
+test "a hazard in one cell gets a draft, which undoing the edit withdraws" with scenarios {
+  with_office(office => {
+    office.issue_all()
+    (top, fourth) = (Span { first: 0, last: 0 }, Span { first: 3, last: 3 })
+    gust = Edit { element: :wind, change: :set(70), columns: fourth, rows: top, hours: fourth }
+    expect office.send_edits([gust]).status() == 204
+    warned = office.preview()
+    expect drafted(office) == ["coast"]
+    expect warned.text_at("drafts.0.text")
+      .starts_with("Warning: gales in the north-east for a time.")
+
+    office.change(coast, :wind, :set(10))
+    expect drafted(office) == []
+    expect office.issue(warned).text_at("error") == "stale_draft"
+  })
+}
+
+test "if an edit changes a previewed text, none of the preview is issued" with scenarios {
+  with_office(office => {
+    seen = office.preview()
+    office.change(coast, :rain, :set(1))
+    expect office.issue(seen).text_at("error") == "stale_draft"
+    expect drafted(office) == ["hills", "coast"]
+  })
+}
+
+test "a senior can't issue words of their own" with scenarios {
+  with_office(office => {
+    reworded = office.preview().body.replace("Dry.", "Sunny.")
+    expect office.senior.post("{office.today}/issue", reworded).status() == 409
+  })
+}
+
+test "a new rulebook applies at once, but a new map only to new forecasts" with scenarios {
+  with_office(office => {
+    office.change(hills, :wind, :set(55))
+    office.issue_all()
+    expect office.chief.put("/map", two_districts.replace("hills", "moors")).status() == 204
+    expect drafted(office) == []
+
+    stricter = office.chief.get("/rulebook").body.replace("62.0", "50")
+    expect office.chief.put("/rulebook", stricter).status() == 204
+    expect drafted(office) == ["hills"]
+  })
+}
+
+test "when two seniors issue the same drafts at once, one succeeds" with scenarios {
+  with_office(office => {
+    seen = office.preview()
+    statuses = simulate(only: [], () => tasks.map([office.senior, office.chief], senior => {
+      senior.post("{office.today}/issue", seen.body).status()
+    }))
+
+    expect statuses.sorted() == [204, 409]
+  })
+}
+
+test "a hazard that's drawn while a senior issues is never lost" with scenarios {
+  with_office(office => {
+    seen = office.preview()
+    (status, _) = simulate(only: [], () => {
+      tasks.all(() => office.issue(seen).status(), () => office.change(hills, :wind, :set(70)))
+    })
+
+    // The hazard is in an amendment if the issue came first, and otherwise in the first draft.
+    next = office.preview()
+    expect (status, next.int_at("drafts.0.number")) is (204, 2) | (409, 1)
+    expect next.text_at("drafts.0.text").starts_with("Warning: gales.")
+  })
+}

@@ -1,0 +1,39 @@
+// Statements and warnings as they're sent to clients, with times in place of hour numbers.
+import ../area { Area }
+import ../rulebook { Condition }
+import ../state { Forecast }
+import ../wording { Wording }
+
+pub data StatementView {
+  text: Text,
+  area: Area,
+  from: Moment,
+  until: Moment,
+  when: Condition,
+  coverage: Int,
+}
+
+pub data WarningView { text: Text, area: Area, from: Moment, until: Moment, when: Condition }
+
+pub fn statements(worded: Wording, forecast: Forecast) -> List<StatementView> {
+  worded.statements.map(said => {
+    (from, until) = forecast.times_of(said.scope.hours)
+    phrase = said.phrase
+    StatementView {
+      text: phrase.text,
+      area: said.scope.area,
+      from,
+      until,
+      when: phrase.when,
+      coverage: phrase.coverage,
+    }
+  })
+}
+
+pub fn warnings(worded: Wording, forecast: Forecast) -> List<WarningView> {
+  worded.warnings.map(warning => {
+    (from, until) = forecast.times_of(warning.scope.hours)
+    hazard = warning.hazard
+    WarningView { text: hazard.text, area: warning.scope.area, from, until, when: hazard.when }
+  })
+}
