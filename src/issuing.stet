@@ -115,7 +115,7 @@ fn stale() -> error.Error {
   error.conflict("a draft has changed or been issued, so preview again", "stale_draft")
 }
 
-fn districts_of(state: State, id: Str) -> List<District> {
+pub fn districts_of(state: State, id: Str) -> List<District> {
   forecast = error.found(state.forecasts.get(id))
   state.maps.read(forecast.map_version, map => map.list_districts())
     else panic("maps are never removed")

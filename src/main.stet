@@ -12,6 +12,7 @@ import server/saved_state
 import server/saved_state_disk
 import ./access { Role }
 import ./routes/accounts
+import ./routes/bulletins
 import ./routes/bureau
 import ./routes/drafts
 import ./routes/grids
@@ -22,6 +23,7 @@ fn add_routes(edit router: http.Router<Text>) {
   bureau.add_routes(edit router)
   grids.add_routes(edit router)
   drafts.add_routes(edit router)
+  bulletins.add_routes(edit router)
   router.health("/healthz", () => true)
 }
 

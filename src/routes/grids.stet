@@ -7,6 +7,7 @@ import ../access { Forecaster, Senior }
 import ../editing
 import ../grid { Edit, Layers, Shape }
 import ../state { database, Forecast }
+import ./views { Paging }
 
 pub fn add_routes(edit router: http.Router<Text>) {
   router.read("GET /forecasts", list)
@@ -27,14 +28,12 @@ fn ForecastView.of(id: Str, forecast: Forecast) -> ForecastView {
   ForecastView { id, starts: forecast.starts, ends: forecast.ends(), shape: forecast.shape }
 }
 
-type PageSize = Int where 1 <= it <= 200
-data Wanted is http.Query { from: Text = "", limit: PageSize = 50 }
 data ForecastPage is Json { forecasts: List<ForecastView>, next: Text? }
 
-fn list(_: Forecaster, request: Request, wanted: Wanted) -> ForecastPage {
+fn list(_: Forecaster, request: Request, paging: Paging) -> ForecastPage {
   database.read(request, state => {
     latest_first = state.forecasts.all_by(it => it.ends).reversed()
-    page = latest_first.page(wanted.from, wanted.limit, (id, row) => ForecastView.of(id, row))
+    page = latest_first.page(paging.from, paging.limit, (id, row) => ForecastView.of(id, row))
     ForecastPage { forecasts: page.items, next: page.next }
   })
 }

@@ -1,9 +1,14 @@
-// Statements and warnings as they're sent to clients, with times in place of hour numbers.
+// The parts of requests and replies that several routes share.
+import server/http
 import ../area { Area }
 import ../rulebook { Condition }
 import ../state { Forecast }
 import ../wording { Wording }
 
+pub type PageSize = Int where 1 <= it <= 200
+pub data Paging is http.Query { from: Text = "", limit: PageSize = 50 }
+
+// Statements and warnings are sent with times in place of hour numbers.
 pub data StatementView {
   text: Text,
   area: Area,

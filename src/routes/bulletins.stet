@@ -1,0 +1,146 @@
+// Reading what has been issued. The public gets the text that's in force, and staff also get the
+// history and the grids behind it.
+import error
+import json { Json }
+import server/http { Anyone, Request }
+import server/verbs { Verbs }
+import ../access { Forecaster }
+import ../amendment { Reason }
+import ../area { Quadrant }
+import ../district_map { District, Label }
+import ../issuing
+import ../state { database, State }
+import ../weather { Value }
+import ./views { Paging, StatementView, WarningView }
+
+pub fn add_routes(edit router: http.Router<Text>) {
+  router.read("GET /districts", list_districts)
+  router.read("GET /districts/:district", show_in_force)
+  router.read("GET /forecasts/:id/bulletins/:district", show_history)
+  router.with(http.Options { cpu: 5s }, group => {
+    group.read("GET /forecasts/:id/bulletins/:district/:number/grid", show_issued_grid)
+  })
+}
+
+data DistrictList is Json { districts: List<Label> }
+
+fn list_districts(_: Anyone) -> DistrictList {
+  DistrictList { districts: labels(database.state()) }
+}
+
+fn labels(state: State) -> List<Label> {
+  state.maps.read(state.map_version(), map => map.districts) else []
+}
+
+data PublicForecast {
+  district_name: Text,
+  starts: Moment,
+  ends: Moment,
+  number: Int,
+  issued_at: Moment,
+  text: Text,
+  warnings: List<WarningView>,
+}
+
+data InForce is Json { forecasts: List<PublicForecast> }
+
+// Lists the district's last bulletin for each period that hasn't ended, earliest first.
+fn show_in_force(_: Anyone, request: Request, district: Str) -> InForce {
+  now = Clock.now()
+  database.read(request, state => {
+    running = state.forecasts.all_by(it => it.ends).after(now).to_list()
+    forecasts = running.filter_map(((id, forecast)) => {
+      number = state.last_number(id, district)
+      bulletin = try state.bulletins.get((id, district, number))
+      PublicForecast {
+        district_name: bulletin.district_name,
+        starts: forecast.starts,
+        ends: forecast.ends(),
+        number,
+        issued_at: bulletin.issued_at,
+        text: bulletin.wording.text,
+        warnings: views.warnings(bulletin.wording, forecast),
+      }
+    })
+
+    // A district that a new map has dropped is still shown while it has text in force.
+    if forecasts.is_empty() and not labels(state).any(label => label.id == district) {
+      fail error.not_found()
+    }
+
+    InForce { forecasts }
+  })
+}
+
+data BulletinView {
+  number: Int,
+  issued_at: Moment,
+  issued_by: Text,
+  text: Text,
+  reasons: List<Reason>,
+  statements: List<StatementView>,
+  warnings: List<WarningView>,
+}
+
+data History is Json { bulletins: List<BulletinView>, next: Text? }
+
+fn show_history(
+  _: Forecaster,
+  request: Request,
+  id: Str,
+  district: Str,
+  paging: Paging,
+) -> History {
+  database.read(request, state => {
+    forecast = error.found(state.forecasts.get(id))
+    _ = find_district(state, id, district)
+    latest_first = state.bulletins.all().under((id, district)).reversed()
+    page = latest_first.page(paging.from, paging.limit, ((_, _, number), bulletin) => BulletinView {
+      number,
+      issued_at: bulletin.issued_at,
+      issued_by: bulletin.issued_by,
+      text: bulletin.wording.text,
+      reasons: bulletin.reasons,
+      statements: views.statements(bulletin.wording, forecast),
+      warnings: views.warnings(bulletin.wording, forecast),
+    })
+
+    History { bulletins: page.items, next: page.next }
+  })
+}
+
+// Each hour has its values in the order of `cells`.
+data IssuedGrid is Json { cells: List<IssuedCell>, hours: List<IssuedHour> }
+data IssuedCell { column: Int, row: Int, quadrant: Quadrant }
+data IssuedHour { rain: List<Value>, wind: List<Value>, temperature: List<Value> }
+
+fn show_issued_grid(
+  _: Forecaster,
+  request: Request,
+  id: Str,
+  district: Str,
+  number: Int,
+) -> IssuedGrid {
+  database.read(request, state => {
+    issued = error.found(state.issued_grids.get((id, district, number)))
+    cells = find_district(state, id, district).cells
+    IssuedGrid {
+      cells: List.filled_by(cells.size, i => {
+        IssuedCell {
+          column: cells[i].column,
+          row: cells[i].row,
+          quadrant: issued.hours[0][i].quadrant,
+        }
+      }),
+      hours: issued.hours.map(samples => IssuedHour {
+        rain: samples.map(sample => sample.weather.value(:rain)),
+        wind: samples.map(sample => sample.weather.value(:wind)),
+        temperature: samples.map(sample => sample.weather.value(:temperature)),
+      }),
+    }
+  })
+}
+
+fn find_district(state: State, id: Str, district: Str) -> District {
+  error.found(issuing.districts_of(state, id).first_where(each => each.id == district))
+}
