@@ -17,7 +17,7 @@ pub fn add_routes(edit router: http.Router<Text>) {
   router.read("GET /districts", list_districts)
   router.read("GET /districts/:district", show_in_force)
   router.read("GET /forecasts/:id/bulletins/:district", show_history)
-  router.with(http.Options { cpu: 5s }, group => {
+  router.with(views.whole_grid, group => {
     group.read("GET /forecasts/:id/bulletins/:district/:number/grid", show_issued_grid)
   })
 }

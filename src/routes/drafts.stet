@@ -11,7 +11,7 @@ import ./views { StatementView, WarningView }
 
 pub fn add_routes(edit router: http.Router<Text>) {
   // Unknown fields are ignored so that a preview can be sent back just as it came.
-  router.with(http.Options { max_body: 32 << 20, cpu: 5s, ignores_unknown_names: true }, group => {
+  router.with(http.Options { ..views.whole_grid, ignores_unknown_names: true }, group => {
     group.read("GET /forecasts/:id/drafts", preview)
     group.write("POST /forecasts/:id/issue", issue)
   })

@@ -11,14 +11,12 @@ import ./views { Paging }
 
 pub fn add_routes(edit router: http.Router<Text>) {
   router.read("GET /forecasts", list)
-  router.write("DELETE /forecasts/:id", discard)
-  router.write("POST /forecasts/:id/edits", apply_edits)
-
-  // These read or write a whole grid as JSON.
-  router.with(http.Options { max_body: 32 << 20, cpu: 5s }, group => {
+  router.with(views.whole_grid, group => {
     group.write("POST /forecasts", create)
     group.read("GET /forecasts/:id/grid", show_grid)
     group.write("PUT /forecasts/:id/grid", replace_grid)
+    group.write("POST /forecasts/:id/edits", apply_edits)
+    group.write("DELETE /forecasts/:id", discard)
   })
 }
 

@@ -5,6 +5,10 @@ import ../rulebook { Condition }
 import ../state { Forecast }
 import ../wording { Wording }
 
+// For the routes that go through a whole grid. The largest is about 20 MB as JSON, and takes a few
+// seconds to word with the largest rulebook.
+pub const whole_grid = http.Options { max_body: 32 << 20, cpu: 15s }
+
 pub type PageSize = Int where 1 <= it <= 200
 pub data Paging is http.Query { from: Text = "", limit: PageSize = 50 }
 

@@ -1,0 +1,84 @@
+// Takes the largest forecast through the built server: a week of hours, a million cell-hours and
+// 500 districts. It's issued, the server is killed, and then one cell-hour has to amend one
+// district.
+import exec
+import json
+import settings
+import web
+
+const side = 77
+const hours = 168
+const districts = 500
+
+// Starts the server, and waits until it says that it's ready.
+fn start() -> exec.Child {
+  program = settings.program("PROGRAM") else panic("PROGRAM isn't set")
+  options = exec.Start {
+    output: :pipe,
+    error: :inherit,
+    env: [
+      exec.Variable { name: "ADMIN_NAME", value: "chief" },
+      exec.Variable { name: "ADMIN_PASSWORD", value: "a long password" },
+    ],
+    overrides: exec.any_environment(),
+  }
+
+  :started(server) = exec.start(program, options) else panic("the server didn't start")
+  if Exec.stream(server, :output)?.next() is none { panic("the server didn't start") }
+  server
+}
+
+data Label { id: Text, name: Text }
+data NewMap is json.Json { districts: List<Label>, rows: List<List<Text>> }
+data Layers { rain: List<List<Int>>, wind: List<List<Int>>, temperature: List<List<Int>> }
+data NewForecast is json.Json { starts: Text, hours: List<Layers> }
+
+fn map() -> NewMap {
+  NewMap {
+    districts: List.filled_by(districts, i => Label { id: "d{i}", name: "District {i}" }),
+    rows: List.filled_by(side, y => List.filled_by(side, x => "d{(y * side + x) % districts}")),
+  }
+}
+
+// The values vary in space and time, and none is hazardous.
+fn layers(hour: Int) -> Layers {
+  values = List.filled_by(side, y => List.filled_by(side, x => (x + y + hour) / 20))
+  Layers { rain: values, wind: values, temperature: values }
+}
+
+data Session is json.Json { token: Text }
+data Created is json.Json { id: Text }
+data Draft { district: Text, number: Int, text: Text }
+data Preview is json.Json { drafts: List<Draft> }
+
+const gust = `{"edits":[{"element":"wind","change":{"set":70},"columns":{"first":0,"last":0},"rows":{"first":0,"last":0},"hours":{"first":167,"last":167}}]}`
+
+fn main() {
+  url = settings.url("URL") else panic("URL isn't set")
+  var api = web.Client { site: web.site(url), timeout: 60s }, server = start()
+  session = api.post_json<Session>("/login", `{"name":"chief","password":"a long password"}`)
+  api.auth = web.bearer_from_secret(copy session.token, url)
+  _ = api.request("/map", web.Request { method: "PUT", body: :json(json.encode(map())) })
+
+  forecast = NewForecast { starts: "2030-01-01T00:00:00Z", hours: List.filled_by(hours, layers) }
+  id = api.post_json<Created>("/forecasts", json.encode(forecast)).id
+  first = api.get_json<Preview>("/forecasts/{id}/drafts")
+  if first.drafts.size != districts { panic("a district has no first draft") }
+  _ = api.request("/forecasts/{id}/issue", web.Request {
+    method: "POST",
+    body: :json(json.encode(first)),
+  })
+
+  _ = exec.stop(server, :kill, 0s)
+  server = start()
+  _ = api.request("/forecasts/{id}/edits", web.Request { method: "POST", body: :json(gust) })
+  amended = api.get_json<Preview>("/forecasts/{id}/drafts")
+  [draft] = amended.drafts else panic("just one district should have a draft")
+  if not (draft.district == "d0"
+      and draft.number == 2
+      and draft.text.starts_with("Warning: gales")) {
+    panic("the amendment doesn't warn of the gust")
+  }
+
+  if exec.stop(server, :term, 30s) is not :exited(0) { panic("the server didn't stop cleanly") }
+}
