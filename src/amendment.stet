@@ -49,6 +49,9 @@ pub fn reasons(
   require issued.has_shape_of(now)
   claim result.is_empty() == not is_due(issued, warned, now, book)
 
+  // However lax the thresholds are, a hazard is never left with neither a warning nor a draft.
+  claim every hazard in book.hazards { warns_of(warned, now, hazard) or not result.is_empty() }
+
   unwarned = book.hazards.filter(hazard => not is_covered(hazard, warned, now))
   gone = warned.filter(warning => not is_still_needed(warning, now))
   crossed = book.thresholds.filter(threshold => has_crossed(threshold, issued, now))
@@ -81,7 +84,10 @@ fn count_changed(threshold: Threshold, issued: [Sample], now: [Sample]) -> Size 
 }
 
 fn has_changed(threshold: Threshold, issued: Weather, now: Weather) -> Bool {
-  claim if issued == now { not result }
+  spec low = min(issued.value(threshold.element), now.value(threshold.element))
+  spec high = max(issued.value(threshold.element), now.value(threshold.element))
+  claim result
+    == (high - low >= threshold.moves_by or any level in threshold.crosses { low < level <= high })
 
   (from, to) = (issued.value(threshold.element), now.value(threshold.element))
   (to - from).abs() >= threshold.moves_by

@@ -37,6 +37,10 @@ fn set_up_shift(name: Str) -> Customer {
   leaver = log_in("{name}-leaver")
   _ = chief.delete("/staff/{leaver_id}")
 
+  renewal =
+    json.object().put("old_password", "{name}-new password").put("new_password", "a new password")
+  _ = hire("{name}-new", "forecaster").post("/password", renewal.finish())
+
   day = if name == access_test.names[0] { "2027-03-02" } else { "2027-03-03" }
   _ = post_forecast(forecaster, "{day}T18:00:00Z", 1)
   id = post_forecast(forecaster, "{day}T12:00:00Z", 2).text_at("id")

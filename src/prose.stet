@@ -20,6 +20,8 @@ fn Timing.of(span: Span, period: Int) -> Timing {
 }
 
 pub fn warning_sentence(warning: Warning, period: Int) -> Text {
+  claim result.contains(warning.hazard.text)
+
   timing = Timing.of(warning.scope.hours, period)
   "Warning: {warning.hazard.text}{spaced(warning.scope.area.words)}{spaced(timing.words)}."
 }

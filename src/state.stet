@@ -85,21 +85,26 @@ pub State is saved_state.Stored {
       before.forecasts,
       (_, earlier, later) => earlier is none or later is none,
     )
-    tx.guard_rule("a forecast's period and map never change", forecasts_are_fixed)
+    kept_forecasts_are_fixed =
+      tx.keeps_rule("a forecast's period and map never change", forecasts_are_fixed)
+    proved require kept_forecasts_are_fixed
 
     senior_issues =
       bulletins.all_changes(before.bulletins, (_, _, _) => tx.role >= Role.senior.rank)
     tx.guard_rule("only a senior forecaster issues", senior_issues)
 
     has_grid = bulletins.all_changes(before.bulletins, (key, _, _) => issued_grids.has(key))
-    tx.guard_rule("a bulletin is saved with its grid", has_grid)
+    kept_has_grid = tx.keeps_rule("a bulletin is saved with its grid", has_grid)
+    proved require kept_has_grid
 
     issues_are_kept = bulletins.all_old_rows(before.bulletins, _ => false)
       and issued_grids.all_old_rows(before.issued_grids, _ => false)
       and forecasts.all_changes(
         before.forecasts,
-        (id, _, _) => before.bulletins.count_under(id) == 0,
+        (id, _, _) => forecasts.has(id) or before.bulletins.count_under(id) == 0,
       )
-    tx.guard_rule("what has been issued is never changed or removed", issues_are_kept)
+    kept_issues_are_kept =
+      tx.keeps_rule("what has been issued is never changed or removed", issues_are_kept)
+    proved require kept_issues_are_kept
   }
 }

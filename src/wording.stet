@@ -16,7 +16,9 @@ pub spec fn Wording.is_true_of(self, grid: DistrictGrid, book: Rulebook) -> Bool
   })
     and (every hazard in book.hazards { warns_of(@warnings, grid, hazard) })
     and (every warning in @warnings {
-      book.hazards.has(warning.hazard) and is_warranted(warning, grid)
+      book.hazards.has(warning.hazard)
+        and is_warranted(warning, grid)
+        and @text.contains(warning.hazard.text)
     })
 }
 
@@ -39,6 +41,8 @@ fn summarize(grid: DistrictGrid, book: Rulebook, element: Element) -> List<State
 
 // Warnings come first, and then a sentence for each element.
 fn compose(said: [Statement], found: [Warning], period: Int) -> Text {
+  claim every warning in found { result.contains(warning.hazard.text) }
+
   var sentences = found.map(warning => prose.warning_sentence(warning, period))
   for of_element in said.chunks_by(statement => statement.phrase.when.element) {
     sentences.push(prose.sentence(of_element, period))
