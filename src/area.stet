@@ -16,10 +16,10 @@ pub table Area       | words: Str                 | is_remainder: Bool {
   north_east         | "in the north-east"        | false
   south_west         | "in the south-west"        | false
   south_east         | "in the south-east"        | false
-  all_but_north_west | "except in the north-west" | true
-  all_but_north_east | "except in the north-east" | true
-  all_but_south_west | "except in the south-west" | true
-  all_but_south_east | "except in the south-east" | true
+  all_but_north_west | "away from the north-west" | true
+  all_but_north_east | "away from the north-east" | true
+  all_but_south_west | "away from the south-west" | true
+  all_but_south_east | "away from the south-east" | true
 }
 
 pub fn Area.has(self, quadrant: Quadrant) -> Bool {

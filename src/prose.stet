@@ -23,7 +23,15 @@ pub fn warning_sentence(warning: Warning, period: Int) -> Text {
   claim result.contains(warning.hazard.text)
 
   timing = Timing.of(warning.scope.hours, period)
-  "Warning: {warning.hazard.text}{spaced(warning.scope.area.words)}{spaced(timing.words)}."
+  area = warning.scope.area
+  place = if warning.is_patchy and area is :whole { "in places" } else { area.words }
+  time = if warning.is_intermittent and timing is :throughout | :mostly {
+    "at times"
+  } else {
+    timing.words
+  }
+
+  "Warning: {warning.hazard.text}{spaced(place)}{spaced(time)}."
 }
 
 // The statements are one element's, by area and then by time.

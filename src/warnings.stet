@@ -4,7 +4,12 @@ import ./district_grid { DistrictGrid, Sample }
 import ./grid { Span }
 import ./rulebook { Hazard }
 
-pub data Warning { scope: Scope, hazard: Hazard }
+pub data Warning {
+  scope: Scope,
+  hazard: Hazard,
+  is_patchy: Bool,        // It's never in as many as half of the district's cells at once.
+  is_intermittent: Bool,  // Some of the scope's hours are free of it.
+}
 
 pub fn Warning.covers(self, hour: Int, quadrant: Quadrant) -> Bool {
   @scope.hours.has(hour) and @scope.area.has(quadrant)
@@ -54,7 +59,14 @@ fn find(grid: DistrictGrid, hazard: Hazard) -> Warning? {
   first = try grid.hours.find_where(samples => has_hazard(samples, hazard))
   last = try grid.hours.find_last_where(samples => has_hazard(samples, hazard))
   hours = Span { first: u16(first), last: u16(last) }
-  Warning { scope: Scope { area: smallest_area(grid, hazard), hours }, hazard }
+  Warning {
+    scope: Scope { area: smallest_area(grid, hazard), hours },
+    hazard,
+    is_patchy: grid.hours.all(
+      samples => 2 * samples.count(sample => hazard.when.holds(sample.weather)) < samples.size
+    ),
+    is_intermittent: grid.during(hours).any(samples => not has_hazard(samples, hazard)),
+  }
 }
 
 fn has_hazard(samples: [Sample], hazard: Hazard) -> Bool {

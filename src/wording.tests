@@ -15,7 +15,7 @@ test "places" {
   expect opening(["RR/rr"]) == "Heavy rain in the north; rain in the south."
   expect opening([".r/.r"]) == "Rain in the east."
   expect opening(["rr/Rr"]) == "Heavy rain in the south-west; rain elsewhere."
-  expect opening(["r./rr"]) == "Rain except in the north-east."
+  expect opening(["r./rr"]) == "Rain away from the north-east."
 }
 
 test "times" {
@@ -39,6 +39,12 @@ test "a hazard too small to change any phrase still leads the text" {
 
 test "a hazard that starts early isn't put off till later" {
   expect opening([".", "G", "G", "G"]) == "Warning: gales for most of the period."
+}
+
+test "a scattered hazard isn't said to be everywhere, or to last" {
+  expect opening(["F", ".", ".", "F"]) == "Warning: frost at times."
+  expect opening(["G../..G"]) == "Warning: gales in places."
+  expect opening(["GG/GG", "GG/GG"]) == "Warning: gales."
 }
 
 test "where the table has no true phrase, nothing is said" {
