@@ -21,3 +21,25 @@
    the public hasn't been warned of always crosses one.
 5. The public reads only text that a senior forecaster approved, word for word.
 6. What has been issued is never changed or lost, and no draft is issued twice.
+
+## Other rules
+- Forecasts' periods can't overlap, so a new model run for the same hours is put in as an edit, and
+  is compared with what was issued like any other.
+- Replacing a whole grid overwrites any edits that were made since it was read.
+- An edit after a preview only stops the issue if it changes an approved text, or withdraws its
+  draft. Otherwise that text is issued on the edited grid, with that grid's exact warning hours.
+- Undoing edits withdraws their draft. A senior can't reword or dismiss one.
+- A new rulebook applies at once to all drafts, but rewording a phrase doesn't amend anything. Any
+  change to a hazard's entry gives a draft to the districts that have that hazard.
+- A forecast keeps the map that it was created on.
+- A district is divided at the mean position of its cells. A cell on the line is in the south or east.
+- A period of over 24 hours is only divided at every second hour, or third, and so on. Warnings keep
+  their exact hours.
+- "For most of the period" is over two thirds of it. A shorter span is "at first" if it starts the
+  period, "later" if it ends it, and otherwise "for a time".
+- If no phrase in the table is true of a part, nothing is said of that part.
+- Each hazard has one warning, from its first hour to its last, in the smallest area that has all of
+  it. If that's the whole district but it never covers half, it's "in places". If it's most of the
+  period but has gaps, it's "at times".
+- A forecast whose period has ended can still be edited and issued, but the public doesn't see it.
+- An admin can't remove or demote another admin. Removing someone leaves their id on their bulletins.

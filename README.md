@@ -2,3 +2,96 @@
 
 An HTTP service that turns forecasters' hourly grids of rain, wind and temperature into wording for
 each district, and decides when an edit deserves a published amendment.
+
+## Running it
+
+    stet build
+    ADMIN_NAME=chief ADMIN_PASSWORD='a long password' tmp/main
+
+It listens on `HOST`:`PORT` (127.0.0.1:8080), and keeps its data in `DATA` (data/). In another shell:
+
+```sh
+url=127.0.0.1:8080
+token=$(curl -s $url/login -d 'name=chief&password=a+long+password' | sed 's/.*"token":"\([^"]*\)".*/\1/')
+call() { curl -s -X "$1" "$url$2" -H "Authorization: Bearer $token" ${3:+--json} ${3:+"$3"}; }
+
+# One district of four cells, and two hours of weather. Rows run from north to south.
+call PUT /map '{"districts": [{"id": "vale", "name": "The Vale"}], "rows": [["vale", "vale"], ["vale", "vale"]]}'
+id=$(call POST /forecasts '{"starts": "2099-01-01T06:00:00Z", "hours": [
+  {"rain": [[1, 1], [0, 0]], "wind": [[9, 9], [9, 9]], "temperature": [[20, 20], [20, 20]]},
+  {"rain": [[0, 0], [0, 0]], "wind": [[9, 9], [9, 9]], "temperature": [[20, 20], [20, 20]]}]}' | cut -d'"' -f4)
+
+# To issue drafts, send their preview back.
+preview=$(call GET /forecasts/$id/drafts)
+call POST /forecasts/$id/issue "$preview"
+curl -s $url/districts/vale      # Rain in the north, clearing later. Light winds. Mild.
+
+warmer='{"edits": [{"element": "temperature", "change": {"add": 1.5}}]}'
+call POST /forecasts/$id/edits "$warmer"
+call GET /forecasts/$id/drafts   # none yet
+call POST /forecasts/$id/edits "$warmer"
+call GET /forecasts/$id/drafts   # Rain in the north, clearing later. Light winds. Warm.
+```
+
+## Routes
+
+The roles are `forecaster`, `senior` and `admin`, and each may do all that the ones before it may.
+
+| Route | Who | What |
+|-|-|-|
+| `GET /districts` | anyone | The districts |
+| `GET /districts/:district` | anyone | Its issued text and warnings, for each period that hasn't ended |
+| `POST /login` | anyone | `{name, password}`, for a bearer token |
+| `POST /logout`, `POST /password` | forecaster | The second takes `{old_password, new_password}` |
+| `GET /map`, `GET /rulebook` | forecaster | In the form that `PUT` takes |
+| `POST /forecasts` | forecaster | A period's start and hourly grids, as above |
+| `GET /forecasts` | forecaster | Latest first, in pages (`?limit=`, and `?from=` the last page's `next`) |
+| `GET`, `PUT /forecasts/:id/grid` | forecaster | The whole grid, as `{hours}` |
+| `POST /forecasts/:id/edits` | forecaster | `{edits}`, which are made in order, all or none |
+| `GET /forecasts/:id/drafts` | forecaster | Each unissued district's text, and each amendment with its `reasons` |
+| `GET /forecasts/:id/bulletins/:district` | forecaster | All that was issued, latest first, in pages |
+| `GET /forecasts/:id/bulletins/:district/:number/grid` | forecaster | The values that it was issued on |
+| `POST /forecasts/:id/issue` | senior | `{drafts: [{district, number, text}]}`, all or none. 409 `stale_draft` if one no longer matches |
+| `DELETE /forecasts/:id` | senior | Only if none of it has been issued |
+| `PUT /map`, `PUT /rulebook` | admin | A map's cell is a district's id, or `null` |
+| `GET`, `POST /staff` | admin | `{name, password, role}` |
+| `PUT /staff/:id/role`, `DELETE /staff/:id` | admin | The first takes `{role}` |
+
+Rain is in mm an hour (0 to 1000), wind in km/h (0 to 600) and temperature in °C (-100 to 100), with
+at most one decimal place. An edit's `change` is `{"set": n}` or `{"add": n}`. It may have `columns`,
+`rows` and `hours`, each like `{"first": 0, "last": 3}`, and otherwise covers them all. A map has up
+to 256 cells a side and 500 districts, and a forecast up to 168 hours and a million cell-hours.
+
+## The rulebook
+
+[src/standard_rulebook.json](src/standard_rulebook.json) applies until an admin sets another.
+
+- **Phrases.** For each element, a district is left whole or cut in two by the compass, and each
+  area's hours are cut into at most three spans, where that explains enough to be worth a clause.
+  Each part gets the first phrase whose `when` holds for `coverage` percent of its cell-hours, and
+  at least one. A phrase that `is_quiet` goes unsaid beside other weather, unless it ends it, and
+  `change_text` is how a phrase is put after weather that isn't quiet.
+- **Hazards.** One cell for one hour is enough for a warning, which leads the text.
+- **Thresholds.** A cell has changed if it's `moves_by` or more from its issued value, or on the other
+  side of a level in `crosses`. A district gets a draft if `coverage` percent of its cells have
+  changed in any one hour, if a hazard is outside its issued warnings, or if a warning's hazard is gone.
+
+## What's proved, and what's only tested
+
+Proved, for every grid and rulebook, taking the store's library at its word:
+
+- Each phrase chosen for a bulletin is from the table, and meets its thresholds in its area and hours
+  on the grid that's saved with that bulletin.
+- Each hazardous value in that grid is inside a warning's area and hours, and the text names the
+  hazard. No warning is of a hazard that isn't there.
+- An issued district has a draft exactly when it has crossed a threshold since its own last bulletin,
+  or its warnings miss a hazard, or one has lost its hazard. Fresh wording never needs amending.
+- The text that's saved is the text that was approved.
+- No route changes or removes a bulletin or its grid.
+
+Checked on every change: only a senior or an admin issues, and only an admin sets the map or rulebook.
+
+Only tested: which cells are a district's, and which of those are its north or east; that divisions
+are useful; how the chosen phrases, places and times are put into English; that edits change the
+right cells; that the proved code is handed the present grid and rulebook; that a fresh preview can
+be issued; what the routes send, and to whom; and what happens in crashes, races and at the largest size.
