@@ -1,8 +1,7 @@
 import ./sketches { scope_of, sketch }
 
 fn rain_phrase(hours: [Str], scope: Scope) -> Text? {
-  phrases = rulebook.standard().phrases.filter(phrase => phrase.when.element is :rain)
-  statement_for(sketch(hours), phrases, scope)?.phrase.text
+  statement_for(sketch(hours), rulebook.standard().phrases, :rain, scope)?.phrase.text
 }
 
 test "the first phrase that has its coverage is chosen" {

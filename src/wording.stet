@@ -3,7 +3,7 @@ import ./district_grid { DistrictGrid }
 import ./division
 import ./prose
 import ./rulebook { Rulebook }
-import ./statements { Statement, meets_thresholds, statement_for }
+import ./statements { Statement, is_first_true, statement_for }
 import ./warnings { Warning, is_warranted, warns_of }
 import ./weather { Element }
 
@@ -11,9 +11,7 @@ pub data Wording { text: Text, statements: List<Statement>, warnings: List<Warni
 
 // Rules 1 and 2 of NOTES.md.
 pub spec fn Wording.is_true_of(self, grid: DistrictGrid, book: Rulebook) -> Bool {
-  (every said in @statements {
-    book.phrases.has(said.phrase) and meets_thresholds(grid, said.scope, said.phrase)
-  })
+  (every said in @statements { is_first_true(said, grid, book.phrases) })
     and (every hazard in book.hazards { warns_of(@warnings, grid, hazard) })
     and (every warning in @warnings {
       book.hazards.has(warning.hazard)
@@ -31,12 +29,11 @@ pub fn describe(grid: DistrictGrid, book: Rulebook) -> Wording {
 }
 
 fn summarize(grid: DistrictGrid, book: Rulebook, element: Element) -> List<Statement> {
-  claim every said in result {
-    book.phrases.has(said.phrase) and meets_thresholds(grid, said.scope, said.phrase)
-  }
+  claim every said in result { is_first_true(said, grid, book.phrases) }
 
   phrases = book.phrases.filter(phrase => phrase.when.element == element)
-  division.best_scopes(grid, phrases).filter_map(scope => statement_for(grid, phrases, scope))
+  division.best_scopes(grid, phrases)
+    .filter_map(scope => statement_for(grid, book.phrases, element, scope))
 }
 
 // Warnings come first, and then a sentence for each element.
