@@ -4,6 +4,12 @@ import ./grid { Span }
 // Where and when something is said to be so.
 pub data Scope { area: Area, hours: Span }
 
+pub fn Scope.covers(self, hour: Int, quadrant: Quadrant) -> Bool {
+  claim result == (@hours.first <= hour <= @hours.last and @area.has(quadrant))
+
+  @hours.has(hour) and @area.has(quadrant)
+}
+
 pub type Quadrant = north_west | north_east | south_west | south_east
 
 pub table Area       | words: Str                 | is_remainder: Bool {

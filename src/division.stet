@@ -28,14 +28,27 @@ const area_pairs: List<(Area, Area)> = [
   (:south_east, :all_but_south_east),
 ]
 
-// Returns scopes that cover each cell-hour once, by area and then by time.
+// The scopes cover each of the area's quadrants once in each hour of the period, and nothing else.
+pub spec fn divides(scopes: [Scope], area: Area, period: Int) -> Bool {
+  (every scope in scopes { scope.hours.last < period }) and every hour in 0..period {
+    every quadrant: Quadrant {
+      scopes.count(scope => scope.covers(hour, quadrant)) == Int(area.has(quadrant))
+    }
+  }
+}
+
+// The scopes are in order by area and then by time.
 pub fn best_scopes(grid: DistrictGrid, phrases: [Phrase]) -> List<Scope> {
+  claim divides(result, :whole, grid.hours.size)
+
   counts = count_by_quadrant(grid, phrases)
   whole = Tally.of(:whole, counts, phrases)
   price = clause_price * whole.variance(0, whole.hours())
 
   var best = whole.best_timeline(price)
   for (one, other) in area_pairs {
+    invariant divides(best.scopes, :whole, grid.hours.size)
+
     tallies = [Tally.of(one, counts, phrases), Tally.of(other, counts, phrases)]
     if tallies.any(tally => tally.is_empty()) { continue }
     (first, second) = (tallies[0].best_timeline(price), tallies[1].best_timeline(price))
@@ -83,6 +96,8 @@ fn count_by_quadrant(grid: DistrictGrid, phrases: [Phrase]) -> List<List<Counts>
 type Tally { area: Area, phrases: [Phrase], before: List<Counts> }
 
 fn Tally.of(area: Area, counts: [List<Counts>], phrases: [Phrase]) -> Tally {
+  claim result.area == area and result.hours() == counts.size
+
   var running = Counts.zero(phrases)
   var before: List<Counts> = [running]
   for quadrants in counts {
@@ -131,6 +146,8 @@ fn Tally.gist(self, from: Int, to: Int) -> Gist {
 }
 
 fn Tally.best_timeline(self, price: F64) -> Division {
+  claim divides(result.scopes, @area, @hours())
+
   end = @hours()
   step = end.ceil_div(max_steps)
   var best = @cut_at([0, end], @variance(0, end) + price)
@@ -144,6 +161,9 @@ fn Tally.best_timeline(self, price: F64) -> Division {
 
 // `edges` has the hour at which each span begins, and then the end of the period.
 fn Tally.consider(self, edges: [Int], price: F64, edit best: Division) {
+  proved require edges.size >= 2 and edges[0] == 0 and edges[edges.size - 1] == @hours()
+  claim if divides(old best.scopes, @area, @hours()) { divides(best.scopes, @area, @hours()) }
+
   var cost = 0.0
   for i in 1..edges.size { cost += @variance(edges[i - 1], edges[i]) + price }
   if cost >= best.cost { return }
@@ -157,8 +177,13 @@ fn Tally.consider(self, edges: [Int], price: F64, edit best: Division) {
 }
 
 fn Tally.cut_at(self, edges: [Int], cost: F64) -> Division {
+  proved require edges.size >= 2 and edges[0] == 0
+  claim divides(result.scopes, @area, edges[edges.size - 1])
+
   var division = Division { scopes: [], gists: [], cost }
   for i in 1..edges.size {
+    invariant divides(division.scopes, @area, edges[i - 1])
+
     hours = Span { first: u16(edges[i - 1]), last: u16(edges[i] - 1) }
     division.scopes.push(Scope { area: @area, hours })
     division.gists.push(@gist(edges[i - 1], edges[i]))

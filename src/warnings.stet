@@ -11,9 +11,7 @@ pub data Warning {
   is_intermittent: Bool,  // Some of the scope's hours are free of it.
 }
 
-pub fn Warning.covers(self, hour: Int, quadrant: Quadrant) -> Bool {
-  @scope.hours.has(hour) and @scope.area.has(quadrant)
-}
+pub fn Warning.covers(self, hour: Int, quadrant: Quadrant) -> Bool { @scope.covers(hour, quadrant) }
 
 // Wherever and whenever the grid has this hazard, a warning of it covers that place and hour.
 pub spec fn warns_of(warnings: [Warning], grid: DistrictGrid, hazard: Hazard) -> Bool {

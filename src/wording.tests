@@ -53,6 +53,17 @@ test "where the table has no true phrase, nothing is said" {
   expect describe(sketch(["r", "."]), book).text == "Rain at first. Mild."
 }
 
+test "the standard table has a phrase for every element in every cell-hour" (scribble: Scribble) {
+  drawn = scribble.to_grid()
+  said = describe(drawn, rulebook.standard()).statements
+  for hour, samples in drawn.hours {
+    for sample in samples {
+      here = said.filter(statement => statement.scope.covers(hour, sample.quadrant))
+      expect here.map(statement => statement.phrase.when.element) == [:rain, :wind, :temperature]
+    }
+  }
+}
+
 test "the text has every phrase that isn't quiet, and just the hazards that are there" (
   scribble: Scribble,
 ) {
