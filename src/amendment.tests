@@ -53,3 +53,11 @@ test "a hazard that stays within its warning needs no amendment" {
 test "a grid that's just been issued needs no amendment" (scribble: Scribble) {
   expect reasons_between(scribble.to_grid(), scribble.to_grid()) == []
 }
+
+test "a hazard that starts an hour sooner, or spreads to the next quarter, is amended" {
+  (near, gale) = ("ww/ww", "Gw/ww")
+  expect why([near, gale, near], [gale, gale, near]) == ["new gales"]
+  expect why([near, gale, near], [near, gale, gale]) == ["new gales"]
+  expect why([gale], [each("GG/ww", "Gw/Gw", "Gw/wG")]) == ["new gales"]
+  expect why(["GG/ww"], ["GG/Gw"]) == ["new gales"]
+}

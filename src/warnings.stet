@@ -35,17 +35,80 @@ pub spec fn is_warranted(warning: Warning, grid: DistrictGrid) -> Bool {
   }
 }
 
+// The warning is no wider than its hazard, which is there in its first hour and its last, and
+// doesn't fit in a half or a quarter with fewer cells. A wider one would hold back the amendment
+// that's due when the hazard spreads.
+pub spec fn is_tight(warning: Warning, grid: DistrictGrid) -> Bool {
+  Scope { area, hours } = warning.scope
+  hours.last < grid.hours.size
+    and cells_with(warning.hazard, grid.hours[hours.first]) > 0
+    and cells_with(warning.hazard, grid.hours[hours.last]) > 0
+    and is_smallest(area, grid, warning.hazard)
+}
+
+spec fn is_smallest(area: Area, grid: DistrictGrid, hazard: Hazard) -> Bool {
+  not area.is_remainder and every other: Area {
+    if not other.is_remainder and is_within(other, grid, hazard) {
+      cells_in(area, grid) <= cells_in(other, grid)
+    }
+  }
+}
+
+spec fn is_within(area: Area, grid: DistrictGrid, hazard: Hazard) -> Bool {
+  every samples in grid.hours {
+    every sample in samples {
+      if hazard.when.holds(sample.weather) { area.has(sample.quadrant) }
+    }
+  }
+}
+
+spec fn cells_in(area: Area, grid: DistrictGrid) -> Int {
+  grid.hours[0].count(sample => area.has(sample.quadrant))
+}
+
+spec fn cells_with(hazard: Hazard, samples: [Sample]) -> Int {
+  samples.count(sample => hazard.when.holds(sample.weather))
+}
+
+// These two decide whether it's said to be "in places" and "at times".
+pub spec fn is_qualified_rightly(warning: Warning, grid: DistrictGrid) -> Bool {
+  warning.is_patchy
+      == (every samples in grid.hours { 2 * cells_with(warning.hazard, samples) < samples.size })
+    and warning.is_intermittent == (any hour, samples in grid.hours {
+      warning.scope.hours.has(hour) and cells_with(warning.hazard, samples) == 0
+    })
+}
+
 pub fn find_all(grid: DistrictGrid, hazards: [Hazard]) -> List<Warning> {
   claim every hazard in hazards { warns_of(result, grid, hazard) }
   claim every warning in result { hazards.has(warning.hazard) and is_warranted(warning, grid) }
+  claim every warning in result {
+    is_tight(warning, grid) and is_qualified_rightly(warning, grid)
+  }
 
-  hazards.filter_map(hazard => find(grid, hazard))
+  // No hazard is warned of twice, unless the rulebook lists it twice.
+  claim every hazard in hazards {
+    result.count(warning => warning.hazard == hazard) <= hazards.count_of(hazard)
+  }
+
+  var found = List<Warning>()
+  for done, hazard in hazards {
+    invariant every other in hazards {
+      found.count(warning => warning.hazard == other) <= hazards[..done].count_of(other)
+    }
+
+    if find(grid, hazard) is some(warning) { found.push(warning) }
+  }
+
+  found
 }
 
-// The warning runs from the hazard's first hour to its last, in the smallest area that has all of
-// it.
 fn find(grid: DistrictGrid, hazard: Hazard) -> Warning? {
   claim if result is some(warning) { warning.hazard == hazard and is_warranted(warning, grid) }
+  claim if result is some(warning) {
+    is_tight(warning, grid) and is_qualified_rightly(warning, grid)
+  }
+
   claim every hour, samples in grid.hours {
     every sample in samples {
       if hazard.when.holds(sample.weather) {
@@ -68,13 +131,15 @@ fn find(grid: DistrictGrid, hazard: Hazard) -> Warning? {
 }
 
 fn has_hazard(samples: [Sample], hazard: Hazard) -> Bool {
+  claim result == (cells_with(hazard, samples) > 0)
+
   samples.any(sample => hazard.when.holds(sample.weather))
 }
 
 // Of two areas with the same cells, the plainer name wins, so a district of one row has an "east"
 // and no "south-east".
 fn smallest_area(grid: DistrictGrid, hazard: Hazard) -> Area {
-  claim has_all_of(result, grid, hazard)
+  claim is_within(result, grid, hazard) and is_smallest(result, grid, hazard)
 
   candidates = Area.all.filter(area => not area.is_remainder and has_all_of(area, grid, hazard))
   candidates.min_by(area => grid.hours[0].count(sample => area.has(sample.quadrant)))
@@ -82,6 +147,8 @@ fn smallest_area(grid: DistrictGrid, hazard: Hazard) -> Area {
 }
 
 fn has_all_of(area: Area, grid: DistrictGrid, hazard: Hazard) -> Bool {
+  claim result == is_within(area, grid, hazard)
+
   grid.hours.all(samples => {
     samples.all(sample => area.has(sample.quadrant) or not hazard.when.holds(sample.weather))
   })

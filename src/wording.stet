@@ -5,7 +5,7 @@ import ./division
 import ./prose
 import ./rulebook { Phrase, Rulebook }
 import ./statements { Statement, is_first_true, is_gap, statement_for }
-import ./warnings { Warning, is_warranted, warns_of }
+import ./warnings { Warning, is_qualified_rightly, is_tight, is_warranted, warns_of }
 import ./weather { Element }
 
 pub data Wording { text: Text, statements: List<Statement>, warnings: List<Warning> }
@@ -18,6 +18,8 @@ pub spec fn Wording.is_true_of(self, grid: DistrictGrid, book: Rulebook) -> Bool
     and (every warning in @warnings {
       book.hazards.has(warning.hazard)
         and is_warranted(warning, grid)
+        and is_tight(warning, grid)
+        and is_qualified_rightly(warning, grid)
         and @text.contains(warning.hazard.text)
     })
 }
