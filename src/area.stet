@@ -45,3 +45,26 @@ pub fn Area.has(self, quadrant: Quadrant) -> Bool {
     :all_but_south_east => quadrant is not :south_east
   }
 }
+
+// Every area follows from the north and the west, which district_grid.stet ties to the map.
+pub proof fn areas_follow_the_compass(quadrant: Quadrant) {
+  spec is_north = Area.north.has(quadrant)
+  spec is_west = Area.west.has(quadrant)
+  claim every area: Area {
+    area.has(quadrant) == match area {
+      :whole => true
+      :north => is_north
+      :south => not is_north
+      :west => is_west
+      :east => not is_west
+      :north_west => is_north and is_west
+      :north_east => is_north and not is_west
+      :south_west => not is_north and is_west
+      :south_east => not is_north and not is_west
+      :all_but_north_west => not Area.north_west.has(quadrant)
+      :all_but_north_east => not Area.north_east.has(quadrant)
+      :all_but_south_west => not Area.south_west.has(quadrant)
+      :all_but_south_east => not Area.south_east.has(quadrant)
+    }
+  }
+}

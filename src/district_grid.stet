@@ -1,5 +1,5 @@
 // One district's share of a forecast's grid. It's all that wording and amendment look at.
-import ./area { Quadrant }
+import ./area { Area, Quadrant }
 import ./district_map { Cell }
 import ./grid { Frame, Span }
 import ./weather { Weather }
@@ -17,6 +17,10 @@ pub fn DistrictGrid.cut_from(frames: [Frame], cells: [Cell]) -> DistrictGrid {
     samples.size == cells.size and every i, cell in cells {
       samples[i].weather == frames[hour].rows[cell.row][cell.column]
     }
+  }
+
+  claim every samples in result.hours {
+    every i, cell in cells { is_placed_in(samples[i].quadrant, cell, cells) }
   }
 
   quadrants = quadrants_of(cells)
@@ -38,7 +42,15 @@ pub fn DistrictGrid.has_shape_of(self, other: DistrictGrid) -> Bool {
 
 // A district is divided at the mean position of its cells. A cell on a dividing line is in the
 // south or the east.
+spec fn is_placed_in(quadrant: Quadrant, cell: Cell, cells: [Cell]) -> Bool {
+  Area.north.has(quadrant) == (cell.row * cells.size < cells.sum(each => Int(each.row)))
+    and Area.west.has(quadrant) == (cell.column * cells.size < cells.sum(each => Int(each.column)))
+}
+
 fn quadrants_of(cells: [Cell]) -> List<Quadrant> {
+  claim result.size == cells.size
+  claim every i, cell in cells { is_placed_in(result[i], cell, cells) }
+
   row_total = cells.sum(cell => Int(cell.row))
   column_total = cells.sum(cell => Int(cell.column))
   cells.map(cell => {

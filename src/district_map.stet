@@ -29,10 +29,39 @@ pub fn DistrictMap.height(self) -> u16 { u16(@rows.size) }
 pub data Cell { column: u16, row: u16 }
 pub data District { id: DistrictId, name: DistrictName, cells: List<Cell> = [] }
 
+// The district has each cell that the map gives it, once, and no others.
+pub spec fn DistrictMap.agrees_with(self, district: District) -> Bool {
+  every cell: Cell {
+    district.cells.count_of(cell) == Int(@gives(district.id, cell))
+  }
+}
+
+spec fn DistrictMap.gives(self, id: DistrictId, cell: Cell) -> Bool {
+  cell.row < @rows.size
+    and cell.column < @rows[cell.row].size
+    and @rows[cell.row][cell.column] == some(id)
+}
+
 pub fn DistrictMap.list_districts(self) -> List<District> {
+  claim every label in @districts {
+    any district in result { district.id == label.id }
+  }
+
+  claim every j in 0..result.size {
+    every i in 0..j { result[i].id != result[j].id }
+  }
+
+  claim every district in result {
+    @districts.has(Label { id: district.id, name: district.name }) and @agrees_with(district)
+  }
+
   var by_id = Map.of(@districts, label => (label.id, District { id: label.id, name: label.name }))
   for y, row in @rows {
+    invariant @is_listed_up_to(y, 0, by_id)
+
     for x, owner in row {
+      invariant @is_listed_up_to(y, x, by_id)
+
       id = owner else continue
       edit district = by_id.get(id) else panic("every id in a map's rows has a label")
       district.cells.push(Cell { column: u16(x), row: u16(y) })
@@ -40,6 +69,21 @@ pub fn DistrictMap.list_districts(self) -> List<District> {
   }
 
   by_id.values()
+}
+
+// Each district has its cells from the rows above row `y`, and from the first `x` columns of it.
+spec fn DistrictMap.is_listed_up_to(
+  self,
+  y: Int,
+  x: Int,
+  by_id: Map<DistrictId, District>,
+) -> Bool {
+  (every label in @districts { by_id.has(label.id) }) and every id, district in by_id {
+    district.id == id and @districts.has(Label { id, name: district.name }) and every cell: Cell {
+      district.cells.count_of(cell)
+        == Int(@gives(id, cell) and (cell.row < y or (cell.row == y and cell.column < x)))
+    }
+  }
 }
 
 fn is_rectangle(rows: [List<DistrictId?>]) -> Bool {
