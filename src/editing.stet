@@ -25,29 +25,59 @@ pub fn create(edit state: State, id: Str, starts: Moment, hours: [Layers]) -> Fo
 }
 
 pub fn replace_grid(edit state: State, id: Str, hours: [Layers]) {
+  claim if succeeds {
+    every hour, layers in hours {
+      state.frames.row((id, hour)) is some(frame) and frame.matches(layers)
+    }
+  }
+
   shape = error.found(state.forecasts.get(id)).shape
   if hours.size != shape.hours { fail refusal(:wrong_shape) }
   for hour, layers in hours {
+    invariant every at in 0..hour {
+      state.frames.row((id, at)) is some(saved) and saved.matches(hours[at])
+    }
+
     frame = layers.to_frame(shape) catch e { fail refusal(e) }
     state.frames.put((id, hour), frame)
   }
 }
 
 pub fn apply_edits(edit state: State, id: Str, edits: [Edit]) {
+  // Each of the forecast's hours gets the edits, and nothing else is changed.
+  claim if succeeds {
+    state.forecasts.row(id) is some(forecast) and every hour in 0..Int(forecast.shape.hours) {
+      is_hour_edited(old state, state, id, edits, hour)
+    }
+  }
+
+  claim every key: (Text, Int) {
+    key.0 == id or state.frames.row(key) == (old state).frames.row(key)
+  }
+
+  claim identical(state, State { ..old state, frames: state.frames })
+
   shape = error.found(state.forecasts.get(id)).shape
   for wanted in edits {
     wanted.check_inside(shape) catch e { fail refusal(e) }
   }
 
   for hour in 0..Int(shape.hours) {
-    due = edits.filter(wanted => wanted.touches(hour))
-    if due.is_empty() { continue }
-    var frame = state.frames.get((id, hour)) else panic("a forecast has a frame for every hour")
-    for wanted in due {
-      frame.apply(wanted) catch e { fail refusal(e) }
+    invariant every at in 0..hour { is_hour_edited(old state, state, id, edits, at) }
+    invariant every key: (Text, Int) {
+      (key.0 == id and key.1 < hour) or state.frames.row(key) == (old state).frames.row(key)
     }
 
+    if not edits.any(wanted => wanted.touches(hour)) { continue }
+    var frame = state.frames.get((id, hour)) else panic("a forecast has a frame for every hour")
+    frame.apply_all(edits, hour) catch e { fail refusal(e) }
     state.frames.put((id, hour), frame)
+  }
+}
+
+spec fn is_hour_edited(before: State, after: State, id: Str, edits: [Edit], hour: Int) -> Bool {
+  if before.frames.row((id, hour)) is some(earlier) {
+    after.frames.row((id, hour)) is some(frame) and frame.is_edit_of(earlier, edits, hour)
   }
 }
 

@@ -30,7 +30,21 @@ pub Layers is Json
 
 pub type GridError = wrong_shape | outside_grid | out_of_range
 
+// The frame has the layers' values, each in its own cell.
+pub spec fn Frame.matches(self, layers: Layers) -> Bool {
+  @rows.size == layers.rain.size == layers.wind.size == layers.temperature.size
+    and every y, row in @rows {
+      row.size == layers.rain[y].size == layers.wind[y].size == layers.temperature[y].size
+        and every x, cell in row {
+          (cell.rain, cell.wind, cell.temperature)
+            == (layers.rain[y][x], layers.wind[y][x], layers.temperature[y][x])
+        }
+    }
+}
+
 pub fn Layers.to_frame(self, shape: Shape) -> Frame {
+  claim if succeeds { result.matches(self) }
+
   if not (shape.fits(@rain) and shape.fits(@wind) and shape.fits(@temperature)) {
     fail GridError.wrong_shape
   }
@@ -47,6 +61,8 @@ fn Shape.fits<T>(self, rows: [List<T>]) -> Bool {
 }
 
 pub fn Frame.to_layers(self) -> Layers {
+  claim @matches(result)
+
   Layers {
     rain: @rows.map(row => row.map(cell => cell.rain)),
     wind: @rows.map(row => row.map(cell => cell.wind)),
@@ -75,15 +91,105 @@ pub fn Edit.check_inside(self, shape: Shape) {
 
 pub fn Edit.touches(self, hour: Int) -> Bool { @hours?.has(hour) else true }
 
-// The edit has to be inside the frame. If this fails, it may have changed some of the cells.
-pub fn Frame.apply(edit self, wanted: Edit) {
-  rows = wanted.rows else Span.whole(@rows.size)
-  for y in rows.first..=rows.last {
-    edit row = @rows[y]
-    columns = wanted.columns else Span.whole(row.size)
-    for x in columns.first..=columns.last {
-      row[x] = changed(row[x], wanted.element, wanted.change) else fail GridError.out_of_range
+spec fn is_in(span: Span?, index: Int) -> Bool {
+  if span is some(given) { given.first <= index <= given.last } else { true }
+}
+
+// What the edit makes of one value at row `y` and column `x`, in an hour that it touches.
+spec fn Edit.outcome(self, value: Value, element: Element, y: Int, x: Int) -> Value {
+  if not (element == @element and is_in(@rows, y) and is_in(@columns, x)) { return value }
+  match @change {
+    :set(given) => given
+    :add(amount) => value + amount
+  }
+}
+
+// What the edits make of one value, if they're made in order.
+spec fn outcome_of(
+  edits: [Edit],
+  value: Value,
+  element: Element,
+  hour: Int,
+  y: Int,
+  x: Int,
+) -> Value {
+  claim if every wanted in edits { not is_in(wanted.hours, hour) } { result == value }
+
+  last = edits.last() else return value
+  earlier = outcome_of(edits[..edits.size - 1], value, element, hour, y, x)
+  if is_in(last.hours, hour) { last.outcome(earlier, element, y, x) } else { earlier }
+}
+
+// This is `before` with the edits made, each to just its own element, box and hours.
+pub spec fn Frame.is_edit_of(self, before: Frame, edits: [Edit], hour: Int) -> Bool {
+  @has_shape_of(before) and every y, row in before.rows {
+    every x, cell in row {
+      every element: Element {
+        @rows[y][x].value(element) == outcome_of(edits, cell.value(element), element, hour, y, x)
+      }
     }
+  }
+}
+
+spec fn Frame.has_shape_of(self, other: Frame) -> Bool {
+  @rows.size == other.rows.size and every y, row in @rows { row.size == other.rows[y].size }
+}
+
+// The edits have to be inside the frame. If this fails, it may have changed some of the cells.
+pub fn Frame.apply_all(edit self, edits: [Edit], hour: Int) {
+  claim if succeeds { @is_edit_of(old self, edits, hour) }
+
+  for done, wanted in edits {
+    invariant @is_edit_of(old self, edits[..done], hour)
+
+    if wanted.touches(hour) { @apply(wanted) }
+  }
+}
+
+fn Frame.apply(edit self, wanted: Edit) {
+  claim @has_shape_of(old self)
+  claim if succeeds {
+    every y, row in old @rows { is_row_edited(@rows[y], row, wanted, y) }
+  }
+
+  rows = wanted.rows else Span.whole(@rows.size)
+  for y in Int(rows.first)..Int(rows.last) + 1 {
+    invariant @has_shape_of(old self)
+    invariant every at, row in old @rows {
+      if at < y { is_row_edited(@rows[at], row, wanted, at) } else { @rows[at] == row }
+    }
+
+    apply_to_row(edit @rows[y], wanted, y)
+  }
+}
+
+spec fn is_row_edited(row: [Weather], before: [Weather], wanted: Edit, y: Int) -> Bool {
+  row.size == before.size and every x, cell in before {
+    every element: Element {
+      row[x].value(element) == wanted.outcome(cell.value(element), element, y, x)
+    }
+  }
+}
+
+fn apply_to_row(edit row: List<Weather>, wanted: Edit, y: Int) {
+  proved require is_in(wanted.rows, y)
+  claim row.size == old row.size
+  claim if succeeds { is_row_edited(row, old row, wanted, y) }
+
+  columns = wanted.columns else Span.whole(row.size)
+  for x in Int(columns.first)..Int(columns.last) + 1 {
+    invariant row.size == old row.size
+    invariant every at, cell in old row {
+      if at < x {
+        every element: Element {
+          row[at].value(element) == wanted.outcome(cell.value(element), element, y, at)
+        }
+      } else {
+        row[at] == cell
+      }
+    }
+
+    row[x] = changed(row[x], wanted.element, wanted.change) else fail GridError.out_of_range
   }
 }
 

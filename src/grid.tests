@@ -24,6 +24,16 @@ test "an edit changes one element, and only in its box" {
   expect frame.to_layers() == Layers { ..layers(), wind: [[10, 11.5, 12.5], [7, 7, 7]] }
 }
 
+test "a batch is made in order, and each edit only in its own hours" {
+  early = Edit { element: :wind, change: :set(7), hours: Span { first: 0, last: 1 } }
+  batch = [early, Edit { element: :wind, change: :add(1) }]
+  var (second, third) = (layers().to_frame(shape), layers().to_frame(shape))
+  second.apply_all(batch, 1)
+  third.apply_all(batch, 2)
+  expect second.to_layers().wind == [[8, 8, 8], [8, 8, 8]]
+  expect third.to_layers().wind == [[11, 12, 13], [21, 22, 23]]
+}
+
 test "an edit that leaves an element's range is refused, and not clamped" {
   var frame = layers().to_frame(shape)
   change = each(Change.add(-0.1), Change.set(1_000.1), Change.add(Value.units(Int.max_value())))
