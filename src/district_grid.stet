@@ -10,18 +10,18 @@ pub data Sample { quadrant: Quadrant, weather: Weather }
 // Each hour has a sample for each of the district's cells, in their order.
 pub data DistrictGrid { hours: List<List<Sample>> } where 1 <= hours.size <= grid.max_hours
 
-pub fn DistrictGrid.cut_from(frames: [Frame], cells: [Cell]) -> DistrictGrid {
-  // No hour or cell is left out, and each has the forecaster's own values.
-  claim result.hours.size == frames.size
-  claim every hour, samples in result.hours {
-    samples.size == cells.size and every i, cell in cells {
-      samples[i].weather == frames[hour].rows[cell.row][cell.column]
-    }
+// One hour's samples leave out no cell, and each has the forecaster's own values.
+pub spec fn is_cut_from(samples: [Sample], frame: Frame, cells: [Cell]) -> Bool {
+  samples.size == cells.size and every i, cell in cells {
+    frame.rows.get(cell.row) is some(row)
+      and row.get(cell.column) == some(samples[i].weather)
+      and is_placed_in(samples[i].quadrant, cell, cells)
   }
+}
 
-  claim every samples in result.hours {
-    every i, cell in cells { is_placed_in(samples[i].quadrant, cell, cells) }
-  }
+pub fn DistrictGrid.cut_from(frames: [Frame], cells: [Cell]) -> DistrictGrid {
+  claim result.hours.size == frames.size
+  claim every hour, samples in result.hours { is_cut_from(samples, frames[hour], cells) }
 
   quadrants = quadrants_of(cells)
   DistrictGrid {

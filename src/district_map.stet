@@ -29,12 +29,19 @@ pub fn DistrictMap.height(self) -> u16 { u16(@rows.size) }
 pub data Cell { column: u16, row: u16 }
 pub data District { id: DistrictId, name: DistrictName, cells: List<Cell> = [] }
 
-// The district has each cell that the map gives it, once, and no others.
+// The district has each cell that the map gives it, and no others. They're in reading order, which
+// is how a later grid is lined up with the issued one.
 pub spec fn DistrictMap.agrees_with(self, district: District) -> Bool {
-  every cell: Cell {
-    district.cells.count_of(cell) == Int(@gives(district.id, cell))
-  }
+  @districts.has(Label { id: district.id, name: district.name })
+    and (every cell: Cell { district.cells.has(cell) == @gives(district.id, cell) })
+    and is_in_reading_order(district.cells)
 }
+
+spec fn is_in_reading_order(cells: [Cell]) -> Bool {
+  every i in 1..cells.size { cells[i - 1].is_before(cells[i].row, cells[i].column) }
+}
+
+spec fn Cell.is_before(self, y: Int, x: Int) -> Bool { @row < y or (@row == y and @column < x) }
 
 spec fn DistrictMap.gives(self, id: DistrictId, cell: Cell) -> Bool {
   cell.row < @rows.size
@@ -42,18 +49,19 @@ spec fn DistrictMap.gives(self, id: DistrictId, cell: Cell) -> Bool {
     and @rows[cell.row][cell.column] == some(id)
 }
 
+// Each district is listed once, with its own cells.
+pub spec fn DistrictMap.is_listed_as(self, listed: [District]) -> Bool {
+  (every label in @districts {
+    any district in listed { district.id == label.id }
+  })
+    and (every j in 0..listed.size {
+      every i in 0..j { listed[i].id != listed[j].id }
+    })
+    and every district in listed { @agrees_with(district) }
+}
+
 pub fn DistrictMap.list_districts(self) -> List<District> {
-  claim every label in @districts {
-    any district in result { district.id == label.id }
-  }
-
-  claim every j in 0..result.size {
-    every i in 0..j { result[i].id != result[j].id }
-  }
-
-  claim every district in result {
-    @districts.has(Label { id: district.id, name: district.name }) and @agrees_with(district)
-  }
+  claim @is_listed_as(result)
 
   var by_id = Map.of(@districts, label => (label.id, District { id: label.id, name: label.name }))
   for y, row in @rows {
@@ -79,10 +87,12 @@ spec fn DistrictMap.is_listed_up_to(
   by_id: Map<DistrictId, District>,
 ) -> Bool {
   (every label in @districts { by_id.has(label.id) }) and every id, district in by_id {
-    district.id == id and @districts.has(Label { id, name: district.name }) and every cell: Cell {
-      district.cells.count_of(cell)
-        == Int(@gives(id, cell) and (cell.row < y or (cell.row == y and cell.column < x)))
-    }
+    district.id == id
+      and @districts.has(Label { id, name: district.name })
+      and is_in_reading_order(district.cells)
+      and every cell: Cell {
+        district.cells.has(cell) == (@gives(id, cell) and cell.is_before(y, x))
+      }
   }
 }
 

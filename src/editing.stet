@@ -91,7 +91,19 @@ pub fn discard(edit state: State, id: Str) {
   for hour in 0..Int(shape.hours) { state.frames.remove((id, hour)) }
 }
 
-pub fn frames(state: State, id: Str) -> List<Frame> { state.frames.all().under(id).values() }
+pub fn frames(state: State, id: Str) -> List<Frame> {
+  claim succeeds == (state.forecasts.row(id) is not none)
+  claim if succeeds {
+    state.forecasts.row(id) is some(forecast)
+      and result.size == forecast.shape.hours
+      and every hour, frame in result { state.frames.row((id, hour)) == some(frame) }
+  }
+
+  shape = error.found(state.forecasts.get(id)).shape
+  List.filled_by(shape.hours, hour => {
+    state.frames.get((id, hour)) else panic("a forecast has a frame for every hour")
+  })
+}
 
 fn refusal(problem: GridError) -> error.Error {
   match problem {

@@ -3,7 +3,7 @@
 import error
 import server/saved_state { Tx }
 import ./amendment { Reason, is_due }
-import ./district_grid { DistrictGrid }
+import ./district_grid { DistrictGrid, is_cut_from }
 import ./district_map { District, DistrictId }
 import ./editing
 import ./rulebook { Rulebook }
@@ -20,10 +20,70 @@ pub data Draft {
 }
 
 pub fn drafts(state: State, id: Str) -> List<Draft> {
+  claim succeeds == (state.forecasts.row(id) is not none)
+
+  // Every district of the forecast's map is looked at, and no other has a draft.
+  claim if succeeds {
+    state.map_of(id) is some(map)
+      and (every label in map.districts { is_drafted_rightly(result, state, id, label.id) })
+      and every draft in result {
+        any label in map.districts { label.id == draft.district }
+      }
+  }
+
   (districts, frames, book) = (districts_of(state, id), editing.frames(state, id), state.rulebook())
-  districts.filter_map(district => {
-    draft_for(state, id, district.id, DistrictGrid.cut_from(frames, district.cells), book)
-  })
+  var found = List<Draft>()
+  for done, district in districts {
+    invariant every draft in found {
+      any at in 0..done { districts[at].id == draft.district }
+    }
+
+    invariant every at in 0..done { is_drafted_rightly(found, state, id, districts[at].id) }
+
+    grid = DistrictGrid.cut_from(frames, district.cells)
+    prove is_present_grid(grid, state, id, district.id)
+    if draft_for(state, id, district.id, grid, book) is some(draft) { found.push(draft) }
+    prove has_just_its_draft(found, state, id, district.id, grid)
+  }
+
+  found
+}
+
+// The grid has the district's own cells, on the forecast's own map, as they're stored now.
+spec fn is_present_grid(grid: DistrictGrid, state: State, id: Str, district: Str) -> Bool {
+  state.forecasts.row(id) is some(forecast)
+    and state.map_of(id) is some(map)
+    and grid.hours.size == forecast.shape.hours
+    and any own: District {
+      own.id == district and map.agrees_with(own) and every hour, samples in grid.hours {
+        state.frames.row((id, hour)) is some(frame) and is_cut_from(samples, frame, own.cells)
+      }
+    }
+}
+
+spec fn is_drafted_rightly(found: [Draft], state: State, id: Str, district: Str) -> Bool {
+  any grid: DistrictGrid {
+    is_present_grid(grid, state, id, district)
+      and has_just_its_draft(found, state, id, district, grid)
+  }
+}
+
+// The district has one draft if it needs one, and otherwise none.
+spec fn has_just_its_draft(
+  found: [Draft],
+  state: State,
+  id: Str,
+  district: Str,
+  grid: DistrictGrid,
+) -> Bool {
+  found.count(draft => draft.district == district)
+      == Int(needs_draft(state, id, district, grid, state.present_rulebook()))
+    and every draft in found {
+      if draft.district == district {
+        draft.number == state.issued_count(id, district) + 1
+          and draft.wording.is_true_of(grid, state.present_rulebook())
+      }
+    }
 }
 
 // A district is compared with its own last bulletin, so amending a neighbor doesn't forgive its
@@ -35,9 +95,10 @@ spec fn needs_draft(
   grid: DistrictGrid,
   book: Rulebook,
 ) -> Bool {
-  last = state.bulletins.count_in(:under((id, district)))
+  last = state.issued_count(id, district)
   last == 0
-    or (state.bulletins.row((id, district, last)) is some(bulletin)
+    or (1 <= last <= Int.max_value()
+      and state.bulletins.row((id, district, last)) is some(bulletin)
       and state.issued_grids.row((id, district, last)) is some(issued)
       and issued.has_shape_of(grid)
       and is_due(issued, bulletin.wording.warnings, grid, book))
@@ -45,7 +106,11 @@ spec fn needs_draft(
 
 fn draft_for(state: State, id: Str, district: Str, grid: DistrictGrid, book: Rulebook) -> Draft? {
   claim (result is not none) == needs_draft(state, id, district, grid, book)
-  claim if result is some(draft) { draft.wording.is_true_of(grid, book) }
+  claim if result is some(draft) {
+    draft.district == district
+      and draft.number == state.issued_count(id, district) + 1
+      and draft.wording.is_true_of(grid, book)
+  }
 
   last = state.last_number(id, district)
   if last == 0 {
@@ -116,6 +181,9 @@ fn stale() -> error.Error {
 }
 
 pub fn districts_of(state: State, id: Str) -> List<District> {
+  claim succeeds == (state.forecasts.row(id) is not none)
+  claim if succeeds { state.map_of(id) is some(map) and map.is_listed_as(result) }
+
   forecast = error.found(state.forecasts.get(id))
   state.maps.read(forecast.map_version, map => map.list_districts())
     else panic("maps are never removed")

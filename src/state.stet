@@ -58,12 +58,28 @@ pub const database = saved_state.Database<State>.new()
 // This is 0, which no map has, until the first is saved.
 pub fn State.map_version(self) -> Int { @maps.size() }
 
+pub spec fn State.map_of(self, id: Str) -> DistrictMap? {
+  @maps.row((try @forecasts.row(id)).map_version)
+}
+
+pub spec fn State.present_rulebook(self) -> Rulebook {
+  @rulebooks.row(@rulebooks.size()) else rulebook.standard()
+}
+
 pub fn State.rulebook(self) -> Rulebook {
+  claim result == @present_rulebook()
+
   @rulebooks.get(@rulebooks.size()) else rulebook.standard()
+}
+
+pub spec fn State.issued_count(self, id: Str, district: Str) -> Int {
+  @bulletins.count_in(:under((id, district)))
 }
 
 // This is 0 until the district has been issued.
 pub fn State.last_number(self, id: Str, district: Str) -> Int {
+  claim result == @issued_count(id, district)
+
   @bulletins.count_under((id, district))
 }
 

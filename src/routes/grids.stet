@@ -1,5 +1,4 @@
 // The routes by which forecasters create forecasts and edit their grids.
-import error
 import json { Json }
 import server/http { Created, Reply, Request, Response }
 import server/verbs { Verbs }
@@ -57,7 +56,6 @@ data WholeGrid is Json { hours: Hours }
 
 fn show_grid(_: Forecaster, request: Request, id: Str) -> WholeGrid {
   database.read(request, state => {
-    _ = error.found(state.forecasts.get(id))
     WholeGrid { hours: editing.frames(state, id).map(frame => frame.to_layers()) }
   })
 }
