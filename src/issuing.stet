@@ -7,7 +7,7 @@ import ./district_grid { DistrictGrid, is_cut_from }
 import ./district_map { District, DistrictId }
 import ./editing
 import ./rulebook { Rulebook }
-import ./state { Bulletin, State }
+import ./state { Bulletin, BulletinKey, State }
 import ./wording { Wording }
 
 // Draft 1 is a district's first text, and has no reasons. The later ones are amendments.
@@ -109,6 +109,7 @@ fn draft_for(state: State, id: Str, district: Str, grid: DistrictGrid, book: Rul
   claim if result is some(draft) {
     draft.district == district
       and draft.number == state.issued_count(id, district) + 1
+      and draft.wording == wording.describe(grid, book)
       and draft.wording.is_true_of(grid, book)
   }
 
@@ -133,15 +134,62 @@ fn draft_for(state: State, id: Str, district: Str, grid: DistrictGrid, book: Rul
 // What a senior read in the preview, and wants published.
 pub data Approval { district: DistrictId, number: Int, text: Text }
 
+// The bulletin under this key took its district's next number, was due, and is true of the grid
+// that's saved with it, which is the present one.
+pub spec fn is_issued_rightly(before: State, after: State, key: BulletinKey) -> Bool {
+  (id, district, number) = key
+  after.bulletins.row(key) is some(bulletin)
+    and after.issued_grids.row(key) is some(grid)
+    and number == before.issued_count(id, district) + 1
+    and is_present_grid(grid, before, id, district)
+    and needs_draft(before, id, district, grid, before.present_rulebook())
+    and bulletin.wording.is_true_of(grid, before.present_rulebook())
+}
+
 // If this fails, it may have issued some of them, which the store then discards.
 pub fn issue_all(edit state: State, tx: Tx, id: Str, approvals: [Approval]) {
+  // Each approved text is issued word for word, and nothing else is.
+  claim if succeeds {
+    every approval in approvals { is_published(old state, state, id, approval) }
+  }
+
+  claim if succeeds { adds_only(old state, state, id, approvals) }
+
   (districts, frames, book) = (districts_of(state, id), editing.frames(state, id), state.rulebook())
-  for approval in approvals {
+  for done, approval in approvals {
+    invariant adds_only(old state, state, id, approvals[..done])
+    invariant every at in 0..done { is_published(old state, state, id, approvals[at]) }
+
     district = districts.first_where(district => district.id == approval.district)
       else fail error.bad_request("the forecast has no such district", "unknown_district")
+    if approvals[..done].any(earlier => earlier.district == district.id) { fail stale() }
     grid = DistrictGrid.cut_from(frames, district.cells)
+    prove is_present_grid(grid, old state, id, district.id)
+    prove needs_draft(state, id, district.id, grid, book)
+      == needs_draft(old state, id, district.id, grid, book)
     issue(edit state, tx, id, approval, district.name, grid, book)
+    prove is_published(old state, state, id, approval)
   }
+}
+
+spec fn is_published(before: State, after: State, id: Str, approval: Approval) -> Bool {
+  key = (id, approval.district, approval.number)
+  is_issued_rightly(before, after, key)
+    and after.bulletins.row(key)?.wording.text == some(approval.text)
+}
+
+// Nothing has changed but for the approved bulletins and their grids.
+spec fn adds_only(before: State, after: State, id: Str, approvals: [Approval]) -> Bool {
+  identical(after, State { ..before, bulletins: after.bulletins, issued_grids: after.issued_grids })
+    and (every key: BulletinKey {
+      (any approval in approvals { key == (id, approval.district, approval.number) })
+        or (after.bulletins.row(key) == before.bulletins.row(key)
+          and after.issued_grids.row(key) == before.issued_grids.row(key))
+    })
+    and every district: Text {
+      (any approval in approvals { approval.district == district })
+        or after.issued_count(id, district) == before.issued_count(id, district)
+    }
 }
 
 fn issue(
@@ -153,6 +201,12 @@ fn issue(
   take grid: DistrictGrid,
   book: Rulebook,
 ) {
+  // An approval is accepted just when it matches a draft that's due.
+  claim succeeds
+    == (needs_draft(old state, id, approval.district, old grid, book)
+      and approval.number == (old state).issued_count(id, approval.district) + 1
+      and approval.text == wording.describe(old grid, book).text)
+
   // What's saved is the approved text, and its wording is true of the grid that's saved with it.
   claim if succeeds {
     state.bulletins.row((id, approval.district, approval.number)) is some(bulletin)
@@ -161,6 +215,8 @@ fn issue(
       and bulletin.wording.text == approval.text
       and bulletin.wording.is_true_of(issued, book)
   }
+
+  claim adds_only(old state, state, id, [approval])
 
   draft = draft_for(state, id, approval.district, grid, book) else fail stale()
   if draft.number != approval.number or draft.wording.text != approval.text { fail stale() }

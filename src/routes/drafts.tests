@@ -120,3 +120,15 @@ test "a hazard that's drawn while a senior issues is never lost" with scenarios 
     expect next.text_at("drafts.0.text").starts_with("Warning: gales.")
   })
 }
+
+test "a batch that names a district twice issues nothing" with scenarios {
+  with_office(office => {
+    first = office.preview().json_at("drafts.0")
+    for again in [first, first.replace(`"number":1`, `"number":2`)] {
+      twice = "\{\"drafts\":[{first},{again}]}"
+      expect office.senior.post("{office.today}/issue", twice).text_at("error") == "stale_draft"
+    }
+
+    expect drafted(office) == ["hills", "coast"]
+  })
+}
