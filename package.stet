@@ -8,3 +8,4 @@ limits src/main.stet
   may edit ($DATA or data) including $MORE_DATA
   only src/routes/drafts may use src/issuing.issue_all
   only src/routes/accounts, src/routes/bulletins may use http.Anyone.admit
+  nobody may use saved_state.Tx.skip_proof

@@ -6,6 +6,7 @@ import ./amendment { Reason }
 import ./district_grid { DistrictGrid }
 import ./district_map { DistrictMap }
 import ./grid { Frame, Shape, Span }
+import ./issuing { is_issued_rightly }
 import ./rulebook { Rulebook }
 import ./wording { Wording }
 
@@ -97,6 +98,21 @@ pub State is saved_state.Stored {
     admin_sets_rules = rulebooks.all_changes(before.rulebooks, (_, _, _) => is_admin)
     tx.guard_rule("only an admin sets the rulebook", admin_sets_rules)
 
+    // The present map and rulebook are found by counting.
+    versions_are_in_order = maps.all_changes(
+      before.maps,
+      (version, earlier, _) => earlier is none and version == before.maps.size() + 1,
+    )
+      and rulebooks.all_changes(
+        before.rulebooks,
+        (version, earlier, _) => earlier is none and version == before.rulebooks.size() + 1,
+      )
+    kept_versions_are_in_order = tx.keeps_rule(
+      "a map or a rulebook takes the next version, and is kept",
+      versions_are_in_order,
+    )
+    proved require kept_versions_are_in_order
+
     forecasts_are_fixed = forecasts.all_changes(
       before.forecasts,
       (_, earlier, later) => earlier is none or later is none,
@@ -113,6 +129,14 @@ pub State is saved_state.Stored {
     kept_has_grid = tx.keeps_rule("a bulletin is saved with its grid", has_grid)
     proved require kept_has_grid
 
+    takes_next_number = bulletins.all_changes(before.bulletins, ((id, district, number), _, _) => {
+      number == before.last_number(id, district) + 1
+    })
+
+    kept_takes_next_number =
+      tx.keeps_rule("a bulletin takes its district's next number", takes_next_number)
+    proved require kept_takes_next_number
+
     issues_are_kept = bulletins.all_old_rows(before.bulletins, _ => false)
       and issued_grids.all_old_rows(before.issued_grids, _ => false)
       and forecasts.all_changes(
@@ -122,5 +146,13 @@ pub State is saved_state.Stored {
     kept_issues_are_kept =
       tx.keeps_rule("what has been issued is never changed or removed", issues_are_kept)
     proved require kept_issues_are_kept
+
+    // Rules 1 to 4 of NOTES.md, for every route. It would be slow to word each grid again here, so
+    // this is proved and not run.
+    if not tx.skips_proof {
+      proved require every key: BulletinKey {
+        bulletins.row(key) == before.bulletins.row(key) or is_issued_rightly(before, after, key)
+      }
+    }
   }
 }

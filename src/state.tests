@@ -27,6 +27,7 @@ fn issue(edit state: State, number: Int) {
 fn is_allowed(role: Role, make_edit: fn(edit State)) -> Bool {
   var before = State {}
   before.maps.insert(1, one_cell_map())
+  before.rulebooks.insert(1, rulebook.standard())
   shape = Shape { width: 1, height: 1, hours: 1 }
   before.forecasts.insert("today", Forecast { starts: Moment.epoch(), shape, map_version: 1 })
   before.forecasts.insert("issued", Forecast { starts: Moment.epoch() + 1h, shape, map_version: 1 })
@@ -51,8 +52,19 @@ test "a forecast's period and map never change" {
 }
 
 test "only an admin sets the rulebook" {
-  expect is_allowed(:admin, state => state.rulebooks.insert(1, rulebook.standard()))
-  expect not is_allowed(:senior, state => state.rulebooks.insert(1, rulebook.standard()))
+  expect is_allowed(:admin, state => state.rulebooks.insert(2, rulebook.standard()))
+  expect not is_allowed(:senior, state => state.rulebooks.insert(2, rulebook.standard()))
+}
+
+test "a map or a rulebook takes the next version, and is kept" {
+  expect not is_allowed(:admin, state => state.maps.insert(3, one_cell_map()))
+  expect not is_allowed(:admin, state => state.rulebooks.insert(3, rulebook.standard()))
+  expect not is_allowed(:admin, state => state.rulebooks.remove(1))
+}
+
+test "a bulletin takes its district's next number" {
+  expect not is_allowed(:senior, state => issue(edit state, each(0, 3)))
+  expect not is_allowed(:senior, state => for number in [2, 3] { issue(edit state, number) })
 }
 
 test "only a senior forecaster issues" {
