@@ -9,7 +9,7 @@ import ../amendment { Reason }
 import ../area { Quadrant }
 import ../district_map { District, Label }
 import ../issuing
-import ../state { database, State }
+import ../state { database, Bulletin, State }
 import ../weather { Value }
 import ./views { Paging, StatementView, WarningView }
 
@@ -44,24 +44,10 @@ data PublicForecast {
 
 data InForce is Json { forecasts: List<PublicForecast> }
 
-// Lists the district's last bulletin for each period that hasn't ended, earliest first.
 fn show_in_force(_: Anyone, request: Request, district: Str) -> InForce {
   now = Clock.now()
   database.read(request, state => {
-    running = state.forecasts.all_by(it => it.ends).after(now).to_list()
-    forecasts = running.filter_map(((id, forecast)) => {
-      number = state.last_number(id, district)
-      bulletin = try state.bulletins.get((id, district, number))
-      PublicForecast {
-        district_name: bulletin.district_name,
-        starts: forecast.starts,
-        ends: forecast.ends(),
-        number,
-        issued_at: bulletin.issued_at,
-        text: bulletin.wording.text,
-        warnings: views.warnings(bulletin.wording, forecast),
-      }
-    })
+    forecasts = in_force(state, district, now)
 
     // A district that a new map has dropped is still shown while it has text in force.
     if forecasts.is_empty() and not labels(state).any(label => label.id == district) {
@@ -70,6 +56,80 @@ fn show_in_force(_: Anyone, request: Request, district: Str) -> InForce {
 
     InForce { forecasts }
   })
+}
+
+// Lists the district's last bulletin for each period that hasn't ended, earliest first.
+fn in_force(state: State, district: Str, now: Moment) -> List<PublicForecast> {
+  claim every shown in result {
+    any id: Text { shows_last_bulletin(shown, state, id, district, now) }
+  }
+
+  // None is held back.
+  claim every id: Text {
+    if state.forecasts.row(id) is some(forecast)
+        and now < forecast.ends()
+        and last_bulletin(state, id, district) is not none {
+      any shown in result { shows_last_bulletin(shown, state, id, district, now) }
+    }
+  }
+
+  running = state.forecasts.all_by(it => it.ends).after(now).to_list()
+  prove every id: Text {
+    if state.forecasts.row(id) is some(forecast) and now < forecast.ends() {
+      running.has((id, forecast))
+    }
+  }
+
+  var found = List<PublicForecast>()
+  for done, (id, forecast) in running {
+    invariant every shown in found {
+      any other: Text { shows_last_bulletin(shown, state, other, district, now) }
+    }
+
+    invariant every at in 0..done {
+      last_bulletin(state, running[at].0, district) is none or any shown in found {
+        shows_last_bulletin(shown, state, running[at].0, district, now)
+      }
+    }
+
+    number = state.last_number(id, district)
+    bulletin = state.bulletins.get((id, district, number)) else continue
+    found.push(PublicForecast {
+      district_name: bulletin.district_name,
+      starts: forecast.starts,
+      ends: forecast.ends(),
+      number,
+      issued_at: bulletin.issued_at,
+      text: bulletin.wording.text,
+      warnings: views.warnings(bulletin.wording, forecast),
+    })
+
+    prove shows_last_bulletin(found[found.size - 1], state, id, district, now)
+  }
+
+  found
+}
+
+spec fn shows_last_bulletin(
+  shown: PublicForecast,
+  state: State,
+  id: Str,
+  district: Str,
+  now: Moment,
+) -> Bool {
+  state.forecasts.row(id) is some(forecast)
+    and last_bulletin(state, id, district) is some(bulletin)
+    and (shown.starts, shown.ends) == (forecast.starts, forecast.ends())
+    and now < shown.ends
+    and shown.number == state.issued_count(id, district)
+    and shown.text == bulletin.wording.text
+    and views.shows_warnings(shown.warnings, bulletin.wording, forecast)
+}
+
+// `State.rules` numbers a district's bulletins from 1 with no gaps, so the last has their count.
+spec fn last_bulletin(state: State, id: Str, district: Str) -> Bulletin? {
+  last = state.issued_count(id, district)
+  if 0 <= last <= Int.max_value() { state.bulletins.row((id, district, last)) } else { none }
 }
 
 data BulletinView {

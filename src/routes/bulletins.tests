@@ -1,6 +1,6 @@
 import server/scenarios { anonymous, move_clock }
 import ../grid { Edit, Span }
-import ../scenes { coast, with_office }
+import ../scenes { Office, coast, post_forecast, with_office }
 
 fn public_text() -> Text {
   anonymous().get("/districts/coast").text_at("forecasts.0.text")
@@ -57,5 +57,21 @@ test "each bulletin keeps its reasons and the grid that it was issued on" with s
     expect second.json_at("hours.5.wind") == "[70.0,70.0,70.0,70.0]"
     expect second.json_at("cells.1") == `{"column":3,"row":0,"quadrant":"north_east"}`
     expect office.forecaster.get("{path}/3/grid").status() == 404
+  })
+}
+
+test "each period shows its own last bulletin, earliest first" with scenarios {
+  with_office(office => {
+    id = post_forecast(office.forecaster, "2027-03-01T10:00:00Z", 2).text_at("id")
+    morning = Office { ..office, today: "/forecasts/{id}" }
+    office.issue_all()
+    morning.issue_all()
+    morning.change(coast, :rain, :set(5))
+    morning.issue_all()
+
+    shown = anonymous().get("/districts/coast")
+    expect [0, 1].map(
+      i => (shown.int_at("forecasts.{i}.number"), shown.text_at("forecasts.{i}.text"))
+    ) == [(2, "Heavy rain. Light winds. Mild."), (1, "Dry. Light winds. Mild.")]
   })
 }

@@ -39,7 +39,19 @@ pub fn statements(worded: Wording, forecast: Forecast) -> List<StatementView> {
   })
 }
 
+// Each warning is shown in its own area, from the start of its first hour to the end of its last.
+pub spec fn shows_warnings(shown: [WarningView], worded: Wording, forecast: Forecast) -> Bool {
+  shown.size == worded.warnings.size and every i, warning in worded.warnings {
+    shown[i].text == warning.hazard.text
+      and shown[i].area == warning.scope.area
+      and shown[i].from == forecast.starts + 1h * Int(warning.scope.hours.first)
+      and shown[i].until == forecast.starts + 1h * (Int(warning.scope.hours.last) + 1)
+  }
+}
+
 pub fn warnings(worded: Wording, forecast: Forecast) -> List<WarningView> {
+  claim shows_warnings(result, worded, forecast)
+
   worded.warnings.map(warning => {
     (from, until) = forecast.times_of(warning.scope.hours)
     hazard = warning.hazard
