@@ -1,5 +1,6 @@
 // Putting statements and warnings into English. `period` is always the forecast's length in hours.
 import unicode
+import ./area { Scope }
 import ./grid { Span }
 import ./statements { Statement }
 import ./warnings { Warning }
@@ -19,8 +20,40 @@ fn Timing.of(span: Span, period: Int) -> Timing {
   if span.last == period - 1 { :later } else { :for_a_time }
 }
 
+// A warning names its hazard, its place and its time, as NOTES.md puts them.
+pub spec fn warning_in_words(warning: Warning, period: Int) -> [u8] {
+  Scope { area, hours } = warning.scope
+  size = hours.last - hours.first + 1
+  place = if area is not :whole {
+    " ".bytes + area.words.bytes
+  } else if warning.is_patchy {
+    " in places".bytes
+  } else {
+    "".bytes
+  }
+
+  time = if 3 * size > 2 * period {
+    if warning.is_intermittent {
+      " at times"
+    } else if size == period {
+      ""
+    } else {
+      " for most of the period"
+    }
+  } else if hours.first == 0 {
+    " at first"
+  } else if hours.last == period - 1 {
+    " later"
+  } else {
+    " for a time"
+  }
+
+  "Warning: ".bytes + warning.hazard.text.bytes + place + time.bytes + ".".bytes
+}
+
 pub fn warning_sentence(warning: Warning, period: Int) -> Text {
   claim result.contains(warning.hazard.text)
+  claim result.bytes == warning_in_words(warning, period)
 
   timing = Timing.of(warning.scope.hours, period)
   area = warning.scope.area

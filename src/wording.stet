@@ -21,6 +21,7 @@ pub spec fn Wording.is_true_of(self, grid: DistrictGrid, book: Rulebook) -> Bool
         and is_tight(warning, grid)
         and is_qualified_rightly(warning, grid)
         and @text.contains(warning.hazard.text)
+        and @text.bytes.contains(prose.warning_in_words(warning, grid.hours.size))
     })
 }
 
@@ -108,6 +109,9 @@ fn summarize(grid: DistrictGrid, book: Rulebook, element: Element) -> List<State
 // Warnings come first, and then a sentence for each element.
 fn compose(said: [Statement], found: [Warning], period: Int) -> Text {
   claim every warning in found { result.contains(warning.hazard.text) }
+  claim every warning in found {
+    result.bytes.contains(prose.warning_in_words(warning, period))
+  }
 
   var sentences = found.map(warning => prose.warning_sentence(warning, period))
   for of_element in said.chunks_by(statement => statement.phrase.when.element) {
