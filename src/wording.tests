@@ -1,3 +1,4 @@
+import ./reader
 import ./sketches { Scribble, sketch }
 
 fn text_of(hours: [Str]) -> Text { describe(sketch(hours), rulebook.standard()).text }
@@ -80,4 +81,44 @@ test "the text has every phrase that isn't quiet, and just the hazards that are 
 
   // The standard table has no gaps, so each element has its sentence.
   expect worded.text.count(".") == worded.warnings.size + 3
+}
+
+// What a drawn rulebook does with one of the standard phrases.
+type Tweak = keep | drop | flip_quiet | add_change_text | cover(rulebook.Coverage)
+
+fn tweaked(tweaks: [Tweak]) -> Rulebook {
+  book = rulebook.standard()
+  var phrases = List<Phrase>()
+  for i, phrase in book.phrases {
+    is_elements_first = not phrases.any(other => other.when.element == phrase.when.element)
+    phrases.push(match if tweaks.is_empty() { Tweak.keep } else { tweaks[i % tweaks.size] } {
+      :drop if not is_elements_first => continue
+      :keep | :drop => phrase
+      :flip_quiet => Phrase { ..phrase, is_quiet: not phrase.is_quiet }
+      :add_change_text => Phrase { ..phrase, change_text: "turning {phrase.text}" }
+      :cover(coverage) => Phrase { ..phrase, coverage }
+    })
+  }
+
+  Rulebook { ..book, phrases }
+}
+
+test "the text reads back as its statements and warnings, and nothing else" (
+  scribble: Scribble,
+  tweaks: List<Tweak>,
+) {
+  drawn = scribble.to_grid()
+  for book in [rulebook.standard(), tweaked(tweaks)] {
+    reader.check_text(describe(drawn, book), drawn.hours.size)
+  }
+}
+
+test "a week's text reads back too" {
+  week = [("rr/..", 20), ("../..", 125), ("G./RR", 3), ("../hh", 20)]
+  drawn = sketch(week.flat_map(((hour, count)) => List.filled(count, hour)))
+  worded = describe(drawn, rulebook.standard())
+  reader.check_text(worded, 168)
+  expect worded.text.starts_with(
+    "Warning: gales in the north-west for a time. Rain in the north at first, then clearing."
+  )
 }
