@@ -1,0 +1,139 @@
+// A plain model of who should have a draft, written from README.md and NOTES.md. It has to stay
+// apart from the code that it checks, so it only borrows that code's types. Its map is the one in
+// scenes.tests.
+import ./grid { Edit, Layers, Span }
+import ./rulebook { Condition, Hazard, Rulebook, Threshold }
+import ./weather { Element, Value }
+
+// One value of the grid.
+pub data Point { element: Element, hour: Int, y: Int, x: Int, value: Value }
+
+// In a district of 2 by 2 cells, a warning's area is the smallest box around its hazard.
+pub data Alert { hazard: Hazard, hours: Span, rows: Span, columns: Span }
+
+pub data Issue { points: List<Point>, alerts: List<Alert>, text: Text }
+pub data Region { id: Text, columns: Span, issues: List<Issue> = [] }
+pub data Model { points: List<Point>, book: Rulebook, regions: List<Region> }
+
+pub fn points_of(hours: [Layers]) -> List<Point> {
+  var points = List<Point>()
+  for hour, layers in hours {
+    for y, row in layers.rain {
+      for x in 0..row.size {
+        points.push(Point { element: :rain, hour, y, x, value: layers.rain[y][x] })
+        points.push(Point { element: :wind, hour, y, x, value: layers.wind[y][x] })
+        points.push(Point { element: :temperature, hour, y, x, value: layers.temperature[y][x] })
+      }
+    }
+  }
+
+  points
+}
+
+fn is_in(span: Span?, index: Int) -> Bool {
+  if span is some(given) { given.first <= index <= given.last } else { true }
+}
+
+// Returns false, and changes nothing, if an edit takes a value out of its range.
+pub fn Model.apply(edit self, edits: [Edit]) -> Bool {
+  var points = copy @points
+  for wanted in edits {
+    for edit point in points {
+      if point.element != wanted.element or not is_in(wanted.hours, point.hour) { continue }
+      if not is_in(wanted.rows, point.y) or not is_in(wanted.columns, point.x) { continue }
+      point.value = match wanted.change {
+        :set(value) => value
+        :add(amount) => point.value + amount
+      }
+
+      is_in_range = match point.element {
+        :rain => 0 <= point.value <= 1_000
+        :wind => 0 <= point.value <= 600
+        :temperature => -100 <= point.value <= 100
+      }
+
+      if not is_in_range { return false }
+    }
+  }
+
+  @points = points
+  true
+}
+
+fn Model.points_in(self, region: Region) -> List<Point> {
+  @points.filter(point => is_in(region.columns, point.x))
+}
+
+fn Point.meets(self, when: Condition) -> Bool {
+  @element == when.element
+    and (if when.at_least is some(low) { @value >= low } else { true })
+    and (if when.below is some(high) { @value < high } else { true })
+}
+
+fn span_around(indexes: [Int]) -> Span? {
+  Span { first: u16(try indexes.min()), last: u16(try indexes.max()) }
+}
+
+pub fn Model.issue(edit self, at: Int, text: Str) {
+  points = @points_in(@regions[at])
+  alerts = @book.hazards.filter_map(hazard => {
+    hit = points.filter(point => point.meets(hazard.when))
+    Alert {
+      hazard,
+      hours: try span_around(hit.map(point => point.hour)),
+      rows: try span_around(hit.map(point => point.y)),
+      columns: try span_around(hit.map(point => point.x)),
+    }
+  })
+
+  @regions[at].issues.push(Issue { points, alerts, text })
+}
+
+fn Alert.warns_of(self, point: Point) -> Bool {
+  point.meets(@hazard.when)
+    and is_in(@hours, point.hour)
+    and is_in(@rows, point.y)
+    and is_in(@columns, point.x)
+}
+
+// Returns the reasons for the region's draft, or none if it has no draft. A first draft needs none.
+pub fn Model.draft_reasons(self, region: Region) -> List<Text>? {
+  last = region.issues.last() else return some([])
+  now = @points_in(region)
+  var reasons = List<Text>()
+  for hazard in @book.hazards {
+    is_unwarned = now.any(point => {
+      point.meets(hazard.when)
+        and not last.alerts.any(alert => alert.hazard == hazard and alert.warns_of(point))
+    })
+
+    if is_unwarned { reasons.push("hazard_not_warned {hazard.text}") }
+  }
+
+  for alert in last.alerts {
+    if not now.any(point => alert.warns_of(point)) {
+      reasons.push("hazard_gone {alert.hazard.text}")
+    }
+  }
+
+  for threshold in @book.thresholds {
+    if is_crossed(threshold, last.points, now) {
+      reasons.push("threshold_crossed {threshold.element.name}")
+    }
+  }
+
+  if reasons.is_empty() { none } else { reasons }
+}
+
+fn is_crossed(threshold: Threshold, issued: [Point], now: [Point]) -> Bool {
+  var changed_by_hour = Map<Int, Int>()
+  for i, point in now {
+    (low, high) = (min(point.value, issued[i].value), max(point.value, issued[i].value))
+    has_changed =
+      high - low >= threshold.moves_by or threshold.crosses.any(level => low < level <= high)
+    if point.element == threshold.element and has_changed { changed_by_hour.increment(point.hour) }
+  }
+
+  // Each of a district's four cells is 25 percent of it.
+  changed_by_hour.any((_, cells) => 25 * cells >= threshold.coverage)
+}
