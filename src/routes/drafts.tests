@@ -96,6 +96,21 @@ test "a new rulebook applies at once, but a new map only to new forecasts" with 
   })
 }
 
+// This is an open question in NOTES.md.
+test "a warning stays in force when the rulebook stops counting its weather as a hazard"
+    with scenarios {
+  with_office(office => {
+    office.change(hills, :wind, :set(65))
+    office.issue_all()
+    laxer = office.chief.get("/rulebook").body.replace("62.0", "80")
+    expect office.chief.put("/rulebook", laxer).status() == 204
+    expect drafted(office) == []
+
+    office.change(hills, :wind, :set(61.9))
+    expect office.preview().text_at("drafts.0.reasons.0.kind") == "hazard_gone"
+  })
+}
+
 test "when two seniors issue the same drafts at once, one succeeds" with scenarios {
   with_office(office => {
     seen = office.preview()
