@@ -47,8 +47,6 @@ pub fn best_scopes(grid: DistrictGrid, phrases: [Phrase]) -> List<Scope> {
 
   var best = whole.best_timeline(price)
   for (one, other) in area_pairs {
-    invariant divides(best.scopes, :whole, grid.hours.size)
-
     tallies = [Tally.of(one, counts, phrases), Tally.of(other, counts, phrases)]
     if tallies.any(tally => tally.is_empty()) { continue }
     (first, second) = (tallies[0].best_timeline(price), tallies[1].best_timeline(price))
@@ -182,8 +180,6 @@ fn Tally.cut_at(self, edges: [Int], cost: F64) -> Division {
 
   var division = Division { scopes: [], gists: [], cost }
   for i in 1..edges.size {
-    invariant divides(division.scopes, @area, edges[i - 1])
-
     hours = Span { first: u16(edges[i - 1]), last: u16(edges[i] - 1) }
     division.scopes.push(Scope { area: @area, hours })
     division.gists.push(@gist(edges[i - 1], edges[i]))

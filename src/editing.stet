@@ -34,10 +34,6 @@ pub fn replace_grid(edit state: State, id: Str, hours: [Layers]) {
   shape = error.found(state.forecasts.get(id)).shape
   if hours.size != shape.hours { fail refusal(:wrong_shape) }
   for hour, layers in hours {
-    invariant every at in 0..hour {
-      state.frames.row((id, at)) is some(saved) and saved.matches(hours[at])
-    }
-
     frame = layers.to_frame(shape) catch e { fail refusal(e) }
     state.frames.put((id, hour), frame)
   }

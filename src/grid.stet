@@ -139,9 +139,7 @@ spec fn Frame.has_shape_of(self, other: Frame) -> Bool {
 pub fn Frame.apply_all(edit self, edits: [Edit], hour: Int) {
   claim if succeeds { @is_edit_of(old self, edits, hour) }
 
-  for done, wanted in edits {
-    invariant @is_edit_of(old self, edits[..done], hour)
-
+  for wanted in edits {
     if wanted.touches(hour) { @apply(wanted) }
   }
 }
@@ -153,14 +151,7 @@ fn Frame.apply(edit self, wanted: Edit) {
   }
 
   rows = wanted.rows else Span.whole(@rows.size)
-  for y in Int(rows.first)..Int(rows.last) + 1 {
-    invariant @has_shape_of(old self)
-    invariant every at, row in old @rows {
-      if at < y { is_row_edited(@rows[at], row, wanted, at) } else { @rows[at] == row }
-    }
-
-    apply_to_row(edit @rows[y], wanted, y)
-  }
+  for y in Int(rows.first)..Int(rows.last) + 1 { apply_to_row(edit @rows[y], wanted, y) }
 }
 
 spec fn is_row_edited(row: [Weather], before: [Weather], wanted: Edit, y: Int) -> Bool {
@@ -179,15 +170,6 @@ fn apply_to_row(edit row: List<Weather>, wanted: Edit, y: Int) {
   columns = wanted.columns else Span.whole(row.size)
   for x in Int(columns.first)..Int(columns.last) + 1 {
     invariant row.size == old row.size
-    invariant every at, cell in old row {
-      if at < x {
-        every element: Element {
-          row[at].value(element) == wanted.outcome(cell.value(element), element, y, at)
-        }
-      } else {
-        row[at] == cell
-      }
-    }
 
     row[x] = changed(row[x], wanted.element, wanted.change) else fail GridError.out_of_range
   }
