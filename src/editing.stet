@@ -5,6 +5,12 @@ import ./grid { Edit, Frame, GridError, Layers, Shape }
 import ./state { Forecast, State }
 
 pub fn create(edit state: State, id: Str, starts: Moment, hours: [Layers]) -> Forecast {
+  claim if succeeds {
+    state.forecasts.row(id) == some(result)
+      and (result.starts, result.map_version) == (starts, (old state).maps.size())
+      and holds_grid(state, id, hours)
+  }
+
   map_version = state.map_version()
   map = state.maps.get(map_version) else fail error.conflict("set the map first", "no_map")
   shape = Shape { width: map.width(), height: map.height(), hours: u16(hours.size) }
@@ -24,12 +30,17 @@ pub fn create(edit state: State, id: Str, starts: Moment, hours: [Layers]) -> Fo
   forecast
 }
 
-pub fn replace_grid(edit state: State, id: Str, hours: [Layers]) {
-  claim if succeeds {
-    every hour, layers in hours {
+// The forecast has just these hours, with each value in the cell that it was sent for.
+spec fn holds_grid(state: State, id: Str, hours: [Layers]) -> Bool {
+  state.forecasts.row(id) is some(forecast)
+    and forecast.shape.hours == hours.size
+    and every hour, layers in hours {
       state.frames.row((id, hour)) is some(frame) and frame.matches(layers)
     }
-  }
+}
+
+pub fn replace_grid(edit state: State, id: Str, hours: [Layers]) {
+  claim if succeeds { holds_grid(state, id, hours) }
 
   shape = error.found(state.forecasts.get(id)).shape
   if hours.size != shape.hours { fail refusal(:wrong_shape) }
