@@ -78,20 +78,45 @@ to 256 cells a side and 500 districts, and a forecast up to 168 hours and a mill
 
 ## What's proved, and what's only tested
 
-Proved, for every grid and rulebook, taking the store's library at its word:
+The proofs hold for every grid, map and rulebook. They take the store's library at its word, and say
+nothing of a request that panics, which saves nothing.
 
-- Each phrase chosen for a bulletin is from the table, and meets its thresholds in its area and hours
-  on the grid that's saved with that bulletin.
-- Each hazardous value in that grid is inside a warning's area and hours, and the text names the
-  hazard. No warning is of a hazard that isn't there.
-- An issued district has a draft exactly when it has crossed a threshold since its own last bulletin,
-  or its warnings miss a hazard, or one has lost its hazard. Fresh wording never needs amending.
-- The text that's saved is the text that was approved.
-- No route changes or removes a bulletin or its grid.
+**Proved of every route,** including any that's added later:
 
-Checked on every change: only a senior or an admin issues, and only an admin sets the map or rulebook.
+- A bulletin takes its district's next number, and was due. The grid that's saved with it has the
+  district's own cells as they were stored at that moment, and the rulebook in force was used.
+- Each phrase chosen for it is the first in the table that meets its thresholds in its area and hours.
+  Every cell-hour has one such phrase for each element, unless it's in an area and span that no phrase
+  is true of.
+- Each hazardous value is inside a warning's area and hours, and the text has that warning's sentence,
+  with its place and time. No warning is of a hazard that isn't there, starts before it, ends after it,
+  or names a larger area where a quarter or a half would do.
+- No bulletin, issued grid, map or rulebook is ever changed or removed.
 
-Only tested: which cells are a district's, and which of those are its north or east; that divisions
-are useful; how the chosen phrases, places and times are put into English; that edits change the
-right cells; that the proved code is handed the present grid and rulebook; that a fresh preview can
-be issued; what the routes send, and to whom; and what happens in crashes, races and at the largest size.
+**Proved of the functions that today's routes call:**
+
+- A preview looks at every district of the forecast's map, on the present grid and rulebook. One has
+  a draft exactly when it has never been issued, or has crossed a threshold since its own last
+  bulletin, or its warnings miss a hazard, or one has lost its hazard. Fresh wording never needs
+  amending.
+- An issue that succeeds saves each approved text word for word, and no other bulletin.
+- The public is given the last bulletin of each period that hasn't ended, with its warnings' areas and
+  times, and nothing else.
+- An upload that's accepted is stored as it was sent. Edits that are accepted are made in order, and
+  each changes just its own element, box and hours.
+
+**Checked on every change:** only a senior or an admin issues, and only an admin sets the map or rulebook.
+
+**Only tested:**
+
+- That the text gives each phrase its own place and time, and says nothing besides its phrases and
+  warnings. A separate reader ([src/reader.tests](src/reader.tests)) parses the English of drawn grids
+  and rulebooks, and of every way to cut a short period. It also checks the areas' names, which the
+  proof about warnings takes from the code.
+- That routes pass on what was sent and reply with what those functions return, that valid edits and
+  fresh previews are accepted, that a refused request changes nothing, and which reasons a draft lists.
+  Drawn runs of edits, new rulebooks and issues are compared with a plain model
+  ([src/model.tests](src/model.tests)), on a map of two small districts.
+- That divisions are useful, that periods don't overlap and end when they should, the order of the
+  public's list, the staff's history, who may call each route, and what happens in crashes, races and
+  at the largest size.
