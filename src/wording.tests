@@ -27,6 +27,17 @@ test "times" {
   expect opening(["r", ".", "R"]) == "Rain at first, clearing for a time, heavy rain later."
 }
 
+test "a front that crosses a district is told by its halves" {
+  (wet, in_the_east, dry) = ("rr/rr", ".r/.r", "../..")
+  expect opening([wet, in_the_east, in_the_east, in_the_east, in_the_east, dry])
+    == "Rain in the west at first, then clearing; rain in the east, clearing later."
+}
+
+test "halves that would read the same are told as one, and no corner is singled out" {
+  (in_the_west, in_the_east, dry) = ("r./r.", ".r/.r", "../..")
+  expect opening([dry, in_the_west, in_the_east, dry]) == "Showers for a time, clearing later."
+}
+
 test "each element has its own division" {
   expect text_of(["wh", ".h"])
     == "Dry. Strong winds in the west, easing later. Mild in the west; hot in the east."
