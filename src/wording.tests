@@ -1,3 +1,5 @@
+import random
+import ./area { Area }
 import ./reader
 import ./sketches { Scribble, sketch }
 
@@ -92,6 +94,58 @@ test "the text has every phrase that isn't quiet, and just the hazards that are 
 
   // The standard table has no gaps, so each element has its sentence.
   expect worded.text.count(".") == worded.warnings.size + 3
+}
+
+// The grids come from a seed, since a scribble seldom has weather that moves.
+test "weather that doesn't vary along one axis is never placed along it" (seed: u32) {
+  var rng = random.new(seed)
+  (across, along, symbols) = (2 + rng.below(3), 2 + rng.below(4), "...rrRGh".char_list())
+  stripes = List.filled_by(1 + rng.below(8), _ => {
+    List.filled_by(across, _ => "{symbols[rng.below(symbols.size)]}")
+  })
+
+  columns = stripes.map(hour => List.filled(along, hour.join("")).join("/"))
+  in_columns = text_of(columns)
+  expect not in_columns.contains("north") and not in_columns.contains("south")
+
+  rows = stripes.map(hour => hour.map(symbol => symbol.repeat(along)).join("/"))
+  in_rows = text_of(rows)
+  expect not in_rows.contains("west") and not in_rows.contains("east")
+}
+
+// Every way for one spell of rain to fall in six hours, as a symbol for each hour.
+fn spells() -> List<Text> {
+  var found = List<Text>()
+  for start in 0..6 {
+    for end in start + 1..=6 {
+      found.push(".".repeat(start) + "r".repeat(end - start) + ".".repeat(6 - end))
+    }
+  }
+
+  found
+}
+
+// Returns an hour of `layout` for each of the spells' symbols, with those in place of 1 and 2.
+fn laid_out(layout: Str, one: Str, other: Str) -> List<Text> {
+  List.filled_by(
+    6,
+    hour => layout.replace("1", one[hour..hour + 1]).replace("2", other[hour..hour + 1]),
+  )
+}
+
+test "halves that differ for a third of the period are told apart, unless they'd read the same" {
+  (layout, halves) = each(("12/12", [Area.west, Area.east]), ("11/22", [Area.north, Area.south]))
+  for one in spells() {
+    for other in spells() {
+      hours = laid_out(layout, one, other)
+      if hours.count(hour => hour.has('r') and hour.has('.')) < 2 { continue }
+      is_alike = opening(laid_out("1", one, other)) == opening(laid_out("2", one, other))
+      said = describe(sketch(hours), rulebook.standard()).statements
+      var areas = said.filter(it => it.phrase.when.element is :rain).map(it => it.scope.area)
+      areas.dedup()
+      if is_alike { expect areas == [:whole] } else { expect areas == halves }
+    }
+  }
 }
 
 // What a drawn rulebook does with one of the standard phrases.
