@@ -38,6 +38,8 @@
   change to a hazard's entry gives a draft to the districts that have that hazard as it now reads.
 - A forecast keeps the map that it was created on.
 - A district is divided at the mean position of its cells. A cell on the line is in the south or east.
+- It's only cut in two if the two sides would read differently, in their phrases or their times. A
+  quarter isn't singled out if a quarter beside it would get the same phrases in the same hours.
 - A period of over 24 hours is only divided at every second hour, or third, and so on. Warnings keep
   their exact hours.
 - "For most of the period" is over two thirds of it. A shorter span is "at first" if it starts the

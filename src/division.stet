@@ -10,7 +10,9 @@
 import ./area { Area, Quadrant, Scope }
 import ./district_grid { DistrictGrid }
 import ./grid { Span }
+import ./prose
 import ./rulebook { Phrase, reaches }
+import ./statements { Statement }
 
 // Each extra clause has to explain this share of the whole district's variance.
 const clause_price = 0.05
@@ -27,6 +29,14 @@ const area_pairs: List<(Area, Area)> = [
   (:south_west, :all_but_south_west),
   (:south_east, :all_but_south_east),
 ]
+
+fn neighbors_of(corner: Area) -> List<Area> {
+  match corner {
+    :north_west | :south_east => [:north_east, :south_west]
+    :north_east | :south_west => [:north_west, :south_east]
+    else => []
+  }
+}
 
 // The scopes cover each of the area's quadrants once in each hour of the period, and nothing else.
 pub spec fn divides(scopes: [Scope], area: Area, period: Int) -> Bool {
@@ -51,21 +61,29 @@ pub fn best_scopes(grid: DistrictGrid, phrases: [Phrase]) -> List<Scope> {
     if tallies.any(tally => tally.is_empty()) { continue }
     (first, second) = (tallies[0].best_timeline(price), tallies[1].best_timeline(price))
     cost = first.cost + second.cost
-    if cost < best.cost and first.gists != second.gists {
-      best = Division {
-        scopes: first.scopes + second.scopes,
-        gists: first.gists + second.gists,
-        cost,
-      }
-    }
+    if cost >= best.cost { continue }
+
+    // A cut is only useful if its two sides would read differently.
+    if tallies[0].words_for(first.scopes) == tallies[1].words_for(second.scopes) { continue }
+
+    // A corner that's like its neighbor is just part of a half. To name it would tell the public
+    // that the neighbor is different.
+    is_part_of_half = neighbors_of(one).any(neighbor => {
+      Tally.of(neighbor, counts, phrases).gists_of(first.scopes)
+        == tallies[0].gists_of(first.scopes)
+    })
+
+    if is_part_of_half { continue }
+
+    best = Division { scopes: first.scopes + second.scopes, cost }
   }
 
   best.scopes
 }
 
-data Division { scopes: List<Scope>, gists: List<Gist>, cost: F64 }
+data Division { scopes: List<Scope>, cost: F64 }
 
-// What a scope would tell a reader. A cut is only useful if that differs on its two sides.
+// What a span of hours would tell a reader. A cut in time is only useful if that changes there.
 type Gist = nothing_much | phrase(Int)
 
 // A number of cell-hours, and how many of them meet each phrase's condition.
@@ -89,8 +107,8 @@ fn count_by_quadrant(grid: DistrictGrid, phrases: [Phrase]) -> List<List<Counts>
   })
 }
 
-// One area's running counts: `before[hour]` covers the hours before that one. Its methods take
-// the hours `from..to`.
+// One area's running counts: `before[hour]` covers the hours before that one. A method with
+// `from` and `to` takes the hours `from..to`.
 type Tally { area: Area, phrases: [Phrase], before: List<Counts> }
 
 fn Tally.of(area: Area, counts: [List<Counts>], phrases: [Phrase]) -> Tally {
@@ -133,14 +151,28 @@ fn Tally.variance(self, from: Int, to: Int) -> F64 {
   F64(pairs_that_differ) / F64(total)
 }
 
-fn Tally.gist(self, from: Int, to: Int) -> Gist {
+// Returns the position of the first phrase that's true of this area in those hours.
+fn Tally.find_phrase(self, hours: Span) -> Int? {
+  (from, to) = (Int(hours.first), Int(hours.last) + 1)
   for i, phrase in @phrases {
-    if reaches(@matches(i, from, to), @total(from, to), phrase.coverage) {
-      return if phrase.is_quiet { :nothing_much } else { :phrase(i) }
-    }
+    if reaches(@matches(i, from, to), @total(from, to), phrase.coverage) { return i }
   }
 
-  :nothing_much
+  none
+}
+
+// Only the scopes' hours count, so they may be another area's.
+fn Tally.gists_of(self, scopes: [Scope]) -> List<Gist> {
+  scopes.map(scope => match @find_phrase(scope.hours) {
+    some(i) if not @phrases[i].is_quiet => Gist.phrase(i)
+    else => Gist.nothing_much
+  })
+}
+
+fn Tally.words_for(self, scopes: [Scope]) -> Text {
+  said =
+    scopes.filter_map(scope => Statement { scope, phrase: @phrases[try @find_phrase(scope.hours)] })
+  prose.words_for_area(said, @hours())
 }
 
 fn Tally.best_timeline(self, price: F64) -> Division {
@@ -167,8 +199,9 @@ fn Tally.consider(self, edges: [Int], price: F64, edit best: Division) {
   if cost >= best.cost { return }
 
   candidate = @cut_at(edges, cost)
-  for i in 1..candidate.gists.size {
-    if candidate.gists[i - 1] == candidate.gists[i] { return }
+  gists = @gists_of(candidate.scopes)
+  for i in 1..gists.size {
+    if gists[i - 1] == gists[i] { return }
   }
 
   best = candidate
@@ -178,11 +211,10 @@ fn Tally.cut_at(self, edges: [Int], cost: F64) -> Division {
   proved require edges.size >= 2 and edges[0] == 0
   claim divides(result.scopes, @area, edges[edges.size - 1])
 
-  var division = Division { scopes: [], gists: [], cost }
+  var division = Division { scopes: [], cost }
   for i in 1..edges.size {
     hours = Span { first: u16(edges[i - 1]), last: u16(edges[i] - 1) }
     division.scopes.push(Scope { area: @area, hours })
-    division.gists.push(@gist(edges[i - 1], edges[i]))
   }
 
   division

@@ -74,19 +74,24 @@ pub fn sentence(said: [Statement], period: Int) -> Text {
   is_all_quiet = said.all(statement => statement.phrase.is_quiet)
   var parts = List<Text>()
   for timeline in said.chunks_by(statement => statement.scope.area) {
-    // Beside other weather, quiet weather is only worth saying as the end of it.
-    start = if is_all_quiet {
-      0
-    } else {
-      timeline.find_where(statement => not statement.phrase.is_quiet) else continue
-    }
-
+    start = if is_all_quiet { 0 } else { first_worth_saying(timeline) else continue }
     area = timeline[0].scope.area
     place = if area.is_remainder and not parts.is_empty() { "elsewhere" } else { area.words }
     parts.push(timeline_text(timeline[start..], place, period))
   }
 
   capitalized("{parts.join("; ")}.")
+}
+
+// Beside other weather, quiet weather is only worth saying as the end of it.
+fn first_worth_saying(timeline: [Statement]) -> Int? {
+  timeline.find_where(statement => not statement.phrase.is_quiet)
+}
+
+// What a sentence about two areas would say of this one, but for its place.
+pub fn words_for_area(timeline: [Statement], period: Int) -> Text {
+  start = first_worth_saying(timeline) else return ""
+  timeline_text(timeline[start..], "", period)
 }
 
 fn timeline_text(timeline: [Statement], place: Str, period: Int) -> Text {
