@@ -75,3 +75,31 @@ test "each period shows its own last bulletin, earliest first" with scenarios {
     ) == [(2, "Heavy rain. Light winds. Mild."), (1, "Dry. Light winds. Mild.")]
   })
 }
+
+test "the history says who issued each bulletin, and where and when its phrases hold"
+    with scenarios {
+  with_office(office => {
+    office.issue_all()
+    (west, early) = (Span { first: 2, last: 2 }, Span { first: 0, last: 2 })
+    expect office.send_edits([
+      Edit { element: :rain, change: :set(1), columns: west, hours: early },
+    ]).status() == 204
+    expect office.chief.post("{office.today}/issue", office.preview().body).status() == 204
+
+    (path, staff) = ("{office.today}/bulletins/coast?limit=1", office.chief.get("/staff"))
+    latest = office.forecaster.get(path)
+    expect latest.text_at("bulletins.0.issued_by") == staff.text_at("staff.0.id")
+    expect ["text", "area", "from", "until"].map(
+      field => latest.text_at("bulletins.0.statements.0.{field}")
+    ) == ["rain", "west", "2027-03-01T12:00:00.000Z", "2027-03-01T15:00:00.000Z"]
+
+    earlier = office.forecaster.get("{path}&from={latest.text_at("next")}")
+    expect earlier.int_at("bulletins.0.number") == 1
+    expect earlier.text_at("bulletins.0.issued_by") == staff.text_at("staff.1.id")
+
+    shown = anonymous().get("/districts/coast")
+    expect shown.text_at("forecasts.0.district_name") == "The Coast"
+    expect shown.text_at("forecasts.0.issued_at") == latest.text_at("bulletins.0.issued_at")
+    expect shown.text_at("forecasts.0.issued_at").starts_with("2027-03-01T09:")
+  })
+}
