@@ -1,15 +1,28 @@
 # Notes
 
 ## Open questions
+- **Should a senior approve a warning's exact hours too?** They approve the text alone. If an edit
+  after the preview leaves that the same, it's issued on the edited grid. So a gale that was previewed
+  for 02:00 can be published for 21:00, since both are "for a time". The alternative is a 409.
+- **Should a warning's words be more cautious about time?** Gales from hour 8 of 24 to the end are
+  "later", and gales in hours 0 and 15 alone are "at first". Only the JSON has the exact hours.
 - **Is a draft wanted when a threshold is crossed but the words come out the same?** It gets one,
   since SPEC.md says that drift triggers an amendment. The senior sees both texts, and may leave it.
 - **Is a draft wanted when the words would change but no threshold is crossed?** It gets none, since
-  SPEC.md says "only". So an issued phrase is true of the issued grid, and only near the edited one.
+  SPEC.md says "only". So an issued phrase is only sure to be true of the issued grid. With the
+  built-in thresholds, "Dry" stays if 19% of a district gets 19.9 mm an hour all day.
 - **Should a warning be withdrawn when a new rulebook drops its hazard, or raises its level?** It
   gets no draft for that. It's judged by the entry that it was issued with, and stays until that
   weather is gone or the district is amended for another reason.
-- **Is a draft wanted when a hazard grows inside its warning?** Only if that crosses a threshold. So
-  "gales in places" stays if the other cells go from just under a gale to just over.
+- **Is a draft wanted when a hazard grows, worsens or shrinks inside its warning?** Only if that
+  crosses a threshold. So "gales in places" stays if the other cells go from just under a gale to just
+  over, and an all-day warning for one cell stays if just an hour of it is left.
+- **Should replacing a grid be refused if it was edited since it was read?** It overwrites those
+  edits without a word, even a colleague's hazard. Refusing would need clients to send a version.
+- **Should an issued forecast be withdrawn or superseded?** It can't be. One with the wrong dates or
+  map keeps its hours, and a new 24-hour run that starts 12 hours into it is refused as an overlap.
+- **Who removes an admin?** Nobody can remove or demote one, so an admin who leaves keeps access.
+- **Should a table of phrases have to cover all weather?** It needn't, so a text can even be empty.
 - **What are the bureau's real phrases, hazards and thresholds?** SPEC.md gives none. The built-in
   ones are placeholders, which an admin should replace.
 - **Who is told of a hazard in a cell that's in no district?** Nobody, since all text is a district's.
@@ -30,9 +43,7 @@
 ## Other rules
 - Forecasts' periods can't overlap, so a new model run for the same hours is put in as an edit, and
   is compared with what was issued like any other.
-- Replacing a whole grid overwrites any edits that were made since it was read.
-- An edit after a preview only stops the issue if it changes an approved text, or withdraws its
-  draft. Otherwise that text is issued on the edited grid, with that grid's exact warning hours.
+- An edit after a preview only stops the issue if it changes an approved text, or withdraws its draft.
 - Undoing edits withdraws their draft. A senior can't reword or dismiss one.
 - A new rulebook applies at once to all drafts, but rewording a phrase doesn't amend anything. Any
   change to a hazard's entry gives a draft to the districts that have that hazard as it now reads.
@@ -49,4 +60,4 @@
   has all of it, or else the whole district. If that's the whole district but it never covers half,
   it's "in places". If it's most of the period but has gaps, it's "at times".
 - A forecast whose period has ended can still be edited and issued, but the public doesn't see it.
-- An admin can't remove or demote another admin. Removing someone leaves their id on their bulletins.
+- Removing someone leaves their id on their bulletins.

@@ -1,5 +1,5 @@
 import tasks
-import server/scenarios { kill, start }
+import server/scenarios { anonymous, kill, start }
 import ../grid { Edit, Span }
 import ../scenes { Office, coast, hills, two_districts, with_office }
 
@@ -108,6 +108,24 @@ test "a warning stays in force when the rulebook stops counting its weather as a
 
     office.change(hills, :wind, :set(61.9))
     expect office.preview().text_at("drafts.0.reasons.0.kind") == "hazard_gone"
+  })
+}
+
+// This is an open question in NOTES.md.
+test "a hazard that moves after the preview is issued with its new hours, if its words are the same"
+    with scenarios {
+  with_office(office => {
+    gales = Edit { element: :wind, change: :set(70), hours: Span { first: 1, last: 1 } }
+    expect office.send_edits([gales]).status() == 204
+    seen = office.preview()
+    expect seen.text_at("drafts.0.warnings.0.from") == "2027-03-01T13:00:00.000Z"
+
+    calm = Edit { ..gales, change: :set(10) }
+    expect office.send_edits([calm, Edit { ..gales, hours: Span { first: 4, last: 4 } }]).status()
+      == 204
+    expect office.issue(seen).status() == 204
+    expect anonymous().get("/districts/hills").text_at("forecasts.0.warnings.0.from")
+      == "2027-03-01T16:00:00.000Z"
   })
 }
 
