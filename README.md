@@ -86,11 +86,11 @@ nothing of a request that panics, which saves nothing.
 - A bulletin takes its district's next number, and was due. The grid that's saved with it has the
   district's own cells as they were stored at that moment, and the rulebook in force was used.
 - Each phrase chosen for it is the first in the table that meets its thresholds in its area and hours.
-  Every cell-hour has one such phrase for each element, unless it's in an area and span that no phrase
-  is true of.
-- Each hazardous value is inside a warning's area and hours, and the text has that warning's sentence,
-  with its place and time. No warning is of a hazard that isn't there, starts before it, ends after it,
-  or names a larger area where a quarter or a half would do.
+  If the table has a true phrase for every area and span, each cell-hour gets just one for each
+  element. If it has gaps, the proof allows silence about any cell-hour that a gap could cover.
+- Each hazardous value in the district's cells is inside a warning's area and hours, and the text has
+  that warning's sentence, with its place and time. No warning is of a hazard that isn't there, starts
+  before it, ends after it, or names a larger area where a quarter or a half would do.
 - No bulletin, issued grid, map or rulebook is ever changed or removed.
 
 **Proved of the functions that today's routes call:**
@@ -99,7 +99,8 @@ nothing of a request that panics, which saves nothing.
   a draft exactly when it has never been issued, or has crossed a threshold since its own last
   bulletin, or its warnings miss a hazard, or one has lost its hazard. Fresh wording never needs
   amending.
-- An issue that succeeds saves each approved text word for word, and no other bulletin.
+- An issue that succeeds saves each approved text word for word, and no other bulletin. Its warnings'
+  exact hours come from the grid as it is then, and may not be those of the preview.
 - The public is given the last bulletin of each period that hasn't ended, with its warnings' areas and
   times, and nothing else.
 - An upload that's accepted is stored as it was sent. Edits that are accepted are made in order, and
@@ -117,6 +118,9 @@ nothing of a request that panics, which saves nothing.
   fresh previews are accepted, that a refused request changes nothing, and which reasons a draft lists.
   Drawn runs of edits, new rulebooks and issues are compared with a plain model
   ([src/model.tests](src/model.tests)), on a map of two small districts.
-- That divisions are useful, that periods don't overlap and end when they should, the order of the
-  public's list, the staff's history, who may call each route, and what happens in crashes, races and
-  at the largest size.
+- That divisions are useful. The proofs allow any division whose phrases are true. Tests check that
+  weather in stripes is never placed along them, and that halves with different spells of rain are told
+  apart unless they'd read the same.
+- That the standard table has no gaps, that periods don't overlap and end when they should, the order
+  of the public's list, the staff's history, who may call each route, and what happens in crashes,
+  races and at the largest size.
