@@ -3,7 +3,7 @@ import json
 import server/scenarios { Reply, TestClient, anonymous, as_user }
 import ./grid { Change, Edit, Layers, Span }
 import ./main
-import ./weather { Element }
+import ./weather { Element, Value }
 
 pub fn with_server(scene: fn()) {
   scenarios.run(main.main, settings: ["ADMIN_NAME=chief", "ADMIN_PASSWORD=chief password"], scene)
@@ -50,13 +50,28 @@ pub fn post_forecast(client: TestClient, starts: Str, hours: Int) -> Reply {
 pub data Office { chief: TestClient, senior: TestClient, forecaster: TestClient, today: Text }
 
 pub fn with_office(scene: fn(Office)) {
-  with_server(() => {
-    (chief, senior, forecaster) =
-      (log_in("chief"), hire("sue", "senior"), hire("fay", "forecaster"))
-    expect chief.put("/map", two_districts).status() == 204
-    id = post_forecast(forecaster, "2027-03-01T12:00:00Z", 6).text_at("id")
-    scene(Office { chief, senior, forecaster, today: "/forecasts/{id}" })
-  })
+  with_server(() => scene(open_office(two_districts, "2027-03-01T12:00:00Z", fine_hours(6))))
+}
+
+// Here the map is one district of 10 by 10 cells, and `today` is a fine Thursday, from midnight.
+pub fn with_vale(scene: fn(Office)) {
+  rows = json.encode(List.filled(10, List.filled(10, "vale")))
+  map = "\{\"districts\":[\{\"id\":\"vale\",\"name\":\"The Vale\"}],\"rows\":{rows}}"
+  fine = Layers {
+    rain: List.filled(10, List.filled(10, 0)),
+    wind: List.filled(10, List.filled(10, 10)),
+    temperature: List.filled(10, List.filled(10, 18)),
+  }
+
+  with_server(() => scene(open_office(map, "2099-01-01T00:00:00Z", List.filled(24, fine))))
+}
+
+fn open_office(map: Str, starts: Str, hours: [Layers]) -> Office {
+  (chief, senior, forecaster) = (log_in("chief"), hire("sue", "senior"), hire("fay", "forecaster"))
+  expect chief.put("/map", map).status() == 204
+  forecast = json.object().put("starts", starts).put("hours", hours).finish()
+  id = forecaster.post("/forecasts", forecast).text_at("id")
+  Office { chief, senior, forecaster, today: "/forecasts/{id}" }
 }
 
 pub fn Office.send_edits(self, edits: [Edit]) -> Reply {
@@ -68,6 +83,14 @@ pub const coast = Span { first: 2, last: 3 }
 
 pub fn Office.change(self, columns: Span, element: Element, change: Change) {
   expect @send_edits([Edit { element, change, columns }]).status() == 204
+}
+
+pub fn only(index: u16) -> Span { Span { first: index, last: index } }
+
+// Sets the wind in row 0, column 0.
+pub fn Office.set_corner_wind(self, wind: Value, hours: Span? = none) {
+  gust = Edit { element: :wind, change: :set(wind), columns: only(0), rows: only(0), hours }
+  expect @send_edits([gust]).status() == 204
 }
 
 pub fn Office.preview(self) -> Reply { @senior.get("{@today}/drafts") }

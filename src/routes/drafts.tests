@@ -1,7 +1,7 @@
 import tasks
 import server/scenarios { anonymous, kill, start }
 import ../grid { Edit, Span }
-import ../scenes { Office, coast, hills, two_districts, with_office }
+import ../scenes { Office, coast, hills, only, two_districts, with_office, with_vale }
 
 fn drafted(office: Office) -> List<Text> {
   reply = office.preview()
@@ -111,21 +111,26 @@ test "a warning stays in force when the rulebook stops counting its weather as a
   })
 }
 
-// This is an open question in NOTES.md.
-test "a hazard that moves after the preview is issued with its new hours, if its words are the same"
-    with scenarios {
-  with_office(office => {
-    gales = Edit { element: :wind, change: :set(70), hours: Span { first: 1, last: 1 } }
-    expect office.send_edits([gales]).status() == 204
-    seen = office.preview()
-    expect seen.text_at("drafts.0.warnings.0.from") == "2027-03-01T13:00:00.000Z"
+test "a warning gives its hours, and says if the hazard has gaps" with scenarios {
+  with_vale(office => {
+    for hour in [0, 15] { office.set_corner_wind(65, only(u16(hour))) }
+    expect office.preview().text_at("drafts.0.text")
+      == "Warning: gales in the north-west at times from 00:00 Thursday to 16:00 Thursday UTC. Dry. Light winds. Mild."
+  })
+}
 
-    calm = Edit { ..gales, change: :set(10) }
-    expect office.send_edits([calm, Edit { ..gales, hours: Span { first: 4, last: 4 } }]).status()
-      == 204
-    expect office.issue(seen).status() == 204
-    expect anonymous().get("/districts/hills").text_at("forecasts.0.warnings.0.from")
-      == "2027-03-01T16:00:00.000Z"
+test "a hazard that moves after the preview stops the issue" with scenarios {
+  with_vale(office => {
+    office.set_corner_wind(65, only(2))
+    seen = office.preview()
+    office.set_corner_wind(10, only(2))
+    office.set_corner_wind(65, only(21))
+
+    refusal = office.issue(seen)
+    expect refusal.status() == 409 and refusal.text_at("error") == "stale_draft"
+    expect anonymous().get("/districts/vale").int_at("forecasts.size") == 0
+    expect seen.text_at("drafts.0.text")
+      .starts_with("Warning: gales in the north-west from 02:00 Thursday to 03:00 Thursday UTC.")
   })
 }
 
