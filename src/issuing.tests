@@ -84,6 +84,7 @@ fn draw_rulebook(edit rng: random.Rng) -> Rulebook {
 }
 
 data SeenReason { kind: Text, text: Text? = none, element: Element? = none }
+data SeenWarning is Json { text: Text, area: Text, from: Moment, until: Moment }
 
 data SeenDraft {
   district: Text,
@@ -91,6 +92,7 @@ data SeenDraft {
   text: Text,
   replaces: Text? = none,
   reasons: List<SeenReason>,
+  warnings: List<SeenWarning>,
 }
 
 data Preview is Json { drafts: List<SeenDraft> }
@@ -145,6 +147,10 @@ fn approve(office: Office, edit expected: Model, approved: [SeenDraft], present:
   for draft in approved {
     at = expected.regions.find_where(region => region.id == draft.district)
     expected.issue(at else panic("a draft is for one of the districts"), draft.text)
+
+    // However old the preview is, the public gets the places and hours that it showed.
+    shown = anonymous().get("/districts/{draft.district}").json_at("forecasts.0.warnings")
+    expect json.decode<List<SeenWarning>>(shown) == draft.warnings
   }
 }
 

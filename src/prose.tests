@@ -81,3 +81,26 @@ test "every warning is read back with its own place and time" {
     }
   }
 }
+
+// A senior approves words, so the words have to settle all that the public is then told.
+test "no two warnings of a forecast read the same, if they differ in place, hours or gaps" {
+  period = each(24, 168)
+  areas = if period == 24 { copy Area.all[..] } else { [Area.whole] }
+  var meanings = Map<Text, Warning>()
+  for area in areas {
+    for first in 0..period {
+      for last in first..period {
+        for is_intermittent in [false, true] {
+          warning = Warning {
+            scope: scope_of(area, u16(first), u16(last)),
+            hazard: Hazard { text: "floods", when: wet },
+            is_patchy: false,
+            is_intermittent,
+          }
+
+          expect meanings.get_or_insert(warning_sentence(warning, period), warning) == warning
+        }
+      }
+    }
+  }
+}
