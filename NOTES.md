@@ -1,11 +1,6 @@
 # Notes
 
 ## Open questions
-- **Should a senior approve a warning's exact hours too?** They approve the text alone. If an edit
-  after the preview leaves that the same, it's issued on the edited grid. So a gale that was previewed
-  for 02:00 can be published for 21:00, since both are "for a time". The alternative is a 409.
-- **Should a warning's words be more cautious about time?** Gales from hour 8 of 24 to the end are
-  "later", and gales in hours 0 and 15 alone are "at first". Only the JSON has the exact hours.
 - **Is a draft wanted when a threshold is crossed but the words come out the same?** It gets one,
   since SPEC.md says that drift triggers an amendment. The senior sees both texts, and may leave it.
 - **Is a draft wanted when the words would change but no threshold is crossed?** It gets none, since
@@ -39,6 +34,7 @@
    the public hasn't been warned of always crosses one.
 5. The public reads only text that a senior forecaster approved, word for word.
 6. What has been issued is never changed or lost, and no draft is issued twice.
+7. The public is never given a warning whose place or hours differ from those in the approved text.
 
 ## Other rules
 - Forecasts' periods can't overlap, so a new model run for the same hours is put in as an edit, and
@@ -53,11 +49,14 @@
   quarter isn't singled out if a quarter beside it would get the same phrases in the same hours.
 - A period of over 24 hours is only divided at every second hour, or third, and so on. Warnings keep
   their exact hours.
-- "For most of the period" is over two thirds of it. A shorter span is "at first" if it starts the
-  period, "later" if it ends it, and otherwise "for a time".
+- A phrase is "for most of the period" if it's for over two thirds of it. A shorter span is "at first"
+  if it starts the period, "later" if it ends it, and otherwise "for a time".
 - If no phrase in the table is true of a part, nothing is said of that part.
 - Each hazard has one warning, from its first hour to its last, in the smallest quarter or half that
   has all of it, or else the whole district. If that's the whole district but it never covers half,
-  it's "in places". If it's most of the period but has gaps, it's "at times".
+  it's "in places". It's "at times" just if some hour between its first and last is free of it.
+- A warning always gives the start of its first hour and the end of its last, in UTC, with midnight as
+  00:00 of the new day. Seconds are dropped. It has no date, so a whole week's reads "from 00:00
+  Thursday to 00:00 Thursday UTC".
 - A forecast whose period has ended can still be edited and issued, but the public doesn't see it.
 - Removing someone leaves their id on their bulletins.

@@ -71,7 +71,8 @@ to 256 cells a side and 500 districts, and a forecast up to 168 hours and a mill
   Each part gets the first phrase whose `when` holds for `coverage` percent of its cell-hours, and
   at least one. A phrase that `is_quiet` goes unsaid beside other weather, unless it ends it, and
   `change_text` is how a phrase is put after weather that isn't quiet.
-- **Hazards.** One cell for one hour is enough for a warning, which leads the text.
+- **Hazards.** One cell for one hour is enough for a warning, which leads the text and gives its
+  hours: "Warning: gales in the north-west at times from 00:00 Thursday to 16:00 Thursday UTC."
 - **Thresholds.** A cell has changed if it's `moves_by` or more from its issued value, or on the other
   side of a level in `crosses`. A district gets a draft if `coverage` percent of its cells have
   changed in any one hour, if a hazard is outside its issued warnings, or if a warning's hazard is gone.
@@ -99,8 +100,7 @@ nothing of a request that panics, which saves nothing.
   a draft exactly when it has never been issued, or has crossed a threshold since its own last
   bulletin, or its warnings miss a hazard, or one has lost its hazard. Fresh wording never needs
   amending.
-- An issue that succeeds saves each approved text word for word, and no other bulletin. Its warnings'
-  exact hours come from the grid as it is then, and may not be those of the preview.
+- An issue that succeeds saves each approved text word for word, and no other bulletin.
 - The public is given the last bulletin of each period that hasn't ended, with its warnings' areas and
   times, and nothing else.
 - An upload that's accepted is stored as it was sent. Edits that are accepted are made in order, and

@@ -35,8 +35,13 @@ spec fn changed_cells(threshold: Threshold, issued: [Sample], now: [Sample]) -> 
 }
 
 // Issuing a draft always settles it, so a district is never amended again without an edit.
-pub proof fn fresh_wording_is_not_due(worded: Wording, grid: DistrictGrid, book: Rulebook) {
-  require worded.is_true_of(grid, book)
+pub proof fn fresh_wording_is_not_due(
+  worded: Wording,
+  grid: DistrictGrid,
+  starts: Moment,
+  book: Rulebook,
+) {
+  require worded.is_true_of(grid, starts, book)
   claim not is_due(grid, worded.warnings, grid, book)
 }
 

@@ -32,6 +32,7 @@ pub fn drafts(state: State, id: Str) -> List<Draft> {
   }
 
   (districts, frames, book) = (districts_of(state, id), editing.frames(state, id), state.rulebook())
+  starts = error.found(state.forecasts.get(id)).starts
   var found = List<Draft>()
   for done, district in districts {
     invariant every draft in found {
@@ -42,7 +43,7 @@ pub fn drafts(state: State, id: Str) -> List<Draft> {
 
     grid = DistrictGrid.cut_from(frames, district.cells)
     prove is_present_grid(grid, state, id, district.id)
-    if draft_for(state, id, district.id, grid, book) is some(draft) { found.push(draft) }
+    if draft_for(state, id, district.id, grid, starts, book) is some(draft) { found.push(draft) }
     prove has_just_its_draft(found, state, id, district.id, grid)
   }
 
@@ -81,7 +82,8 @@ spec fn has_just_its_draft(
     and every draft in found {
       if draft.district == district {
         draft.number == state.issued_count(id, district) + 1
-          and draft.wording.is_true_of(grid, state.present_rulebook())
+          and state.start_of(id) is some(starts)
+          and draft.wording.is_true_of(grid, starts, state.present_rulebook())
       }
     }
 }
@@ -104,18 +106,25 @@ spec fn needs_draft(
       and is_due(issued, bulletin.wording.warnings, grid, book))
 }
 
-fn draft_for(state: State, id: Str, district: Str, grid: DistrictGrid, book: Rulebook) -> Draft? {
+fn draft_for(
+  state: State,
+  id: Str,
+  district: Str,
+  grid: DistrictGrid,
+  starts: Moment,
+  book: Rulebook,
+) -> Draft? {
   claim (result is not none) == needs_draft(state, id, district, grid, book)
   claim if result is some(draft) {
     draft.district == district
       and draft.number == state.issued_count(id, district) + 1
-      and draft.wording == wording.describe(grid, book)
-      and draft.wording.is_true_of(grid, book)
+      and draft.wording == wording.describe(grid, starts, book)
+      and draft.wording.is_true_of(grid, starts, book)
   }
 
   last = state.last_number(id, district)
   if last == 0 {
-    return Draft { district, number: 1, wording: wording.describe(grid, book) }
+    return Draft { district, number: 1, wording: wording.describe(grid, starts, book) }
   }
 
   bulletin = state.bulletins.get((id, district, last)) else panic("bulletins are numbered from 1")
@@ -125,7 +134,7 @@ fn draft_for(state: State, id: Str, district: Str, grid: DistrictGrid, book: Rul
   Draft {
     district,
     number: last + 1,
-    wording: wording.describe(grid, book),
+    wording: wording.describe(grid, starts, book),
     reasons,
     replaces: bulletin.wording.text,
   }
@@ -143,7 +152,8 @@ pub spec fn is_issued_rightly(before: State, after: State, key: BulletinKey) -> 
     and number == before.issued_count(id, district) + 1
     and is_present_grid(grid, before, id, district)
     and needs_draft(before, id, district, grid, before.present_rulebook())
-    and bulletin.wording.is_true_of(grid, before.present_rulebook())
+    and before.start_of(id) is some(starts)
+    and bulletin.wording.is_true_of(grid, starts, before.present_rulebook())
 }
 
 // If this fails, it may have issued some of them, which the store then discards.
@@ -156,6 +166,7 @@ pub fn issue_all(edit state: State, tx: Tx, id: Str, approvals: [Approval]) {
   claim if succeeds { adds_only(old state, state, id, approvals) }
 
   (districts, frames, book) = (districts_of(state, id), editing.frames(state, id), state.rulebook())
+  starts = error.found(state.forecasts.get(id)).starts
   for done, approval in approvals {
     invariant adds_only(old state, state, id, approvals[..done])
     invariant every at in 0..done { is_published(old state, state, id, approvals[at]) }
@@ -167,7 +178,7 @@ pub fn issue_all(edit state: State, tx: Tx, id: Str, approvals: [Approval]) {
     prove is_present_grid(grid, old state, id, district.id)
     prove needs_draft(state, id, district.id, grid, book)
       == needs_draft(old state, id, district.id, grid, book)
-    issue(edit state, tx, id, approval, district.name, grid, book)
+    issue(edit state, tx, id, approval, district.name, grid, starts, book)
     prove is_published(old state, state, id, approval)
   }
 }
@@ -199,13 +210,14 @@ fn issue(
   approval: Approval,
   district_name: Str,
   take grid: DistrictGrid,
+  starts: Moment,
   book: Rulebook,
 ) {
   // An approval is accepted just when it matches a draft that's due.
   claim succeeds
     == (needs_draft(old state, id, approval.district, old grid, book)
       and approval.number == (old state).issued_count(id, approval.district) + 1
-      and approval.text == wording.describe(old grid, book).text)
+      and approval.text == wording.describe(old grid, starts, book).text)
 
   // What's saved is the approved text, and its wording is true of the grid that's saved with it.
   claim if succeeds {
@@ -213,12 +225,12 @@ fn issue(
       and state.issued_grids.row((id, approval.district, approval.number)) is some(issued)
       and issued == old grid
       and bulletin.wording.text == approval.text
-      and bulletin.wording.is_true_of(issued, book)
+      and bulletin.wording.is_true_of(issued, starts, book)
   }
 
   claim adds_only(old state, state, id, [approval])
 
-  draft = draft_for(state, id, approval.district, grid, book) else fail stale()
+  draft = draft_for(state, id, approval.district, grid, starts, book) else fail stale()
   if draft.number != approval.number or draft.wording.text != approval.text { fail stale() }
 
   key = (id, approval.district, approval.number)

@@ -1,4 +1,5 @@
-// Putting statements and warnings into English. `period` is always the forecast's length in hours.
+// Putting statements and warnings into English. `period` is always the forecast's length in hours,
+// and `starts` is when its first hour begins.
 import unicode
 import ./area { Scope }
 import ./grid { Span }
@@ -20,10 +21,9 @@ fn Timing.of(span: Span, period: Int) -> Timing {
   if span.last == period - 1 { :later } else { :for_a_time }
 }
 
-// A warning names its hazard, its place and its time, as NOTES.md puts them.
-pub spec fn warning_in_words(warning: Warning, period: Int) -> [u8] {
+// A warning names its hazard, its place and its hours, as NOTES.md puts them.
+pub spec fn warning_in_words(warning: Warning, starts: Moment) -> [u8] {
   Scope { area, hours } = warning.scope
-  size = hours.last - hours.first + 1
   place = if area is not :whole {
     " ".bytes + area.words.bytes
   } else if warning.is_patchy {
@@ -32,39 +32,52 @@ pub spec fn warning_in_words(warning: Warning, period: Int) -> [u8] {
     "".bytes
   }
 
-  time = if 3 * size > 2 * period {
-    if warning.is_intermittent {
-      " at times"
-    } else if size == period {
-      ""
-    } else {
-      " for most of the period"
-    }
-  } else if hours.first == 0 {
-    " at first"
-  } else if hours.last == period - 1 {
-    " later"
-  } else {
-    " for a time"
-  }
-
-  "Warning: ".bytes + warning.hazard.text.bytes + place + time.bytes + ".".bytes
+  gaps = if warning.is_intermittent { " at times" } else { "" }
+  "Warning: ".bytes
+    + warning.hazard.text.bytes
+    + place
+    + gaps.bytes
+    + " from ".bytes
+    + time_in_words(starts + 1h * Int(hours.first))
+    + " to ".bytes
+    + time_in_words(starts + 1h * (Int(hours.last) + 1))
+    + " UTC.".bytes
 }
 
-pub fn warning_sentence(warning: Warning, period: Int) -> Text {
+// 1970 began on a Thursday.
+const weekdays: [Str; 7] = [
+  "Thursday", "Friday", "Saturday", "Sunday", "Monday", "Tuesday", "Wednesday",
+]
+
+spec fn time_in_words(at: Moment) -> [u8] {
+  minute = at.seconds().floor_div(60).floor_mod(7 * 24 * 60)
+  two_digits(minute / 60 % 24)
+    + ":".bytes
+    + two_digits(minute % 60)
+    + " ".bytes
+    + weekdays[minute / (24 * 60)].bytes
+}
+
+spec fn two_digits(n: Int) -> [u8] { [u8(48 + (n / 10).floor_mod(10)), u8(48 + n.floor_mod(10))] }
+
+pub fn warning_sentence(warning: Warning, starts: Moment) -> Text {
   claim result.contains(warning.hazard.text)
-  claim result.bytes == warning_in_words(warning, period)
+  claim result.bytes == warning_in_words(warning, starts)
 
-  timing = Timing.of(warning.scope.hours, period)
-  area = warning.scope.area
+  Scope { area, hours } = warning.scope
   place = if warning.is_patchy and area is :whole { "in places" } else { area.words }
-  time = if warning.is_intermittent and timing is :throughout | :mostly {
-    "at times"
-  } else {
-    timing.words
-  }
+  gaps = if warning.is_intermittent { " at times" } else { "" }
+  from = clock_time(starts + 1h * Int(hours.first))
+  until = clock_time(starts + 1h * (Int(hours.last) + 1))
+  "Warning: {warning.hazard.text}{spaced(place)}{gaps} from {from} to {until} UTC."
+}
 
-  "Warning: {warning.hazard.text}{spaced(place)}{spaced(time)}."
+// std's dates stop at the end of the year 9999, and would give the same time for every later hour.
+fn clock_time(at: Moment) -> Text {
+  claim result.bytes == time_in_words(at)
+
+  (day, second) = (at.seconds().floor_div(86_400), at.seconds().floor_mod(86_400))
+  "{(second / 3_600).zero_pad(2)}:{(second / 60 % 60).zero_pad(2)} {weekdays[day.floor_mod(7)]}"
 }
 
 // The statements are one element's, by area and then by time.

@@ -1,7 +1,8 @@
+import time
 import ./area { Area }
 import ./reader
 import ./rulebook { Condition, Hazard, Phrase }
-import ./sketches { scope_of }
+import ./sketches { scope_of, thursday }
 import ./wording { Wording }
 
 const wet = Condition { element: :rain, at_least: 0.2 }
@@ -76,10 +77,44 @@ test "every warning is read back with its own place and time" {
         is_intermittent,
       }
 
-      text = warning_sentence(warning, 6)
-      reader.check_text(Wording { text, statements: [], warnings: [warning] }, 6)
+      text = warning_sentence(warning, thursday)
+      reader.check_text(Wording { text, statements: [], warnings: [warning] }, thursday, 6)
     }
   }
+}
+
+fn floods(first: u16, last: u16) -> Warning {
+  Warning {
+    scope: scope_of(:whole, first, last),
+    hazard: Hazard { text: "floods", when: wet },
+    is_patchy: false,
+    is_intermittent: false,
+  }
+}
+
+// These are the years 1 to 9998.
+type Second = Int where -62_135_596_800 <= it < 253_370_764_800
+type Hour = u16 where it < 168
+
+test "a warning's hours are read back whenever its forecast starts" (
+  second: Second,
+  a: Hour,
+  b: Hour,
+) {
+  (starts, warning) = (Moment.from_seconds(second), floods(min(a, b), max(a, b)))
+  text = warning_sentence(warning, starts)
+  reader.check_text(Wording { text, statements: [], warnings: [warning] }, starts, 168)
+}
+
+test "a warning's times are in UTC, to the minute, on any date" {
+  (starts, last, hours) = each(
+    ("2099-01-01T00:00:00Z", 167, "00:00 Thursday to 00:00 Thursday"),
+    ("2099-01-01T01:00:00+05:30", 4, "19:30 Wednesday to 00:30 Thursday"),
+    ("1969-12-31T23:59:59.9Z", 0, "23:59 Wednesday to 00:59 Thursday"),
+    ("9999-12-31T23:00:00Z", 2, "23:00 Friday to 02:00 Saturday"),
+  )
+  expect warning_sentence(floods(0, u16(last)), time.parse(starts) else panic("that isn't a time"))
+    == "Warning: floods from {hours} UTC."
 }
 
 // A senior approves words, so the words have to settle all that the public is then told.
@@ -98,7 +133,7 @@ test "no two warnings of a forecast read the same, if they differ in place, hour
             is_intermittent,
           }
 
-          expect meanings.get_or_insert(warning_sentence(warning, period), warning) == warning
+          expect meanings.get_or_insert(warning_sentence(warning, thursday), warning) == warning
         }
       }
     }

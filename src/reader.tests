@@ -1,6 +1,7 @@
 // Reads a forecast's English back as the public would, and checks it against the statements and
 // warnings that it stands for. It's written from README.md and NOTES.md, and has to stay apart from
 // prose.stet and from the words in area.stet.
+import time as calendar
 import ./area { Area, Quadrant }
 import ./grid { Span }
 import ./statements { Statement }
@@ -68,7 +69,7 @@ fn is_time_of(time: Str, span: Span, period: Int) -> Bool {
 
 // The text has a sentence for each warning, then one for each element that has statements, and no
 // more. The rulebook's words mustn't have punctuation or capitals.
-pub fn check_text(worded: Wording, period: Int) {
+pub fn check_text(worded: Wording, starts: Moment, period: Int) {
   var sentences = worded.text.split_text(". ")
     .filter(each => not each.is_empty())
     .map(each => "{each.trim_suffix(".")}")
@@ -78,24 +79,27 @@ pub fn check_text(worded: Wording, period: Int) {
     .filter(said => not said.is_empty())
   expect sentences.size == worded.warnings.size + by_element.size
 
-  for warning in worded.warnings { check_warning(sentences.remove(0), warning, period) }
+  for warning in worded.warnings { check_warning(sentences.remove(0), warning, starts) }
   for said in by_element { check_sentence("{sentences.remove(0)}.", said, period) }
 }
 
-fn check_warning(sentence: Str, warning: Warning, period: Int) {
-  expect sentence.starts_with("Warning: ")
-  clause = read_clause(sentence.trim_prefix("Warning: "))
+fn check_warning(sentence: Str, warning: Warning, starts: Moment) {
   (area, hours) = (warning.scope.area, warning.scope.hours)
+  (from, until) = (starts + 1h * Int(hours.first), starts + 1h * Int(hours.last) + 1h)
+  ending = " from {on_the_clock(from)} to {on_the_clock(until)} UTC"
+  expect sentence.starts_with("Warning: ") and sentence.ends_with(ending)
+
+  clause = read_clause(sentence.trim_prefix("Warning: ").trim_suffix(ending))
   expect clause.words == warning.hazard.text
   expect quadrants_named(clause.place, []) == quadrants_in(area)
   expect (clause.place == "in places") == (warning.is_patchy and area is :whole)
+  expect clause.time == if warning.is_intermittent { "at times" } else { "" }
+}
 
-  is_long = is_time_of("", hours, period) or is_time_of("for most of the period", hours, period)
-  expect if is_long and warning.is_intermittent {
-    clause.time == "at times"
-  } else {
-    is_time_of(clause.time, hours, period)
-  }
+// This goes by std's calendar, which prose.stet doesn't use.
+fn on_the_clock(at: Moment) -> Text {
+  days = ["Monday", "Tuesday", "Wednesday", "Thursday", "Friday", "Saturday", "Sunday"]
+  "{calendar.format(at)[11..16]} {days[calendar.date(at).weekday() - 1]}"
 }
 
 // Each clause stands for a statement of its own, in that statement's place and time, and each

@@ -7,6 +7,9 @@ import ./weather { Weather }
 
 pub const fine = Weather { rain: 0, wind: 10, temperature: 20 }
 
+// When a sketch's first hour begins, which is midnight on a Thursday.
+pub const thursday = Moment.epoch()
+
 pub fn weather_of(symbol: u8) -> Weather {
   match symbol {
     '.' => fine

@@ -63,6 +63,8 @@ pub spec fn State.map_of(self, id: Str) -> DistrictMap? {
   @maps.row((try @forecasts.row(id)).map_version)
 }
 
+pub spec fn State.start_of(self, id: Str) -> Moment? { @forecasts.row(id)?.starts }
+
 pub spec fn State.present_rulebook(self) -> Rulebook {
   @rulebooks.row(@rulebooks.size()) else rulebook.standard()
 }

@@ -1,14 +1,14 @@
 // These tests break each rule in `State.rules` on purpose. The routes never do, so nothing else
 // would notice if a rule were weakened or removed.
 import ./district_map { Label }
-import ./sketches { sketch }
+import ./sketches { sketch, thursday }
 
 fn one_cell_map() -> DistrictMap {
   DistrictMap { districts: [Label { id: "coast", name: "The Coast" }], rows: [["coast"]] }
 }
 
 fn bulletin() -> Bulletin {
-  worded = wording.describe(sketch(["."]), rulebook.standard())
+  worded = wording.describe(sketch(["."]), thursday, rulebook.standard())
   Bulletin {
     district_name: "The Coast",
     issued_at: Moment.epoch(),

@@ -11,7 +11,7 @@ import ./weather { Element }
 pub data Wording { text: Text, statements: List<Statement>, warnings: List<Warning> }
 
 // Rules 1 and 2 of NOTES.md.
-pub spec fn Wording.is_true_of(self, grid: DistrictGrid, book: Rulebook) -> Bool {
+pub spec fn Wording.is_true_of(self, grid: DistrictGrid, starts: Moment, book: Rulebook) -> Bool {
   (every said in @statements { is_first_true(said, grid, book.phrases) })
     and (every element: Element { describes_all(@statements, grid, book.phrases, element) })
     and (every hazard in book.hazards { warns_of(@warnings, grid, hazard) })
@@ -21,7 +21,7 @@ pub spec fn Wording.is_true_of(self, grid: DistrictGrid, book: Rulebook) -> Bool
         and is_tight(warning, grid)
         and is_qualified_rightly(warning, grid)
         and @text.contains(warning.hazard.text)
-        and @text.bytes.contains(prose.warning_in_words(warning, grid.hours.size))
+        and @text.bytes.contains(prose.warning_in_words(warning, starts))
     })
 }
 
@@ -59,8 +59,8 @@ spec fn is_in_gap(
   }
 }
 
-pub fn describe(grid: DistrictGrid, book: Rulebook) -> Wording {
-  claim result.is_true_of(grid, book)
+pub fn describe(grid: DistrictGrid, starts: Moment, book: Rulebook) -> Wording {
+  claim result.is_true_of(grid, starts, book)
 
   said = Element.all.flat_map(element => summarize(grid, book, element))
   prove said
@@ -77,7 +77,8 @@ pub fn describe(grid: DistrictGrid, book: Rulebook) -> Wording {
   }
 
   found = warnings.find_all(grid, book.hazards)
-  Wording { text: compose(said, found, grid.hours.size), statements: said, warnings: found }
+  text = compose(said, found, starts, grid.hours.size)
+  Wording { text, statements: said, warnings: found }
 }
 
 fn summarize(grid: DistrictGrid, book: Rulebook, element: Element) -> List<Statement> {
@@ -107,13 +108,13 @@ fn summarize(grid: DistrictGrid, book: Rulebook, element: Element) -> List<State
 }
 
 // Warnings come first, and then a sentence for each element.
-fn compose(said: [Statement], found: [Warning], period: Int) -> Text {
+fn compose(said: [Statement], found: [Warning], starts: Moment, period: Int) -> Text {
   claim every warning in found { result.contains(warning.hazard.text) }
   claim every warning in found {
-    result.bytes.contains(prose.warning_in_words(warning, period))
+    result.bytes.contains(prose.warning_in_words(warning, starts))
   }
 
-  var sentences = found.map(warning => prose.warning_sentence(warning, period))
+  var sentences = found.map(warning => prose.warning_sentence(warning, starts))
   for of_element in said.chunks_by(statement => statement.phrase.when.element) {
     sentences.push(prose.sentence(of_element, period))
   }

@@ -1,9 +1,9 @@
 import random
 import ./area { Area }
 import ./reader
-import ./sketches { Scribble, sketch }
+import ./sketches { Scribble, sketch, thursday }
 
-fn text_of(hours: [Str]) -> Text { describe(sketch(hours), rulebook.standard()).text }
+fn text_of(hours: [Str]) -> Text { describe(sketch(hours), thursday, rulebook.standard()).text }
 
 fn opening(hours: [Str]) -> Text { "{text_of(hours).cut('.').0}." }
 
@@ -48,28 +48,31 @@ test "each element has its own division" {
 test "a hazard too small to change any phrase still leads the text" {
   calm = "..../..../..../...."
   expect text_of([calm, calm, calm, "...G/..../..../...."])
-    == "Warning: gales in the north-east later. Dry. Light winds. Mild."
+    == "Warning: gales in the north-east from 03:00 Thursday to 04:00 Thursday UTC. Dry. Light winds. Mild."
 }
 
 test "a hazard that starts early isn't put off till later" {
-  expect opening([".", "G", "G", "G"]) == "Warning: gales for most of the period."
+  expect opening([".", "G", "G", "G"])
+    == "Warning: gales from 01:00 Thursday to 04:00 Thursday UTC."
 }
 
 test "a scattered hazard isn't said to be everywhere, or to last" {
-  expect opening(["F", ".", ".", "F"]) == "Warning: frost at times."
-  expect opening(["G../..G"]) == "Warning: gales in places."
-  expect opening(["GG/GG", "GG/GG"]) == "Warning: gales."
+  expect opening(["F", ".", ".", "F"])
+    == "Warning: frost at times from 00:00 Thursday to 04:00 Thursday UTC."
+  expect opening(["G../..G"])
+    == "Warning: gales in places from 00:00 Thursday to 01:00 Thursday UTC."
+  expect opening(["GG/GG", "GG/GG"]) == "Warning: gales from 00:00 Thursday to 02:00 Thursday UTC."
 }
 
 test "where the table has no true phrase, nothing is said" {
   var book = rulebook.standard()
   book = Rulebook { ..book, phrases: book.phrases.filter(phrase => not phrase.is_quiet) }
-  expect describe(sketch(["r", "."]), book).text == "Rain at first. Mild."
+  expect describe(sketch(["r", "."]), thursday, book).text == "Rain at first. Mild."
 }
 
 test "the standard table has a phrase for every element in every cell-hour" (scribble: Scribble) {
   drawn = scribble.to_grid()
-  said = describe(drawn, rulebook.standard()).statements
+  said = describe(drawn, thursday, rulebook.standard()).statements
   for hour, samples in drawn.hours {
     for sample in samples {
       here = said.filter(statement => statement.scope.covers(hour, sample.quadrant))
@@ -82,7 +85,7 @@ test "the text has every phrase that isn't quiet, and just the hazards that are 
   scribble: Scribble,
 ) {
   (drawn, book) = (scribble.to_grid(), rulebook.standard())
-  worded = describe(drawn, book)
+  worded = describe(drawn, thursday, book)
   for hazard in book.hazards {
     is_there = drawn.hours.any(samples => samples.any(sample => hazard.when.holds(sample.weather)))
     expect worded.text.contains("Warning: {hazard.text}") == is_there
@@ -140,7 +143,7 @@ test "halves that differ for a third of the period are told apart, unless they'd
       hours = laid_out(layout, one, other)
       if hours.count(hour => hour.has('r') and hour.has('.')) < 2 { continue }
       is_alike = opening(laid_out("1", one, other)) == opening(laid_out("2", one, other))
-      said = describe(sketch(hours), rulebook.standard()).statements
+      said = describe(sketch(hours), thursday, rulebook.standard()).statements
       var areas = said.filter(it => it.phrase.when.element is :rain).map(it => it.scope.area)
       areas.dedup()
       if is_alike { expect areas == [:whole] } else { expect areas == halves }
@@ -174,16 +177,16 @@ test "the text reads back as its statements and warnings, and nothing else" (
 ) {
   drawn = scribble.to_grid()
   for book in [rulebook.standard(), tweaked(tweaks)] {
-    reader.check_text(describe(drawn, book), drawn.hours.size)
+    reader.check_text(describe(drawn, thursday, book), thursday, drawn.hours.size)
   }
 }
 
 test "a week's text reads back too" {
   week = [("rr/..", 20), ("../..", 125), ("G./RR", 3), ("../hh", 20)]
   drawn = sketch(week.flat_map(((hour, count)) => List.filled(count, hour)))
-  worded = describe(drawn, rulebook.standard())
-  reader.check_text(worded, 168)
+  worded = describe(drawn, thursday, rulebook.standard())
+  reader.check_text(worded, thursday, 168)
   expect worded.text.starts_with(
-    "Warning: gales in the north-west for a time. Rain in the north at first, then clearing."
+    "Warning: gales in the north-west from 01:00 Wednesday to 04:00 Wednesday UTC. Rain in the north at first, then clearing."
   )
 }

@@ -59,7 +59,7 @@ test "a hazard in one cell gets a draft, which undoing the edit withdraws" with 
     warned = office.preview()
     expect drafted(office) == ["coast"]
     expect warned.text_at("drafts.0.text")
-      .starts_with("Warning: gales in the north-east for a time.")
+      .starts_with("Warning: gales in the north-east from 15:00 Monday to 16:00 Monday UTC.")
 
     office.change(coast, :wind, :set(10))
     expect drafted(office) == []
@@ -155,7 +155,8 @@ test "a hazard that's drawn while a senior issues is never lost" with scenarios 
     // The hazard is in an amendment if the issue came first, and otherwise in the first draft.
     next = office.preview()
     expect (status, next.int_at("drafts.0.number")) is (204, 2) | (409, 1)
-    expect next.text_at("drafts.0.text").starts_with("Warning: gales.")
+    expect next.text_at("drafts.0.text")
+      .starts_with("Warning: gales from 12:00 Monday to 18:00 Monday UTC.")
   })
 }
 
