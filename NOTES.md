@@ -1,48 +1,48 @@
 # Notes
 
 ## Open questions
-- **Is a draft wanted when a threshold is crossed but the words come out the same?** It gets one,
-  since SPEC.md says that drift triggers an amendment. The senior sees both texts, and may leave it.
-- **Is a draft wanted when the words would change but no threshold is crossed?** It gets none, since
-  SPEC.md says "only". So an issued phrase is only sure to be true of the issued grid. With the
-  built-in thresholds, "Dry" stays if 19% of a district gets 19.9 mm an hour all day.
-- **Should a warning be withdrawn when a new rulebook drops its hazard, or raises its level?** It
-  gets no draft for that. It's judged by the entry that it was issued with, and stays until that
-  weather is gone or the district is amended for another reason.
-- **Is a draft wanted when a hazard grows, worsens or shrinks inside its warning?** Only if that
-  crosses a threshold. So "gales in places" stays if the other cells go from just under a gale to just
-  over, and an all-day warning for one cell stays if just an hour of it is left.
-- **Should replacing a grid be refused if it was edited since it was read?** It overwrites those
-  edits without a word, even a colleague's hazard. Refusing would need clients to send a version.
-- **Should an issued forecast be withdrawn or superseded?** It can't be. One with the wrong dates or
-  map keeps its hours, and a new 24-hour run that starts 12 hours into it is refused as an overlap.
-- **Who removes an admin?** Nobody can remove or demote one, so an admin who leaves keeps access.
-- **Should a table of phrases have to cover all weather?** It needn't, so a text can even be empty.
-- **What are the bureau's real phrases, hazards and thresholds?** SPEC.md gives none. The built-in
-  ones are placeholders, which an admin should replace.
-- **Who is told of a hazard in a cell that's in no district?** Nobody, since all text is a district's.
-- **Does wind need a direction?** It's a speed alone.
-- **Should hours that have passed still count?** They do: wording and comparison cover a forecast's
-  whole period, whatever the time is.
+None.
 
 ## Rules that must always hold
 1. Every phrase that we publish meets its thresholds on the grid that was issued.
 2. A hazardous value is mentioned, even if it's in one cell for one hour.
 3. Small edits add up: a district is compared with the grid behind its own last issued text, so
    gradual drift gets a draft.
-4. An issued district gets a new draft only if it has crossed an amendment threshold. A hazard that
-   the public hasn't been warned of always crosses one.
+4. An issued district gets a new draft only if it has crossed an amendment threshold. Any difference
+   between its issued warnings and those that it would be given now counts as crossing one.
 5. The public reads only text that a senior forecaster approved, word for word.
 6. What has been issued is never changed or lost, and no draft is issued twice.
 7. The public is never given a warning whose place or hours differ from those in the approved text.
+8. A district with no draft has in force exactly the warnings that it would be given now.
+9. There's always an admin, even if two try to remove or demote each other at once.
 
 ## Other rules
 - Forecasts' periods can't overlap, so a new model run for the same hours is put in as an edit, and
   is compared with what was issued like any other.
 - An edit after a preview only stops the issue if it changes an approved text, or withdraws its draft.
 - Undoing edits withdraws their draft. A senior can't reword or dismiss one.
-- A new rulebook applies at once to all drafts, but rewording a phrase doesn't amend anything. Any
-  change to a hazard's entry gives a draft to the districts that have that hazard as it now reads.
+- A crossed threshold gets a draft even if the words come out the same. The senior may leave it.
+- A phrase that would change gets no draft until a threshold is crossed, so it's only sure to be true
+  of the issued grid. The built-in thresholds end with rain moving by 10 in 5% of a district.
+- Warnings differ if their hazard's entry, place, hours, "in places" or "at times" do. A hazard that
+  only gets stronger, or fills more of the same place, is left to the thresholds and higher hazards.
+- Each issued warning that differs or would be dropped gives the reason `warning_changed`, unless its
+  entry has `hazard_not_warned` or `hazard_gone`. It stays in force until the draft is issued.
+- A new rulebook applies at once to all drafts. Rewording a phrase doesn't amend anything, and nor
+  does reordering the hazards, or listing the same entry more or fewer times.
+- A bulletin from before warnings had clock times keeps its text. It's compared by the warnings that
+  were saved with it, so it gets no draft just for how they were worded.
+- A grid's `version` starts at 1, also for a forecast from before there were versions. Each accepted
+  replacement or batch of edits adds one, even if it changes no value. Issuing doesn't.
+- A `PUT` of a grid with another `version` gets 409 `stale_grid`, even if its shape is wrong too. With
+  none, or `null`, it replaces whatever is there.
+- An admin may remove or demote another admin, with effect at once. Removing oneself, or setting one's
+  own role, gets 403.
+- An issued forecast can't be withdrawn or superseded, even if it has the wrong dates or map.
+- The built-in phrases, hazards and thresholds are placeholders, for an admin to replace.
+- A hazard in a cell that's in no district is told to nobody.
+- Wind is a speed, with no direction.
+- Wording and comparison cover a forecast's whole period, including hours that have passed.
 - A forecast keeps the map that it was created on.
 - A district is divided at the mean position of its cells. A cell on the line is in the south or east.
 - It's only cut in two if the two sides would read differently, in their phrases or their times. A
@@ -51,7 +51,7 @@
   their exact hours.
 - A phrase is "for most of the period" if it's for over two thirds of it. A shorter span is "at first"
   if it starts the period, "later" if it ends it, and otherwise "for a time".
-- If no phrase in the table is true of a part, nothing is said of that part.
+- If no phrase in the table is true of a part, nothing is said of that part. A text can even be empty.
 - Each hazard has one warning, from its first hour to its last, in the smallest quarter or half that
   has all of it, or else the whole district. If that's the whole district but it never covers half,
   it's "in places". It's "at times" just if some hour between its first and last is free of it.
