@@ -75,7 +75,9 @@ to 256 cells a side and 500 districts, and a forecast up to 168 hours and a mill
   hours: "Warning: gales in the north-west at times from 00:00 Thursday to 16:00 Thursday UTC."
 - **Thresholds.** A cell has changed if it's `moves_by` or more from its issued value, or on the other
   side of a level in `crosses`. A district gets a draft if `coverage` percent of its cells have
-  changed in any one hour, if a hazard is outside its issued warnings, or if a warning's hazard is gone.
+  changed in any one hour (`threshold_crossed`), if a hazard is outside its issued warnings
+  (`hazard_not_warned`), if a warning's hazard is gone (`hazard_gone`), or if a warning would now be
+  dropped or differ in any other way (`warning_changed`).
 
 ## What's proved, and what's only tested
 

@@ -3,14 +3,19 @@
 import json { Json }
 import ./district_grid { DistrictGrid, Sample }
 import ./rulebook { Hazard, Rulebook, Threshold, reaches }
-import ./warnings { Warning, is_warranted, warns_of }
+import ./warnings { Warning, is_called_for, is_warranted, warns_of }
 import ./weather { Weather }
 import ./wording { Wording }
 
-pub type Reason = threshold_crossed(Threshold) | hazard_not_warned(Hazard) | hazard_gone(Hazard)
+pub type Reason =
+  | threshold_crossed(Threshold)
+  | hazard_not_warned(Hazard)
+  | hazard_gone(Hazard)
+  | warning_changed(Hazard)
+
 pub Reason is Json { tag = :member("kind") }
 
-// Rules 3 and 4 of NOTES.md. `warned` has the warnings that were issued with `issued`.
+// Rules 3, 4 and 8 of NOTES.md. `warned` has the warnings that were issued with `issued`.
 pub spec fn is_due(
   issued: DistrictGrid,
   warned: [Warning],
@@ -19,7 +24,13 @@ pub spec fn is_due(
 ) -> Bool {
   (any threshold in book.thresholds { is_crossed(threshold, issued, now) })
     or (any hazard in book.hazards { not warns_of(warned, now, hazard) })
-    or (any warning in warned { not is_warranted(warning, now) })
+    or (any warning in warned { not still_stands(warning, now, book) })
+}
+
+// The district would be given this warning again.
+spec fn still_stands(warning: Warning, now: DistrictGrid, book: Rulebook) -> Bool {
+  book.hazards.has(warning.hazard)
+    and any fresh: Warning { is_called_for(fresh, now) and fresh.is_same_as(warning) }
 }
 
 spec fn is_crossed(threshold: Threshold, issued: DistrictGrid, now: DistrictGrid) -> Bool {
@@ -59,9 +70,16 @@ pub fn reasons(
 
   unwarned = book.hazards.filter(hazard => not is_covered(hazard, warned, now))
   gone = warned.filter(warning => not is_still_needed(warning, now))
+  changed = warned.filter(warning => {
+    not unwarned.has(warning.hazard)
+      and not gone.any(other => other.hazard == warning.hazard)
+      and not would_be_given(warning, now, book)
+  })
+
   crossed = book.thresholds.filter(threshold => has_crossed(threshold, issued, now))
   unwarned.map(hazard => Reason.hazard_not_warned(hazard))
     + gone.map(warning => Reason.hazard_gone(warning.hazard))
+    + changed.map(warning => Reason.warning_changed(warning.hazard))
     + crossed.map(threshold => Reason.threshold_crossed(threshold))
 }
 
@@ -127,4 +145,12 @@ fn is_still_needed(warning: Warning, now: DistrictGrid) -> Bool {
   }
 
   false
+}
+
+fn would_be_given(warning: Warning, now: DistrictGrid, book: Rulebook) -> Bool {
+  claim result == still_stands(warning, now, book)
+
+  if not book.hazards.has(warning.hazard) { return false }
+  fresh = warnings.find(now, warning.hazard) else return false
+  fresh.is_same_as(warning)
 }

@@ -8,6 +8,7 @@ fn reasons_between(issued: DistrictGrid, now: DistrictGrid) -> List<Text> {
     :threshold_crossed(threshold) => "{threshold.element.name} changed"
     :hazard_not_warned(hazard) => "new {hazard.text}"
     :hazard_gone(hazard) => "no more {hazard.text}"
+    :warning_changed(hazard) => "other {hazard.text}"
   })
 }
 
@@ -48,6 +49,37 @@ test "one cell is enough if its hazard is new, moves, worsens or ends" {
 
 test "a hazard that stays within its warning needs no amendment" {
   expect why(["G.../...."], ["GG../...."]) == []
+}
+
+test "a warning is amended if its hours, its place, its gaps or its patchiness would change" {
+  (near, gale) = ("ww/ww", "Gw/ww")
+  expect why([gale, gale], [near, gale]) == ["other gales"]
+  expect why([gale, gale], [gale, near]) == ["other gales"]
+  expect why(["GG/ww"], [gale]) == ["other gales"]
+  expect why([gale, gale, gale], [gale, near, gale]) == ["other gales"]
+  expect why([gale, near, gale], [gale, gale, gale]) == ["other gales"]
+  expect why(["GGG/GGG"], ["Gww/wwG"]) == ["other gales"]
+  expect why(["Gww/wwG"], ["GGG/GGG"]) == ["other gales"]
+}
+
+test "a warning that would read the same isn't amended" {
+  // The north fills up, and so the gale comes to cover half of the district.
+  expect why(["GwG/www"], ["GGG/www"]) == []
+  expect why(["GGG/www"], ["GwG/www"]) == []
+  expect why(["G", "w", "G", "G"], ["G", "G", "w", "G"]) == []
+}
+
+test "each hazard gets its own reason, and one that's unwarned or gone isn't also changed" {
+  expect why(["Gw", "ww"], ["ww", "Gw"]) == ["new gales", "no more gales"]
+  expect why(["Gc", "GF", "wF"], ["GF", "wF", "wF"]) == ["new frost", "other gales"]
+  expect why(["GF", "GF"], ["GF", "wc"]) == ["other gales", "other frost"]
+}
+
+test "listing a hazard twice, or once again, amends nothing" {
+  (once, drawn) = (rulebook.standard(), sketch(["G"]))
+  twice = Rulebook { ..once, hazards: once.hazards + once.hazards }
+  (before, after) = each((once, twice), (twice, once))
+  expect reasons(drawn, warnings.find_all(drawn, before.hazards), drawn, after) == []
 }
 
 test "a grid that's just been issued needs no amendment" (scribble: Scribble) {

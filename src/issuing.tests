@@ -76,6 +76,7 @@ fn draw_rulebook(edit rng: random.Rng) -> Rulebook {
     })
   }
 
+  rng.shuffle(edit hazards)
   Rulebook {
     phrases: book.phrases.filter(phrase => phrase.text != "cold" or rng.below(2) == 0),
     hazards,

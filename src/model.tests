@@ -9,7 +9,14 @@ import ./weather { Element, Value }
 pub data Point { element: Element, hour: Int, y: Int, x: Int, value: Value }
 
 // In a district of 2 by 2 cells, a warning's area is the smallest box around its hazard.
-pub data Alert { hazard: Hazard, hours: Span, rows: Span, columns: Span }
+pub data Alert {
+  hazard: Hazard,
+  hours: Span,
+  rows: Span,
+  columns: Span,
+  is_in_places: Bool,
+  is_at_times: Bool,
+}
 
 pub data Issue { points: List<Point>, alerts: List<Alert>, text: Text }
 pub data Region { id: Text, columns: Span, issues: List<Issue> = [] }
@@ -74,18 +81,29 @@ fn span_around(indexes: [Int]) -> Span? {
   Span { first: u16(try indexes.min()), last: u16(try indexes.max()) }
 }
 
-pub fn Model.issue(edit self, at: Int, text: Str) {
-  points = @points_in(@regions[at])
-  alerts = @book.hazards.filter_map(hazard => {
+// The warnings that these points would be given now.
+fn Model.alerts_for(self, points: [Point]) -> List<Alert> {
+  @book.hazards.filter_map(hazard => {
     hit = points.filter(point => point.meets(hazard.when))
+    hours = try span_around(hit.map(point => point.hour))
+    rows = try span_around(hit.map(point => point.y))
+    columns = try span_around(hit.map(point => point.x))
+    cells_by_hour = hit.group_by(point => point.hour)
+    is_whole = rows.first < rows.last and columns.first < columns.last
     Alert {
       hazard,
-      hours: try span_around(hit.map(point => point.hour)),
-      rows: try span_around(hit.map(point => point.y)),
-      columns: try span_around(hit.map(point => point.x)),
+      hours,
+      rows,
+      columns,
+      is_in_places: is_whole and cells_by_hour.all((_, cells) => cells.size == 1),
+      is_at_times: cells_by_hour.size <= hours.last - hours.first,
     }
   })
+}
 
+pub fn Model.issue(edit self, at: Int, text: Str) {
+  points = @points_in(@regions[at])
+  alerts = @alerts_for(points)
   @regions[at].issues.push(Issue { points, alerts, text })
 }
 
@@ -100,19 +118,30 @@ fn Alert.warns_of(self, point: Point) -> Bool {
 pub fn Model.draft_reasons(self, region: Region) -> List<Text>? {
   last = region.issues.last() else return some([])
   now = @points_in(region)
-  var reasons = List<Text>()
+  var reasons = List<Text>(), explained = List<Hazard>()
   for hazard in @book.hazards {
     is_unwarned = now.any(point => {
       point.meets(hazard.when)
         and not last.alerts.any(alert => alert.hazard == hazard and alert.warns_of(point))
     })
 
-    if is_unwarned { reasons.push("hazard_not_warned {hazard.text}") }
+    if is_unwarned {
+      reasons.push("hazard_not_warned {hazard.text}")
+      explained.push(hazard)
+    }
   }
 
   for alert in last.alerts {
     if not now.any(point => alert.warns_of(point)) {
       reasons.push("hazard_gone {alert.hazard.text}")
+      explained.push(alert.hazard)
+    }
+  }
+
+  fresh = @alerts_for(now)
+  for alert in last.alerts {
+    if not fresh.has(alert) and not explained.has(alert.hazard) {
+      reasons.push("warning_changed {alert.hazard.text}")
     }
   }
 

@@ -65,7 +65,7 @@ pub fn warning_sentence(warning: Warning, starts: Moment) -> Text {
   claim result.bytes == warning_in_words(warning, starts)
 
   Scope { area, hours } = warning.scope
-  place = if warning.is_patchy and area is :whole { "in places" } else { area.words }
+  place = if warning.is_in_places() { "in places" } else { area.words }
   gaps = if warning.is_intermittent { " at times" } else { "" }
   from = clock_time(starts + 1h * Int(hours.first))
   until = clock_time(starts + 1h * (Int(hours.last) + 1))

@@ -98,3 +98,13 @@ pub fn Office.preview(self) -> Reply { @senior.get("{@today}/drafts") }
 pub fn Office.issue(self, preview: Reply) -> Reply { @senior.post("{@today}/issue", preview.body) }
 
 pub fn Office.issue_all(self) { expect @issue(@preview()).status() == 204 }
+
+// Returns the text of each draft, with the kinds of its reasons.
+pub fn Office.drafts(self) -> List<(Text, List<Text>)> {
+  reply = @preview()
+  List.filled_by(reply.int_at("drafts.size"), i => {
+    count = reply.int_at("drafts.{i}.reasons.size")
+    kinds = List.filled_by(count, at => reply.text_at("drafts.{i}.reasons.{at}.kind"))
+    (reply.text_at("drafts.{i}.text"), kinds)
+  })
+}

@@ -13,6 +13,17 @@ pub data Warning {
 
 pub fn Warning.covers(self, hour: Int, quadrant: Quadrant) -> Bool { @scope.covers(hour, quadrant) }
 
+// A warning for part of a district names that part instead, however little of it the hazard fills.
+pub fn Warning.is_in_places(self) -> Bool { @is_patchy and @scope.area is :whole }
+
+// The two are of the same entry in the rulebook, and tell the public the same.
+pub fn Warning.is_same_as(self, other: Warning) -> Bool {
+  @hazard == other.hazard
+    and @scope == other.scope
+    and @is_in_places() == other.is_in_places()
+    and @is_intermittent == other.is_intermittent
+}
+
 // Wherever and whenever the grid has this hazard, a warning of it covers that place and hour.
 pub spec fn warns_of(warnings: [Warning], grid: DistrictGrid, hazard: Hazard) -> Bool {
   every hour, samples in grid.hours {
@@ -46,10 +57,12 @@ pub spec fn is_tight(warning: Warning, grid: DistrictGrid) -> Bool {
     and is_smallest(area, grid, warning.hazard)
 }
 
+// Of areas with as few cells, it's the first in their table.
 spec fn is_smallest(area: Area, grid: DistrictGrid, hazard: Hazard) -> Bool {
   not area.is_remainder and every other: Area {
     if not other.is_remainder and is_within(other, grid, hazard) {
-      cells_in(area, grid) <= cells_in(other, grid)
+      cells_in(area, grid) < cells_in(other, grid)
+        or (cells_in(area, grid) == cells_in(other, grid) and Int(area) <= Int(other))
     }
   }
 }
@@ -79,12 +92,23 @@ pub spec fn is_qualified_rightly(warning: Warning, grid: DistrictGrid) -> Bool {
     })
 }
 
+// This is the warning that the grid calls for, of this hazard.
+pub spec fn is_called_for(warning: Warning, grid: DistrictGrid) -> Bool {
+  warns_of([warning], grid, warning.hazard)
+    and is_warranted(warning, grid)
+    and is_tight(warning, grid)
+    and is_qualified_rightly(warning, grid)
+}
+
+// A grid calls for just one warning of a hazard.
+pub proof fn only_one_is_called_for(one: Warning, other: Warning, grid: DistrictGrid) {
+  require one.hazard == other.hazard and is_called_for(one, grid) and is_called_for(other, grid)
+  claim one == other
+}
+
 pub fn find_all(grid: DistrictGrid, hazards: [Hazard]) -> List<Warning> {
   claim every hazard in hazards { warns_of(result, grid, hazard) }
-  claim every warning in result { hazards.has(warning.hazard) and is_warranted(warning, grid) }
-  claim every warning in result {
-    is_tight(warning, grid) and is_qualified_rightly(warning, grid)
-  }
+  claim every warning in result { hazards.has(warning.hazard) and is_called_for(warning, grid) }
 
   // No hazard is warned of twice, unless the rulebook lists it twice.
   claim every hazard in hazards {
@@ -103,12 +127,8 @@ pub fn find_all(grid: DistrictGrid, hazards: [Hazard]) -> List<Warning> {
   found
 }
 
-fn find(grid: DistrictGrid, hazard: Hazard) -> Warning? {
-  claim if result is some(warning) { warning.hazard == hazard and is_warranted(warning, grid) }
-  claim if result is some(warning) {
-    is_tight(warning, grid) and is_qualified_rightly(warning, grid)
-  }
-
+pub fn find(grid: DistrictGrid, hazard: Hazard) -> Warning? {
+  claim if result is some(warning) { warning.hazard == hazard and is_called_for(warning, grid) }
   claim every hour, samples in grid.hours {
     every sample in samples {
       if hazard.when.holds(sample.weather) {

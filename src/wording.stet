@@ -5,7 +5,7 @@ import ./division
 import ./prose
 import ./rulebook { Phrase, Rulebook }
 import ./statements { Statement, is_first_true, is_gap, statement_for }
-import ./warnings { Warning, is_qualified_rightly, is_tight, is_warranted, warns_of }
+import ./warnings { Warning, is_called_for, warns_of }
 import ./weather { Element }
 
 pub data Wording { text: Text, statements: List<Statement>, warnings: List<Warning> }
@@ -17,9 +17,7 @@ pub spec fn Wording.is_true_of(self, grid: DistrictGrid, starts: Moment, book: R
     and (every hazard in book.hazards { warns_of(@warnings, grid, hazard) })
     and (every warning in @warnings {
       book.hazards.has(warning.hazard)
-        and is_warranted(warning, grid)
-        and is_tight(warning, grid)
-        and is_qualified_rightly(warning, grid)
+        and is_called_for(warning, grid)
         and @text.contains(warning.hazard.text)
         and @text.bytes.contains(prose.warning_in_words(warning, starts))
     })

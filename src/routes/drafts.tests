@@ -1,6 +1,8 @@
+import json
 import tasks
 import server/scenarios { anonymous, kill, start }
 import ../grid { Edit, Span }
+import ../rulebook { Rulebook }
 import ../scenes { Office, coast, hills, only, two_districts, with_office, with_vale }
 
 fn drafted(office: Office) -> List<Text> {
@@ -96,18 +98,77 @@ test "a new rulebook applies at once, but a new map only to new forecasts" with 
   })
 }
 
-// This is an open question in NOTES.md.
-test "a warning stays in force when the rulebook stops counting its weather as a hazard"
+test "a warning gets a draft when the rulebook stops counting its weather as a hazard"
     with scenarios {
   with_office(office => {
     office.change(hills, :wind, :set(65))
     office.issue_all()
     laxer = office.chief.get("/rulebook").body.replace("62.0", "80")
     expect office.chief.put("/rulebook", laxer).status() == 204
-    expect drafted(office) == []
+    expect office.drafts() == [("Dry. Strong winds. Mild.", ["warning_changed"])]
+    expect office.preview().json_at("drafts.0.reasons.0")
+      == `{"kind":"warning_changed","text":"gales","when":{"element":"wind","at_least":62.0}}`
 
     office.change(hills, :wind, :set(61.9))
-    expect office.preview().text_at("drafts.0.reasons.0.kind") == "hazard_gone"
+    expect office.drafts() == [("Dry. Strong winds. Mild.", ["hazard_gone"])]
+  })
+}
+
+const all_day_gales = "Warning: gales in the north-west from 00:00 Thursday to 00:00 Friday UTC. Dry. Light winds. Mild."
+
+test "a warning gets a draft when its hours shrink, but not when its hazard only strengthens"
+    with scenarios {
+  with_vale(office => {
+    office.set_corner_wind(65)
+    expect office.drafts() == [(all_day_gales, [])]
+    office.issue_all()
+    office.set_corner_wind(70)
+    expect office.drafts() == []
+
+    office.set_corner_wind(10)
+    office.set_corner_wind(65, only(5))
+    shorter = "Warning: gales in the north-west from 05:00 Thursday to 06:00 Thursday UTC. Dry. Light winds. Mild."
+    expect office.drafts() == [(shorter, ["warning_changed"])]
+    office.set_corner_wind(65)
+    expect office.drafts() == []
+  })
+}
+
+test "dropping a hazard from the rulebook gets a draft, but reordering them doesn't"
+    with scenarios {
+  with_vale(office => {
+    office.set_corner_wind(65)
+    office.issue_all()
+    book = rulebook.standard()
+    reordered = Rulebook { ..book, hazards: book.hazards.reversed() }
+    expect office.chief.put("/rulebook", json.encode(reordered)).status() == 204
+    expect office.drafts() == []
+
+    no_gales = Rulebook { ..book, hazards: book.hazards.filter(hazard => hazard.text != "gales") }
+    expect office.chief.put("/rulebook", json.encode(no_gales)).status() == 204
+    expect office.drafts() == [("Dry. Light winds. Mild.", ["warning_changed"])]
+    expect anonymous().get("/districts/vale").text_at("forecasts.0.text") == all_day_gales
+
+    office.issue_all()
+    kill()
+    start([])
+    expect anonymous().get("/districts/vale").int_at("forecasts.0.warnings.size") == 0
+    expect office.senior.get("{office.today}/bulletins/vale").text_at("bulletins.0.reasons.0.kind")
+      == "warning_changed"
+  })
+}
+
+test "a warning gets a draft when its hazard is only left in places" with scenarios {
+  with_vale(office => {
+    gale = Edit { element: :wind, change: :set(65) }
+    expect office.send_edits([gale]).status() == 204
+    office.issue_all()
+
+    corners = [only(0), only(9)].map(at => Edit { ..gale, columns: at, rows: at })
+    expect office.send_edits([Edit { ..gale, change: :set(55) }] + corners).status() == 204
+    patchy =
+      "Warning: gales in places from 00:00 Thursday to 00:00 Friday UTC. Dry. Strong winds. Mild."
+    expect office.drafts() == [(patchy, ["warning_changed"])]
   })
 }
 
