@@ -27,6 +27,7 @@
   "thresholds": [
     {"element": "rain", "moves_by": 2, "crosses": [0.2], "coverage": 20},
     {"element": "wind", "moves_by": 15, "coverage": 20},
-    {"element": "temperature", "moves_by": 3, "coverage": 20}
+    {"element": "temperature", "moves_by": 3, "coverage": 20},
+    {"element": "rain", "moves_by": 10, "coverage": 5}
   ]
 }

@@ -4,6 +4,7 @@ import server/scenarios { anonymous, kill, start }
 import ../grid { Edit, Span }
 import ../rulebook { Rulebook }
 import ../scenes { Office, coast, hills, only, two_districts, with_office, with_vale }
+import ../weather { Value }
 
 fn drafted(office: Office) -> List<Text> {
   reply = office.preview()
@@ -169,6 +170,33 @@ test "a warning gets a draft when its hazard is only left in places" with scenar
     patchy =
       "Warning: gales in places from 00:00 Thursday to 00:00 Friday UTC. Dry. Strong winds. Mild."
     expect office.drafts() == [(patchy, ["warning_changed"])]
+  })
+}
+
+fn rain_along_the_top(office: Office, cells: u16, rain: Value) {
+  dry = Edit { element: :rain, change: :set(0) }
+  wet = Edit { ..dry, change: :set(rain), columns: Span.whole(cells), rows: only(0) }
+  expect office.send_edits([dry, wet]).status() == 204
+}
+
+test "heavy rain in a twentieth of a district gets a draft, unless an admin's rulebook is laxer"
+    with scenarios {
+  with_vale(office => {
+    expect office.drafts() == [("Dry. Light winds. Mild.", [])]
+    office.issue_all()
+    rain_along_the_top(office, 4, 10)
+    expect office.drafts() == []
+    rain_along_the_top(office, 5, 9.9)
+    expect office.drafts() == []
+    rain_along_the_top(office, 5, 10)
+    expect office.drafts()
+      == [("Isolated showers in the north-west. Light winds. Mild.", ["threshold_crossed"])]
+
+    book = rulebook.standard()
+    own = json.encode(Rulebook { ..book, thresholds: copy book.thresholds[..3] })
+    expect office.chief.put("/rulebook", own).status() == 204
+    expect office.chief.get("/rulebook").body == own
+    expect office.drafts() == []
   })
 }
 
