@@ -46,7 +46,7 @@ The roles are `forecaster`, `senior` and `admin`, and each may do all that the o
 | `GET /map`, `GET /rulebook` | forecaster | In the form that `PUT` takes |
 | `POST /forecasts` | forecaster | A period's start and hourly grids, as above |
 | `GET /forecasts` | forecaster | Latest first, in pages (`?limit=`, and `?from=` the last page's `next`) |
-| `GET`, `PUT /forecasts/:id/grid` | forecaster | The whole grid, as `{hours}` |
+| `GET`, `PUT /forecasts/:id/grid` | forecaster | The whole grid, as `{version, hours}`. 409 `stale_grid` if a `PUT` has a `version` that isn't the present one |
 | `POST /forecasts/:id/edits` | forecaster | `{edits}`, which are made in order, all or none |
 | `GET /forecasts/:id/drafts` | forecaster | Each unissued district's text, and each amendment with its `reasons` |
 | `GET /forecasts/:id/bulletins/:district` | forecaster | All that was issued, latest first, in pages |

@@ -26,7 +26,7 @@ pub fn create(edit state: State, id: Str, starts: Moment, hours: [Layers]) -> Fo
   }
 
   state.forecasts.insert(id, forecast)
-  replace_grid(edit state, id, hours)
+  put_frames(edit state, id, shape, hours)
   forecast
 }
 
@@ -39,10 +39,39 @@ spec fn holds_grid(state: State, id: Str, hours: [Layers]) -> Bool {
     }
 }
 
-pub fn replace_grid(edit state: State, id: Str, hours: [Layers]) {
-  claim if succeeds { holds_grid(state, id, hours) }
+// `version` is the one that the caller read. With none, whatever is there is replaced.
+pub fn replace_grid(edit state: State, id: Str, version: Int?, hours: [Layers]) {
+  claim if succeeds {
+    holds_grid(state, id, hours) and has_next_version(old state, state, id)
+  }
 
-  shape = error.found(state.forecasts.get(id)).shape
+  // A grid that has changed since it was read is left alone.
+  claim if version is not none and version != (old state).forecasts.row(id)?.grid_version {
+    fails and identical(state, old state)
+  }
+
+  forecast = error.found(state.forecasts.get(id))
+  if version is some(seen) and seen != forecast.grid_version {
+    fail error.conflict("the grid has changed since that version, so read it again", "stale_grid")
+  }
+
+  put_frames(edit state, id, forecast.shape, hours)
+  advance_version(edit state, id)
+}
+
+spec fn has_next_version(before: State, after: State, id: Str) -> Bool {
+  before.forecasts.row(id) is some(was)
+    and after.forecasts.row(id) is some(now)
+    and now.grid_version == was.grid_version + 1
+    and now == Forecast { ..was, grid_version: now.grid_version }
+    and after.forecasts.differs_only_at(before.forecasts, id)
+}
+
+fn advance_version(edit state: State, id: Str) {
+  _ = state.forecasts.update(id, forecast => { forecast.grid_version += 1 })
+}
+
+fn put_frames(edit state: State, id: Str, shape: Shape, hours: [Layers]) {
   if hours.size != shape.hours { fail refusal(:wrong_shape) }
   for hour, layers in hours {
     frame = layers.to_frame(shape) catch e { fail refusal(e) }
@@ -51,7 +80,7 @@ pub fn replace_grid(edit state: State, id: Str, hours: [Layers]) {
 }
 
 pub fn apply_edits(edit state: State, id: Str, edits: [Edit]) {
-  // Each of the forecast's hours gets the edits, and nothing else is changed.
+  // Each of the forecast's hours gets the edits, and nothing else is changed but its version.
   claim if succeeds {
     state.forecasts.row(id) is some(forecast) and every hour in 0..Int(forecast.shape.hours) {
       is_hour_edited(old state, state, id, edits, hour)
@@ -62,7 +91,9 @@ pub fn apply_edits(edit state: State, id: Str, edits: [Edit]) {
     key.0 == id or state.frames.row(key) == (old state).frames.row(key)
   }
 
-  claim identical(state, State { ..old state, frames: state.frames })
+  claim if succeeds { has_next_version(old state, state, id) }
+  claim if fails { identical(state.forecasts, (old state).forecasts) }
+  claim identical(state, State { ..old state, frames: state.frames, forecasts: state.forecasts })
 
   shape = error.found(state.forecasts.get(id)).shape
   for wanted in edits {
@@ -80,6 +111,8 @@ pub fn apply_edits(edit state: State, id: Str, edits: [Edit]) {
     frame.apply_all(edits, hour) catch e { fail refusal(e) }
     state.frames.put((id, hour), frame)
   }
+
+  advance_version(edit state, id)
 }
 
 spec fn is_hour_edited(before: State, after: State, id: Str, edits: [Edit], hour: Int) -> Bool {

@@ -97,12 +97,12 @@ data SeenDraft {
 }
 
 data Preview is Json { drafts: List<SeenDraft> }
-data WholeGrid is Json { hours: List<Layers> }
+data WholeGrid is Json { version: Int?, hours: List<Layers> }
 
 // Checks the grid, the drafts and the public's text against the model, and returns the drafts.
 fn compare(office: Office, expected: Model) -> List<SeenDraft> {
   saved = json.decode<WholeGrid>(office.forecaster.get("{office.today}/grid").body)
-  expect model.points_of(saved.hours) == expected.points
+  expect model.points_of(saved.hours) == expected.points and saved.version == expected.version
 
   seen = json.decode<Preview>(office.preview().body).drafts
   expect seen.map(draft => {
@@ -185,9 +185,10 @@ test "the server agrees with a plain model of who has a draft" (seed: u32) with 
           expect office.chief.put("/rulebook", json.encode(expected.book)).status() == 204
         }
         18 => {
-          fine = json.encode(WholeGrid { hours: fine_hours(6) })
-          expect office.forecaster.put("{office.today}/grid", fine).status() == 204
-          expected.points = model.points_of(fine_hours(6))
+          version = pick<Int?>(edit rng, [none, expected.version, expected.version - 1])
+          fine = json.encode(WholeGrid { version, hours: fine_hours(6) })
+          expect office.forecaster.put("{office.today}/grid", fine).status()
+            == if expected.replace(version, fine_hours(6)) { 204 } else { 409 }
         }
         else => {
           // Neither of these makes any difference to a forecast that already exists.

@@ -46,6 +46,7 @@ fn set_up_shift(name: Str) -> Customer {
   id = post_forecast(forecaster, "{day}T12:00:00Z", 2).text_at("id")
   office = Office { chief, senior, forecaster, today: "/forecasts/{id}" }
   _ = forecaster.put("{office.today}/grid", json.object().put("hours", fine_hours(2)).finish())
+  _ = forecaster.put("{office.today}/grid", forecaster.get("{office.today}/grid").body)
   office.issue_all()
   office.change(hills, :wind, :set(70))
   office.issue_all()

@@ -20,7 +20,7 @@ pub data Alert {
 
 pub data Issue { points: List<Point>, alerts: List<Alert>, text: Text }
 pub data Region { id: Text, columns: Span, issues: List<Issue> = [] }
-pub data Model { points: List<Point>, book: Rulebook, regions: List<Region> }
+pub data Model { points: List<Point>, book: Rulebook, regions: List<Region>, version: Int = 1 }
 
 pub fn points_of(hours: [Layers]) -> List<Point> {
   var points = List<Point>()
@@ -64,6 +64,15 @@ pub fn Model.apply(edit self, edits: [Edit]) -> Bool {
   }
 
   @points = points
+  @version += 1
+  true
+}
+
+// Returns false, and changes nothing, if the grid is no longer at the version that was `seen`.
+pub fn Model.replace(edit self, seen: Int?, hours: [Layers]) -> Bool {
+  if (seen else @version) != @version { return false }
+  @points = points_of(hours)
+  @version += 1
   true
 }
 

@@ -10,8 +10,9 @@ import ./issuing { is_issued_rightly }
 import ./rulebook { Rulebook }
 import ./wording { Wording }
 
-// One period, such as today or tonight. It keeps the map that it was created on.
-pub data Forecast { starts: Moment, shape: Shape, map_version: Int }
+// One period, such as today or tonight. It keeps the map that it was created on. `grid_version`
+// goes up by one with each replacement of its grid, and each batch of edits.
+pub data Forecast { starts: Moment, shape: Shape, map_version: Int, grid_version: Int = 1 }
 
 fn Forecast.start_of(self, hour: Int) -> Moment { @starts + 1h * hour }
 
@@ -91,7 +92,7 @@ pub State is saved_state.Stored {
 
   fn rules(before: State, after: State, edit tx: Tx) {
     // A new table won't compile until it's listed here.
-    State { maps, rulebooks, forecasts, frames: _, bulletins, issued_grids } = after
+    State { maps, rulebooks, forecasts, frames, bulletins, issued_grids } = after
 
     is_admin = tx.role >= Role.admin.rank
     maps_are_added = maps.all_changes(before.maps, (_, earlier, _) => is_admin and earlier is none)
@@ -117,11 +118,26 @@ pub State is saved_state.Stored {
 
     forecasts_are_fixed = forecasts.all_changes(
       before.forecasts,
-      (_, earlier, later) => earlier is none or later is none,
+      (_, earlier, later) => match (earlier, later) {
+        (some(was), some(now)) => now == Forecast { ..was, grid_version: now.grid_version }
+        else => true
+      },
     )
     kept_forecasts_are_fixed =
       tx.keeps_rule("a forecast's period and map never change", forecasts_are_fixed)
     proved require kept_forecasts_are_fixed
+
+    version_counts_up = forecasts.all_changes(
+      before.forecasts,
+      (_, earlier, later) => match (earlier, later) {
+        (some(was), some(now)) => i128(now.grid_version) - was.grid_version == 1
+        (none, some(now)) => now.grid_version == 1
+        else => true
+      },
+    )
+    kept_version_counts_up =
+      tx.keeps_rule("a grid's version starts at 1, and goes up by one", version_counts_up)
+    proved require kept_version_counts_up
 
     senior_issues =
       bulletins.all_changes(before.bulletins, (_, _, _) => tx.role >= Role.senior.rank)
@@ -154,6 +170,12 @@ pub State is saved_state.Stored {
     if not tx.skips_proof {
       proved require every key: BulletinKey {
         bulletins.row(key) == before.bulletins.row(key) or is_issued_rightly(before, after, key)
+      }
+
+      // No grid changes under the version that someone read it at.
+      proved require every key: (Text, Int) {
+        frames.row(key) == before.frames.row(key)
+          or forecasts.row(key.0)?.grid_version != before.forecasts.row(key.0)?.grid_version
       }
     }
   }

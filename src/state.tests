@@ -47,7 +47,25 @@ test "only an admin adds a map, and nobody changes one" {
 test "a forecast's period and map never change" {
   expect is_allowed(:senior, state => state.forecasts.remove("today"))
   expect not is_allowed(:admin, state => {
-    _ = state.forecasts.update("today", forecast => { forecast.map_version = 2 })
+    _ = state.forecasts.update("today", forecast => {
+      forecast.grid_version = 2
+      match each("map", "start", "shape") {
+        "map" => forecast.map_version = 2
+        "start" => forecast.starts += 1h
+        else => forecast.shape.hours = 2
+      }
+    })
+  })
+}
+
+test "a grid's version starts at 1, and goes up by one" {
+  version = each(0, 1, 2, 3)
+  shape = Shape { width: 1, height: 1, hours: 1 }
+  new = Forecast { starts: Moment.epoch() + 2h, shape, map_version: 1, grid_version: version }
+  expect is_allowed(:forecaster, state => state.forecasts.insert("new", new)) == (version == 1)
+  if version == 1 { return }
+  expect (version == 2) == is_allowed(:forecaster, state => {
+    _ = state.forecasts.update("today", forecast => { forecast.grid_version = version })
   })
 }
 

@@ -1,4 +1,5 @@
 // The routes by which forecasters create forecasts and edit their grids.
+import error
 import json { Json }
 import server/http { Created, Reply, Request, Response }
 import server/verbs { Verbs }
@@ -52,17 +53,18 @@ fn discard(senior: Senior, request: Request, id: Str) -> Response {
   })
 }
 
-data WholeGrid is Json { hours: Hours }
+data WholeGrid is Json { version: Int? = none, hours: Hours }
 
 fn show_grid(_: Forecaster, request: Request, id: Str) -> WholeGrid {
   database.read(request, state => {
-    WholeGrid { hours: editing.frames(state, id).map(frame => frame.to_layers()) }
+    version = error.found(state.forecasts.get(id)).grid_version
+    WholeGrid { version, hours: editing.frames(state, id).map(frame => frame.to_layers()) }
   })
 }
 
 fn replace_grid(caller: Forecaster, request: Request, id: Str, new: WholeGrid) -> Response {
   database.write(request, caller, (state, _) => {
-    editing.replace_grid(edit state, id, new.hours)
+    editing.replace_grid(edit state, id, new.version, new.hours)
     http.empty(204)
   })
 }

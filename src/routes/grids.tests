@@ -1,7 +1,9 @@
 import tasks
 import server/scenarios { anonymous, power_loss, start }
 import ../grid { Span }
-import ../scenes { fine_hours, log_in, post_forecast, with_office, with_server }
+import ../scenes {
+  fine_hours, log_in, post_forecast, with_office, with_server, with_vale, Office, hills,
+}
 
 test "a forecast needs a map" with scenarios {
   with_server(() => {
@@ -65,5 +67,77 @@ test "edits that are made at the same time all count" with scenarios {
       simulate(only: [], () => tasks.map_index(3, _ => office.send_edits([nudge]).status()))
     expect statuses == [204, 204, 204]
     expect office.forecaster.get("{office.today}/grid").json_at("hours.5.temperature.1.4") == "20.3"
+    expect grid_version(office) == 4
+  })
+}
+
+fn grid_version(office: Office) -> Int {
+  office.senior.get("{office.today}/grid").int_at("version")
+}
+
+test "a grid that was read before a colleague's edit can't replace it" with scenarios {
+  with_vale(office => {
+    path = "{office.today}/grid"
+    read = office.senior.get(path)
+    expect read.int_at("version") == 1
+    expect office.send_edits([Edit { element: :wind, change: :set(65) }]).status() == 204
+
+    for version in [1, 0, -1, 3] {
+      refusal = office.senior.put(path, read.body.replace(`"version":1`, "\"version\":{version}"))
+      expect refusal.status() == 409 and refusal.text_at("error") == "stale_grid"
+    }
+
+    edited = office.senior.get(path)
+    expect edited.int_at("version") == 2 and edited.json_at("hours.0.wind.0.0") == "65.0"
+    power_loss()
+    start([])
+    expect office.senior.get(path).body == edited.body
+
+    expect office.senior.put(path, read.body.replace(`"version":1`, `"version":2`)).status() == 204
+    expect office.senior.put(path, read.body.replace(`"version":1,`, "")).status() == 204
+    expect office.senior.get(path).body == read.body.replace(`"version":1`, `"version":4`)
+  })
+}
+
+test "a batch of any size adds one to its own forecast's version, and an issue doesn't"
+    with scenarios {
+  with_office(office => {
+    id = post_forecast(office.forecaster, "2027-03-01T18:00:00Z", 2).text_at("id")
+    nudge = Edit { element: :temperature, change: :add(0.1) }
+    for edits in [3, 0] {
+      expect office.send_edits(List.filled(edits, nudge)).status() == 204
+    }
+
+    office.issue_all()
+    expect grid_version(office) == 3
+    expect grid_version(Office { ..office, today: "/forecasts/{id}" }) == 1
+  })
+}
+
+test "when two replace the same version at once, one succeeds" with scenarios {
+  with_office(office => {
+    path = "{office.today}/grid"
+    read = office.senior.get(path).body
+    statuses = simulate(only: [], () => {
+      tasks.map([office.senior, office.forecaster], client => client.put(path, read).status())
+    })
+
+    expect statuses.sorted() == [204, 409] and grid_version(office) == 2
+  })
+}
+
+test "a gale that's drawn while a colleague replaces the grid is never lost" with scenarios {
+  with_office(office => {
+    path = "{office.today}/grid"
+    read = office.senior.get(path).body
+    (status, _) = simulate(only: [], () => {
+      tasks.all(
+        () => office.senior.put(path, read).status(),
+        () => office.change(hills, :wind, :set(70)),
+      )
+    })
+
+    expect (status, grid_version(office)) is (204, 3) | (409, 2)
+    expect office.senior.get(path).json_at("hours.0.wind.0.0") == "70.0"
   })
 }
