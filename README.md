@@ -55,7 +55,7 @@ The roles are `forecaster`, `senior` and `admin`, and each may do all that the o
 | `DELETE /forecasts/:id` | senior | Only if none of it has been issued |
 | `PUT /map`, `PUT /rulebook` | admin | A map's cell is a district's id, or `null` |
 | `GET`, `POST /staff` | admin | `{name, password, role}` |
-| `PUT /staff/:id/role`, `DELETE /staff/:id` | admin | The first takes `{role}` |
+| `PUT /staff/:id/role`, `DELETE /staff/:id` | admin | The first takes `{role}`. Either works on another admin, and gets 403 on oneself |
 
 Rain is in mm an hour (0 to 1000), wind in km/h (0 to 600) and temperature in °C (-100 to 100), with
 at most one decimal place. An edit's `change` is `{"set": n}` or `{"add": n}`. It may have `columns`,

@@ -1,6 +1,8 @@
 // The bureau's roles. Each may do all that the ones before it may. Everyone who is signed in works
 // for the one bureau and sees all of its data, so no row is private to a member.
 import server/http
+import server/members
+import server/saved_state { Tx }
 import server/verbs
 
 // `rank` is the role's number in server/members.
@@ -14,3 +16,16 @@ pub table Role | rank: Int {
 pub type Forecaster = http.SignedIn<Text>
 pub type Senior = verbs.HasRole<Text, 1>
 pub type Admin = http.Staff<Text>
+
+// Returns the permission to remove a member or set their role, in the change that does so. An
+// admin's own covers only lower roles, so it refuses to act on themselves, and on other admins too
+// unless this allows it.
+pub fn permission_over(admin: Admin, tx: Tx, id: Str) -> members.Permission {
+  if id != tx.user_id and is_admin(tx, tx.user_id) and is_admin(tx, id) {
+    members.allowed_by_app()
+  } else {
+    members.as_staff(admin)
+  }
+}
+
+fn is_admin(tx: Tx, id: Str) -> Bool { tx.members.get(id)?.role == some(Role.admin.rank) }

@@ -94,6 +94,9 @@ pub State is saved_state.Stored {
     // A new table won't compile until it's listed here.
     State { maps, rulebooks, forecasts, frames, bulletins, issued_grids } = after
 
+    has_admin = tx.members.list().items.any(member => member.role == Role.admin.rank)
+    tx.guard_rule("there's always an admin", has_admin)
+
     is_admin = tx.role >= Role.admin.rank
     maps_are_added = maps.all_changes(before.maps, (_, earlier, _) => is_admin and earlier is none)
     tx.guard_rule("only an admin adds a map, and nobody changes one", maps_are_added)

@@ -1,5 +1,6 @@
 // These tests break each rule in `State.rules` on purpose. The routes never do, so nothing else
 // would notice if a rule were weakened or removed.
+import server/members
 import ./district_map { Label }
 import ./sketches { sketch, thursday }
 
@@ -23,6 +24,14 @@ fn issue(edit state: State, number: Int) {
   state.issued_grids.insert(("issued", "coast", number), sketch(["."]))
 }
 
+// A change by someone in `role`, in a bureau whose only other member is in `chiefs_role`.
+fn change_by(role: Role, chiefs_role: Role = :admin) -> Tx {
+  var tx = saved_state.fake_tx("ann", Moment.epoch(), role.rank)
+  chief = members.add_account(edit tx, "chief", members.no_password(), database)
+  members.set_role(edit tx, chief.id, chiefs_role.rank, members.allowed_by_app(), database)
+  tx
+}
+
 // Returns whether the rules let someone in `role` make this edit.
 fn is_allowed(role: Role, make_edit: fn(edit State)) -> Bool {
   var before = State {}
@@ -32,7 +41,7 @@ fn is_allowed(role: Role, make_edit: fn(edit State)) -> Bool {
   before.forecasts.insert("today", Forecast { starts: Moment.epoch(), shape, map_version: 1 })
   before.forecasts.insert("issued", Forecast { starts: Moment.epoch() + 1h, shape, map_version: 1 })
   issue(edit before, 1)
-  var after = copy before, tx = saved_state.fake_tx("ann", Moment.epoch(), role.rank)
+  var after = copy before, tx = change_by(role)
   make_edit(edit after)
   saved_state.run_rules(before, after, edit tx)
   tx.broken_rule is none
@@ -102,4 +111,11 @@ test "what has been issued is never changed or removed" {
   expect not is_allowed(:admin, state => state.bulletins.remove(key))
   expect not is_allowed(:admin, state => state.issued_grids.put(key, sketch(["r"])))
   expect not is_allowed(:admin, state => state.forecasts.remove("issued"))
+}
+
+test "there's always an admin" {
+  left = each(Role.all)
+  var tx = change_by(:admin, left)
+  saved_state.run_rules(State {}, State {}, edit tx)
+  expect (tx.broken_rule is none) == (left is :admin)
 }

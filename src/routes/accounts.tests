@@ -1,5 +1,6 @@
-import server/scenarios { anonymous }
-import ../scenes { add_staff, hire, with_server }
+import tasks
+import server/scenarios { Reply, TestClient, anonymous, kill, start }
+import ../scenes { add_staff, hire, two_districts, with_server }
 
 test "only an admin adds staff or gives out roles" with scenarios {
   with_server(() => {
@@ -29,5 +30,67 @@ test "a member can replace the password that the admin chose" with scenarios {
     expect anonymous().post("/login", "name=fay&password=fay+password", :form).status() == 401
     expect anonymous().post("/login", "name=fay&password=only+fay+knows+this", :form).status()
       == 200
+  })
+}
+
+fn staff_paths(admin: TestClient) -> List<Text> {
+  listed = admin.get("/staff")
+  List.filled_by(listed.int_at("staff.size"), i => "/staff/{listed.text_at("staff.{i}.id")}")
+}
+
+test "an admin can remove or demote another admin at once, but not themselves" with scenarios {
+  with_server(() => {
+    (chief, deputy, third) =
+      (scenes.log_in("chief"), hire("deputy", "admin"), hire("third", "admin"))
+    paths = staff_paths(chief)
+    expect chief.delete(paths[0]).status() == 403
+    expect chief.put("{paths[0]}/role", `{"role":"senior"}`).status() == 403
+
+    expect deputy.put("/map", two_districts).status() == 204
+    expect chief.put("{paths[1]}/role", `{"role":"senior"}`).status() == 204
+    expect deputy.put("/map", two_districts).status() == 403
+    expect deputy.delete(paths[0]).status() == 403
+
+    expect chief.delete(paths[2]).status() == 204
+    expect third.get("/map").status() == 401
+    expect chief.delete(paths[2]).status() == 404
+  })
+}
+
+test "the first admin stays removed, though the server is still started with their name"
+    with scenarios {
+  with_server(() => {
+    deputy = hire("deputy", "admin")
+    expect deputy.delete(staff_paths(deputy)[0]).status() == 204
+    kill()
+    start([])
+    expect anonymous().post("/login", "name=chief&password=chief+password", :form).status() == 401
+  })
+}
+
+type Ouster = remove | demote
+
+fn oust(admin: TestClient, path: Str, how: Ouster) -> Reply {
+  match how {
+    :remove => admin.delete(path)
+    :demote => admin.put("{path}/role", `{"role":"senior"}`)
+  }
+}
+
+test "when two admins oust each other at once, one succeeds and is still an admin" with scenarios {
+  hows = [each(Ouster.all), each(Ouster.all)]
+  with_server(() => {
+    admins = [scenes.log_in("chief"), hire("deputy", "admin")]
+    paths = staff_paths(admins[0])
+    statuses = simulate(only: [], () => {
+      tasks.map_index(2, i => oust(admins[i], paths[1 - i], hows[i]).status())
+    })
+
+    // The loser is signed out or demoted, before their request or while it waits.
+    winner = statuses.find(204) else panic("neither succeeded")
+    refusal = if hows[winner] is :remove { 401 } else { 403 }
+    expect statuses[1 - winner] == refusal or statuses[1 - winner] == 403
+    expect admins[winner].get("/staff").status() == 200
+    expect admins[1 - winner].get("/staff").status() == refusal
   })
 }
