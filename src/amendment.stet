@@ -2,6 +2,7 @@
 // the present one alone, so it can't matter how many edits led from one to the other.
 import json { Json }
 import ./district_grid { DistrictGrid, Sample }
+import ./prose
 import ./rulebook { Hazard, Rulebook, Threshold, reaches }
 import ./warnings { Warning, is_called_for, is_warranted, warns_of }
 import ./weather { Weather }
@@ -54,6 +55,53 @@ pub proof fn fresh_wording_is_not_due(
 ) {
   require worded.is_true_of(grid, starts, book)
   claim not is_due(grid, worded.warnings, grid, book)
+}
+
+// Rule 8 of NOTES.md. `worded` is what the district would be given now.
+pub proof fn warnings_in_force_are_fresh(
+  issued: DistrictGrid,
+  warned: [Warning],
+  worded: Wording,
+  now: DistrictGrid,
+  starts: Moment,
+  book: Rulebook,
+) {
+  require issued.has_shape_of(now) and not is_due(issued, warned, now, book)
+  require worded.is_true_of(now, starts, book)
+  claim every warning in warned {
+    any fresh in worded.warnings { tell_the_same(fresh, warning, starts) }
+  }
+
+  claim every fresh in worded.warnings {
+    any warning in warned { tell_the_same(fresh, warning, starts) }
+  }
+
+  prove every warning in warned {
+    any fresh in worded.warnings { fresh.hazard == warning.hazard }
+  } by {
+    prove is_warranted(warning, now) and warns_of(worded.warnings, now, warning.hazard)
+  }
+
+  prove every fresh in worded.warnings {
+    any warning in warned { fresh.hazard == warning.hazard }
+  } by {
+    prove is_warranted(fresh, now) and warns_of(warned, now, fresh.hazard)
+  }
+
+  prove every fresh in worded.warnings {
+    every warning in warned {
+      if fresh.hazard == warning.hazard { tell_the_same(fresh, warning, starts) }
+    }
+  } by {
+    warnings.only_one_is_called_for(fresh, now)
+  }
+}
+
+// This goes by the words, so that it doesn't share a slip with `Warning.is_same_as`.
+spec fn tell_the_same(one: Warning, other: Warning, starts: Moment) -> Bool {
+  one.hazard == other.hazard
+    and one.scope == other.scope
+    and prose.warning_in_words(one, starts) == prose.warning_in_words(other, starts)
 }
 
 pub fn reasons(
@@ -152,5 +200,6 @@ fn would_be_given(warning: Warning, now: DistrictGrid, book: Rulebook) -> Bool {
 
   if not book.hazards.has(warning.hazard) { return false }
   fresh = warnings.find(now, warning.hazard) else return false
+  proof warnings.only_one_is_called_for(fresh, now)
   fresh.is_same_as(warning)
 }

@@ -72,6 +72,16 @@ fn advance_version(edit state: State, id: Str) {
 }
 
 fn put_frames(edit state: State, id: Str, shape: Shape, hours: [Layers]) {
+  claim if succeeds {
+    hours.size == shape.hours and every hour, layers in hours {
+      state.frames.row((id, hour)) is some(frame) and frame.matches(layers)
+    }
+  }
+
+  claim every key: (Text, Int) {
+    key.0 == id or state.frames.row(key) == (old state).frames.row(key)
+  }
+
   if hours.size != shape.hours { fail refusal(:wrong_shape) }
   for hour, layers in hours {
     frame = layers.to_frame(shape) catch e { fail refusal(e) }

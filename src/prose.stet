@@ -60,16 +60,26 @@ spec fn time_in_words(at: Moment) -> [u8] {
 
 spec fn two_digits(n: Int) -> [u8] { [u8(48 + (n / 10).floor_mod(10)), u8(48 + n.floor_mod(10))] }
 
+// Rule 7 of NOTES.md rests on this: a time with no date still picks out one hour of a forecast.
+pub proof fn hours_of_a_week_read_differently(one: Moment, other: Moment) {
+  require 1h <= other - one <= 1h * (grid.max_hours - 1)
+  claim time_in_words(one) != time_in_words(other)
+}
+
 pub fn warning_sentence(warning: Warning, starts: Moment) -> Text {
   claim result.contains(warning.hazard.text)
   claim result.bytes == warning_in_words(warning, starts)
 
+  "Warning: {warning.hazard.text}{place_and_hours(warning, starts)}."
+}
+
+fn place_and_hours(warning: Warning, starts: Moment) -> Text {
   Scope { area, hours } = warning.scope
   place = if warning.is_in_places() { "in places" } else { area.words }
   gaps = if warning.is_intermittent { " at times" } else { "" }
   from = clock_time(starts + 1h * Int(hours.first))
   until = clock_time(starts + 1h * (Int(hours.last) + 1))
-  "Warning: {warning.hazard.text}{spaced(place)}{gaps} from {from} to {until} UTC."
+  "{spaced(place)}{gaps} from {from} to {until} UTC"
 }
 
 // std's dates stop at the end of the year 9999, and would give the same time for every later hour.

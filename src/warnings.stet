@@ -101,9 +101,11 @@ pub spec fn is_called_for(warning: Warning, grid: DistrictGrid) -> Bool {
 }
 
 // A grid calls for just one warning of a hazard.
-pub proof fn only_one_is_called_for(one: Warning, other: Warning, grid: DistrictGrid) {
-  require one.hazard == other.hazard and is_called_for(one, grid) and is_called_for(other, grid)
-  claim one == other
+pub proof fn only_one_is_called_for(warning: Warning, grid: DistrictGrid) {
+  require is_called_for(warning, grid)
+  claim every other: Warning {
+    if other.hazard == warning.hazard and is_called_for(other, grid) { other == warning }
+  }
 }
 
 pub fn find_all(grid: DistrictGrid, hazards: [Hazard]) -> List<Warning> {
