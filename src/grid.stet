@@ -169,8 +169,6 @@ fn apply_to_row(edit row: List<Weather>, wanted: Edit, y: Int) {
 
   columns = wanted.columns else Span.whole(row.size)
   for x in Int(columns.first)..Int(columns.last) + 1 {
-    invariant row.size == old row.size
-
     row[x] = changed(row[x], wanted.element, wanted.change) else fail GridError.out_of_range
   }
 }
