@@ -79,6 +79,15 @@ to 256 cells a side and 500 districts, and a forecast up to 168 hours and a mill
   (`hazard_not_warned`), if a warning's hazard is gone (`hazard_gone`), or if a warning would now be
   dropped or differ in any other way (`warning_changed`).
 
+## Limits that a bureau must know of
+
+- The built-in phrases, hazards and thresholds are placeholders. An admin should set the bureau's own.
+- A table of phrases with gaps can leave things unsaid, and can even give an empty text.
+- A cell that's in no district is never warned of.
+- Wind has no direction.
+- Hours that have passed still count, both in the wording and toward an amendment.
+- An issued forecast can't be withdrawn, and no other forecast can overlap its hours.
+
 ## What's proved, and what's only tested
 
 The proofs hold for every grid, map and rulebook. They take the store's library at its word, and say
@@ -92,37 +101,44 @@ nothing of a request that panics, which saves nothing.
   If the table has a true phrase for every area and span, each cell-hour gets just one for each
   element. If it has gaps, the proof allows silence about any cell-hour that a gap could cover.
 - Each hazardous value in the district's cells is inside a warning's area and hours, and the text has
-  that warning's sentence, with its place and time. No warning is of a hazard that isn't there, starts
+  that warning's sentence, with its place, and its hours on the clock. No warning is of a hazard that isn't there, starts
   before it, ends after it, or names a larger area where a quarter or a half would do.
 - No bulletin, issued grid, map or rulebook is ever changed or removed.
+- A grid never changes without its version. That starts at 1, and only ever goes up by one.
 
 **Proved of the functions that today's routes call:**
 
 - A preview looks at every district of the forecast's map, on the present grid and rulebook. One has
   a draft exactly when it has never been issued, or has crossed a threshold since its own last
-  bulletin, or its warnings miss a hazard, or one has lost its hazard. Fresh wording never needs
-  amending.
-- An issue that succeeds saves each approved text word for word, and no other bulletin.
+  bulletin, or its warnings would now differ. So one with no draft has in force just the warnings that
+  it would be given now, though a bulletin from before clock times keeps its older words. Fresh wording
+  never needs amending.
+- An issue that succeeds saves each approved text word for word, and no other bulletin. That text has
+  the place and hours of each warning that's saved with it, and no two hours of a week read the same.
 - The public is given the last bulletin of each period that hasn't ended, with its warnings' areas and
   times, and nothing else.
 - An upload that's accepted is stored as it was sent. Edits that are accepted are made in order, and
-  each changes just its own element, box and hours.
+  each changes just its own element, box and hours. Each replacement or batch adds one to the version.
+  A replacement that names any version but the present one is refused, and changes nothing.
 
-**Checked on every change:** only a senior or an admin issues, and only an admin sets the map or rulebook.
+**Checked on every change:** only a senior or an admin issues, only an admin sets the map or rulebook,
+and an admin is left.
 
 **Only tested:**
 
 - That the text gives each phrase its own place and time, and says nothing besides its phrases and
   warnings. A separate reader ([src/reader.tests](src/reader.tests)) parses the English of drawn grids
-  and rulebooks, and of every way to cut a short period. It also checks the areas' names, which the
-  proof about warnings takes from the code.
-- That routes pass on what was sent and reply with what those functions return, that valid edits and
-  fresh previews are accepted, that a refused request changes nothing, and which reasons a draft lists.
+  and rulebooks, and of every way to cut a short period. It also checks the areas' and weekdays' names,
+  which the proof about warnings takes from the code. Another test checks that no two warnings of a
+  hazard read the same if their places or hours differ.
+- That routes pass on what was sent and reply with what those functions return, that valid edits,
+  grids and fresh previews are accepted, that a refused request changes nothing, and which reasons a
+  draft lists.
   Drawn runs of edits, new rulebooks and issues are compared with a plain model
   ([src/model.tests](src/model.tests)), on a map of two small districts.
 - That divisions are useful. The proofs allow any division whose phrases are true. Tests check that
   weather in stripes is never placed along them, and that halves with different spells of rain are told
   apart unless they'd read the same.
 - That the standard table has no gaps, that periods don't overlap and end when they should, the order
-  of the public's list, the staff's history, who may call each route, and what happens in crashes,
-  races and at the largest size.
+  of the public's list, the staff's history, who may call each route, whom an admin may remove or
+  demote, and what happens in crashes, races and at the largest size.

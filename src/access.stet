@@ -17,9 +17,9 @@ pub type Forecaster = http.SignedIn<Text>
 pub type Senior = verbs.HasRole<Text, 1>
 pub type Admin = http.Staff<Text>
 
-// Returns the permission to remove a member or set their role, in the change that does so. An
-// admin's own covers only lower roles, so it refuses to act on themselves, and on other admins too
-// unless this allows it.
+// Returns the permission to remove a member or set their role, inside the change that does so. The
+// library's own for staff covers only lower roles. Another admin is let through too, so long as the
+// caller is still one, which leaves an admin whoever wins a race.
 pub fn permission_over(admin: Admin, tx: Tx, id: Str) -> members.Permission {
   if id != tx.user_id and is_admin(tx, tx.user_id) and is_admin(tx, id) {
     members.allowed_by_app()
