@@ -101,8 +101,8 @@ nothing of a request that panics, which saves nothing.
   If the table has a true phrase for every area and span, each cell-hour gets just one for each
   element. If it has gaps, the proof allows silence about any cell-hour that a gap could cover.
 - Each hazardous value in the district's cells is inside a warning's area and hours, and the text has
-  that warning's sentence, with its place, and its hours on the clock. No warning is of a hazard that isn't there, starts
-  before it, ends after it, or names a larger area where a quarter or a half would do.
+  that warning's sentence, with its place, and its hours on the clock. No warning is of a hazard that
+  isn't there, starts before it, ends after it, or names a larger area where a quarter or half would do.
 - No bulletin, issued grid, map or rulebook is ever changed or removed.
 - A grid never changes without its version. That starts at 1, and only ever goes up by one.
 
