@@ -4,17 +4,22 @@
 None.
 
 ## Rules that must always hold
-1. Every phrase that we publish meets its thresholds on the grid that was issued.
+1. Every phrase that we publish meets its thresholds on the grid that was issued. With a time zone,
+   each phrase and figure is true of its own day or night on that grid.
 2. A hazardous value is mentioned, even if it's in one cell for one hour.
 3. Small edits add up: a district is compared with the grid behind its own last issued text, so
    gradual drift gets a draft.
 4. An issued district gets a new draft only if it has crossed an amendment threshold. Any difference
-   between its issued warnings and those that it would be given now counts as crossing one.
+   between its issued warnings and those that it would be given now counts as crossing one, and so
+   does a figure that has moved by `figure_moves_by`.
 5. The public reads only text that a senior forecaster approved, word for word.
 6. What has been issued is never changed or lost, and no draft is issued twice.
 7. The public is never given a warning whose place or hours differ from those in the approved text.
 8. A district with no draft has in force exactly the warnings that it would be given now.
 9. There's always an admin, even if two try to remove or demote each other at once.
+10. Every hour of a forecast with a time zone is in exactly one part.
+11. A district with no draft has no figure that's out by `figure_moves_by` or more, however small the
+    edits were.
 
 ## Other rules
 - Forecasts' periods can't overlap, so a new model run for the same hours is put in as an edit, and
@@ -47,16 +52,28 @@ None.
 - A district is divided at the mean position of its cells. A cell on the line is in the south or east.
 - It's only cut in two if the two sides would read differently, in their phrases or their times. A
   quarter isn't singled out if a quarter beside it would get the same phrases in the same hours.
-- A period of over 24 hours is only divided at every second hour, or third, and so on. Warnings keep
-  their exact hours.
+- With no zone, a period of over 24 hours is only divided at every second hour, or third, and so on.
+  Warnings keep their exact hours.
 - A phrase is "for most of the period" if it's for over two thirds of it. A shorter span is "at first"
-  if it starts the period, "later" if it ends it, and otherwise "for a time".
-- If no phrase in the table is true of a part, nothing is said of that part. A text can even be empty.
-- Each hazard has one warning, from its first hour to its last, in the smallest quarter or half that
-  has all of it, or else the whole district. If that's the whole district but it never covers half,
-  it's "in places". It's "at times" just if some hour between its first and last is free of it.
-- A warning always gives the start of its first hour and the end of its last, in UTC, with midnight as
-  00:00 of the new day. Seconds are dropped. It has no date, so a whole week's reads "from 00:00
-  Thursday to 00:00 Thursday UTC".
+  if it starts the period, "later" if it ends it, and otherwise "for a time". With a zone, the period
+  is the phrase's own day or night.
+- If no phrase in the table is true of an area and span, nothing is said of it. A text can even be
+  empty. A day or night with nothing to say is just its name and a colon.
+- Each hazard has one warning, or with a zone, one for each run of consecutive parts that have it. A
+  warning is from its first hour to its last, in the smallest quarter or half that has all of it, or
+  else the whole district. If that's the whole district but it never covers half, it's "in places".
+  It's "at times" just if some hour between its first and last is free of it.
+- A warning always gives the start of its first hour and the end of its last, in the forecast's zone or
+  else UTC, with midnight as 00:00 of the new day. Seconds are dropped, as they are from a part's name.
+  It has no date, so a whole week's reads "from 00:00 Thursday to 00:00 Thursday UTC".
 - A forecast whose period has ended can still be edited and issued, but the public doesn't see it.
 - Removing someone leaves their id on their bulletins.
+- A zone's name is case-sensitive, and an old one such as `US/Eastern` is accepted and shown as sent.
+  A start outside 2000 to 2999 gets 400 `start_out_of_range`. Both are checked before the map and overlaps.
+- A zone with no letters for its abbreviation gives its offset, as in "to 05:00 Friday +04".
+- Where a zone skipped a date, as Samoa did in 2011, the night across it is one part.
+- Figures are compared as they're published, in whole degrees. So 18.4 to 20.5 is a move of 3.
+- A part that's cut short has no figure, so only the thresholds and hazards watch its temperature.
+- Each issued warning whose hazard has gone gives its own `hazard_gone`, so two nights' frost can give
+  two. `figure_changed` comes after the other reasons, in the order of the parts.
+- A draft's `is_changed` looks only at a part's own text. A change of warnings alone marks no part.
