@@ -1,16 +1,26 @@
 // Creating a stored forecast, and changing its grid. A call that fails may have made part of its
 // change, which the store then discards.
 import error
+import time
+import tzdata
 import ./grid { Edit, Frame, GridError, Layers, Shape }
 import ./state { Forecast, State }
 
-pub fn create(edit state: State, id: Str, starts: Moment, hours: [Layers]) -> Forecast {
+pub fn create(
+  edit state: State,
+  id: Str,
+  starts: Moment,
+  time_zone: Text?,
+  hours: [Layers],
+) -> Forecast {
   claim if succeeds {
     state.forecasts.row(id) == some(result)
       and (result.starts, result.map_version) == (starts, (old state).maps.size())
+      and result.time_zone == time_zone
       and holds_grid(state, id, hours)
   }
 
+  if time_zone is some(name) { check_zone(name, starts) }
   map_version = state.map_version()
   map = state.maps.get(map_version) else fail error.conflict("set the map first", "no_map")
   shape = Shape { width: map.width(), height: map.height(), hours: u16(hours.size) }
@@ -19,7 +29,7 @@ pub fn create(edit state: State, id: Str, starts: Moment, hours: [Layers]) -> Fo
   }
 
   // A second forecast for the same hour could contradict what was issued, with no amendment.
-  forecast = Forecast { starts, shape, map_version }
+  forecast = Forecast { starts, shape, map_version, time_zone }
   next = state.forecasts.all_by(it => it.ends).after(starts).limit(1).values()
   if next.any(other => other.starts < forecast.ends()) {
     fail error.conflict("another forecast covers some of those hours", "overlap")
@@ -28,6 +38,19 @@ pub fn create(edit state: State, id: Str, starts: Moment, hours: [Layers]) -> Fo
   state.forecasts.insert(id, forecast)
   put_frames(edit state, id, shape, hours)
   forecast
+}
+
+fn check_zone(name: Str, starts: Moment) {
+  if tzdata.load(name) is none {
+    fail error.bad_request("there's no time zone with that name", "unknown_time_zone")
+  }
+
+  if not (2000 <= time.date(starts).year <= 2999) {
+    fail error.bad_request(
+      "with a time zone, the start must be in 2000 to 2999",
+      "start_out_of_range",
+    )
+  }
 }
 
 // The forecast has just these hours, with each value in the cell that it was sent for.

@@ -42,7 +42,7 @@ fn set_up_shift(name: Str) -> Customer {
   _ = hire("{name}-new", "forecaster").post("/password", renewal.finish())
 
   day = if name == access_test.names[0] { "2027-03-02" } else { "2027-03-03" }
-  _ = post_forecast(forecaster, "{day}T18:00:00Z", 1)
+  _ = post_forecast(forecaster, "{day}T18:00:00Z", 1, "Europe/London")
   id = post_forecast(forecaster, "{day}T12:00:00Z", 2).text_at("id")
   office = Office { chief, senior, forecaster, today: "/forecasts/{id}" }
   _ = forecaster.put("{office.today}/grid", json.object().put("hours", fine_hours(2)).finish())

@@ -39,11 +39,19 @@ pub fn fine_hours(count: Int) -> List<Layers> {
   })
 }
 
-pub fn post_forecast(client: TestClient, starts: Str, hours: Int) -> Reply {
-  client.post(
-    "/forecasts",
-    json.object().put("starts", starts).put("hours", fine_hours(hours)).finish(),
-  )
+data NewForecast is json.Json { starts: Text, time_zone: Text?, hours: List<Layers> }
+
+pub fn post_forecast(
+  client: TestClient,
+  starts: Str,
+  hours: Int,
+  time_zone: Text? = none,
+) -> Reply {
+  client.post("/forecasts", json.encode(NewForecast {
+    starts,
+    time_zone,
+    hours: fine_hours(hours),
+  }))
 }
 
 // `today` is the path of a fine forecast of six hours from noon. A scene begins at 09:00.

@@ -11,8 +11,15 @@ import ./rulebook { Rulebook }
 import ./wording { Wording }
 
 // One period, such as today or tonight. It keeps the map that it was created on. `grid_version`
-// goes up by one with each replacement of its grid, and each batch of edits.
-pub data Forecast { starts: Moment, shape: Shape, map_version: Int, grid_version: Int = 1 }
+// goes up by one with each replacement of its grid, and each batch of edits. `time_zone` is an IANA
+// name.
+pub data Forecast {
+  starts: Moment,
+  shape: Shape,
+  map_version: Int,
+  grid_version: Int = 1,
+  time_zone: Text? = none,
+}
 
 fn Forecast.start_of(self, hour: Int) -> Moment { @starts + 1h * hour }
 
@@ -127,7 +134,7 @@ pub State is saved_state.Stored {
       },
     )
     kept_forecasts_are_fixed =
-      tx.keeps_rule("a forecast's period and map never change", forecasts_are_fixed)
+      tx.keeps_rule("a forecast's period, zone and map never change", forecasts_are_fixed)
     proved require kept_forecasts_are_fixed
 
     version_counts_up = forecasts.all_changes(

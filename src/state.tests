@@ -53,14 +53,15 @@ test "only an admin adds a map, and nobody changes one" {
   expect not is_allowed(:admin, state => state.maps.remove(1))
 }
 
-test "a forecast's period and map never change" {
+test "a forecast's period, zone and map never change" {
   expect is_allowed(:senior, state => state.forecasts.remove("today"))
   expect not is_allowed(:admin, state => {
     _ = state.forecasts.update("today", forecast => {
       forecast.grid_version = 2
-      match each("map", "start", "shape") {
+      match each("map", "start", "zone", "shape") {
         "map" => forecast.map_version = 2
         "start" => forecast.starts += 1h
+        "zone" => forecast.time_zone = "Europe/London"
         else => forecast.shape.hours = 2
       }
     })

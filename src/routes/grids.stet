@@ -20,10 +20,17 @@ pub fn add_routes(edit router: http.Router<Text>) {
   })
 }
 
-data ForecastView is Json { id: Text, starts: Moment, ends: Moment, shape: Shape }
+data ForecastView { id: Text, starts: Moment, ends: Moment, time_zone: Text?, shape: Shape }
+ForecastView is Json { writes_null = true }
 
 fn ForecastView.of(id: Str, forecast: Forecast) -> ForecastView {
-  ForecastView { id, starts: forecast.starts, ends: forecast.ends(), shape: forecast.shape }
+  ForecastView {
+    id,
+    starts: forecast.starts,
+    ends: forecast.ends(),
+    time_zone: forecast.time_zone,
+    shape: forecast.shape,
+  }
 }
 
 data ForecastPage is Json { forecasts: List<ForecastView>, next: Text? }
@@ -37,12 +44,13 @@ fn list(_: Forecaster, request: Request, paging: Paging) -> ForecastPage {
 }
 
 type Hours = List<Layers> where 1 <= it.size <= grid.max_hours, "must have 1 to 168 hours"
-data NewForecast is Json { starts: Moment, hours: Hours }
+data NewForecast is Json { starts: Moment, time_zone: Text? = none, hours: Hours }
 
 fn create(caller: Forecaster, request: Request, new: NewForecast) -> Response {
   database.write(request, caller, (state, tx) => {
     id = tx.new_id()
-    Created(ForecastView.of(id, editing.create(edit state, id, new.starts, new.hours))).respond()
+    forecast = editing.create(edit state, id, new.starts, new.time_zone, new.hours)
+    Created(ForecastView.of(id, forecast)).respond()
   })
 }
 

@@ -24,6 +24,56 @@ test "forecasts may meet, but not overlap" with scenarios {
   })
 }
 
+test "a forecast keeps its time zone, and shows it when it's created or listed" with scenarios {
+  with_office(office => {
+    created = post_forecast(office.forecaster, "2099-01-01T06:00:00Z", 24, "Europe/London")
+    expect created.text_at("time_zone") == "Europe/London"
+    expect post_forecast(office.forecaster, "2098-01-01T06:00:00Z", 24).json_at("time_zone")
+      == "null"
+    null_zone = json.object()
+      .put("starts", "2097-01-01T06:00:00Z")
+      .put("time_zone", "?")
+      .put("hours", fine_hours(1))
+      .finish()
+      .replace(`"?"`, "null")
+    expect office.forecaster.post("/forecasts", null_zone).json_at("time_zone") == "null"
+
+    power_loss()
+    start([])
+    listed = office.forecaster.get("/forecasts")
+    expect [0, 1, 2].map(i => listed.json_at("forecasts.{i}.time_zone"))
+      == [`"Europe/London"`, "null", "null"]
+    expect not listed.body.contains("next")
+  })
+}
+
+test "a forecast in an unknown time zone is refused, and isn't stored" with scenarios {
+  with_office(office => {
+    for name in ["Mars/Olympus", "", "europe/london", "Europe", "../UTC", "+01:00", "JST-9"] {
+      refusal = post_forecast(office.forecaster, "2099-01-01T06:00:00Z", 24, name)
+      expect refusal.status() == 400 and refusal.text_at("error") == "unknown_time_zone"
+    }
+
+    expect office.forecaster.get("/forecasts").int_at("forecasts.size") == 1
+  })
+}
+
+test "only a forecast with a time zone has to start in the years 2000 to 2999, UTC" with scenarios {
+  with_office(office => {
+    (starts, status) = each(
+      ("1999-12-31T23:59:59.999Z", 400),
+      ("2000-01-01T00:30:00+01:00", 400),
+      ("2000-01-01T00:00:00Z", 201),
+      ("2999-12-31T23:59:59.999Z", 201),
+      ("3000-01-01T00:00:00Z", 400),
+    )
+    expect post_forecast(office.forecaster, starts, 24, "Asia/Tokyo").status() == status
+    if status == 400 {
+      expect post_forecast(office.forecaster, starts, 24).status() == 201
+    }
+  })
+}
+
 test "a senior can discard a forecast, which frees its hours" with scenarios {
   with_office(office => {
     expect office.forecaster.delete(office.today).status() == 403
