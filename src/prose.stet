@@ -2,6 +2,7 @@
 // and `starts` is when its first hour begins.
 import unicode
 import ./area { Scope }
+import ./calendar { Calendar, Part }
 import ./grid { Span }
 import ./statements { Statement }
 import ./warnings { Warning }
@@ -86,8 +87,31 @@ fn place_and_hours(warning: Warning, starts: Moment) -> Text {
 fn clock_time(at: Moment) -> Text {
   claim result.bytes == time_in_words(at)
 
-  (day, second) = (at.seconds().floor_div(86_400), at.seconds().floor_mod(86_400))
-  "{(second / 3_600).zero_pad(2)}:{(second / 60 % 60).zero_pad(2)} {weekdays[day.floor_mod(7)]}"
+  "{time_of_day(at)} {weekday(at)}"
+}
+
+fn time_of_day(at: Moment) -> Text {
+  second = at.seconds().floor_mod(86_400)
+  "{(second / 3_600).zero_pad(2)}:{(second / 60 % 60).zero_pad(2)}"
+}
+
+fn weekday(at: Moment) -> Str { weekdays[at.seconds().floor_div(86_400).floor_mod(7)] }
+
+pub fn part_name(part: Part, calendar: Calendar) -> Text {
+  first = Int(part.hours.first)
+
+  // In the small hours, a night is named for the day that it was 12 hours before.
+  day = weekday(calendar.clock_at(if calendar.hour_of_day(first) < 6 { first - 12 } else { first }))
+  from = time_of_day(calendar.clock_at(first))
+  until = time_of_day(calendar.clock_at(Int(part.hours.last) + 1))
+  cuts = match (part.is_cut_at_start, part.is_cut_at_end) {
+    (true, true) => " ({from} to {until})"
+    (true, false) => " (from {from})"
+    (false, true) => " (until {until})"
+    (false, false) => ""
+  }
+
+  if part.is_day { "{day}{cuts}" } else { "{day} night{cuts}" }
 }
 
 // The statements are one element's, by area and then by time.

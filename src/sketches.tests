@@ -1,5 +1,8 @@
 // Helpers for tests that draw a district's weather.
+import time
+import tzdata
 import ./area { Area, Scope }
+import ./calendar { Calendar }
 import ./district_grid { DistrictGrid }
 import ./district_map { Cell }
 import ./grid { Frame, Span }
@@ -9,6 +12,11 @@ pub const fine = Weather { rain: 0, wind: 10, temperature: 20 }
 
 // When a sketch's first hour begins, which is midnight on a Thursday.
 pub const thursday = Moment.epoch()
+
+pub fn calendar_in(zone_name: Str, starts: Str, period: Int) -> Calendar {
+  local = tzdata.load(zone_name) else panic("that isn't a zone")
+  Calendar.in_zone(local, time.parse(starts) else panic("that isn't a time"), period)
+}
 
 pub fn weather_of(symbol: u8) -> Weather {
   match symbol {

@@ -1,0 +1,73 @@
+// A forecast's hours on the local clock, and the days and nights that they fall into. Hours are
+// counted from the forecast's first, which is 0.
+import zone { Offset, Zone }
+import ./grid { Span }
+
+// A day or a night. It's cut at an end where the forecast's next hour that way would belong to it.
+pub data Part { hours: Span, is_day: Bool, is_cut_at_start: Bool, is_cut_at_end: Bool }
+
+pub fn Part.is_cut_short(self) -> Bool { @is_cut_at_start or @is_cut_at_end }
+
+// With no zone, the clock is UTC, and there are no parts.
+pub data Calendar { starts: Moment, zone: Zone? = none, parts: List<Part> = [] }
+
+pub fn Calendar.in_zone(take zone: Zone, starts: Moment, period: Int) -> Calendar {
+  require 1 <= period <= grid.max_hours
+  claim result.starts == starts and result.zone is not none and result.divides(period)
+
+  var calendar = Calendar { starts, zone }
+  calendar.parts = calendar.find_parts(period)
+  calendar
+}
+
+fn Calendar.offset_at(self, hour: Int) -> Offset {
+  @zone?.offset_at(@starts + 1h * hour) else Offset { seconds: 0, name: "UTC" }
+}
+
+// Returns what the local clock shows as the hour starts, as the moment when UTC shows the same.
+pub fn Calendar.clock_at(self, hour: Int) -> Moment {
+  @starts + 1h * hour + 1s * @offset_at(hour).seconds
+}
+
+pub fn Calendar.hour_of_day(self, hour: Int) -> Int {
+  @clock_at(hour).seconds().floor_mod(86_400) / 3_600
+}
+
+fn Calendar.is_day(self, hour: Int) -> Bool { 6 <= @hour_of_day(hour) < 18 }
+
+// Rule 10 of NOTES.md.
+pub spec fn Calendar.divides(self, period: Int) -> Bool {
+  (every part in @parts { @is_day_or_night(part, period) }) and every hour in 0..period {
+    @parts.count(part => part.hours.has(hour)) == Int(@zone is not none)
+  }
+}
+
+// The part has all that the period has of one day, or of one night.
+spec fn Calendar.is_day_or_night(self, part: Part, period: Int) -> Bool {
+  (first, last) = (Int(part.hours.first), Int(part.hours.last))
+  last < period
+    and (every hour in first..=last { part.is_day == (6 <= @hour_of_day(hour) < 18) })
+    and part.is_cut_at_start == (@is_day(first - 1) == part.is_day)
+    and part.is_cut_at_end == (@is_day(last + 1) == part.is_day)
+    and (first == 0 or not part.is_cut_at_start)
+    and (last == period - 1 or not part.is_cut_at_end)
+}
+
+fn Calendar.find_parts(self, period: Int) -> List<Part> {
+  var parts = List<Part>(), first = 0
+  for hour in 0..period {
+    is_day = @is_day(hour)
+    goes_on = @is_day(hour + 1) == is_day
+    if goes_on and hour + 1 < period { continue }
+    parts.push(Part {
+      hours: Span { first: u16(first), last: u16(hour) },
+      is_day,
+      is_cut_at_start: @is_day(first - 1) == is_day,
+      is_cut_at_end: goes_on,
+    })
+
+    first = hour + 1
+  }
+
+  parts
+}
