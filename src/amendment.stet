@@ -1,6 +1,7 @@
 // Deciding whether a district's issued forecast needs amending. That depends on the issued grid and
 // the present one alone, so it can't matter how many edits led from one to the other.
 import json { Json }
+import ./calendar { Calendar }
 import ./district_grid { DistrictGrid, Sample }
 import ./prose
 import ./rulebook { Hazard, Rulebook, Threshold, reaches }
@@ -50,10 +51,10 @@ spec fn changed_cells(threshold: Threshold, issued: [Sample], now: [Sample]) -> 
 pub proof fn fresh_wording_is_not_due(
   worded: Wording,
   grid: DistrictGrid,
-  starts: Moment,
+  calendar: Calendar,
   book: Rulebook,
 ) {
-  require worded.is_true_of(grid, starts, book)
+  require worded.is_true_of(grid, calendar, book)
   claim not is_due(grid, worded.warnings, grid, book)
 }
 
@@ -63,17 +64,17 @@ pub proof fn warnings_in_force_are_fresh(
   warned: [Warning],
   worded: Wording,
   now: DistrictGrid,
-  starts: Moment,
+  calendar: Calendar,
   book: Rulebook,
 ) {
   require issued.has_shape_of(now) and not is_due(issued, warned, now, book)
-  require worded.is_true_of(now, starts, book)
+  require worded.is_true_of(now, calendar, book)
   claim every warning in warned {
-    any fresh in worded.warnings { tell_the_same(fresh, warning, starts) }
+    any fresh in worded.warnings { tell_the_same(fresh, warning, calendar.starts) }
   }
 
   claim every fresh in worded.warnings {
-    any warning in warned { tell_the_same(fresh, warning, starts) }
+    any warning in warned { tell_the_same(fresh, warning, calendar.starts) }
   }
 
   prove every warning in warned {
@@ -90,7 +91,7 @@ pub proof fn warnings_in_force_are_fresh(
 
   prove every fresh in worded.warnings {
     every warning in warned {
-      if fresh.hazard == warning.hazard { tell_the_same(fresh, warning, starts) }
+      if fresh.hazard == warning.hazard { tell_the_same(fresh, warning, calendar.starts) }
     }
   } by {
     warnings.only_one_is_called_for(fresh, now)

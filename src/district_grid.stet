@@ -35,6 +35,11 @@ pub fn DistrictGrid.during(self, span: Span) -> [List<Sample>] {
   @hours[span.first..Int(span.last) + 1]
 }
 
+// Returns the grid of a forecast of only these hours.
+pub fn DistrictGrid.only(self, span: Span) -> DistrictGrid {
+  DistrictGrid { hours: copy @during(span) }
+}
+
 pub fn DistrictGrid.has_shape_of(self, other: DistrictGrid) -> Bool {
   @hours.size == other.hours.size
     and every hour, samples in @hours { samples.size == other.hours[hour].size }

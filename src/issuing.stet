@@ -3,6 +3,7 @@
 import error
 import server/saved_state { Tx }
 import ./amendment { Reason, is_due }
+import ./calendar { Calendar }
 import ./district_grid { DistrictGrid, is_cut_from }
 import ./district_map { District, DistrictId }
 import ./editing
@@ -32,7 +33,7 @@ pub fn drafts(state: State, id: Str) -> List<Draft> {
   }
 
   (districts, frames, book) = (districts_of(state, id), editing.frames(state, id), state.rulebook())
-  starts = error.found(state.forecasts.get(id)).starts
+  calendar = calendar_for(state, id)
   var found = List<Draft>()
   for done, district in districts {
     invariant every draft in found {
@@ -43,7 +44,7 @@ pub fn drafts(state: State, id: Str) -> List<Draft> {
 
     grid = DistrictGrid.cut_from(frames, district.cells)
     prove is_present_grid(grid, state, id, district.id)
-    if draft_for(state, id, district.id, grid, starts, book) is some(draft) { found.push(draft) }
+    if draft_for(state, id, district.id, grid, calendar, book) is some(draft) { found.push(draft) }
     prove has_just_its_draft(found, state, id, district.id, grid)
   }
 
@@ -82,8 +83,8 @@ spec fn has_just_its_draft(
     and every draft in found {
       if draft.district == district {
         draft.number == state.issued_count(id, district) + 1
-          and state.start_of(id) is some(starts)
-          and draft.wording.is_true_of(grid, starts, state.present_rulebook())
+          and state.calendar_of(id) is some(calendar)
+          and draft.wording.is_true_of(grid, calendar, state.present_rulebook())
       }
     }
 }
@@ -111,20 +112,20 @@ fn draft_for(
   id: Str,
   district: Str,
   grid: DistrictGrid,
-  starts: Moment,
+  calendar: Calendar,
   book: Rulebook,
 ) -> Draft? {
   claim (result is not none) == needs_draft(state, id, district, grid, book)
   claim if result is some(draft) {
     draft.district == district
       and draft.number == state.issued_count(id, district) + 1
-      and draft.wording == wording.describe(grid, starts, book)
-      and draft.wording.is_true_of(grid, starts, book)
+      and draft.wording == wording.describe(grid, calendar, book)
+      and draft.wording.is_true_of(grid, calendar, book)
   }
 
   last = state.last_number(id, district)
   if last == 0 {
-    return Draft { district, number: 1, wording: wording.describe(grid, starts, book) }
+    return Draft { district, number: 1, wording: wording.describe(grid, calendar, book) }
   }
 
   bulletin = state.bulletins.get((id, district, last)) else panic("bulletins are numbered from 1")
@@ -134,7 +135,7 @@ fn draft_for(
   Draft {
     district,
     number: last + 1,
-    wording: wording.describe(grid, starts, book),
+    wording: wording.describe(grid, calendar, book),
     reasons,
     replaces: bulletin.wording.text,
   }
@@ -152,8 +153,8 @@ pub spec fn is_issued_rightly(before: State, after: State, key: BulletinKey) -> 
     and number == before.issued_count(id, district) + 1
     and is_present_grid(grid, before, id, district)
     and needs_draft(before, id, district, grid, before.present_rulebook())
-    and before.start_of(id) is some(starts)
-    and bulletin.wording.is_true_of(grid, starts, before.present_rulebook())
+    and before.calendar_of(id) is some(calendar)
+    and bulletin.wording.is_true_of(grid, calendar, before.present_rulebook())
 }
 
 // If this fails, it may have issued some of them, which the store then discards.
@@ -166,7 +167,7 @@ pub fn issue_all(edit state: State, tx: Tx, id: Str, approvals: [Approval]) {
   claim if succeeds { adds_only(old state, state, id, approvals) }
 
   (districts, frames, book) = (districts_of(state, id), editing.frames(state, id), state.rulebook())
-  starts = error.found(state.forecasts.get(id)).starts
+  calendar = calendar_for(state, id)
   for done, approval in approvals {
     invariant adds_only(old state, state, id, approvals[..done])
     invariant every at in 0..done { is_published(old state, state, id, approvals[at]) }
@@ -178,7 +179,7 @@ pub fn issue_all(edit state: State, tx: Tx, id: Str, approvals: [Approval]) {
     prove is_present_grid(grid, old state, id, district.id)
     prove needs_draft(state, id, district.id, grid, book)
       == needs_draft(old state, id, district.id, grid, book)
-    issue(edit state, tx, id, approval, district.name, grid, starts, book)
+    issue(edit state, tx, id, approval, district.name, grid, calendar, book)
     prove is_published(old state, state, id, approval)
   }
 }
@@ -210,14 +211,14 @@ fn issue(
   approval: Approval,
   district_name: Str,
   take grid: DistrictGrid,
-  starts: Moment,
+  calendar: Calendar,
   book: Rulebook,
 ) {
   // An approval is accepted just when it matches a draft that's due.
   claim succeeds
     == (needs_draft(old state, id, approval.district, old grid, book)
       and approval.number == (old state).issued_count(id, approval.district) + 1
-      and approval.text == wording.describe(old grid, starts, book).text)
+      and approval.text == wording.describe(old grid, calendar, book).text)
 
   // What's saved is the approved text, and its wording is true of the grid that's saved with it.
   claim if succeeds {
@@ -225,12 +226,12 @@ fn issue(
       and state.issued_grids.row((id, approval.district, approval.number)) is some(issued)
       and issued == old grid
       and bulletin.wording.text == approval.text
-      and bulletin.wording.is_true_of(issued, starts, book)
+      and bulletin.wording.is_true_of(issued, calendar, book)
   }
 
   claim adds_only(old state, state, id, [approval])
 
-  draft = draft_for(state, id, approval.district, grid, starts, book) else fail stale()
+  draft = draft_for(state, id, approval.district, grid, calendar, book) else fail stale()
   if draft.number != approval.number or draft.wording.text != approval.text { fail stale() }
 
   key = (id, approval.district, approval.number)
@@ -246,6 +247,11 @@ fn issue(
 
 fn stale() -> error.Error {
   error.conflict("a draft has changed or been issued, so preview again", "stale_draft")
+}
+
+fn calendar_for(state: State, id: Str) -> Calendar {
+  error.found(state.forecasts.get(id)).calendar()
+    else panic("a forecast's zone was checked when it was created")
 }
 
 pub fn districts_of(state: State, id: Str) -> List<District> {

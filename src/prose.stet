@@ -1,5 +1,5 @@
-// Putting statements and warnings into English. `period` is always the forecast's length in hours,
-// and `starts` is when its first hour begins.
+// Putting statements and warnings into English. `period` is how many hours are being described,
+// which is the whole forecast or one of its parts, and `starts` is when the forecast begins.
 import unicode
 import ./area { Scope }
 import ./calendar { Calendar, Part }
@@ -113,6 +113,8 @@ pub fn part_name(part: Part, calendar: Calendar) -> Text {
 
   if part.is_day { "{day}{cuts}" } else { "{day} night{cuts}" }
 }
+
+pub fn under_heading(name: Str, text: Str) -> Text { "{name}:{spaced(text)}" }
 
 // The statements are one element's, by area and then by time.
 pub fn sentence(said: [Statement], period: Int) -> Text {

@@ -77,8 +77,8 @@ test "every warning is read back with its own place and time" {
         is_intermittent,
       }
 
-      text = warning_sentence(warning, thursday)
-      reader.check_text(Wording { text, statements: [], warnings: [warning] }, thursday, 6)
+      text = warning_sentence(warning, thursday.starts)
+      reader.check_text(Wording { text, statements: [], warnings: [warning] }, thursday.starts, 6)
     }
   }
 }
@@ -133,7 +133,8 @@ test "no two warnings of a forecast read the same, if they differ in place, hour
             is_intermittent,
           }
 
-          expect meanings.get_or_insert(warning_sentence(warning, thursday), warning) == warning
+          expect meanings.get_or_insert(warning_sentence(warning, thursday.starts), warning)
+            == warning
         }
       }
     }

@@ -58,11 +58,14 @@ pub fn post_forecast(
 pub data Office { chief: TestClient, senior: TestClient, forecaster: TestClient, today: Text }
 
 pub fn with_office(scene: fn(Office)) {
-  with_server(() => scene(open_office(two_districts, "2027-03-01T12:00:00Z", fine_hours(6))))
+  today = NewForecast { starts: "2027-03-01T12:00:00Z", time_zone: none, hours: fine_hours(6) }
+  with_server(() => scene(open_office(two_districts, today)))
 }
 
 // Here the map is one district of 10 by 10 cells, and `today` is a fine Thursday, from midnight.
-pub fn with_vale(scene: fn(Office)) {
+pub fn with_vale(scene: fn(Office)) { with_vale_in(none, "2099-01-01T00:00:00Z", 24, scene) }
+
+pub fn with_vale_in(time_zone: Text?, starts: Str, hours: Int, scene: fn(Office)) {
   rows = json.encode(List.filled(10, List.filled(10, "vale")))
   map = "\{\"districts\":[\{\"id\":\"vale\",\"name\":\"The Vale\"}],\"rows\":{rows}}"
   fine = Layers {
@@ -71,14 +74,14 @@ pub fn with_vale(scene: fn(Office)) {
     temperature: List.filled(10, List.filled(10, 18)),
   }
 
-  with_server(() => scene(open_office(map, "2099-01-01T00:00:00Z", List.filled(24, fine))))
+  today = NewForecast { starts, time_zone, hours: List.filled(hours, fine) }
+  with_server(() => scene(open_office(map, today)))
 }
 
-fn open_office(map: Str, starts: Str, hours: [Layers]) -> Office {
+fn open_office(map: Str, today: NewForecast) -> Office {
   (chief, senior, forecaster) = (log_in("chief"), hire("sue", "senior"), hire("fay", "forecaster"))
   expect chief.put("/map", map).status() == 204
-  forecast = json.object().put("starts", starts).put("hours", hours).finish()
-  id = forecaster.post("/forecasts", forecast).text_at("id")
+  id = forecaster.post("/forecasts", json.encode(today)).text_at("id")
   Office { chief, senior, forecaster, today: "/forecasts/{id}" }
 }
 

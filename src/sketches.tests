@@ -10,8 +10,8 @@ import ./weather { Weather }
 
 pub const fine = Weather { rain: 0, wind: 10, temperature: 20 }
 
-// When a sketch's first hour begins, which is midnight on a Thursday.
-pub const thursday = Moment.epoch()
+// A forecast with no zone, which starts at midnight on a Thursday.
+pub const thursday = Calendar { starts: Moment.epoch() }
 
 pub fn calendar_in(zone_name: Str, starts: Str, period: Int) -> Calendar {
   local = tzdata.load(zone_name) else panic("that isn't a zone")

@@ -1,8 +1,10 @@
 // The stored data, and the rules that every change to it follows.
+import tzdata
 import server/saved_state { Tx }
 import server/store
 import ./access { Role }
 import ./amendment { Reason }
+import ./calendar { Calendar }
 import ./district_grid { DistrictGrid }
 import ./district_map { DistrictMap }
 import ./grid { Frame, Shape, Span }
@@ -28,6 +30,18 @@ pub fn Forecast.ends(self) -> Moment { @start_of(@shape.hours) }
 // Returns when the span's first hour starts, and when its last ends.
 pub fn Forecast.times_of(self, hours: Span) -> (Moment, Moment) {
   (@start_of(hours.first), @start_of(hours.last + 1))
+}
+
+// Returns none if there's no such zone.
+pub fn Forecast.calendar(self) -> Calendar? {
+  claim if result is some(found) {
+    found.starts == @starts
+      and (found.zone is none) == (@time_zone is none)
+      and found.divides(@shape.hours)
+  }
+
+  name = @time_zone else return Calendar { starts: @starts }
+  Calendar.in_zone(try tzdata.load(name), @starts, @shape.hours)
 }
 
 pub data ForecastIndexes { ends: store.Index<Moment> }
@@ -71,7 +85,7 @@ pub spec fn State.map_of(self, id: Str) -> DistrictMap? {
   @maps.row((try @forecasts.row(id)).map_version)
 }
 
-pub spec fn State.start_of(self, id: Str) -> Moment? { @forecasts.row(id)?.starts }
+pub spec fn State.calendar_of(self, id: Str) -> Calendar? { (try @forecasts.row(id)).calendar() }
 
 pub spec fn State.present_rulebook(self) -> Rulebook {
   @rulebooks.row(@rulebooks.size()) else rulebook.standard()

@@ -1,26 +1,64 @@
 // A district's forecast in words, with the statements and warnings that the words stand for.
 import ./area { Quadrant, Scope }
+import ./calendar { Calendar, Part }
 import ./district_grid { DistrictGrid }
 import ./division
+import ./grid { Span }
 import ./prose
 import ./rulebook { Phrase, Rulebook }
 import ./statements { Statement, is_first_true, is_gap, statement_for }
 import ./warnings { Warning, is_called_for, warns_of }
 import ./weather { Element }
 
-pub data Wording { text: Text, statements: List<Statement>, warnings: List<Warning> }
+// With a time zone, the statements are all in the parts.
+pub data Wording {
+  text: Text,
+  statements: List<Statement>,
+  warnings: List<Warning>,
+  parts: List<WordedPart> = [],
+}
+
+// A day or a night. Its statements count their hours from its own first.
+pub data WordedPart { name: Text, hours: Span, text: Text, statements: List<Statement> }
 
 // Rules 1 and 2 of NOTES.md.
-pub spec fn Wording.is_true_of(self, grid: DistrictGrid, starts: Moment, book: Rulebook) -> Bool {
-  (every said in @statements { is_first_true(said, grid, book.phrases) })
-    and (every element: Element { describes_all(@statements, grid, book.phrases, element) })
+pub spec fn Wording.is_true_of(
+  self,
+  grid: DistrictGrid,
+  calendar: Calendar,
+  book: Rulebook,
+) -> Bool {
+  are_true_of(@statements, grid, book, if calendar.zone is none { Element.all } else { [] })
+    and @parts.size == calendar.parts.size
+    and (every i, part in calendar.parts {
+      @parts[i].is_true_of(part, grid, book) and @text.contains(@parts[i].text)
+    })
     and (every hazard in book.hazards { warns_of(@warnings, grid, hazard) })
     and (every warning in @warnings {
       book.hazards.has(warning.hazard)
         and is_called_for(warning, grid)
         and @text.contains(warning.hazard.text)
-        and @text.bytes.contains(prose.warning_in_words(warning, starts))
+        and @text.bytes.contains(prose.warning_in_words(warning, calendar.starts))
     })
+}
+
+spec fn WordedPart.is_true_of(self, part: Part, grid: DistrictGrid, book: Rulebook) -> Bool {
+  @hours == part.hours and @hours.last < grid.hours.size and any own: DistrictGrid {
+    own.hours == grid.hours[@hours.first..@hours.last + 1]
+      and are_true_of(@statements, own, book, Element.all)
+  }
+}
+
+// The statements describe these elements all through the grid, and no others.
+spec fn are_true_of(
+  said: [Statement],
+  grid: DistrictGrid,
+  book: Rulebook,
+  elements: [Element],
+) -> Bool {
+  (every each in said {
+    elements.has(each.phrase.when.element) and is_first_true(each, grid, book.phrases)
+  }) and every element in elements { describes_all(said, grid, book.phrases, element) }
 }
 
 // Each cell-hour has just one statement of the element, or none if the table has a gap there.
@@ -57,26 +95,33 @@ spec fn is_in_gap(
   }
 }
 
-pub fn describe(grid: DistrictGrid, starts: Moment, book: Rulebook) -> Wording {
-  claim result.is_true_of(grid, starts, book)
+pub fn describe(grid: DistrictGrid, calendar: Calendar, book: Rulebook) -> Wording {
+  claim result.is_true_of(grid, calendar, book)
 
-  said = Element.all.flat_map(element => summarize(grid, book, element))
-  prove said
-    == summarize(grid, book, :rain)
-      + summarize(grid, book, :wind)
-      + summarize(grid, book, :temperature)
-  prove every element: Element {
-    every hour in 0..grid.hours.size {
-      every quadrant: Quadrant {
-        times_said(said, element, hour, quadrant)
-          == times_said(summarize(grid, book, element), element, hour, quadrant)
-      }
-    }
-  }
-
+  said = choose_phrases(grid, book, if calendar.zone is none { Element.all } else { [] })
+  parts = calendar.parts.map(part => describe_part(grid, part, calendar, book))
   found = warnings.find_all(grid, book.hazards)
-  text = compose(said, found, starts, grid.hours.size)
-  Wording { text, statements: said, warnings: found }
+  text = compose(found, phrase_sentences(said, grid.hours.size), parts, calendar)
+  Wording { text, statements: said, warnings: found, parts }
+}
+
+fn describe_part(grid: DistrictGrid, part: Part, calendar: Calendar, book: Rulebook) -> WordedPart {
+  claim result.is_true_of(part, grid, book)
+
+  own = grid.only(part.hours)
+  said = choose_phrases(own, book, Element.all)
+  text = phrase_sentences(said, own.hours.size).join(" ")
+  WordedPart { name: prose.part_name(part, calendar), hours: part.hours, text, statements: said }
+}
+
+fn choose_phrases(grid: DistrictGrid, book: Rulebook, elements: [Element]) -> List<Statement> {
+  claim are_true_of(result, grid, book, elements)
+
+  Element.all.flat_map(element => if elements.has(element) {
+    summarize(grid, book, element)
+  } else {
+    []
+  })
 }
 
 fn summarize(grid: DistrictGrid, book: Rulebook, element: Element) -> List<Statement> {
@@ -105,17 +150,24 @@ fn summarize(grid: DistrictGrid, book: Rulebook, element: Element) -> List<State
   said
 }
 
-// Warnings come first, and then a sentence for each element.
-fn compose(said: [Statement], found: [Warning], starts: Moment, period: Int) -> Text {
+// Each element has a sentence.
+fn phrase_sentences(said: [Statement], period: Int) -> List<Text> {
+  said
+    .chunks_by(statement => statement.phrase.when.element)
+    .map(of_element => prose.sentence(of_element, period))
+}
+
+// Warnings come first, and then the whole period's phrases, or else its parts.
+fn compose(found: [Warning], phrases: [Text], parts: [WordedPart], calendar: Calendar) -> Text {
   claim every warning in found { result.contains(warning.hazard.text) }
   claim every warning in found {
-    result.bytes.contains(prose.warning_in_words(warning, starts))
+    result.bytes.contains(prose.warning_in_words(warning, calendar.starts))
   }
 
-  var sentences = found.map(warning => prose.warning_sentence(warning, starts))
-  for of_element in said.chunks_by(statement => statement.phrase.when.element) {
-    sentences.push(prose.sentence(of_element, period))
-  }
+  claim every part in parts { result.contains(part.text) }
 
-  sentences.join(" ")
+  var pieces = found.map(warning => prose.warning_sentence(warning, calendar.starts))
+  pieces.extend(phrases)
+  for part in parts { pieces.push(prose.under_heading(part.name, part.text)) }
+  pieces.join(" ")
 }

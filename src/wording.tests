@@ -1,7 +1,7 @@
 import random
 import ./area { Area }
 import ./reader
-import ./sketches { Scribble, sketch, thursday }
+import ./sketches { Scribble, calendar_in, sketch, thursday }
 
 fn text_of(hours: [Str]) -> Text { describe(sketch(hours), thursday, rulebook.standard()).text }
 
@@ -177,7 +177,7 @@ test "the text reads back as its statements and warnings, and nothing else" (
 ) {
   drawn = scribble.to_grid()
   for book in [rulebook.standard(), tweaked(tweaks)] {
-    reader.check_text(describe(drawn, thursday, book), thursday, drawn.hours.size)
+    reader.check_text(describe(drawn, thursday, book), thursday.starts, drawn.hours.size)
   }
 }
 
@@ -185,8 +185,41 @@ test "a week's text reads back too" {
   week = [("rr/..", 20), ("../..", 125), ("G./RR", 3), ("../hh", 20)]
   drawn = sketch(week.flat_map(((hour, count)) => List.filled(count, hour)))
   worded = describe(drawn, thursday, rulebook.standard())
-  reader.check_text(worded, thursday, 168)
+  reader.check_text(worded, thursday.starts, 168)
   expect worded.text.starts_with(
     "Warning: gales in the north-west from 01:00 Wednesday to 04:00 Wednesday UTC. Rain in the north at first, then clearing."
   )
+}
+
+type StartingHour = Int where 0 <= it < 24
+
+// The clocks go back on the Sunday.
+fn autumn_weekend(hour: StartingHour, period: Int) -> Calendar {
+  calendar_in("Europe/London", "2099-10-24T{hour.zero_pad(2)}:00:00Z", period)
+}
+
+test "each part gets the phrases of a forecast of only its hours" (
+  scribble: Scribble,
+  tweaks: List<Tweak>,
+  hour: StartingHour,
+) {
+  drawn = scribble.to_grid()
+  for book in [rulebook.standard(), tweaked(tweaks)] {
+    for part in describe(drawn, autumn_weekend(hour, drawn.hours.size), book).parts {
+      own = DistrictGrid { hours: copy drawn.hours[part.hours.first..Int(part.hours.last) + 1] }
+      alone = describe(own, thursday, Rulebook { ..book, hazards: [] })
+      expect part.statements == alone.statements and part.text == alone.text
+    }
+  }
+}
+
+test "a part with nothing to say is just its name" {
+  standard = rulebook.standard()
+  book = Rulebook {
+    ..standard,
+    phrases: standard.phrases.filter(it => it.text is "rain" | "strong winds" | "hot"),
+  }
+
+  expect describe(sketch([".", "r"]), autumn_weekend(16, 2), book).text
+    == "Saturday (from 17:00): Saturday night (until 19:00): Rain."
 }

@@ -11,7 +11,7 @@ import ../district_map { District, Label }
 import ../issuing
 import ../state { database, Bulletin, State }
 import ../weather { Value }
-import ./views { Paging, StatementView, WarningView }
+import ./views { Paging, PartView, StatementView, WarningView }
 
 pub fn add_routes(edit router: http.Router<Text>) {
   router.read("GET /districts", list_districts)
@@ -40,6 +40,7 @@ data PublicForecast {
   issued_at: Moment,
   text: Text,
   warnings: List<WarningView>,
+  parts: List<PartView>,
 }
 
 data InForce is Json { forecasts: List<PublicForecast> }
@@ -102,6 +103,7 @@ fn in_force(state: State, district: Str, now: Moment) -> List<PublicForecast> {
       issued_at: bulletin.issued_at,
       text: bulletin.wording.text,
       warnings: views.warnings(bulletin.wording, forecast),
+      parts: views.parts(bulletin.wording, forecast),
     })
 
     prove shows_last_bulletin(found[found.size - 1], state, id, district, now)
@@ -124,6 +126,7 @@ spec fn shows_last_bulletin(
     and shown.number == state.issued_count(id, district)
     and shown.text == bulletin.wording.text
     and views.shows_warnings(shown.warnings, bulletin.wording, forecast)
+    and views.shows_parts(shown.parts, bulletin.wording, forecast)
 }
 
 // `State.rules` numbers a district's bulletins from 1 with no gaps, so the last has their count.
@@ -140,6 +143,7 @@ data BulletinView {
   reasons: List<Reason>,
   statements: List<StatementView>,
   warnings: List<WarningView>,
+  parts: List<PartView>,
 }
 
 data History is Json { bulletins: List<BulletinView>, next: Text? }
@@ -163,6 +167,7 @@ fn show_history(
       reasons: bulletin.reasons,
       statements: views.statements(bulletin.wording, forecast),
       warnings: views.warnings(bulletin.wording, forecast),
+      parts: views.parts(bulletin.wording, forecast),
     })
 
     History { bulletins: page.items, next: page.next }

@@ -7,7 +7,7 @@ import ../access { Forecaster, Senior }
 import ../amendment { Reason }
 import ../issuing { Approval }
 import ../state { database }
-import ./views { StatementView, WarningView }
+import ./views { PartView, StatementView, WarningView }
 
 pub fn add_routes(edit router: http.Router<Text>) {
   // Unknown fields are ignored so that a preview can be sent back just as it came.
@@ -25,6 +25,7 @@ data DraftView {
   reasons: List<Reason>,
   statements: List<StatementView>,
   warnings: List<WarningView>,
+  parts: List<PartView>,
 }
 
 data Preview is Json { drafts: List<DraftView> }
@@ -40,6 +41,7 @@ fn preview(_: Forecaster, request: Request, id: Str) -> Preview {
       reasons: draft.reasons,
       statements: views.statements(draft.wording, forecast),
       warnings: views.warnings(draft.wording, forecast),
+      parts: views.parts(draft.wording, forecast),
     })
 
     Preview { drafts }

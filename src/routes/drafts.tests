@@ -3,7 +3,7 @@ import tasks
 import server/scenarios { anonymous, kill, start }
 import ../grid { Edit, Span }
 import ../rulebook { Rulebook }
-import ../scenes { Office, coast, hills, only, two_districts, with_office, with_vale }
+import ../scenes { Office, coast, hills, only, two_districts, with_office, with_vale, with_vale_in }
 import ../weather { Value }
 
 fn drafted(office: Office) -> List<Text> {
@@ -258,5 +258,62 @@ test "a batch that names a district twice issues nothing" with scenarios {
     }
 
     expect drafted(office) == ["hills", "coast"]
+  })
+}
+
+fn in_london(starts: Str, hours: Int, scene: fn(Office)) {
+  with_vale_in("Europe/London", starts, hours, scene)
+}
+
+test "with a time zone, each day and night is worded by itself" with scenarios {
+  in_london("2099-01-01T06:00:00Z", 48, office => {
+    expect office.send_edits([
+      Edit { element: :rain, change: :set(1), hours: Span { first: 24, last: 29 } },
+    ]).status() == 204
+    draft = office.preview()
+    expect draft.text_at("drafts.0.text")
+      == "Thursday: Dry. Light winds. Mild. Thursday night: Dry. Light winds. Mild. Friday: Rain, clearing later. Light winds. Mild. Friday night: Dry. Light winds. Mild."
+    expect ["name", "from", "until", "text"].map(field => draft.text_at("drafts.0.parts.2.{field}"))
+      == [
+        "Friday",
+        "2099-01-02T06:00:00.000Z",
+        "2099-01-02T18:00:00.000Z",
+        "Rain, clearing later. Light winds. Mild.",
+      ]
+    expect ["text", "from", "until"].map(field => draft.text_at("drafts.0.statements.6.{field}"))
+      == ["rain", "2099-01-02T06:00:00.000Z", "2099-01-02T12:00:00.000Z"]
+  })
+}
+
+test "a week's parts are published as they were previewed, and outlast a restart" with scenarios {
+  in_london("2099-01-01T12:00:00Z", 168, office => {
+    seen = office.preview()
+    expect seen.int_at("drafts.0.parts.size") == 15
+    expect [0, 14].map(i => seen.text_at("drafts.0.parts.{i}.name"))
+      == ["Thursday (from 12:00)", "Thursday (until 12:00)"]
+    expect office.issue(seen).status() == 204
+    kill()
+    start([])
+
+    (public, history) =
+      (anonymous().get("/districts/vale"), office.senior.get("{office.today}/bulletins/vale"))
+    for field in ["text", "parts"] {
+      previewed = seen.json_at("drafts.0.{field}")
+      expect public.json_at("forecasts.0.{field}") == previewed
+      expect history.json_at("bulletins.0.{field}") == previewed
+    }
+
+    expect office.senior.get("/forecasts").text_at("forecasts.0.time_zone") == "Europe/London"
+    expect office.drafts() == []
+  })
+}
+
+test "with no time zone, there are no parts" with scenarios {
+  with_vale_in(none, "2099-01-01T06:00:00Z", 24, office => {
+    expect office.drafts() == [("Dry. Light winds. Mild.", [])]
+    expect office.preview().json_at("drafts.0.parts") == "[]"
+    office.issue_all()
+    expect anonymous().get("/districts/vale").json_at("forecasts.0.parts") == "[]"
+    expect office.senior.get("{office.today}/bulletins/vale").json_at("bulletins.0.parts") == "[]"
   })
 }
