@@ -3,6 +3,7 @@
 import unicode
 import ./area { Scope }
 import ./calendar { Calendar, Part }
+import ./figures { Figure }
 import ./grid { Span }
 import ./statements { Statement }
 import ./warnings { Warning }
@@ -112,6 +113,28 @@ pub fn part_name(part: Part, calendar: Calendar) -> Text {
   }
 
   if part.is_day { "{day}{cuts}" } else { "{day} night{cuts}" }
+}
+
+pub spec fn figure_in_words(figure: Figure) -> [u8] {
+  word = if figure.extreme is :high { "High " } else { "Low " }
+  upper = if figure.least == figure.greatest {
+    "".bytes
+  } else {
+    " to ".bytes + signed_decimal(figure.greatest)
+  }
+
+  word.bytes + signed_decimal(figure.least) + upper + ".".bytes
+}
+
+pub fn figure_sentence(figure: Figure) -> Text {
+  claim result.bytes == figure_in_words(figure)
+
+  Figure { extreme, least, greatest } = figure
+  if least == greatest {
+    "{extreme.word} {least}."
+  } else {
+    "{extreme.word} {least} to {greatest}."
+  }
 }
 
 pub fn under_heading(name: Str, text: Str) -> Text { "{name}:{spaced(text)}" }

@@ -104,6 +104,18 @@ pub fn Office.set_corner_wind(self, wind: Value, hours: Span? = none) {
   expect @send_edits([gust]).status() == 204
 }
 
+pub fn Office.set_corner_temperature(self, temperature: Value, hour: u16) {
+  spot = Edit {
+    element: :temperature,
+    change: :set(temperature),
+    columns: only(0),
+    rows: only(0),
+    hours: only(hour),
+  }
+
+  expect @send_edits([spot]).status() == 204
+}
+
 pub fn Office.preview(self) -> Reply { @senior.get("{@today}/drafts") }
 
 pub fn Office.issue(self, preview: Reply) -> Reply { @senior.post("{@today}/issue", preview.body) }

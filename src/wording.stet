@@ -3,6 +3,7 @@ import ./area { Quadrant, Scope }
 import ./calendar { Calendar, Part }
 import ./district_grid { DistrictGrid }
 import ./division
+import ./figures { Figure }
 import ./grid { Span }
 import ./prose
 import ./rulebook { Phrase, Rulebook }
@@ -19,7 +20,13 @@ pub data Wording {
 }
 
 // A day or a night. Its statements count their hours from its own first.
-pub data WordedPart { name: Text, hours: Span, text: Text, statements: List<Statement> }
+pub data WordedPart {
+  name: Text,
+  hours: Span,
+  text: Text,
+  statements: List<Statement>,
+  figure: Figure?,
+}
 
 // Rules 1 and 2 of NOTES.md.
 pub spec fn Wording.is_true_of(
@@ -43,10 +50,24 @@ pub spec fn Wording.is_true_of(
 }
 
 spec fn WordedPart.is_true_of(self, part: Part, grid: DistrictGrid, book: Rulebook) -> Bool {
-  @hours == part.hours and @hours.last < grid.hours.size and any own: DistrictGrid {
-    own.hours == grid.hours[@hours.first..@hours.last + 1]
-      and are_true_of(@statements, own, book, Element.all)
-  }
+  @hours == part.hours
+    and @hours.last < grid.hours.size
+    and (any own: DistrictGrid {
+      own.hours == grid.hours[@hours.first..@hours.last + 1]
+        and are_true_of(
+          @statements,
+          own,
+          book,
+          if part.is_cut_short() { Element.all } else { [:rain, :wind] },
+        )
+    })
+    and match @figure {
+      some(figure) => not part.is_cut_short()
+        and (figure.extreme is :high) == part.is_day
+        and figure.is_true_of(grid, @hours)
+        and @text.bytes.contains(prose.figure_in_words(figure))
+      none => part.is_cut_short()
+    }
 }
 
 // The statements describe these elements all through the grid, and no others.
@@ -109,9 +130,23 @@ fn describe_part(grid: DistrictGrid, part: Part, calendar: Calendar, book: Ruleb
   claim result.is_true_of(part, grid, book)
 
   own = grid.only(part.hours)
-  said = choose_phrases(own, book, Element.all)
-  text = phrase_sentences(said, own.hours.size).join(" ")
-  WordedPart { name: prose.part_name(part, calendar), hours: part.hours, text, statements: said }
+  figure = figure_for(grid, part)
+  said = choose_phrases(own, book, if figure is none { Element.all } else { [:rain, :wind] })
+  var sentences = phrase_sentences(said, own.hours.size)
+  if figure is some(given) { sentences.push(prose.figure_sentence(given)) }
+  WordedPart {
+    name: prose.part_name(part, calendar),
+    hours: part.hours,
+    text: sentences.join(" "),
+    statements: said,
+    figure,
+  }
+}
+
+// A part that's cut short may be missing its warmest or coldest hour.
+fn figure_for(grid: DistrictGrid, part: Part) -> Figure? {
+  if part.is_cut_short() { return none }
+  figures.find(grid, part.hours, if part.is_day { :high } else { :low })
 }
 
 fn choose_phrases(grid: DistrictGrid, book: Rulebook, elements: [Element]) -> List<Statement> {

@@ -198,7 +198,7 @@ fn autumn_weekend(hour: StartingHour, period: Int) -> Calendar {
   calendar_in("Europe/London", "2099-10-24T{hour.zero_pad(2)}:00:00Z", period)
 }
 
-test "each part gets the phrases of a forecast of only its hours" (
+test "each part gets the phrases of a forecast of only its hours, but for any figure" (
   scribble: Scribble,
   tweaks: List<Tweak>,
   hour: StartingHour,
@@ -208,7 +208,16 @@ test "each part gets the phrases of a forecast of only its hours" (
     for part in describe(drawn, autumn_weekend(hour, drawn.hours.size), book).parts {
       own = DistrictGrid { hours: copy drawn.hours[part.hours.first..Int(part.hours.last) + 1] }
       alone = describe(own, thursday, Rulebook { ..book, hazards: [] })
-      expect part.statements == alone.statements and part.text == alone.text
+      expect (part.figure is none) == part.name.contains("(")
+      if part.figure is some(figure) {
+        kept = alone.statements.filter(said => said.phrase.when.element is not :temperature)
+        sentences = alone.text.split_text(". ").map(each => "{each.trim_suffix(".")}.")
+        kept_count = kept.chunks_by(said => said.phrase.when.element).size
+        expect part.statements == kept
+        expect part.text == (sentences[..kept_count] + [prose.figure_sentence(figure)]).join(" ")
+      } else {
+        expect part.statements == alone.statements and part.text == alone.text
+      }
     }
   }
 }

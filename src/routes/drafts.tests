@@ -265,23 +265,57 @@ fn in_london(starts: Str, hours: Int, scene: fn(Office)) {
   with_vale_in("Europe/London", starts, hours, scene)
 }
 
-test "with a time zone, each day and night is worded by itself" with scenarios {
+test "with a time zone, each day and night is worded by itself, with its high or low"
+    with scenarios {
   in_london("2099-01-01T06:00:00Z", 48, office => {
     expect office.send_edits([
       Edit { element: :rain, change: :set(1), hours: Span { first: 24, last: 29 } },
     ]).status() == 204
+    office.set_corner_temperature(26.5, 8)
     draft = office.preview()
     expect draft.text_at("drafts.0.text")
-      == "Thursday: Dry. Light winds. Mild. Thursday night: Dry. Light winds. Mild. Friday: Rain, clearing later. Light winds. Mild. Friday night: Dry. Light winds. Mild."
+      == "Thursday: Dry. Light winds. High 18 to 27. Thursday night: Dry. Light winds. Low 18. Friday: Rain, clearing later. Light winds. High 18. Friday night: Dry. Light winds. Low 18."
     expect ["name", "from", "until", "text"].map(field => draft.text_at("drafts.0.parts.2.{field}"))
       == [
         "Friday",
         "2099-01-02T06:00:00.000Z",
         "2099-01-02T18:00:00.000Z",
-        "Rain, clearing later. Light winds. Mild.",
+        "Rain, clearing later. Light winds. High 18.",
       ]
-    expect ["text", "from", "until"].map(field => draft.text_at("drafts.0.statements.6.{field}"))
+    expect ["text", "from", "until"].map(field => draft.text_at("drafts.0.statements.4.{field}"))
       == ["rain", "2099-01-02T06:00:00.000Z", "2099-01-02T12:00:00.000Z"]
+  })
+}
+
+test "a part that's cut short keeps the temperature's phrases" with scenarios {
+  (time_zone, starts, hours, text) = each(
+    (
+      "Europe/London",
+      "2099-01-01T00:00:00Z",
+      24,
+      "Wednesday night (from 00:00): Dry. Light winds. Mild. Thursday: Dry. Light winds. High 18. Thursday night (until 00:00): Dry. Light winds. Mild.",
+    ),
+    (
+      "Australia/Adelaide",
+      "2099-01-01T00:00:00Z",
+      24,
+      "Thursday (from 10:30): Dry. Light winds. Mild. Thursday night: Dry. Light winds. Low 18. Friday (until 10:30): Dry. Light winds. Mild.",
+    ),
+    (
+      "Europe/London",
+      "2099-01-01T09:00:00Z",
+      6,
+      "Thursday (09:00 to 15:00): Dry. Light winds. Mild.",
+    ),
+  )
+  with_vale_in(time_zone, starts, hours, office => { expect office.drafts() == [(text, [])] })
+}
+
+test "a part's times are in UTC, whatever its zone" with scenarios {
+  with_vale_in("Australia/Adelaide", "2099-01-01T00:00:00Z", 24, office => {
+    expect ["name", "from", "until"].map(
+      field => office.preview().text_at("drafts.0.parts.1.{field}")
+    ) == ["Thursday night", "2099-01-01T08:00:00.000Z", "2099-01-01T20:00:00.000Z"]
   })
 }
 
