@@ -70,11 +70,11 @@ pub proof fn warnings_in_force_are_fresh(
   require issued.has_shape_of(now) and not is_due(issued, warned, now, book)
   require worded.is_true_of(now, calendar, book)
   claim every warning in warned {
-    any fresh in worded.warnings { tell_the_same(fresh, warning, calendar.starts) }
+    any fresh in worded.warnings { tell_the_same(fresh, warning, calendar) }
   }
 
   claim every fresh in worded.warnings {
-    any warning in warned { tell_the_same(fresh, warning, calendar.starts) }
+    any warning in warned { tell_the_same(fresh, warning, calendar) }
   }
 
   prove every warning in warned {
@@ -91,7 +91,7 @@ pub proof fn warnings_in_force_are_fresh(
 
   prove every fresh in worded.warnings {
     every warning in warned {
-      if fresh.hazard == warning.hazard { tell_the_same(fresh, warning, calendar.starts) }
+      if fresh.hazard == warning.hazard { tell_the_same(fresh, warning, calendar) }
     }
   } by {
     warnings.only_one_is_called_for(fresh, now)
@@ -99,10 +99,10 @@ pub proof fn warnings_in_force_are_fresh(
 }
 
 // This goes by the words, so that it doesn't share a slip with `Warning.is_same_as`.
-spec fn tell_the_same(one: Warning, other: Warning, starts: Moment) -> Bool {
+spec fn tell_the_same(one: Warning, other: Warning, calendar: Calendar) -> Bool {
   one.hazard == other.hazard
     and one.scope == other.scope
-    and prose.warning_in_words(one, starts) == prose.warning_in_words(other, starts)
+    and prose.warning_in_words(one, calendar) == prose.warning_in_words(other, calendar)
 }
 
 pub fn reasons(

@@ -29,6 +29,8 @@ pub fn Calendar.clock_at(self, hour: Int) -> Moment {
   @starts + 1h * hour + 1s * @offset_at(hour).seconds
 }
 
+pub fn Calendar.abbreviation_at(self, hour: Int) -> Text { @offset_at(hour).name }
+
 pub fn Calendar.hour_of_day(self, hour: Int) -> Int {
   @clock_at(hour).seconds().floor_mod(86_400) / 3_600
 }

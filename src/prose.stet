@@ -1,5 +1,5 @@
 // Putting statements and warnings into English. `period` is how many hours are being described,
-// which is the whole forecast or one of its parts, and `starts` is when the forecast begins.
+// which is the whole forecast or one of its parts.
 import unicode
 import ./area { Scope }
 import ./calendar { Calendar, Part }
@@ -24,7 +24,7 @@ fn Timing.of(span: Span, period: Int) -> Timing {
 }
 
 // A warning names its hazard, its place and its hours, as NOTES.md puts them.
-pub spec fn warning_in_words(warning: Warning, starts: Moment) -> [u8] {
+pub spec fn warning_in_words(warning: Warning, calendar: Calendar) -> [u8] {
   Scope { area, hours } = warning.scope
   place = if area is not :whole {
     " ".bytes + area.words.bytes
@@ -35,15 +35,20 @@ pub spec fn warning_in_words(warning: Warning, starts: Moment) -> [u8] {
   }
 
   gaps = if warning.is_intermittent { " at times" } else { "" }
+  (first, end) = (Int(hours.first), Int(hours.last) + 1)
+  is_one_zone = calendar.abbreviation_at(first) == calendar.abbreviation_at(end)
   "Warning: ".bytes
     + warning.hazard.text.bytes
     + place
     + gaps.bytes
     + " from ".bytes
-    + time_in_words(starts + 1h * Int(hours.first))
+    + time_in_words(calendar.clock_at(first))
+    + (if is_one_zone { "".bytes } else { " ".bytes + calendar.abbreviation_at(first).bytes })
     + " to ".bytes
-    + time_in_words(starts + 1h * (Int(hours.last) + 1))
-    + " UTC.".bytes
+    + time_in_words(calendar.clock_at(end))
+    + " ".bytes
+    + calendar.abbreviation_at(end).bytes
+    + ".".bytes
 }
 
 // 1970 began on a Thursday.
@@ -63,25 +68,28 @@ spec fn time_in_words(at: Moment) -> [u8] {
 spec fn two_digits(n: Int) -> [u8] { [u8(48 + (n / 10).floor_mod(10)), u8(48 + n.floor_mod(10))] }
 
 // Rule 7 of NOTES.md rests on this: a time with no date still picks out one hour of a forecast.
+// Where the clocks change, the zone's abbreviation tells the hours apart.
 pub proof fn hours_of_a_week_read_differently(one: Moment, other: Moment) {
   require 1h <= other - one <= 1h * (grid.max_hours - 1)
   claim time_in_words(one) != time_in_words(other)
 }
 
-pub fn warning_sentence(warning: Warning, starts: Moment) -> Text {
+pub fn warning_sentence(warning: Warning, calendar: Calendar) -> Text {
   claim result.contains(warning.hazard.text)
-  claim result.bytes == warning_in_words(warning, starts)
+  claim result.bytes == warning_in_words(warning, calendar)
 
-  "Warning: {warning.hazard.text}{place_and_hours(warning, starts)}."
+  "Warning: {warning.hazard.text}{place_and_hours(warning, calendar)}."
 }
 
-fn place_and_hours(warning: Warning, starts: Moment) -> Text {
+fn place_and_hours(warning: Warning, calendar: Calendar) -> Text {
   Scope { area, hours } = warning.scope
   place = if warning.is_in_places() { "in places" } else { area.words }
   gaps = if warning.is_intermittent { " at times" } else { "" }
-  from = clock_time(starts + 1h * Int(hours.first))
-  until = clock_time(starts + 1h * (Int(hours.last) + 1))
-  "{spaced(place)}{gaps} from {from} to {until} UTC"
+  (first, end) = (Int(hours.first), Int(hours.last) + 1)
+  (from, until) = (clock_time(calendar.clock_at(first)), clock_time(calendar.clock_at(end)))
+  (from_zone, until_zone) = (calendar.abbreviation_at(first), calendar.abbreviation_at(end))
+  own_zone = if from_zone == until_zone { "" } else { " {from_zone}" }
+  "{spaced(place)}{gaps} from {from}{own_zone} to {until} {until_zone}"
 }
 
 // std's dates stop at the end of the year 9999, and would give the same time for every later hour.

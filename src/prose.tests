@@ -1,8 +1,9 @@
 import time
+import tzdata
 import ./area { Area }
 import ./reader
 import ./rulebook { Condition, Hazard, Phrase }
-import ./sketches { scope_of, thursday }
+import ./sketches { calendar_in, scope_of, thursday }
 import ./wording { Wording }
 
 const wet = Condition { element: :rain, at_least: 0.2 }
@@ -77,8 +78,8 @@ test "every warning is read back with its own place and time" {
         is_intermittent,
       }
 
-      text = warning_sentence(warning, thursday.starts)
-      reader.check_text(Wording { text, statements: [], warnings: [warning] }, thursday.starts, 6)
+      text = warning_sentence(warning, thursday)
+      reader.check_text(Wording { text, statements: [], warnings: [warning] }, thursday, 6)
     }
   }
 }
@@ -101,9 +102,9 @@ test "a warning's hours are read back whenever its forecast starts" (
   a: Hour,
   b: Hour,
 ) {
-  (starts, warning) = (Moment.from_seconds(second), floods(min(a, b), max(a, b)))
-  text = warning_sentence(warning, starts)
-  reader.check_text(Wording { text, statements: [], warnings: [warning] }, starts, 168)
+  (utc, warning) = (Calendar { starts: Moment.from_seconds(second) }, floods(min(a, b), max(a, b)))
+  text = warning_sentence(warning, utc)
+  reader.check_text(Wording { text, statements: [], warnings: [warning] }, utc, 168)
 }
 
 test "a warning's times are in UTC, to the minute, on any date" {
@@ -113,13 +114,46 @@ test "a warning's times are in UTC, to the minute, on any date" {
     ("1969-12-31T23:59:59.9Z", 0, "23:59 Wednesday to 00:59 Thursday"),
     ("9999-12-31T23:00:00Z", 2, "23:00 Friday to 02:00 Saturday"),
   )
-  expect warning_sentence(floods(0, u16(last)), time.parse(starts) else panic("that isn't a time"))
-    == "Warning: floods from {hours} UTC."
+  utc = Calendar { starts: time.parse(starts) else panic("that isn't a time") }
+  expect warning_sentence(floods(0, u16(last)), utc) == "Warning: floods from {hours} UTC."
+}
+
+test "with a zone, a warning's times are local, and each has its abbreviation if they differ" {
+  (zone_name, starts, hours) = each(
+    ("Europe/London", "2099-07-02T22:00:00Z", "23:00 Thursday to 00:00 Friday BST"),
+    ("Europe/London", "2099-03-29T00:00:00Z", "00:00 Sunday GMT to 02:00 Sunday BST"),
+    ("Europe/London", "2099-10-25T00:00:00Z", "01:00 Sunday BST to 01:00 Sunday GMT"),
+    ("America/St_Johns", "2099-01-01T00:00:00Z", "20:30 Wednesday to 21:30 Wednesday NST"),
+    ("Asia/Dubai", "2099-01-01T00:00:00Z", "04:00 Thursday to 05:00 Thursday +04"),
+  )
+  expect warning_sentence(floods(0, 0), calendar_in(zone_name, starts, 1))
+    == "Warning: floods from {hours}."
+}
+
+// If this fails with a newer tz database, a repeated hour could read the same as the one before it.
+// Every zone's rules just repeat after 2100.
+test "from 2027 on, each of a zone's abbreviations stands for one offset" {
+  end = time.parse("2110-01-01T00:00:00Z") else panic("that's a time")
+  for name in tzdata.names() {
+    local = tzdata.load(name) else panic("every listed zone loads")
+    var at = time.parse("2027-01-01T00:00:00Z") else panic("that's a time")
+    var meanings = Map<Text, Int>()
+    while at < end {
+      offset = local.offset_at(at)
+      expect meanings.get_or_insert(offset.name, offset.seconds) == offset.seconds
+      at = local.next_change(at) else break
+    }
+  }
 }
 
 // A senior approves words, so the words have to settle all that the public is then told.
 test "no two warnings of a forecast read the same, if they differ in place, hours or gaps" {
-  period = each(24, 168)
+  (period, local) = each(
+    (24, thursday),
+    (168, thursday),
+    (168, calendar_in("Europe/London", "2099-03-26T06:00:00Z", 168)),
+    (168, calendar_in("Europe/London", "2099-10-22T06:00:00Z", 168)),
+  )
   areas = if period == 24 { copy Area.all[..] } else { [Area.whole] }
   var meanings = Map<Text, Warning>()
   for area in areas {
@@ -133,8 +167,7 @@ test "no two warnings of a forecast read the same, if they differ in place, hour
             is_intermittent,
           }
 
-          expect meanings.get_or_insert(warning_sentence(warning, thursday.starts), warning)
-            == warning
+          expect meanings.get_or_insert(warning_sentence(warning, local), warning) == warning
         }
       }
     }

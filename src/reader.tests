@@ -1,8 +1,9 @@
 // Reads a forecast's English back as the public would, and checks it against the statements and
 // warnings that it stands for. It's written from README.md and NOTES.md, and has to stay apart from
 // prose.stet and from the words in area.stet.
-import time as calendar
+import time as dates
 import ./area { Area, Quadrant }
+import ./calendar { Calendar }
 import ./grid { Span }
 import ./statements { Statement }
 import ./warnings { Warning }
@@ -67,26 +68,36 @@ fn is_time_of(time: Str, span: Span, period: Int) -> Bool {
   }
 }
 
-// The text has a sentence for each warning, then one for each element that has statements, and no
-// more. The rulebook's words mustn't have punctuation or capitals.
-pub fn check_text(worded: Wording, starts: Moment, period: Int) {
-  var sentences = worded.text.split_text(". ")
+// The text has a sentence for each warning, then one for each element that has statements, then
+// each part under its name, and no more. The rulebook's words mustn't have punctuation or capitals.
+pub fn check_text(worded: Wording, local: Calendar, period: Int) {
+  of_parts = worded.parts.map(part => "{"{part.name}: {part.text}".trim_end()}").join(" ")
+  opening = worded.text.trim_suffix(of_parts).trim_end()
+  expect worded.text == "{opening} {of_parts}".trim()
+
+  var sentences = opening.split_text(". ")
     .filter(each => not each.is_empty())
     .map(each => "{each.trim_suffix(".")}")
-  expect worded.text == sentences.map(each => "{each}.").join(" ")
+  expect opening == sentences.map(each => "{each}.").join(" ")
   by_element = Element.all
     .map(element => worded.statements.filter(said => said.phrase.when.element == element))
     .filter(said => not said.is_empty())
   expect sentences.size == worded.warnings.size + by_element.size
 
-  for warning in worded.warnings { check_warning(sentences.remove(0), warning, starts) }
+  for warning in worded.warnings { check_warning(sentences.remove(0), warning, local) }
   for said in by_element { check_sentence("{sentences.remove(0)}.", said, period) }
 }
 
-fn check_warning(sentence: Str, warning: Warning, starts: Moment) {
+fn check_warning(sentence: Str, warning: Warning, local: Calendar) {
   (area, hours) = (warning.scope.area, warning.scope.hours)
-  (from, until) = (starts + 1h * Int(hours.first), starts + 1h * Int(hours.last) + 1h)
-  ending = " from {on_the_clock(from)} to {on_the_clock(until)} UTC"
+  (from, until) = (local.starts + 1h * Int(hours.first), local.starts + 1h * Int(hours.last) + 1h)
+  ending = if local.zone is some(place) {
+    own_zone = if place.format("%Z", from) == place.format("%Z", until) { "" } else { " %Z" }
+    place.format(" from %H:%M %A{own_zone}", from) + place.format(" to %H:%M %A %Z", until)
+  } else {
+    " from {on_the_clock(from)} to {on_the_clock(until)} UTC"
+  }
+
   expect sentence.starts_with("Warning: ") and sentence.ends_with(ending)
 
   clause = read_clause(sentence.trim_prefix("Warning: ").trim_suffix(ending))
@@ -99,7 +110,7 @@ fn check_warning(sentence: Str, warning: Warning, starts: Moment) {
 // This goes by std's calendar, which prose.stet doesn't use.
 fn on_the_clock(at: Moment) -> Text {
   days = ["Monday", "Tuesday", "Wednesday", "Thursday", "Friday", "Saturday", "Sunday"]
-  "{calendar.format(at)[11..16]} {days[calendar.date(at).weekday() - 1]}"
+  "{dates.format(at)[11..16]} {days[dates.date(at).weekday() - 1]}"
 }
 
 // Each clause stands for a statement of its own, in that statement's place and time, and each

@@ -45,7 +45,7 @@ pub spec fn Wording.is_true_of(
       book.hazards.has(warning.hazard)
         and is_called_for(warning, grid)
         and @text.contains(warning.hazard.text)
-        and @text.bytes.contains(prose.warning_in_words(warning, calendar.starts))
+        and @text.bytes.contains(prose.warning_in_words(warning, calendar))
     })
 }
 
@@ -196,12 +196,12 @@ fn phrase_sentences(said: [Statement], period: Int) -> List<Text> {
 fn compose(found: [Warning], phrases: [Text], parts: [WordedPart], calendar: Calendar) -> Text {
   claim every warning in found { result.contains(warning.hazard.text) }
   claim every warning in found {
-    result.bytes.contains(prose.warning_in_words(warning, calendar.starts))
+    result.bytes.contains(prose.warning_in_words(warning, calendar))
   }
 
   claim every part in parts { result.contains(part.text) }
 
-  var pieces = found.map(warning => prose.warning_sentence(warning, calendar.starts))
+  var pieces = found.map(warning => prose.warning_sentence(warning, calendar))
   pieces.extend(phrases)
   for part in parts { pieces.push(prose.under_heading(part.name, part.text)) }
   pieces.join(" ")

@@ -177,7 +177,7 @@ test "the text reads back as its statements and warnings, and nothing else" (
 ) {
   drawn = scribble.to_grid()
   for book in [rulebook.standard(), tweaked(tweaks)] {
-    reader.check_text(describe(drawn, thursday, book), thursday.starts, drawn.hours.size)
+    reader.check_text(describe(drawn, thursday, book), thursday, drawn.hours.size)
   }
 }
 
@@ -185,7 +185,7 @@ test "a week's text reads back too" {
   week = [("rr/..", 20), ("../..", 125), ("G./RR", 3), ("../hh", 20)]
   drawn = sketch(week.flat_map(((hour, count)) => List.filled(count, hour)))
   worded = describe(drawn, thursday, rulebook.standard())
-  reader.check_text(worded, thursday.starts, 168)
+  reader.check_text(worded, thursday, 168)
   expect worded.text.starts_with(
     "Warning: gales in the north-west from 01:00 Wednesday to 04:00 Wednesday UTC. Rain in the north at first, then clearing."
   )
@@ -220,6 +220,16 @@ test "each part gets the phrases of a forecast of only its hours, but for any fi
       }
     }
   }
+}
+
+test "with a zone, the text reads back as its warnings and then its parts" (
+  scribble: Scribble,
+  tweaks: List<Tweak>,
+  hour: StartingHour,
+) {
+  drawn = scribble.to_grid()
+  local = autumn_weekend(hour, drawn.hours.size)
+  reader.check_text(describe(drawn, local, tweaked(tweaks)), local, drawn.hours.size)
 }
 
 test "a part with nothing to say is just its name" {

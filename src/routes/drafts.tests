@@ -351,3 +351,25 @@ test "with no time zone, there are no parts" with scenarios {
     expect office.senior.get("{office.today}/bulletins/vale").json_at("bulletins.0.parts") == "[]"
   })
 }
+
+test "a hazard that moves to the repeated hour after the preview stops the issue" with scenarios {
+  in_london("2099-10-24T05:00:00Z", 25, office => {
+    office.set_corner_wind(65, only(19))
+    seen = office.preview()
+    expect seen.text_at("drafts.0.text")
+      == "Warning: gales in the north-west from 01:00 Sunday BST to 01:00 Sunday GMT. Saturday: Dry. Light winds. High 18. Saturday night: Dry. Light winds. Low 18."
+    expect ["from", "until"].map(field => seen.text_at("drafts.0.parts.1.{field}"))
+      == ["2099-10-24T17:00:00.000Z", "2099-10-25T06:00:00.000Z"]
+    expect seen.text_at("drafts.0.warnings.0.from") == "2099-10-25T00:00:00.000Z"
+
+    office.set_corner_wind(10, only(19))
+    office.set_corner_wind(65, only(20))
+    expect office.preview()
+      .text_at("drafts.0.text")
+      .starts_with(
+        "Warning: gales in the north-west from 01:00 Sunday to 02:00 Sunday GMT. Saturday:"
+      )
+    refusal = office.issue(seen)
+    expect refusal.status() == 409 and refusal.text_at("error") == "stale_draft"
+  })
+}
