@@ -22,17 +22,24 @@ pub spec fn is_due(
   issued: DistrictGrid,
   warned: [Warning],
   now: DistrictGrid,
+  calendar: Calendar,
   book: Rulebook,
 ) -> Bool {
   (any threshold in book.thresholds { is_crossed(threshold, issued, now) })
     or (any hazard in book.hazards { not warns_of(warned, now, hazard) })
-    or (any warning in warned { not still_stands(warning, now, book) })
+    or (any warning in warned { not still_stands(warning, now, calendar, book) })
 }
 
 // The district would be given this warning again.
-spec fn still_stands(warning: Warning, now: DistrictGrid, book: Rulebook) -> Bool {
-  book.hazards.has(warning.hazard)
-    and any fresh: Warning { is_called_for(fresh, now) and fresh.is_same_as(warning) }
+spec fn still_stands(
+  warning: Warning,
+  now: DistrictGrid,
+  calendar: Calendar,
+  book: Rulebook,
+) -> Bool {
+  book.hazards.has(warning.hazard) and any fresh: Warning {
+    is_called_for(fresh, now, calendar) and fresh.is_same_as(warning)
+  }
 }
 
 spec fn is_crossed(threshold: Threshold, issued: DistrictGrid, now: DistrictGrid) -> Bool {
@@ -55,7 +62,7 @@ pub proof fn fresh_wording_is_not_due(
   book: Rulebook,
 ) {
   require worded.is_true_of(grid, calendar, book)
-  claim not is_due(grid, worded.warnings, grid, book)
+  claim not is_due(grid, worded.warnings, grid, calendar, book)
 }
 
 // Rule 8 of NOTES.md. `worded` is what the district would be given now.
@@ -67,7 +74,7 @@ pub proof fn warnings_in_force_are_fresh(
   calendar: Calendar,
   book: Rulebook,
 ) {
-  require issued.has_shape_of(now) and not is_due(issued, warned, now, book)
+  require issued.has_shape_of(now) and not is_due(issued, warned, now, calendar, book)
   require worded.is_true_of(now, calendar, book)
   claim every warning in warned {
     any fresh in worded.warnings { tell_the_same(fresh, warning, calendar) }
@@ -75,26 +82,6 @@ pub proof fn warnings_in_force_are_fresh(
 
   claim every fresh in worded.warnings {
     any warning in warned { tell_the_same(fresh, warning, calendar) }
-  }
-
-  prove every warning in warned {
-    any fresh in worded.warnings { fresh.hazard == warning.hazard }
-  } by {
-    prove is_warranted(warning, now) and warns_of(worded.warnings, now, warning.hazard)
-  }
-
-  prove every fresh in worded.warnings {
-    any warning in warned { fresh.hazard == warning.hazard }
-  } by {
-    prove is_warranted(fresh, now) and warns_of(warned, now, fresh.hazard)
-  }
-
-  prove every fresh in worded.warnings {
-    every warning in warned {
-      if fresh.hazard == warning.hazard { tell_the_same(fresh, warning, calendar) }
-    }
-  } by {
-    warnings.only_one_is_called_for(fresh, now)
   }
 }
 
@@ -109,10 +96,11 @@ pub fn reasons(
   issued: DistrictGrid,
   warned: [Warning],
   now: DistrictGrid,
+  calendar: Calendar,
   book: Rulebook,
 ) -> List<Reason> {
   require issued.has_shape_of(now)
-  claim result.is_empty() == not is_due(issued, warned, now, book)
+  claim result.is_empty() == not is_due(issued, warned, now, calendar, book)
 
   // However lax the thresholds are, a hazard is never left with neither a warning nor a draft.
   claim every hazard in book.hazards { warns_of(warned, now, hazard) or not result.is_empty() }
@@ -122,7 +110,7 @@ pub fn reasons(
   changed = warned.filter(warning => {
     not unwarned.has(warning.hazard)
       and not gone.any(other => other.hazard == warning.hazard)
-      and not would_be_given(warning, now, book)
+      and not would_be_given(warning, now, calendar, book)
   })
 
   crossed = book.thresholds.filter(threshold => has_crossed(threshold, issued, now))
@@ -196,11 +184,9 @@ fn is_still_needed(warning: Warning, now: DistrictGrid) -> Bool {
   false
 }
 
-fn would_be_given(warning: Warning, now: DistrictGrid, book: Rulebook) -> Bool {
-  claim result == still_stands(warning, now, book)
+fn would_be_given(warning: Warning, now: DistrictGrid, calendar: Calendar, book: Rulebook) -> Bool {
+  claim result == still_stands(warning, now, calendar, book)
 
-  if not book.hazards.has(warning.hazard) { return false }
-  fresh = warnings.find(now, warning.hazard) else return false
-  proof warnings.only_one_is_called_for(fresh, now)
-  fresh.is_same_as(warning)
+  book.hazards.has(warning.hazard)
+    and warnings.find(now, warning.hazard, calendar).any(fresh => fresh.is_same_as(warning))
 }

@@ -1,15 +1,16 @@
 import ./grid { Frame }
-import ./sketches { Scribble, fine, sketch, whole_map }
+import ./sketches { Scribble, fine, sketch, thursday, whole_map }
 import ./warnings
 
 fn reasons_between(issued: DistrictGrid, now: DistrictGrid) -> List<Text> {
   book = rulebook.standard()
-  reasons(issued, warnings.find_all(issued, book.hazards), now, book).map(reason => match reason {
-    :threshold_crossed(threshold) => "{threshold.element.name} changed"
-    :hazard_not_warned(hazard) => "new {hazard.text}"
-    :hazard_gone(hazard) => "no more {hazard.text}"
-    :warning_changed(hazard) => "other {hazard.text}"
-  })
+  reasons(issued, warnings.find_all(issued, book.hazards, thursday), now, thursday, book)
+    .map(reason => match reason {
+      :threshold_crossed(threshold) => "{threshold.element.name} changed"
+      :hazard_not_warned(hazard) => "new {hazard.text}"
+      :hazard_gone(hazard) => "no more {hazard.text}"
+      :warning_changed(hazard) => "other {hazard.text}"
+    })
 }
 
 fn why(issued: [Str], now: [Str]) -> List<Text> { reasons_between(sketch(issued), sketch(now)) }
@@ -79,7 +80,8 @@ test "listing a hazard twice, or once again, amends nothing" {
   (once, drawn) = (rulebook.standard(), sketch(["G"]))
   twice = Rulebook { ..once, hazards: once.hazards + once.hazards }
   (before, after) = each((once, twice), (twice, once))
-  expect reasons(drawn, warnings.find_all(drawn, before.hazards), drawn, after) == []
+  expect reasons(drawn, warnings.find_all(drawn, before.hazards, thursday), drawn, thursday, after)
+    == []
 }
 
 test "a grid that's just been issued needs no amendment" (scribble: Scribble) {

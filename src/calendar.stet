@@ -37,6 +37,9 @@ pub fn Calendar.hour_of_day(self, hour: Int) -> Int {
 
 fn Calendar.is_day(self, hour: Int) -> Bool { 6 <= @hour_of_day(hour) < 18 }
 
+// Returns the position of the hour's part. With no zone, that's 0 for every hour.
+pub fn Calendar.part_at(self, hour: Int) -> Int { @parts.count(part => part.hours.last < hour) }
+
 // Rule 10 of NOTES.md.
 pub spec fn Calendar.divides(self, period: Int) -> Bool {
   (every part in @parts { @is_day_or_night(part, period) }) and every hour in 0..period {

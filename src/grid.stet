@@ -14,6 +14,10 @@ pub fn Span.size(self) -> Int { Int(@last) - @first + 1 }
 
 pub fn Span.has(self, index: Int) -> Bool { @first <= index <= @last }
 
+pub spec fn Span.overlaps(self, other: Span) -> Bool {
+  @first <= other.last and other.first <= @last
+}
+
 pub data Shape { width: u16, height: u16, hours: u16 }
 
 // One hour of the whole map, by row and then by column.

@@ -78,12 +78,12 @@ spec fn has_just_its_draft(
   district: Str,
   grid: DistrictGrid,
 ) -> Bool {
-  found.count(draft => draft.district == district)
-      == Int(needs_draft(state, id, district, grid, state.present_rulebook()))
+  state.calendar_of(id) is some(calendar)
+    and found.count(draft => draft.district == district)
+      == Int(needs_draft(state, id, district, grid, calendar, state.present_rulebook()))
     and every draft in found {
       if draft.district == district {
         draft.number == state.issued_count(id, district) + 1
-          and state.calendar_of(id) is some(calendar)
           and draft.wording.is_true_of(grid, calendar, state.present_rulebook())
       }
     }
@@ -96,6 +96,7 @@ spec fn needs_draft(
   id: Str,
   district: Str,
   grid: DistrictGrid,
+  calendar: Calendar,
   book: Rulebook,
 ) -> Bool {
   last = state.issued_count(id, district)
@@ -104,7 +105,7 @@ spec fn needs_draft(
       and state.bulletins.row((id, district, last)) is some(bulletin)
       and state.issued_grids.row((id, district, last)) is some(issued)
       and issued.has_shape_of(grid)
-      and is_due(issued, bulletin.wording.warnings, grid, book))
+      and is_due(issued, bulletin.wording.warnings, grid, calendar, book))
 }
 
 fn draft_for(
@@ -115,7 +116,7 @@ fn draft_for(
   calendar: Calendar,
   book: Rulebook,
 ) -> Draft? {
-  claim (result is not none) == needs_draft(state, id, district, grid, book)
+  claim (result is not none) == needs_draft(state, id, district, grid, calendar, book)
   claim if result is some(draft) {
     draft.district == district
       and draft.number == state.issued_count(id, district) + 1
@@ -130,7 +131,7 @@ fn draft_for(
 
   bulletin = state.bulletins.get((id, district, last)) else panic("bulletins are numbered from 1")
   issued = state.issued_grids.get((id, district, last)) else panic("every bulletin has its grid")
-  reasons = amendment.reasons(issued, bulletin.wording.warnings, grid, book)
+  reasons = amendment.reasons(issued, bulletin.wording.warnings, grid, calendar, book)
   if reasons.is_empty() { return none }
   Draft {
     district,
@@ -152,8 +153,9 @@ pub spec fn is_issued_rightly(before: State, after: State, key: BulletinKey) -> 
     and after.issued_grids.row(key) is some(grid)
     and number == before.issued_count(id, district) + 1
     and is_present_grid(grid, before, id, district)
-    and needs_draft(before, id, district, grid, before.present_rulebook())
     and before.calendar_of(id) is some(calendar)
+    and calendar.divides(grid.hours.size)
+    and needs_draft(before, id, district, grid, calendar, before.present_rulebook())
     and bulletin.wording.is_true_of(grid, calendar, before.present_rulebook())
 }
 
@@ -177,8 +179,8 @@ pub fn issue_all(edit state: State, tx: Tx, id: Str, approvals: [Approval]) {
     if approvals[..done].any(earlier => earlier.district == district.id) { fail stale() }
     grid = DistrictGrid.cut_from(frames, district.cells)
     prove is_present_grid(grid, old state, id, district.id)
-    prove needs_draft(state, id, district.id, grid, book)
-      == needs_draft(old state, id, district.id, grid, book)
+    prove needs_draft(state, id, district.id, grid, calendar, book)
+      == needs_draft(old state, id, district.id, grid, calendar, book)
     issue(edit state, tx, id, approval, district.name, grid, calendar, book)
     prove is_published(old state, state, id, approval)
   }
@@ -216,7 +218,7 @@ fn issue(
 ) {
   // An approval is accepted just when it matches a draft that's due.
   claim succeeds
-    == (needs_draft(old state, id, approval.district, old grid, book)
+    == (needs_draft(old state, id, approval.district, old grid, calendar, book)
       and approval.number == (old state).issued_count(id, approval.district) + 1
       and approval.text == wording.describe(old grid, calendar, book).text)
 

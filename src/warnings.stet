@@ -1,5 +1,6 @@
 // Finding hazards. They have no coverage to meet, so one cell for one hour is enough.
 import ./area { Area, Quadrant, Scope }
+import ./calendar { Calendar }
 import ./district_grid { DistrictGrid, Sample }
 import ./grid { Span }
 import ./rulebook { Hazard }
@@ -46,109 +47,153 @@ pub spec fn is_warranted(warning: Warning, grid: DistrictGrid) -> Bool {
   }
 }
 
-// The warning is no wider than its hazard, which is there in its first hour and its last, and
-// doesn't fit in a half or a quarter with fewer cells. A wider one would hold back the amendment
-// that's due when the hazard spreads.
-pub spec fn is_tight(warning: Warning, grid: DistrictGrid) -> Bool {
-  Scope { area, hours } = warning.scope
-  hours.last < grid.hours.size
-    and cells_with(warning.hazard, grid.hours[hours.first]) > 0
-    and cells_with(warning.hazard, grid.hours[hours.last]) > 0
-    and is_smallest(area, grid, warning.hazard)
-}
-
-// Of areas with as few cells, it's the first in their table.
-spec fn is_smallest(area: Area, grid: DistrictGrid, hazard: Hazard) -> Bool {
-  not area.is_remainder and every other: Area {
-    if not other.is_remainder and is_within(other, grid, hazard) {
-      cells_in(area, grid) < cells_in(other, grid)
-        or (cells_in(area, grid) == cells_in(other, grid) and Int(area) <= Int(other))
+// A spell is from a hazard's first hour to its last, in a run of consecutive parts that have it.
+// With no zone, that's its first hour and its last in the whole forecast.
+spec fn is_spell(span: Span, grid: DistrictGrid, hazard: Hazard, calendar: Calendar) -> Bool {
+  (first_part, last_part) = (calendar.part_at(span.first), calendar.part_at(span.last))
+  is_unbroken(span, grid, hazard, calendar) and every hour in 0..grid.hours.size {
+    if is_in_hour(hazard, grid, hour)
+        and first_part - 1 <= calendar.part_at(hour) <= last_part + 1 {
+      span.has(hour)
     }
   }
 }
 
-spec fn is_within(area: Area, grid: DistrictGrid, hazard: Hazard) -> Bool {
-  every samples in grid.hours {
+// The hazard is in the span's first hour and its last, and in every part between them.
+spec fn is_unbroken(span: Span, grid: DistrictGrid, hazard: Hazard, calendar: Calendar) -> Bool {
+  is_in_hour(hazard, grid, span.first)
+    and is_in_hour(hazard, grid, span.last)
+    and every part in calendar.part_at(span.first)..=calendar.part_at(span.last) {
+      any hour in 0..grid.hours.size {
+        calendar.part_at(hour) == part and is_in_hour(hazard, grid, hour)
+      }
+    }
+}
+
+spec fn is_in_hour(hazard: Hazard, grid: DistrictGrid, hour: Int) -> Bool {
+  0 <= hour < grid.hours.size and cells_with(hazard, grid.hours[hour]) > 0
+}
+
+// The area has all of the hazard in those hours, and no half or quarter with fewer cells does. Of
+// areas with as few cells, it's the first in their table. A wider one would hold back the amendment
+// that's due when the hazard spreads.
+spec fn is_smallest(area: Area, hours: [List<Sample>], hazard: Hazard) -> Bool {
+  not hours.is_empty()
+    and not area.is_remainder
+    and is_within(area, hours, hazard)
+    and every other: Area {
+      if not other.is_remainder and is_within(other, hours, hazard) {
+        cells_in(area, hours[0]) < cells_in(other, hours[0])
+          or (cells_in(area, hours[0]) == cells_in(other, hours[0]) and Int(area) <= Int(other))
+      }
+    }
+}
+
+spec fn is_within(area: Area, hours: [List<Sample>], hazard: Hazard) -> Bool {
+  every samples in hours {
     every sample in samples {
       if hazard.when.holds(sample.weather) { area.has(sample.quadrant) }
     }
   }
 }
 
-spec fn cells_in(area: Area, grid: DistrictGrid) -> Int {
-  grid.hours[0].count(sample => area.has(sample.quadrant))
+spec fn cells_in(area: Area, samples: [Sample]) -> Int {
+  samples.count(sample => area.has(sample.quadrant))
 }
 
 spec fn cells_with(hazard: Hazard, samples: [Sample]) -> Int {
   samples.count(sample => hazard.when.holds(sample.weather))
 }
 
-// These two decide whether it's said to be "in places" and "at times".
-pub spec fn is_qualified_rightly(warning: Warning, grid: DistrictGrid) -> Bool {
-  warning.is_patchy
-      == (every samples in grid.hours { 2 * cells_with(warning.hazard, samples) < samples.size })
-    and warning.is_intermittent == (any hour, samples in grid.hours {
-      warning.scope.hours.has(hour) and cells_with(warning.hazard, samples) == 0
-    })
+// The warning's own hours decide its area, and whether it's said to be "in places" and "at times".
+spec fn fits_its_hours(warning: Warning, grid: DistrictGrid) -> Bool {
+  Scope { area, hours: span } = warning.scope
+  if span.last >= grid.hours.size { return false }
+  hours = grid.hours[span.first..span.last + 1]
+  is_smallest(area, hours, warning.hazard)
+    and warning.is_patchy
+      == (every samples in hours { 2 * cells_with(warning.hazard, samples) < samples.size })
+    and warning.is_intermittent
+      == (any samples in hours { cells_with(warning.hazard, samples) == 0 })
 }
 
-// This is the warning that the grid calls for, of this hazard.
-pub spec fn is_called_for(warning: Warning, grid: DistrictGrid) -> Bool {
-  warns_of([warning], grid, warning.hazard)
+// This is the warning that the grid calls for, of one spell of this hazard.
+pub spec fn is_called_for(warning: Warning, grid: DistrictGrid, calendar: Calendar) -> Bool {
+  is_spell(warning.scope.hours, grid, warning.hazard, calendar)
     and is_warranted(warning, grid)
-    and is_tight(warning, grid)
-    and is_qualified_rightly(warning, grid)
+    and fits_its_hours(warning, grid)
 }
 
-// A grid calls for just one warning of a hazard.
-pub proof fn only_one_is_called_for(warning: Warning, grid: DistrictGrid) {
-  require is_called_for(warning, grid)
+// A grid calls for just one warning of a hazard in any hour, and with no zone, for just one in all.
+pub proof fn only_one_is_called_for(warning: Warning, grid: DistrictGrid, calendar: Calendar) {
+  require is_called_for(warning, grid, calendar)
   claim every other: Warning {
-    if other.hazard == warning.hazard and is_called_for(other, grid) { other == warning }
+    if other.hazard == warning.hazard
+        and is_called_for(other, grid, calendar)
+        and (calendar.parts.is_empty() or other.scope.hours.overlaps(warning.scope.hours)) {
+      other == warning
+    }
   }
 }
 
-pub fn find_all(grid: DistrictGrid, hazards: [Hazard]) -> List<Warning> {
+// The warnings are in the order of `hazards`. With a zone, they're first in order of their starts.
+pub fn find_all(grid: DistrictGrid, hazards: [Hazard], calendar: Calendar) -> List<Warning> {
   claim every hazard in hazards { warns_of(result, grid, hazard) }
-  claim every warning in result { hazards.has(warning.hazard) and is_called_for(warning, grid) }
-
-  // No hazard is warned of twice, unless the rulebook lists it twice.
-  claim every hazard in hazards {
-    result.count(warning => warning.hazard == hazard) <= hazards.count_of(hazard)
+  claim every warning in result {
+    hazards.has(warning.hazard) and is_called_for(warning, grid, calendar)
   }
+
+  // No warning is given twice, unless the rulebook lists its hazard twice.
+  claim every warning in result { result.count_of(warning) <= hazards.count_of(warning.hazard) }
 
   var found = List<Warning>()
-  for done, hazard in hazards {
-    invariant every other in hazards {
-      found.count(warning => warning.hazard == other) <= hazards[..done].count_of(other)
-    }
+  for hazard in hazards { found.append(find(grid, hazard, calendar)) }
+  if calendar.zone is not none { found.sort_by(warning => warning.scope.hours.first) }
+  found
+}
 
-    if find(grid, hazard) is some(warning) { found.push(warning) }
+pub fn find(grid: DistrictGrid, hazard: Hazard, calendar: Calendar) -> List<Warning> {
+  claim warns_of(result, grid, hazard)
+  claim every warning in result {
+    warning.hazard == hazard and is_called_for(warning, grid, calendar)
+  }
+
+  spells(grid, hazard, calendar).map(spell => warning_for(grid, hazard, spell))
+}
+
+fn spells(grid: DistrictGrid, hazard: Hazard, calendar: Calendar) -> List<Span> {
+  claim every spell in result { is_spell(spell, grid, hazard, calendar) }
+  claim every hour in 0..grid.hours.size {
+    if is_in_hour(hazard, grid, hour) {
+      any spell in result { spell.has(hour) }
+    }
+  }
+
+  var found = List<Span>()
+  for hour, samples in grid.hours {
+    if not has_hazard(samples, hazard) { continue }
+    if edit found.last() is some(spell)
+        and calendar.part_at(hour) <= calendar.part_at(spell.last) + 1 {
+      spell = Span { first: spell.first, last: u16(hour) }
+    } else {
+      found.push(Span { first: u16(hour), last: u16(hour) })
+    }
   }
 
   found
 }
 
-pub fn find(grid: DistrictGrid, hazard: Hazard) -> Warning? {
-  claim if result is some(warning) { warning.hazard == hazard and is_called_for(warning, grid) }
-  claim every hour, samples in grid.hours {
-    every sample in samples {
-      if hazard.when.holds(sample.weather) {
-        result is some(warning) and warning.covers(hour, sample.quadrant)
-      }
-    }
-  }
+fn warning_for(grid: DistrictGrid, hazard: Hazard, spell: Span) -> Warning {
+  claim result.hazard == hazard and result.scope.hours == spell and fits_its_hours(result, grid)
 
-  first = try grid.hours.find_where(samples => has_hazard(samples, hazard))
-  last = try grid.hours.find_last_where(samples => has_hazard(samples, hazard))
-  hours = Span { first: u16(first), last: u16(last) }
+  hours = grid.during(spell)
   Warning {
-    scope: Scope { area: smallest_area(grid, hazard), hours },
+    scope: Scope { area: smallest_area(hours, hazard), hours: spell },
     hazard,
-    is_patchy: grid.hours.all(
+    is_patchy: hours.all(
       samples => 2 * samples.count(sample => hazard.when.holds(sample.weather)) < samples.size
     ),
-    is_intermittent: grid.during(hours).any(samples => not has_hazard(samples, hazard)),
+    is_intermittent: hours.any(samples => not has_hazard(samples, hazard)),
   }
 }
 
@@ -160,18 +205,18 @@ fn has_hazard(samples: [Sample], hazard: Hazard) -> Bool {
 
 // Of two areas with the same cells, the plainer name wins, so a district of one row has an "east"
 // and no "south-east".
-fn smallest_area(grid: DistrictGrid, hazard: Hazard) -> Area {
-  claim is_within(result, grid, hazard) and is_smallest(result, grid, hazard)
+fn smallest_area(hours: [List<Sample>], hazard: Hazard) -> Area {
+  claim is_smallest(result, hours, hazard)
 
-  candidates = Area.all.filter(area => not area.is_remainder and has_all_of(area, grid, hazard))
-  candidates.min_by(area => grid.hours[0].count(sample => area.has(sample.quadrant)))
+  candidates = Area.all.filter(area => not area.is_remainder and has_all_of(area, hours, hazard))
+  candidates.min_by(area => hours[0].count(sample => area.has(sample.quadrant)))
     else panic("the whole district has all of any hazard")
 }
 
-fn has_all_of(area: Area, grid: DistrictGrid, hazard: Hazard) -> Bool {
-  claim result == is_within(area, grid, hazard)
+fn has_all_of(area: Area, hours: [List<Sample>], hazard: Hazard) -> Bool {
+  claim result == is_within(area, hours, hazard)
 
-  grid.hours.all(samples => {
+  hours.all(samples => {
     samples.all(sample => area.has(sample.quadrant) or not hazard.when.holds(sample.weather))
   })
 }

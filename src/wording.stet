@@ -43,7 +43,7 @@ pub spec fn Wording.is_true_of(
     and (every hazard in book.hazards { warns_of(@warnings, grid, hazard) })
     and (every warning in @warnings {
       book.hazards.has(warning.hazard)
-        and is_called_for(warning, grid)
+        and is_called_for(warning, grid, calendar)
         and @text.contains(warning.hazard.text)
         and @text.bytes.contains(prose.warning_in_words(warning, calendar))
     })
@@ -121,7 +121,7 @@ pub fn describe(grid: DistrictGrid, calendar: Calendar, book: Rulebook) -> Wordi
 
   said = choose_phrases(grid, book, if calendar.zone is none { Element.all } else { [] })
   parts = calendar.parts.map(part => describe_part(grid, part, calendar, book))
-  found = warnings.find_all(grid, book.hazards)
+  found = warnings.find_all(grid, book.hazards, calendar)
   text = compose(found, phrase_sentences(said, grid.hours.size), parts, calendar)
   Wording { text, statements: said, warnings: found, parts }
 }

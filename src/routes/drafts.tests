@@ -352,6 +352,51 @@ test "with no time zone, there are no parts" with scenarios {
   })
 }
 
+// Frost on Thursday night and Saturday night, and a gale across 18:00 on Friday.
+fn with_two_frosts(scene: fn(Office)) {
+  in_london("2099-01-01T06:00:00Z", 72, office => {
+    expect office.send_edits([Edit { element: :temperature, change: :set(-0.4), hours: only(22) }])
+        .status()
+      == 204
+    office.set_corner_temperature(-2.5, 70)
+    office.set_corner_wind(65, Span { first: 35, last: 36 })
+    scene(office)
+  })
+}
+
+const first_two_warnings = "Warning: frost from 04:00 Friday to 05:00 Friday GMT. Warning: gales in the north-west from 17:00 Friday to 19:00 Friday GMT."
+
+test "frost on two nights gets two warnings, and a gale across 18:00 gets one" with scenarios {
+  with_two_frosts(office => {
+    draft = office.preview()
+    expect draft.text_at("drafts.0.text").starts_with(
+      "{first_two_warnings} Warning: frost in the north-west from 04:00 Sunday to 05:00 Sunday GMT. Thursday: Dry."
+    )
+    expect [1, 5].map(i => draft.text_at("drafts.0.parts.{i}.text"))
+      == ["Dry. Light winds. Low 0.", "Dry. Light winds. Low -3 to 18."]
+  })
+}
+
+test "a warning gets a draft when a part in the middle of its run loses the hazard" with scenarios {
+  in_london("2099-01-01T06:00:00Z", 36, office => {
+    for hour in [0, 18, 30] { office.set_corner_wind(65, only(u16(hour))) }
+    expect office.preview()
+      .text_at("drafts.0.text")
+      .starts_with(
+        "Warning: gales in the north-west at times from 06:00 Thursday to 13:00 Friday GMT. Thursday:"
+      )
+    office.issue_all()
+
+    office.set_corner_wind(10, only(18))
+    expect office.drafts().map(it => it.1) == [["warning_changed"]]
+    expect office.preview().int_at("drafts.0.warnings.size") == 2
+    office.issue_all()
+
+    office.set_corner_wind(65, only(18))
+    expect office.drafts().map(it => it.1) == [["hazard_not_warned"]]
+  })
+}
+
 test "a hazard that moves to the repeated hour after the preview stops the issue" with scenarios {
   in_london("2099-10-24T05:00:00Z", 25, office => {
     office.set_corner_wind(65, only(19))
