@@ -3,31 +3,44 @@
 import json { Json }
 import ./calendar { Calendar }
 import ./district_grid { DistrictGrid, Sample }
+import ./figures { Figure }
 import ./prose
 import ./rulebook { Hazard, Rulebook, Threshold, reaches }
 import ./warnings { Warning, is_called_for, is_warranted, warns_of }
 import ./weather { Weather }
-import ./wording { Wording }
+import ./wording { WordedPart, Wording }
 
 pub type Reason =
   | threshold_crossed(Threshold)
   | hazard_not_warned(Hazard)
   | hazard_gone(Hazard)
   | warning_changed(Hazard)
+  | figure_changed(NamedPart)
+
+pub data NamedPart { part: Text }
 
 pub Reason is Json { tag = :member("kind") }
 
-// Rules 3, 4 and 8 of NOTES.md. `warned` has the warnings that were issued with `issued`.
+// Rules 3, 4, 8 and 11 of NOTES.md. `in_force` is what was issued on the grid `issued`.
 pub spec fn is_due(
   issued: DistrictGrid,
-  warned: [Warning],
+  in_force: Wording,
   now: DistrictGrid,
   calendar: Calendar,
   book: Rulebook,
 ) -> Bool {
   (any threshold in book.thresholds { is_crossed(threshold, issued, now) })
-    or (any hazard in book.hazards { not warns_of(warned, now, hazard) })
-    or (any warning in warned { not still_stands(warning, now, calendar, book) })
+    or (any hazard in book.hazards { not warns_of(in_force.warnings, now, hazard) })
+    or (any warning in in_force.warnings { not still_stands(warning, now, calendar, book) })
+    or (any part in in_force.parts { is_figure_out(part, now, book) })
+}
+
+spec fn is_figure_out(part: WordedPart, now: DistrictGrid, book: Rulebook) -> Bool {
+  part.figure is some(issued) and any fresh: Figure {
+    fresh.extreme == issued.extreme
+      and fresh.is_true_of(now, part.hours)
+      and fresh.distance_from(issued) >= book.figure_moves_by
+  }
 }
 
 // The district would be given this warning again.
@@ -62,26 +75,26 @@ pub proof fn fresh_wording_is_not_due(
   book: Rulebook,
 ) {
   require worded.is_true_of(grid, calendar, book)
-  claim not is_due(grid, worded.warnings, grid, calendar, book)
+  claim not is_due(grid, worded, grid, calendar, book)
 }
 
 // Rule 8 of NOTES.md. `worded` is what the district would be given now.
 pub proof fn warnings_in_force_are_fresh(
   issued: DistrictGrid,
-  warned: [Warning],
+  in_force: Wording,
   worded: Wording,
   now: DistrictGrid,
   calendar: Calendar,
   book: Rulebook,
 ) {
-  require issued.has_shape_of(now) and not is_due(issued, warned, now, calendar, book)
+  require issued.has_shape_of(now) and not is_due(issued, in_force, now, calendar, book)
   require worded.is_true_of(now, calendar, book)
-  claim every warning in warned {
+  claim every warning in in_force.warnings {
     any fresh in worded.warnings { tell_the_same(fresh, warning, calendar) }
   }
 
   claim every fresh in worded.warnings {
-    any warning in warned { tell_the_same(fresh, warning, calendar) }
+    any warning in in_force.warnings { tell_the_same(fresh, warning, calendar) }
   }
 }
 
@@ -92,19 +105,45 @@ spec fn tell_the_same(one: Warning, other: Warning, calendar: Calendar) -> Bool 
     and prose.warning_in_words(one, calendar) == prose.warning_in_words(other, calendar)
 }
 
+// Rule 11 of NOTES.md. Part by part, the figures in force are close to those that would be given
+// now.
+pub proof fn figures_in_force_are_close(
+  issued: DistrictGrid,
+  in_force: Wording,
+  issued_book: Rulebook,
+  worded: Wording,
+  now: DistrictGrid,
+  calendar: Calendar,
+  book: Rulebook,
+) {
+  require issued.has_shape_of(now) and not is_due(issued, in_force, now, calendar, book)
+  require in_force.is_true_of(issued, calendar, issued_book)
+    and worded.is_true_of(now, calendar, book)
+  claim every i, part in worded.parts {
+    if part.figure is some(fresh) {
+      in_force.parts[i].figure is some(shown)
+        and -book.figure_moves_by < fresh.least - shown.least < book.figure_moves_by
+        and -book.figure_moves_by < fresh.greatest - shown.greatest < book.figure_moves_by
+    }
+  }
+}
+
 pub fn reasons(
   issued: DistrictGrid,
-  warned: [Warning],
+  in_force: Wording,
   now: DistrictGrid,
   calendar: Calendar,
   book: Rulebook,
 ) -> List<Reason> {
   require issued.has_shape_of(now)
-  claim result.is_empty() == not is_due(issued, warned, now, calendar, book)
+  claim result.is_empty() == not is_due(issued, in_force, now, calendar, book)
 
   // However lax the thresholds are, a hazard is never left with neither a warning nor a draft.
-  claim every hazard in book.hazards { warns_of(warned, now, hazard) or not result.is_empty() }
+  claim every hazard in book.hazards {
+    warns_of(in_force.warnings, now, hazard) or not result.is_empty()
+  }
 
+  warned = in_force.warnings
   unwarned = book.hazards.filter(hazard => not is_covered(hazard, warned, now))
   gone = warned.filter(warning => not is_still_needed(warning, now))
   changed = warned.filter(warning => {
@@ -114,10 +153,19 @@ pub fn reasons(
   })
 
   crossed = book.thresholds.filter(threshold => has_crossed(threshold, issued, now))
+  moved = in_force.parts.filter(part => has_figure_moved(part, now, book))
   unwarned.map(hazard => Reason.hazard_not_warned(hazard))
     + gone.map(warning => Reason.hazard_gone(warning.hazard))
     + changed.map(warning => Reason.warning_changed(warning.hazard))
     + crossed.map(threshold => Reason.threshold_crossed(threshold))
+    + moved.map(part => Reason.figure_changed(NamedPart { part: part.name }))
+}
+
+fn has_figure_moved(part: WordedPart, now: DistrictGrid, book: Rulebook) -> Bool {
+  claim result == is_figure_out(part, now, book)
+
+  issued = part.figure else return false
+  figures.find(now, part.hours, issued.extreme).distance_from(issued) >= book.figure_moves_by
 }
 
 fn has_crossed(threshold: Threshold, issued: DistrictGrid, now: DistrictGrid) -> Bool {

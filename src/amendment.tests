@@ -1,15 +1,19 @@
 import ./grid { Frame }
-import ./sketches { Scribble, fine, sketch, thursday, whole_map }
-import ./warnings
+import ./sketches { Scribble, calendar_in, fine, sketch, thursday, whole_map }
 
-fn reasons_between(issued: DistrictGrid, now: DistrictGrid) -> List<Text> {
+fn reasons_between(
+  issued: DistrictGrid,
+  now: DistrictGrid,
+  local: Calendar = thursday,
+) -> List<Text> {
   book = rulebook.standard()
-  reasons(issued, warnings.find_all(issued, book.hazards, thursday), now, thursday, book)
+  reasons(issued, wording.describe(issued, local, book), now, local, book)
     .map(reason => match reason {
       :threshold_crossed(threshold) => "{threshold.element.name} changed"
       :hazard_not_warned(hazard) => "new {hazard.text}"
       :hazard_gone(hazard) => "no more {hazard.text}"
       :warning_changed(hazard) => "other {hazard.text}"
+      :figure_changed(named) => "figure for {named.part}"
     })
 }
 
@@ -80,8 +84,7 @@ test "listing a hazard twice, or once again, amends nothing" {
   (once, drawn) = (rulebook.standard(), sketch(["G"]))
   twice = Rulebook { ..once, hazards: once.hazards + once.hazards }
   (before, after) = each((once, twice), (twice, once))
-  expect reasons(drawn, warnings.find_all(drawn, before.hazards, thursday), drawn, thursday, after)
-    == []
+  expect reasons(drawn, wording.describe(drawn, thursday, before), drawn, thursday, after) == []
 }
 
 test "a grid that's just been issued needs no amendment" (scribble: Scribble) {
@@ -94,4 +97,43 @@ test "a hazard that starts an hour sooner, or spreads to the next quarter, is am
   expect why([near, gale, near], [near, gale, gale]) == ["new gales"]
   expect why([gale], [each("GG/ww", "Gw/Gw", "Gw/wG")]) == ["new gales"]
   expect why(["GG/ww"], ["GG/Gw"]) == ["new gales"]
+}
+
+// A day, a night and an hour of the next day, on ten cells. It's 20 degrees but for these hours of
+// the first cell, which is too few to cross a threshold.
+fn with_spots(spots: [(Int, weather.Temperature)]) -> DistrictGrid {
+  var frames = List.filled(25, Frame { rows: [List.filled(10, fine)] })
+  for (hour, temperature) in spots { frames[hour].rows[0][0].temperature = temperature }
+  whole_map(frames)
+}
+
+fn why_spots(
+  issued: [(Int, weather.Temperature)],
+  now: [(Int, weather.Temperature)],
+) -> List<Text> {
+  reasons_between(
+    with_spots(issued),
+    with_spots(now),
+    calendar_in("UTC", "2099-01-01T06:00:00Z", 25),
+  )
+}
+
+test "a figure is amended when either end has moved far enough, in whole degrees" {
+  expect why_spots([], [(3, 22.4), (15, 17.5)]) == []
+  expect why_spots([], [(3, 22.5)]) == ["figure for Thursday"]
+  expect why_spots([(3, 22.5)], [(3, 20.4)]) == ["figure for Thursday"]
+  expect why_spots([], [(15, 17.4)]) == ["figure for Thursday night"]
+  expect why_spots([(3, 20.5)], [(3, 23.4)]) == []
+}
+
+test "each part whose figure has moved is named once, even if both ends have" {
+  expect why_spots([], [(3, 25), (4, 26), (15, 10)])
+    == ["figure for Thursday", "figure for Thursday night"]
+  hot = sketch(List<Str>.filled(25, "hhhhhhhhhh"))
+  expect reasons_between(with_spots([]), hot, calendar_in("UTC", "2099-01-01T06:00:00Z", 25))
+    == ["temperature changed", "figure for Thursday", "figure for Thursday night"]
+}
+
+test "a cool hour by day, a warm one by night, or any in a part that's cut short moves no figure" {
+  expect why_spots([], [(3, 10), (15, 30), (24, 30)]) == []
 }

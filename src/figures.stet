@@ -8,8 +8,14 @@ pub table Extreme | word: Str {
   low             | "Low"
 }
 
-// These are in whole degrees.
-pub data Figure { extreme: Extreme, least: Int, greatest: Int }
+pub type WholeDegrees = Int where -100 <= it <= 100
+
+pub data Figure { extreme: Extreme, least: WholeDegrees, greatest: WholeDegrees }
+
+// This is by whichever end is further out.
+pub fn Figure.distance_from(self, other: Figure) -> Int {
+  max((@least - other.least).abs(), (@greatest - other.greatest).abs())
+}
 
 // Each cell's extreme in those hours is within the figure, and some cell is at each end of it.
 pub spec fn Figure.is_true_of(self, grid: DistrictGrid, span: Span) -> Bool {

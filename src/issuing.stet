@@ -105,7 +105,7 @@ spec fn needs_draft(
       and state.bulletins.row((id, district, last)) is some(bulletin)
       and state.issued_grids.row((id, district, last)) is some(issued)
       and issued.has_shape_of(grid)
-      and is_due(issued, bulletin.wording.warnings, grid, calendar, book))
+      and is_due(issued, bulletin.wording, grid, calendar, book))
 }
 
 fn draft_for(
@@ -131,7 +131,7 @@ fn draft_for(
 
   bulletin = state.bulletins.get((id, district, last)) else panic("bulletins are numbered from 1")
   issued = state.issued_grids.get((id, district, last)) else panic("every bulletin has its grid")
-  reasons = amendment.reasons(issued, bulletin.wording.warnings, grid, calendar, book)
+  reasons = amendment.reasons(issued, bulletin.wording, grid, calendar, book)
   if reasons.is_empty() { return none }
   Draft {
     district,

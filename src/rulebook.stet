@@ -59,8 +59,16 @@ pub data Threshold {
   coverage: Coverage,
 } where crosses.size <= 10, "a threshold has at most 10 levels"
 
-// Of the phrases that may be said, the first is.
-pub data Rulebook { phrases: List<Phrase>, hazards: List<Hazard>, thresholds: List<Threshold> }
+pub type Degrees = Int where 1 <= it <= 50
+
+// Of the phrases that may be said, the first is. A high or a low is amended once either of its ends
+// is `figure_moves_by` or more from the issued one.
+pub data Rulebook {
+  phrases: List<Phrase>,
+  hazards: List<Hazard>,
+  thresholds: List<Threshold>,
+  figure_moves_by: Degrees = 3,
+}
   where phrases.size <= 60, "there can be at most 60 phrases",
     hazards.size <= 20 and thresholds.size <= 20,
     "there can be at most 20 hazards and 20 thresholds",

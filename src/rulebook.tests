@@ -20,3 +20,16 @@ test "a rulebook with a rule that could never apply, or an unwatched element, is
   )
   expect json.try_decode<Rulebook>(valid.replace(from, to)) is none
 }
+
+test "figure_moves_by is a whole number from 1 to 50, and 3 if it's left out" {
+  (field, expected): (Str, Int?) = each(
+    ("", 3),
+    (`,"figure_moves_by":1`, 1),
+    (`,"figure_moves_by":50`, 50),
+    (`,"figure_moves_by":0`, none),
+    (`,"figure_moves_by":51`, none),
+    (`,"figure_moves_by":2.5`, none),
+  )
+  sent = json.encode(standard()).replace(`,"figure_moves_by":3`, field)
+  expect json.try_decode<Rulebook>(sent).map(book => Int(book.figure_moves_by)) == expected
+}

@@ -342,13 +342,15 @@ test "a week's parts are published as they were previewed, and outlast a restart
   })
 }
 
-test "with no time zone, there are no parts" with scenarios {
+test "with no time zone, there are no parts, and no figure to amend" with scenarios {
   with_vale_in(none, "2099-01-01T06:00:00Z", 24, office => {
     expect office.drafts() == [("Dry. Light winds. Mild.", [])]
     expect office.preview().json_at("drafts.0.parts") == "[]"
     office.issue_all()
     expect anonymous().get("/districts/vale").json_at("forecasts.0.parts") == "[]"
     expect office.senior.get("{office.today}/bulletins/vale").json_at("bulletins.0.parts") == "[]"
+    office.set_corner_temperature(25, 8)
+    expect office.drafts() == []
   })
 }
 
@@ -374,6 +376,56 @@ test "frost on two nights gets two warnings, and a gale across 18:00 gets one" w
     )
     expect [1, 5].map(i => draft.text_at("drafts.0.parts.{i}.text"))
       == ["Dry. Light winds. Low 0.", "Dry. Light winds. Low -3 to 18."]
+  })
+}
+
+// Returns each of the draft's reasons, with the hazard or the part that it names.
+fn named_reasons(draft: scenarios.Reply) -> List<Text> {
+  List.filled_by(draft.int_at("drafts.0.reasons.size"), i => {
+    kind = draft.text_at("drafts.0.reasons.{i}.kind")
+    "{kind} {draft.text_at("drafts.0.reasons.{i}.{if kind == "figure_changed" { "part" } else { "text" }}")}"
+  })
+}
+
+test "frost on another night, or on one fewer, gets a draft" with scenarios {
+  with_two_frosts(office => {
+    office.issue_all()
+    expect office.drafts() == []
+
+    office.set_corner_temperature(-1, 46)
+    between = office.preview()
+    expect between.int_at("drafts.0.warnings.size") == 4
+    expect named_reasons(between) == ["hazard_not_warned frost", "figure_changed Friday night"]
+
+    for hour in [46, 70] { office.set_corner_temperature(18, u16(hour)) }
+    fewer = office.preview()
+    expect fewer.text_at("drafts.0.text").starts_with("{first_two_warnings} Thursday:")
+    expect named_reasons(fewer) == ["hazard_gone frost", "figure_changed Saturday night"]
+  })
+}
+
+test "small edits add up until a figure is out by the rulebook's distance" with scenarios {
+  in_london("2099-01-01T06:00:00Z", 24, office => {
+    office.issue_all()
+    nudges: List<Value> = [19, 20, 20.4]
+    for temperature in nudges {
+      office.set_corner_temperature(temperature, 8)
+      expect office.drafts() == []
+    }
+
+    office.set_corner_temperature(20.5, 8)
+    draft = office.preview()
+    expect draft.text_at("drafts.0.parts.0.text") == "Dry. Light winds. High 18 to 21."
+    expect draft.json_at("drafts.0.reasons") == `[{"kind":"figure_changed","part":"Thursday"}]`
+    expect anonymous().get("/districts/vale").text_at("forecasts.0.parts.0.text")
+      == "Dry. Light winds. High 18."
+
+    book = office.chief.get("/rulebook").body
+    for (distance, status) in [(4, 204), (0, 400)] {
+      own = book.replace(`"figure_moves_by":3`, "\"figure_moves_by\":{distance}")
+      expect office.chief.put("/rulebook", own).status() == status
+      expect office.drafts() == []
+    }
   })
 }
 
