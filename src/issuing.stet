@@ -12,10 +12,12 @@ import ./state { Bulletin, BulletinKey, State }
 import ./wording { Wording }
 
 // Draft 1 is a district's first text, and has no reasons. The later ones are amendments.
+// `is_part_changed` has an item for each of the wording's parts.
 pub data Draft {
   district: Text,
   number: Int,
   wording: Wording,
+  is_part_changed: List<Bool>,
   reasons: List<Reason> = [],
   replaces: Text? = none,
 }
@@ -126,17 +128,20 @@ fn draft_for(
 
   last = state.last_number(id, district)
   if last == 0 {
-    return Draft { district, number: 1, wording: wording.describe(grid, calendar, book) }
+    first = wording.describe(grid, calendar, book)
+    return Draft { district, number: 1, is_part_changed: first.compare_parts([]), wording: first }
   }
 
   bulletin = state.bulletins.get((id, district, last)) else panic("bulletins are numbered from 1")
   issued = state.issued_grids.get((id, district, last)) else panic("every bulletin has its grid")
   reasons = amendment.reasons(issued, bulletin.wording, grid, calendar, book)
   if reasons.is_empty() { return none }
+  amended = wording.describe(grid, calendar, book)
   Draft {
     district,
     number: last + 1,
-    wording: wording.describe(grid, calendar, book),
+    is_part_changed: amended.compare_parts(bulletin.wording.parts),
+    wording: amended,
     reasons,
     replaces: bulletin.wording.text,
   }

@@ -28,6 +28,11 @@ pub data WordedPart {
   figure: Figure?,
 }
 
+// Returns whether each part reads differently than it did in `earlier`.
+pub fn Wording.compare_parts(self, earlier: [WordedPart]) -> List<Bool> {
+  @parts.map(part => not earlier.any(was => was.hours == part.hours and was.text == part.text))
+}
+
 // Rules 1 and 2 of NOTES.md.
 pub spec fn Wording.is_true_of(
   self,

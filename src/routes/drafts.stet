@@ -5,8 +5,8 @@ import server/http { Request, Response }
 import server/verbs { Verbs }
 import ../access { Forecaster, Senior }
 import ../amendment { Reason }
-import ../issuing { Approval }
-import ../state { database }
+import ../issuing { Approval, Draft }
+import ../state { database, Forecast }
 import ./views { PartView, StatementView, WarningView }
 
 pub fn add_routes(edit router: http.Router<Text>) {
@@ -41,11 +41,17 @@ fn preview(_: Forecaster, request: Request, id: Str) -> Preview {
       reasons: draft.reasons,
       statements: views.statements(draft.wording, forecast),
       warnings: views.warnings(draft.wording, forecast),
-      parts: views.parts(draft.wording, forecast),
+      parts: marked_parts(draft, forecast),
     })
 
     Preview { drafts }
   })
+}
+
+fn marked_parts(draft: Draft, forecast: Forecast) -> List<PartView> {
+  var parts = views.parts(draft.wording, forecast)
+  for i, is_changed in draft.is_part_changed { parts[i].is_changed = is_changed }
+  parts
 }
 
 type Approvals = List<Approval> where not it.is_empty(), "must have a draft to issue"

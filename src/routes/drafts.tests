@@ -265,6 +265,13 @@ fn in_london(starts: Str, hours: Int, scene: fn(Office)) {
   with_vale_in("Europe/London", starts, hours, scene)
 }
 
+fn changed_parts(draft: scenarios.Reply) -> List<Bool> {
+  List.filled_by(
+    draft.int_at("drafts.0.parts.size"),
+    i => json.decode<Bool>(draft.json_at("drafts.0.parts.{i}.is_changed")),
+  )
+}
+
 test "with a time zone, each day and night is worded by itself, with its high or low"
     with scenarios {
   in_london("2099-01-01T06:00:00Z", 48, office => {
@@ -284,6 +291,7 @@ test "with a time zone, each day and night is worded by itself, with its high or
       ]
     expect ["text", "from", "until"].map(field => draft.text_at("drafts.0.statements.4.{field}"))
       == ["rain", "2099-01-02T06:00:00.000Z", "2099-01-02T12:00:00.000Z"]
+    expect changed_parts(draft) == [true, true, true, true]
   })
 }
 
@@ -332,7 +340,7 @@ test "a week's parts are published as they were previewed, and outlast a restart
     (public, history) =
       (anonymous().get("/districts/vale"), office.senior.get("{office.today}/bulletins/vale"))
     for field in ["text", "parts"] {
-      previewed = seen.json_at("drafts.0.{field}")
+      previewed = seen.json_at("drafts.0.{field}").replace(`,"is_changed":true`, "")
       expect public.json_at("forecasts.0.{field}") == previewed
       expect history.json_at("bulletins.0.{field}") == previewed
     }
@@ -417,6 +425,7 @@ test "small edits add up until a figure is out by the rulebook's distance" with 
     draft = office.preview()
     expect draft.text_at("drafts.0.parts.0.text") == "Dry. Light winds. High 18 to 21."
     expect draft.json_at("drafts.0.reasons") == `[{"kind":"figure_changed","part":"Thursday"}]`
+    expect changed_parts(draft) == [true, false]
     expect anonymous().get("/districts/vale").text_at("forecasts.0.parts.0.text")
       == "Dry. Light winds. High 18."
 
@@ -426,6 +435,25 @@ test "small edits add up until a figure is out by the rulebook's distance" with 
       expect office.chief.put("/rulebook", own).status() == status
       expect office.drafts() == []
     }
+  })
+}
+
+test "a part is changed if it differs from its own text in the last bulletin, whatever the reason for the draft"
+    with scenarios {
+  in_london("2099-01-01T06:00:00Z", 48, office => {
+    office.issue_all()
+    office.set_corner_temperature(25, 8)
+    office.issue_all()
+
+    // Friday comes to read as Thursday does, and Thursday night moves too little to be a reason.
+    office.set_corner_temperature(25, 32)
+    office.set_corner_temperature(17, 20)
+    expect named_reasons(office.preview()) == ["figure_changed Friday"]
+    expect changed_parts(office.preview()) == [false, true, true, false]
+    office.issue_all()
+
+    office.set_corner_wind(65, only(3))
+    expect changed_parts(office.preview()) == [false, false, false, false]
   })
 }
 

@@ -25,7 +25,8 @@ pub data StatementView {
 
 pub data WarningView { text: Text, area: Area, from: Moment, until: Moment, when: Condition }
 
-pub data PartView { name: Text, from: Moment, until: Moment, text: Text }
+// Only a draft's parts have `is_changed`.
+pub data PartView { name: Text, from: Moment, until: Moment, text: Text, is_changed: Bool? = none }
 
 pub fn statements(worded: Wording, forecast: Forecast) -> List<StatementView> {
   statements_after(0h, worded.statements, forecast) + worded.parts.flat_map(
