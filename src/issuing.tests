@@ -2,11 +2,12 @@
 // model.tests.
 import json { Json }
 import random
+import time
 import server/scenarios { anonymous, kill, start }
 import ./grid { Change, Edit, Layers, Span }
-import ./model { Model, Region }
+import ./model { Model, Region, Stretch }
 import ./rulebook { Condition, Hazard, Threshold }
-import ./scenes { Office, coast, fine_hours, hills, two_districts, with_office }
+import ./scenes { Office, coast, fine_hours, hills, two_districts, with_office, with_office_in }
 import ./weather { Element, Value }
 
 // A few changes for each element: nudges that add up, jumps to the edge of a hazard or over it,
@@ -16,6 +17,7 @@ const changes: List<(Element, Change)> = [
   (:temperature, :add(1.4)),
   (:temperature, :add(-1.5)),
   (:temperature, :set(0)),
+  (:temperature, :set(-0.5)),
   (:temperature, :set(20)),
   (:wind, :add(7.5)),
   (:wind, :add(0.1)),
@@ -43,18 +45,36 @@ const column_choices: List<Span?> = [
 const row_choices: List<Span?> = [none, span(0, 0), span(1, 1)]
 const hour_choices: List<Span?> = [none, span(0, 0), span(2, 3), span(3, 5), span(5, 5)]
 
+// Noon UTC is 17:00 in Karachi.
+const karachi_parts: List<Stretch> = [
+  Stretch { name: "Monday (from 17:00)", hours: span(0, 0) },
+  Stretch { name: "Monday night", hours: span(1, 12) },
+  Stretch { name: "Tuesday", hours: span(13, 24) },
+  Stretch { name: "Tuesday night (until 20:00)", hours: span(25, 26) },
+]
+
+const karachi_hour_choices: List<Span?> = [
+  none,
+  span(0, 0),
+  span(1, 12),
+  span(5, 5),
+  span(12, 13),
+  span(20, 20),
+  span(26, 26),
+]
+
 fn span(first: u16, last: u16) -> Span { Span { first, last } }
 
 fn pick<T: Copy>(edit rng: random.Rng, choices: [T]) -> T { choices[rng.below(choices.size)] }
 
-fn draw_edit(edit rng: random.Rng) -> Edit {
+fn draw_edit(edit rng: random.Rng, hours: [Span?]) -> Edit {
   (element, change) = pick(edit rng, changes)
   Edit {
     element,
     change,
     columns: pick(edit rng, column_choices),
     rows: pick(edit rng, row_choices),
-    hours: pick(edit rng, hour_choices),
+    hours: pick(edit rng, hours),
   }
 }
 
@@ -81,11 +101,13 @@ fn draw_rulebook(edit rng: random.Rng) -> Rulebook {
     phrases: book.phrases.filter(phrase => phrase.text != "cold" or rng.below(2) == 0),
     hazards,
     thresholds,
+    figure_moves_by: pick<rulebook.Degrees>(edit rng, [1, 2, 3, 50]),
   }
 }
 
-data SeenReason { kind: Text, text: Text? = none, element: Element? = none }
+data SeenReason { kind: Text, text: Text? = none, element: Element? = none, part: Text? = none }
 data SeenWarning is Json { text: Text, area: Text, from: Moment, until: Moment }
+data SeenPart { name: Text, from: Moment, until: Moment, text: Text, is_changed: Bool }
 
 data SeenDraft {
   district: Text,
@@ -94,6 +116,7 @@ data SeenDraft {
   replaces: Text? = none,
   reasons: List<SeenReason>,
   warnings: List<SeenWarning>,
+  parts: List<SeenPart>,
 }
 
 data Preview is Json { drafts: List<SeenDraft> }
@@ -106,7 +129,8 @@ fn compare(office: Office, expected: Model) -> List<SeenDraft> {
 
   seen = json.decode<Preview>(office.preview().body).drafts
   expect seen.map(draft => {
-    reasons = draft.reasons.map(it => "{it.kind} {it.text else it.element?.name else ""}")
+    reasons =
+      draft.reasons.map(it => "{it.kind} {it.text else it.part else it.element?.name else ""}")
     (draft.district, draft.number, draft.replaces, reasons)
   })
     == expected.regions.filter_map(region => {
@@ -119,6 +143,10 @@ fn compare(office: Office, expected: Model) -> List<SeenDraft> {
     })
 
   for region in expected.regions {
+    if seen.first_where(draft => draft.district == region.id) is some(draft) {
+      compare_draft(draft, expected, region)
+    }
+
     shown = anonymous().get("/districts/{region.id}")
     if region.issues.last() is some(last) {
       expect shown.int_at("forecasts.0.number") == region.issues.size
@@ -131,6 +159,29 @@ fn compare(office: Office, expected: Model) -> List<SeenDraft> {
   }
 
   seen
+}
+
+fn times_of(hours: Span) -> (Moment, Moment) {
+  noon = time.parse("2027-03-01T12:00:00Z") else panic("that's a time")
+  (noon + 1h * Int(hours.first), noon + 1h * Int(hours.last) + 1h)
+}
+
+fn compare_draft(draft: SeenDraft, expected: Model, region: Region) {
+  points = expected.points_in(region)
+  expect draft.warnings.map(it => (it.text, (it.from, it.until)))
+    == expected.alerts_for(points).map(alert => ("{alert.hazard.text}", times_of(alert.hours)))
+  expect draft.parts.map(it => (it.name, (it.from, it.until)))
+    == expected.parts.map(it => (it.name, times_of(it.hours)))
+
+  for i, part in draft.parts {
+    expect part.is_changed
+      == (region.issues.last().map(last => last.part_texts[i] != part.text) else true)
+    (least, greatest) = expected.parts[i].figure(points) else continue
+    word = if part.name.ends_with("night") { "Low" } else { "High" }
+    expect part.text.ends_with(
+      if least == greatest { "{word} {least}." } else { "{word} {least} to {greatest}." }
+    )
+  }
 }
 
 // The approvals are accepted just if each is one of the `present` drafts.
@@ -147,7 +198,11 @@ fn approve(office: Office, edit expected: Model, approved: [SeenDraft], present:
   if not is_fresh { return }
   for draft in approved {
     at = expected.regions.find_where(region => region.id == draft.district)
-    expected.issue(at else panic("a draft is for one of the districts"), draft.text)
+    expected.issue(
+      at else panic("a draft is for one of the districts"),
+      draft.text,
+      draft.parts.map(part => part.text),
+    )
 
     // However old the preview is, the public gets the places and hours that it showed.
     shown = anonymous().get("/districts/{draft.district}").json_at("forecasts.0.warnings")
@@ -155,51 +210,65 @@ fn approve(office: Office, edit expected: Model, approved: [SeenDraft], present:
   }
 }
 
-// The steps come from a seed, since drawn lists are mostly too short for drift to build up.
+// The steps come from a seed, since drawn lists are mostly too short for drift to build up. `hours`
+// has the spans that an edit may have.
+fn run_steps(office: Office, seed: u32, period: Int, parts: [Stretch], hours: [Span?]) {
+  var rng = random.new(seed)
+  var expected = Model {
+    points: model.points_of(fine_hours(period)),
+    parts,
+    book: rulebook.standard(),
+    regions: [Region { id: "hills", columns: hills }, Region { id: "coast", columns: coast }],
+  }
+
+  var present = compare(office, expected), put_aside = copy present
+  for _ in 0..40 {
+    match rng.below(20) {
+      0..=9 => {
+        edits = List.filled_by(1 + rng.below(2), _ => draw_edit(edit rng, hours))
+        expect office.send_edits(edits).status() == if expected.apply(edits) { 204 } else { 400 }
+      }
+      10..=14 => {
+        approve(office, edit expected, present.filter(_ => rng.below(4) > 0), present)
+      }
+      15 => {
+        approve(office, edit expected, put_aside, present)
+        put_aside = present
+      }
+      16 | 17 => {
+        expected.book = draw_rulebook(edit rng)
+        expect office.chief.put("/rulebook", json.encode(expected.book)).status() == 204
+      }
+      18 => {
+        version = pick<Int?>(edit rng, [none, expected.version, expected.version - 1])
+        fine = json.encode(WholeGrid { version, hours: fine_hours(period) })
+        expect office.forecaster.put("{office.today}/grid", fine).status()
+          == if expected.replace(version, fine_hours(period)) { 204 } else { 409 }
+      }
+      else => {
+        // Neither of these makes any difference to a forecast that already exists.
+        swapped = two_districts.replace(`"hills","hills","coast"`, `"coast","hills","hills"`)
+        expect office.chief.put("/map", swapped).status() == 204
+        kill()
+        start([])
+      }
+    }
+
+    present = compare(office, expected)
+  }
+}
+
 test "the server agrees with a plain model of who has a draft" (seed: u32) with scenarios {
   set_time_limit(5m)
-  with_office(office => {
-    var rng = random.new(seed)
-    var expected = Model {
-      points: model.points_of(fine_hours(6)),
-      book: rulebook.standard(),
-      regions: [Region { id: "hills", columns: hills }, Region { id: "coast", columns: coast }],
-    }
+  with_office(office => run_steps(office, seed, 6, [], hour_choices))
+}
 
-    var present = compare(office, expected), put_aside = copy present
-    for _ in 0..40 {
-      match rng.below(20) {
-        0..=9 => {
-          edits = List.filled_by(1 + rng.below(2), _ => draw_edit(edit rng))
-          expect office.send_edits(edits).status() == if expected.apply(edits) { 204 } else { 400 }
-        }
-        10..=14 => {
-          approve(office, edit expected, present.filter(_ => rng.below(4) > 0), present)
-        }
-        15 => {
-          approve(office, edit expected, put_aside, present)
-          put_aside = present
-        }
-        16 | 17 => {
-          expected.book = draw_rulebook(edit rng)
-          expect office.chief.put("/rulebook", json.encode(expected.book)).status() == 204
-        }
-        18 => {
-          version = pick<Int?>(edit rng, [none, expected.version, expected.version - 1])
-          fine = json.encode(WholeGrid { version, hours: fine_hours(6) })
-          expect office.forecaster.put("{office.today}/grid", fine).status()
-            == if expected.replace(version, fine_hours(6)) { 204 } else { 409 }
-        }
-        else => {
-          // Neither of these makes any difference to a forecast that already exists.
-          swapped = two_districts.replace(`"hills","hills","coast"`, `"coast","hills","hills"`)
-          expect office.chief.put("/map", swapped).status() == 204
-          kill()
-          start([])
-        }
-      }
-
-      present = compare(office, expected)
-    }
-  })
+test "with a zone, the server agrees with the model's figures, warnings and drafts" (seed: u32)
+    with scenarios {
+  set_time_limit(5m)
+  with_office_in(
+    "Asia/Karachi",
+    27,
+    office => run_steps(office, seed, 27, karachi_parts, karachi_hour_choices),
+  )
 }

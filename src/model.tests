@@ -18,9 +18,20 @@ pub data Alert {
   is_at_times: Bool,
 }
 
-pub data Issue { points: List<Point>, alerts: List<Alert>, text: Text }
+// A day or a night. Its name says which, and whether it's cut short.
+pub data Stretch { name: Text, hours: Span }
+
+pub data Issue { points: List<Point>, alerts: List<Alert>, text: Text, part_texts: List<Text> }
 pub data Region { id: Text, columns: Span, issues: List<Issue> = [] }
-pub data Model { points: List<Point>, book: Rulebook, regions: List<Region>, version: Int = 1 }
+
+// With no zone, there are no parts.
+pub data Model {
+  points: List<Point>,
+  parts: List<Stretch>,
+  book: Rulebook,
+  regions: List<Region>,
+  version: Int = 1,
+}
 
 pub fn points_of(hours: [Layers]) -> List<Point> {
   var points = List<Point>()
@@ -76,7 +87,7 @@ pub fn Model.replace(edit self, seen: Int?, hours: [Layers]) -> Bool {
   true
 }
 
-fn Model.points_in(self, region: Region) -> List<Point> {
+pub fn Model.points_in(self, region: Region) -> List<Point> {
   @points.filter(point => is_in(region.columns, point.x))
 }
 
@@ -91,9 +102,20 @@ fn span_around(indexes: [Int]) -> Span? {
 }
 
 // The warnings that these points would be given now.
-fn Model.alerts_for(self, points: [Point]) -> List<Alert> {
-  @book.hazards.filter_map(hazard => {
+pub fn Model.alerts_for(self, points: [Point]) -> List<Alert> {
+  alerts = @book.hazards.flat_map(hazard => {
     hit = points.filter(point => point.meets(hazard.when))
+    if @parts.is_empty() { return alerts_of(hazard, [hit]) }
+    by_part = @parts.map(part => hit.filter(point => is_in(part.hours, point.hour)))
+    alerts_of(hazard, by_part.split_where(each => each.is_empty()).map(run => run.flatten()))
+  })
+
+  if @parts.is_empty() { alerts } else { alerts.sorted_by(alert => alert.hours.first) }
+}
+
+// Each run has the points that meet the hazard in some consecutive parts.
+fn alerts_of(hazard: Hazard, runs: [List<Point>]) -> List<Alert> {
+  runs.filter_map(hit => {
     hours = try span_around(hit.map(point => point.hour))
     rows = try span_around(hit.map(point => point.y))
     columns = try span_around(hit.map(point => point.x))
@@ -110,10 +132,23 @@ fn Model.alerts_for(self, points: [Point]) -> List<Alert> {
   })
 }
 
-pub fn Model.issue(edit self, at: Int, text: Str) {
+// Returns the least and the greatest of the cells' highs or lows, or none if the part is cut short.
+pub fn Stretch.figure(self, points: [Point]) -> (Int, Int)? {
+  if @name.contains("(") { return none }
+  own = points.filter(point => point.element is :temperature and is_in(@hours, point.hour))
+  rounded = own.group_by(point => (point.y, point.x)).filter_map((_, cell) => {
+    tenths = cell.map(point => point.value.units)
+    extreme = try if @name.ends_with("night") { tenths.min() } else { tenths.max() }
+    (extreme.abs() + 5) / 10 * extreme.sign()
+  })
+
+  (try rounded.min(), try rounded.max())
+}
+
+pub fn Model.issue(edit self, at: Int, text: Str, part_texts: [Text]) {
   points = @points_in(@regions[at])
   alerts = @alerts_for(points)
-  @regions[at].issues.push(Issue { points, alerts, text })
+  @regions[at].issues.push(Issue { points, alerts, text, part_texts })
 }
 
 fn Alert.warns_of(self, point: Point) -> Bool {
@@ -157,6 +192,14 @@ pub fn Model.draft_reasons(self, region: Region) -> List<Text>? {
   for threshold in @book.thresholds {
     if is_crossed(threshold, last.points, now) {
       reasons.push("threshold_crossed {threshold.element.name}")
+    }
+  }
+
+  for part in @parts {
+    (was, fresh_figure) = (part.figure(last.points) else continue, part.figure(now) else continue)
+    if (fresh_figure.0 - was.0).abs() >= @book.figure_moves_by
+        or (fresh_figure.1 - was.1).abs() >= @book.figure_moves_by {
+      reasons.push("figure_changed {part.name}")
     }
   }
 

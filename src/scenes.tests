@@ -57,8 +57,10 @@ pub fn post_forecast(
 // `today` is the path of a fine forecast of six hours from noon. A scene begins at 09:00.
 pub data Office { chief: TestClient, senior: TestClient, forecaster: TestClient, today: Text }
 
-pub fn with_office(scene: fn(Office)) {
-  today = NewForecast { starts: "2027-03-01T12:00:00Z", time_zone: none, hours: fine_hours(6) }
+pub fn with_office(scene: fn(Office)) { with_office_in(none, 6, scene) }
+
+pub fn with_office_in(time_zone: Text?, hours: Int, scene: fn(Office)) {
+  today = NewForecast { starts: "2027-03-01T12:00:00Z", time_zone, hours: fine_hours(hours) }
   with_server(() => scene(open_office(two_districts, today)))
 }
 
