@@ -37,9 +37,12 @@ fn main() {
   port = settings.port("PORT") else 8080
   http_config = http.Config { max_body: 65_536, logged_params: ["id"], staff_role: Role.admin.rank }
 
+  // An issue is one change, and the largest has a week of parts for each of 500 districts.
+  store_options = saved_state.Options { max_change_bytes: 256 << 20 }
+
   // Check the settings first, since opening the data may upgrade it, and that can't be undone.
   http_config.validate(host)
-  with saved_state.Store = saved_state_disk.open(database) {
+  with saved_state.Store = saved_state_disk.open(database, store_options) {
     members.add_admin_from_env("ADMIN_NAME", "ADMIN_PASSWORD", database, role: Role.admin.rank)
     cores.each(config.core_count(port), _ => {
       http.serve(

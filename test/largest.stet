@@ -1,6 +1,6 @@
 // Takes the largest forecast through the built server: a week of hours, a million cell-hours and
 // 500 districts. It's issued, the server is killed, and then one cell-hour has to amend one
-// district.
+// district. Then a week with a time zone, whose nights each have 20 long warnings, is issued whole.
 import exec
 import json
 import settings
@@ -31,7 +31,7 @@ fn start() -> exec.Child {
 data Label { id: Text, name: Text }
 data NewMap is json.Json { districts: List<Label>, rows: List<List<Text>> }
 data Layers { rain: List<List<Int>>, wind: List<List<Int>>, temperature: List<List<Int>> }
-data NewForecast is json.Json { starts: Text, hours: List<Layers> }
+data NewForecast is json.Json { starts: Text, time_zone: Text? = none, hours: List<Layers> }
 
 fn map() -> NewMap {
   NewMap {
@@ -46,12 +46,71 @@ fn layers(hour: Int) -> Layers {
   Layers { rain: values, wind: values, temperature: values }
 }
 
+// The week starts at noon, and has a gale in every cell at midnight.
+fn stormy_layers(hour: Int) -> Layers {
+  if hour % 24 != 12 { return layers(hour) }
+  Layers { ..layers(hour), wind: List.filled(side, List.filled(side, 90)) }
+}
+
+data Condition { element: Text, at_least: Int }
+data Phrase { text: Text, when: Condition, coverage: Int }
+data Hazard { text: Text, when: Condition }
+data Threshold { element: Text, moves_by: Int, coverage: Int }
+
+data Rulebook is json.Json {
+  phrases: List<Phrase>,
+  hazards: List<Hazard>,
+  thresholds: List<Threshold>,
+}
+
+// All of its words are as long as they may be.
+fn wordy_rulebook() -> Rulebook {
+  elements: List<Text> = ["rain", "wind", "temperature"]
+  Rulebook {
+    phrases: elements.flat_map(element => List.filled_by(20, i => Phrase {
+      text: "{element} {i}".pad_end(100, 'x'),
+      when: Condition { element, at_least: 19 - i },
+      coverage: 50,
+    })),
+    hazards: List.filled_by(20, i => Hazard {
+      text: "gales {i}".pad_end(100, 'x'),
+      when: Condition { element: "wind", at_least: 62 + i },
+    }),
+    thresholds: elements.map(element => Threshold { element, moves_by: 3, coverage: 20 }),
+  }
+}
+
 data Session is json.Json { token: Text }
 data Created is json.Json { id: Text }
 data Draft { district: Text, number: Int, text: Text }
 data Preview is json.Json { drafts: List<Draft> }
 
 const gust = `{"edits":[{"element":"wind","change":{"set":70},"columns":{"first":0,"last":0},"rows":{"first":0,"last":0},"hours":{"first":167,"last":167}}]}`
+
+fn issue_wordy_week(api: web.Client) {
+  _ = api.request("/rulebook", web.Request {
+    method: "PUT",
+    body: :json(json.encode(wordy_rulebook())),
+  })
+
+  week = NewForecast {
+    starts: "2030-02-01T12:00:00Z",
+    time_zone: "Europe/London",
+    hours: List.filled_by(hours, stormy_layers),
+  }
+
+  id = api.post_json<Created>("/forecasts", json.encode(week)).id
+  seen = api.request("/forecasts/{id}/drafts", web.Request { max_body: 256 << 20 }).body
+  drafts = json.decode<Preview>(seen).drafts
+  if drafts.size != districts or drafts.any(draft => draft.text.count("Warning: ") != 7 * 20) {
+    panic("a district doesn't have each night's warnings")
+  }
+
+  _ = api.post("/forecasts/{id}/issue", :bytes("application/json", seen))
+  if not api.get_json<Preview>("/forecasts/{id}/drafts").drafts.is_empty() {
+    panic("a draft is left after the issue")
+  }
+}
 
 fn main() {
   url = settings.url("URL") else panic("URL isn't set")
@@ -80,5 +139,6 @@ fn main() {
     panic("the amendment doesn't warn of the gust")
   }
 
+  issue_wordy_week(api)
   if exec.stop(server, :term, 30s) is not :exited(0) { panic("the server didn't stop cleanly") }
 }

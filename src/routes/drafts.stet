@@ -10,8 +10,16 @@ import ../state { database, Forecast }
 import ./views { PartView, StatementView, WarningView }
 
 pub fn add_routes(edit router: http.Router<Text>) {
-  // Unknown fields are ignored so that a preview can be sent back just as it came.
-  router.with(http.Options { ..views.whole_grid, ignores_unknown_names: true }, group => {
+  // Unknown fields are ignored so that a preview can be sent back just as it came. With a time
+  // zone, the largest map and the wordiest rulebook, that's over 100 MB.
+  options = http.Options {
+    ..views.whole_grid,
+    max_body: 256 << 20,
+    memory: 1 << 30,
+    ignores_unknown_names: true,
+  }
+
+  router.with(options, group => {
     group.read("GET /forecasts/:id/drafts", preview)
     group.write("POST /forecasts/:id/issue", issue)
   })
