@@ -96,6 +96,35 @@ pub proof fn warnings_in_force_are_fresh(
   claim every fresh in worded.warnings {
     any warning in in_force.warnings { tell_the_same(fresh, warning, calendar) }
   }
+
+  prove every warning in in_force.warnings {
+    any fresh in worded.warnings { fresh.is_same_as(warning) }
+  } by {
+    prove every fresh: Warning {
+      if is_called_for(fresh, now, calendar) and fresh.is_same_as(warning) {
+        worded.warnings.has(fresh)
+      }
+    } by {
+      warnings.is_among(worded.warnings, fresh, now, calendar)
+    }
+  }
+
+  prove every fresh in worded.warnings {
+    any warning in in_force.warnings { fresh.is_same_as(warning) }
+  } by {
+    prove is_warranted(fresh, now) and warns_of(in_force.warnings, now, fresh.hazard)
+    prove any warning in in_force.warnings {
+      warning.hazard == fresh.hazard and warning.scope.hours.overlaps(fresh.scope.hours)
+    }
+
+    warnings.only_one_is_called_for(fresh, now, calendar)
+  }
+
+  prove every fresh in worded.warnings {
+    every warning in in_force.warnings {
+      if fresh.is_same_as(warning) { tell_the_same(fresh, warning, calendar) }
+    }
+  }
 }
 
 // This goes by the words, so that it doesn't share a slip with `Warning.is_same_as`.
@@ -235,6 +264,13 @@ fn is_still_needed(warning: Warning, now: DistrictGrid) -> Bool {
 fn would_be_given(warning: Warning, now: DistrictGrid, calendar: Calendar, book: Rulebook) -> Bool {
   claim result == still_stands(warning, now, calendar, book)
 
-  book.hazards.has(warning.hazard)
-    and warnings.find(now, warning.hazard, calendar).any(fresh => fresh.is_same_as(warning))
+  if not book.hazards.has(warning.hazard) { return false }
+  given = warnings.find(now, warning.hazard, calendar)
+  prove every fresh: Warning {
+    if is_called_for(fresh, now, calendar) and fresh.hazard == warning.hazard { given.has(fresh) }
+  } by {
+    warnings.is_among(given, fresh, now, calendar)
+  }
+
+  given.any(fresh => fresh.is_same_as(warning))
 }

@@ -16,7 +16,9 @@ pub fn Calendar.in_zone(take zone: Zone, starts: Moment, period: Int) -> Calenda
   claim result.starts == starts and result.zone is not none and result.divides(period)
 
   var calendar = Calendar { starts, zone }
+  spec clock = calendar
   calendar.parts = calendar.find_parts(period)
+  prove every hour in -1..=period { calendar.hour_of_day(hour) == clock.hour_of_day(hour) }
   calendar
 }
 
@@ -26,10 +28,16 @@ fn Calendar.offset_at(self, hour: Int) -> Offset {
 
 // Returns what the local clock shows as the hour starts, as the moment when UTC shows the same.
 pub fn Calendar.clock_at(self, hour: Int) -> Moment {
+  claim if @zone is none { result == @starts + 1h * hour }
+
   @starts + 1h * hour + 1s * @offset_at(hour).seconds
 }
 
-pub fn Calendar.abbreviation_at(self, hour: Int) -> Text { @offset_at(hour).name }
+pub fn Calendar.abbreviation_at(self, hour: Int) -> Text {
+  claim if @zone is none { result == "UTC" }
+
+  @offset_at(hour).name
+}
 
 pub fn Calendar.hour_of_day(self, hour: Int) -> Int {
   @clock_at(hour).seconds().floor_mod(86_400) / 3_600
@@ -39,6 +47,14 @@ fn Calendar.is_day(self, hour: Int) -> Bool { 6 <= @hour_of_day(hour) < 18 }
 
 // Returns the position of the hour's part. With no zone, that's 0 for every hour.
 pub fn Calendar.part_at(self, hour: Int) -> Int { @parts.count(part => part.hours.last < hour) }
+
+pub proof fn parts_are_in_order(calendar: Calendar) {
+  claim every early: Int {
+    every late: Int {
+      if early <= late { calendar.part_at(early) <= calendar.part_at(late) }
+    }
+  }
+}
 
 // Rule 10 of NOTES.md.
 pub spec fn Calendar.divides(self, period: Int) -> Bool {
@@ -59,8 +75,18 @@ spec fn Calendar.is_day_or_night(self, part: Part, period: Int) -> Bool {
 }
 
 fn Calendar.find_parts(self, period: Int) -> List<Part> {
+  require 1 <= period <= grid.max_hours
+  claim every part in result { @is_day_or_night(part, period) }
+  claim every hour in 0..period { result.count(part => part.hours.has(hour)) == 1 }
+
   var parts = List<Part>(), first = 0
   for hour in 0..period {
+    invariant 0 <= first <= hour and (hour < period or first == period)
+    invariant every part in parts { @is_day_or_night(part, period) }
+    invariant every at in 0..period { parts.count(part => part.hours.has(at)) == Int(at < first) }
+    invariant every at in first..hour { @is_day(at) == @is_day(hour) }
+    invariant first == 0 or first == period or @is_day(first - 1) != @is_day(first)
+
     is_day = @is_day(hour)
     goes_on = @is_day(hour + 1) == is_day
     if goes_on and hour + 1 < period { continue }

@@ -145,7 +145,11 @@ pub fn figure_sentence(figure: Figure) -> Text {
   }
 }
 
-pub fn under_heading(name: Str, text: Str) -> Text { "{name}:{spaced(text)}" }
+pub fn under_heading(name: Str, text: Str) -> Text {
+  claim result.contains(text)
+
+  "{name}:{spaced(text)}"
+}
 
 // The statements are one element's, by area and then by time.
 pub fn sentence(said: [Statement], period: Int) -> Text {

@@ -1,6 +1,6 @@
 // Finding hazards. They have no coverage to meet, so one cell for one hour is enough.
 import ./area { Area, Quadrant, Scope }
-import ./calendar { Calendar }
+import ./calendar { Calendar, parts_are_in_order }
 import ./district_grid { DistrictGrid, Sample }
 import ./grid { Span }
 import ./rulebook { Hazard }
@@ -64,10 +64,14 @@ spec fn is_unbroken(span: Span, grid: DistrictGrid, hazard: Hazard, calendar: Ca
   is_in_hour(hazard, grid, span.first)
     and is_in_hour(hazard, grid, span.last)
     and every part in calendar.part_at(span.first)..=calendar.part_at(span.last) {
-      any hour in 0..grid.hours.size {
-        calendar.part_at(hour) == part and is_in_hour(hazard, grid, hour)
-      }
+      is_in_part(hazard, grid, part, calendar)
     }
+}
+
+spec fn is_in_part(hazard: Hazard, grid: DistrictGrid, part: Int, calendar: Calendar) -> Bool {
+  any hour in 0..grid.hours.size {
+    calendar.part_at(hour) == part and is_in_hour(hazard, grid, hour)
+  }
 }
 
 spec fn is_in_hour(hazard: Hazard, grid: DistrictGrid, hour: Int) -> Bool {
@@ -134,6 +138,49 @@ pub proof fn only_one_is_called_for(warning: Warning, grid: DistrictGrid, calend
       other == warning
     }
   }
+
+  prove every other: Warning {
+    if other.hazard == warning.hazard
+        and is_called_for(other, grid, calendar)
+        and (calendar.parts.is_empty() or other.scope.hours.overlaps(warning.scope.hours)) {
+      other.scope.hours == warning.scope.hours
+    }
+  } by {
+    spell_is_inside(other.scope.hours, warning.scope.hours, grid, warning.hazard, calendar)
+    spell_is_inside(warning.scope.hours, other.scope.hours, grid, warning.hazard, calendar)
+  }
+}
+
+// Warnings that are called for, and that cover all of a hazard, leave out none that's called for.
+pub proof fn is_among(given: [Warning], warning: Warning, grid: DistrictGrid, calendar: Calendar) {
+  require is_called_for(warning, grid, calendar) and warns_of(given, grid, warning.hazard)
+  require every each in given { is_called_for(each, grid, calendar) }
+  claim given.has(warning)
+
+  prove any each in given {
+    each.hazard == warning.hazard and each.scope.hours.overlaps(warning.scope.hours)
+  }
+
+  only_one_is_called_for(warning, grid, calendar)
+}
+
+// Just outside a spell is a part without the hazard, which another spell can't reach across.
+proof fn spell_is_inside(
+  inner: Span,
+  outer: Span,
+  grid: DistrictGrid,
+  hazard: Hazard,
+  calendar: Calendar,
+) {
+  require is_spell(inner, grid, hazard, calendar) and is_spell(outer, grid, hazard, calendar)
+  require calendar.parts.is_empty() or inner.overlaps(outer)
+  claim outer.first <= inner.first and inner.last <= outer.last
+
+  parts_are_in_order(calendar)
+  (before, after) = (calendar.part_at(outer.first) - 1, calendar.part_at(outer.last) + 1)
+  prove not is_in_part(hazard, grid, before, calendar)
+    and not is_in_part(hazard, grid, after, calendar)
+  prove before < calendar.part_at(inner.first) and calendar.part_at(inner.last) < after
 }
 
 // The warnings are in the order of `hazards`. With a zone, they're first in order of their starts.
@@ -147,7 +194,14 @@ pub fn find_all(grid: DistrictGrid, hazards: [Hazard], calendar: Calendar) -> Li
   claim every warning in result { result.count_of(warning) <= hazards.count_of(warning.hazard) }
 
   var found = List<Warning>()
-  for hazard in hazards { found.append(find(grid, hazard, calendar)) }
+  for done, hazard in hazards {
+    invariant every warning: Warning {
+      found.count_of(warning) <= hazards[..done].count_of(warning.hazard)
+    }
+
+    found.append(find(grid, hazard, calendar))
+  }
+
   if calendar.zone is not none { found.sort_by(warning => warning.scope.hours.first) }
   found
 }
@@ -157,6 +211,8 @@ pub fn find(grid: DistrictGrid, hazard: Hazard, calendar: Calendar) -> List<Warn
   claim every warning in result {
     warning.hazard == hazard and is_called_for(warning, grid, calendar)
   }
+
+  claim every warning: Warning { result.count_of(warning) <= Int(warning.hazard == hazard) }
 
   spells(grid, hazard, calendar).map(spell => warning_for(grid, hazard, spell))
 }
@@ -169,8 +225,29 @@ fn spells(grid: DistrictGrid, hazard: Hazard, calendar: Calendar) -> List<Span> 
     }
   }
 
+  claim every j in 0..result.size {
+    every i in 0..j { result[i].last < result[j].first }
+  }
+
+  proof parts_are_in_order(calendar)
   var found = List<Span>()
   for hour, samples in grid.hours {
+    invariant every spell in found {
+      spell.last < hour and is_unbroken(spell, grid, hazard, calendar)
+    }
+
+    invariant every at in 0..hour {
+      if is_in_hour(hazard, grid, at) {
+        any spell in found { spell.has(at) }
+      }
+    }
+
+    invariant every j in 0..found.size {
+      every i in 0..j {
+        calendar.part_at(found[i].last) + 1 < calendar.part_at(found[j].first)
+      }
+    }
+
     if not has_hazard(samples, hazard) { continue }
     if edit found.last() is some(spell)
         and calendar.part_at(hour) <= calendar.part_at(spell.last) + 1 {

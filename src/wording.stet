@@ -157,11 +157,33 @@ fn figure_for(grid: DistrictGrid, part: Part) -> Figure? {
 fn choose_phrases(grid: DistrictGrid, book: Rulebook, elements: [Element]) -> List<Statement> {
   claim are_true_of(result, grid, book, elements)
 
-  Element.all.flat_map(element => if elements.has(element) {
-    summarize(grid, book, element)
-  } else {
-    []
-  })
+  var said = List<Statement>()
+  for done, element in Element.all {
+    invariant every each in said {
+      Element.all[..done].has(each.phrase.when.element)
+        and elements.has(each.phrase.when.element)
+        and is_first_true(each, grid, book.phrases)
+    }
+
+    invariant every earlier in Element.all[..done] {
+      if elements.has(earlier) { describes_all(said, grid, book.phrases, earlier) }
+    }
+
+    if not elements.has(element) { continue }
+    more = summarize(grid, book, element)
+    prove every other: Element {
+      every hour in 0..grid.hours.size {
+        every quadrant: Quadrant {
+          times_said(said + more, other, hour, quadrant)
+            == times_said(if other == element { more } else { said }, other, hour, quadrant)
+        }
+      }
+    }
+
+    said.append(more)
+  }
+
+  said
 }
 
 fn summarize(grid: DistrictGrid, book: Rulebook, element: Element) -> List<Statement> {
@@ -208,6 +230,6 @@ fn compose(found: [Warning], phrases: [Text], parts: [WordedPart], calendar: Cal
 
   var pieces = found.map(warning => prose.warning_sentence(warning, calendar))
   pieces.extend(phrases)
-  for part in parts { pieces.push(prose.under_heading(part.name, part.text)) }
+  pieces.append(parts.map(part => prose.under_heading(part.name, part.text)))
   pieces.join(" ")
 }
