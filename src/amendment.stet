@@ -113,17 +113,7 @@ pub proof fn warnings_in_force_are_fresh(
     any warning in in_force.warnings { fresh.is_same_as(warning) }
   } by {
     prove is_warranted(fresh, now) and warns_of(in_force.warnings, now, fresh.hazard)
-    prove any warning in in_force.warnings {
-      warning.hazard == fresh.hazard and warning.scope.hours.overlaps(fresh.scope.hours)
-    }
-
     warnings.only_one_is_called_for(fresh, now, calendar)
-  }
-
-  prove every fresh in worded.warnings {
-    every warning in in_force.warnings {
-      if fresh.is_same_as(warning) { tell_the_same(fresh, warning, calendar) }
-    }
   }
 }
 

@@ -16,9 +16,7 @@ pub fn Calendar.in_zone(take zone: Zone, starts: Moment, period: Int) -> Calenda
   claim result.starts == starts and result.zone is not none and result.divides(period)
 
   var calendar = Calendar { starts, zone }
-  spec clock = calendar
   calendar.parts = calendar.find_parts(period)
-  prove every hour in -1..=period { calendar.hour_of_day(hour) == clock.hour_of_day(hour) }
   calendar
 }
 
@@ -82,7 +80,6 @@ fn Calendar.find_parts(self, period: Int) -> List<Part> {
   var parts = List<Part>(), first = 0
   for hour in 0..period {
     invariant 0 <= first <= hour and (hour < period or first == period)
-    invariant every part in parts { @is_day_or_night(part, period) }
     invariant every at in 0..period { parts.count(part => part.hours.has(at)) == Int(at < first) }
     invariant every at in first..hour { @is_day(at) == @is_day(hour) }
     invariant first == 0 or first == period or @is_day(first - 1) != @is_day(first)

@@ -157,6 +157,7 @@ pub proof fn is_among(given: [Warning], warning: Warning, grid: DistrictGrid, ca
   require every each in given { is_called_for(each, grid, calendar) }
   claim given.has(warning)
 
+  // One of them covers this warning's first hour, and so has to be it.
   prove any each in given {
     each.hazard == warning.hazard and each.scope.hours.overlaps(warning.scope.hours)
   }
@@ -176,11 +177,9 @@ proof fn spell_is_inside(
   require calendar.parts.is_empty() or inner.overlaps(outer)
   claim outer.first <= inner.first and inner.last <= outer.last
 
-  parts_are_in_order(calendar)
   (before, after) = (calendar.part_at(outer.first) - 1, calendar.part_at(outer.last) + 1)
   prove not is_in_part(hazard, grid, before, calendar)
     and not is_in_part(hazard, grid, after, calendar)
-  prove before < calendar.part_at(inner.first) and calendar.part_at(inner.last) < after
 }
 
 // The warnings are in the order of `hazards`. With a zone, they're first in order of their starts.
