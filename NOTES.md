@@ -72,6 +72,10 @@ None.
   A start outside 2000 to 2999 gets 400 `start_out_of_range`. Both are checked before the map and overlaps.
 - A zone with no letters for its abbreviation gives its offset, as in "to 05:00 Friday +04".
 - Where a zone skipped a date, as Samoa did in 2011, the night across it is one part.
+- A few past clock changes kept their abbreviation, as Moscow's did in 2014, so a warning in the
+  repeated hour is ambiguous. Those periods have ended, so the public never sees one.
+- A forecast keeps its zone's name, and not its rules. A build with newer rules words drafts by those,
+  and issued text keeps its own parts and times until it's amended.
 - Figures are compared as they're published, in whole degrees. So 18.4 to 20.5 is a move of 3.
 - A part that's cut short has no figure, so only the thresholds and hazards watch its temperature.
 - Each issued warning whose hazard has gone gives its own `hazard_gone`, so two nights' frost can give

@@ -40,11 +40,11 @@ The roles are `forecaster`, `senior` and `admin`, and each may do all that the o
 | Route | Who | What |
 |-|-|-|
 | `GET /districts` | anyone | The districts |
-| `GET /districts/:district` | anyone | Its issued text and warnings, for each period that hasn't ended |
+| `GET /districts/:district` | anyone | Its issued text, warnings and parts, for each period that hasn't ended |
 | `POST /login` | anyone | `{name, password}`, for a bearer token |
 | `POST /logout`, `POST /password` | forecaster | The second takes `{old_password, new_password}` |
 | `GET /map`, `GET /rulebook` | forecaster | In the form that `PUT` takes |
-| `POST /forecasts` | forecaster | A period's start and hourly grids, as above |
+| `POST /forecasts` | forecaster | A period's start and hourly grids, as above, and an optional `time_zone` |
 | `GET /forecasts` | forecaster | Latest first, in pages (`?limit=`, and `?from=` the last page's `next`) |
 | `GET`, `PUT /forecasts/:id/grid` | forecaster | The whole grid, as `{version, hours}`. 409 `stale_grid` if a `PUT` has a `version` that isn't the present one |
 | `POST /forecasts/:id/edits` | forecaster | `{edits}`, which are made in order, all or none |
@@ -62,13 +62,34 @@ at most one decimal place. An edit's `change` is `{"set": n}` or `{"add": n}`. I
 `rows` and `hours`, each like `{"first": 0, "last": 3}`, and otherwise covers them all. A map has up
 to 256 cells a side and 500 districts, and a forecast up to 168 hours and a million cell-hours.
 
+## Days and nights
+
+Give a forecast a `time_zone`, such as `Europe/London`, and it's worded in parts, in local time:
+
+> Warning: frost from 04:00 Friday to 05:00 Friday GMT. Thursday (from 12:00): Dry. Light winds. Mild.
+> Thursday night: Dry. Light winds. Low -2 to 0. Friday: Rain, clearing later. Light winds. High 9.
+
+An unknown zone gets 400 `unknown_time_zone`, and the forecast must start in the years 2000 to 2999.
+With no zone, the whole period is worded as one, and warnings are in UTC.
+
+- **Parts.** A day has the hours that start from 06:00 until 18:00, and a night is named for its
+  evening. Each gets the phrases of a forecast of only its hours. If the forecast's start or end cuts
+  one short, its name says when.
+- **Figures.** In a part that isn't cut short, the temperature is given as the least and the greatest of
+  the cells' highs, or at night their lows. They're in whole degrees, with halves away from zero.
+- **Warnings.** A hazard gets one for each run of consecutive parts that have it. They're ordered by
+  their start, and then as in the rulebook.
+- **Replies.** Drafts, bulletins and the public's forecasts have `parts`, a list of
+  `{name, from, until, text}` that's empty with no zone. In a draft each also has `is_changed`, which
+  is false if the last bulletin had the same text for it. Every `from` and `until` is in UTC.
+
 ## The rulebook
 
 [src/standard_rulebook.json](src/standard_rulebook.json) applies until an admin sets another.
 
 - **Phrases.** For each element, a district is left whole or cut in two by the compass, and each
   area's hours are cut into at most three spans, where that explains enough to be worth a clause.
-  Each part gets the first phrase whose `when` holds for `coverage` percent of its cell-hours, and
+  Each span gets the first phrase whose `when` holds for `coverage` percent of its cell-hours, and
   at least one. A phrase that `is_quiet` goes unsaid beside other weather, unless it ends it, and
   `change_text` is how a phrase is put after weather that isn't quiet.
 - **Hazards.** One cell for one hour is enough for a warning, which leads the text and gives its
@@ -78,6 +99,8 @@ to 256 cells a side and 500 districts, and a forecast up to 168 hours and a mill
   changed in any one hour (`threshold_crossed`), if a hazard is outside its issued warnings
   (`hazard_not_warned`), if a warning's hazard is gone (`hazard_gone`), or if a warning would now be
   dropped or differ in any other way (`warning_changed`).
+- **`figure_moves_by`** is 1 to 50 degrees, and 3 if it's left out. A district also gets a draft if
+  either end of a figure would now be that far from the issued one (`figure_changed`, with its `part`).
 
 ## Limits that a bureau must know of
 
@@ -87,6 +110,10 @@ to 256 cells a side and 500 districts, and a forecast up to 168 hours and a mill
 - Wind has no direction.
 - Hours that have passed still count, both in the wording and toward an amendment.
 - An issued forecast can't be withdrawn, and no other forecast can overlap its hours.
+- The zones' rules are built into the program (IANA's 2026f). If a country changes its clocks, local
+  times there are wrong until the program is built with newer rules.
+- With a zone, 500 districts and the wordiest rulebook, a preview is over 100 MB, and the server needs
+  about 700 MB of memory to issue it.
 
 ## What's proved, and what's only tested
 
@@ -97,26 +124,34 @@ nothing of a request that panics, which saves nothing.
 
 - A bulletin takes its district's next number, and was due. The grid that's saved with it has the
   district's own cells as they were stored at that moment, and the rulebook in force was used.
-- Each phrase chosen for it is the first in the table that meets its thresholds in its area and hours.
-  If the table has a true phrase for every area and span, each cell-hour gets just one for each
-  element. If it has gaps, the proof allows silence about any cell-hour that a gap could cover.
+- With a zone, each hour is in exactly one of its parts, which has all that the forecast has of one day
+  or one night on the local clock. With no zone, it has no parts.
+- Each phrase chosen for it is the first in the table that meets its thresholds in its area and hours,
+  which are within its own part. If the table has a true phrase for every area and span, each cell-hour
+  gets just one for each element, unless a figure gives its temperature. If it has gaps, the proof allows
+  silence about any cell-hour that a gap could cover.
+- A part has a figure just if it isn't cut short. That's exactly the range of its cells' rounded highs,
+  or lows at night. It's in the part's text, and that's in the bulletin's.
 - Each hazardous value in the district's cells is inside a warning's area and hours, and the text has
   that warning's sentence, with its place, and its hours on the clock. No warning is of a hazard that
   isn't there, starts before it, ends after it, or names a larger area where a quarter or half would do.
-- No bulletin, issued grid, map or rulebook is ever changed or removed.
+  With a zone, each is of one whole run of consecutive parts that have its hazard.
+- No bulletin, issued grid, map or rulebook is ever changed or removed, and no forecast's zone changes.
 - A grid never changes without its version. That starts at 1, and only ever goes up by one.
 
 **Proved of the functions that today's routes call:**
 
 - A preview looks at every district of the forecast's map, on the present grid and rulebook. One has
   a draft exactly when it has never been issued, or has crossed a threshold since its own last
-  bulletin, or its warnings would now differ. So one with no draft has in force just the warnings that
-  it would be given now, though a bulletin from before clock times keeps its older words. Fresh wording
-  never needs amending.
+  bulletin, or its warnings would now differ, or a figure has moved too far. So one with no draft has in
+  force just the warnings that it would be given now, and no figure that's out by `figure_moves_by` or
+  more. A bulletin keeps its older words if it's from before clock times, or from a build with other
+  rules for its zone. Fresh wording never needs amending.
 - An issue that succeeds saves each approved text word for word, and no other bulletin. That text has
-  the place and hours of each warning that's saved with it, and no two hours of a week read the same.
+  the place and hours of each warning that's saved with it, and no two hours of a week read the same
+  at the same offset from UTC.
 - The public is given the last bulletin of each period that hasn't ended, with its warnings' areas and
-  times, and nothing else.
+  times, and its parts' names, times and texts, and nothing else.
 - An upload that's accepted is stored as it was sent. Edits that are accepted are made in order, and
   each changes just its own element, box and hours. Each replacement or batch adds one to the version.
   A replacement that names any version but the present one is refused, and changes nothing.
@@ -126,16 +161,21 @@ and an admin is left.
 
 **Only tested:**
 
-- That the text gives each phrase its own place and time, and says nothing besides its phrases and
-  warnings. A separate reader ([src/reader.tests](src/reader.tests)) parses the English of drawn grids
-  and rulebooks, and of every way to cut a short period. It also checks the areas' and weekdays' names,
-  which the proof about warnings takes from the code. Another test checks that no two warnings of a
-  hazard read the same if their places or hours differ.
+- That the text gives each phrase its own place and time, and says nothing besides its phrases,
+  figures, warnings and parts' names. A separate reader ([src/reader.tests](src/reader.tests)) parses the
+  English of drawn grids and rulebooks, and of every way to cut a short period. It also checks the areas'
+  and weekdays' names, which the proof about warnings takes from the code. Another test checks that no
+  two warnings of a hazard read the same if their places or hours differ.
+- That the local clock is the right one for the zone, which the proofs take from the code. It's compared
+  with the library's own local times in drawn zones and weeks, as are the parts' names. From 2027 on, no
+  zone changes its clocks without changing its abbreviation, which is what tells a repeated hour apart.
+- The order of parts and warnings, that a part reads as a forecast of only its hours, the times that
+  replies give for its phrases, `is_changed`, and which zones and starts are refused.
 - That routes pass on what was sent and reply with what those functions return, that valid edits,
   grids and fresh previews are accepted, that a refused request changes nothing, and which reasons a
   draft lists.
   Drawn runs of edits, new rulebooks and issues are compared with a plain model
-  ([src/model.tests](src/model.tests)), on a map of two small districts.
+  ([src/model.tests](src/model.tests)), on a map of two small districts, with a zone and without.
 - That divisions are useful. The proofs allow any division whose phrases are true. Tests check that
   weather in stripes is never placed along them, and that halves with different spells of rain are told
   apart unless they'd read the same.
