@@ -1,12 +1,15 @@
 # Notes
 
 ## Open questions
-None.
+- Should a brief leave out its part's warnings? The ticket for briefs gives just the part's name and
+  text, but that could read "Light winds" during a gale in one cell, which breaks rule 2. So a part that
+  has a hazard is led by its warnings, and every other brief is just as the ticket says.
 
 ## Rules that must always hold
 1. Every phrase that we publish meets its thresholds on the grid that was issued. With a time zone,
    each phrase and figure is true of its own day or night on that grid.
-2. A hazardous value is mentioned, even if it's in one cell for one hour.
+2. A hazardous value is mentioned, even if it's in one cell for one hour. A brief is read by itself, so
+   it mentions each one that was issued for its own hours.
 3. Small edits add up: a district is compared with the grid behind its own last issued text, so
    gradual drift gets a draft.
 4. An issued district gets a new draft only if it has crossed an amendment threshold. Any difference
@@ -20,6 +23,8 @@ None.
 10. Every hour of a forecast with a time zone is in exactly one part.
 11. A district with no draft has no figure that's out by `figure_moves_by` or more, however small the
     edits were.
+12. A brief is for the moment that was asked about: `at` is at or after its `from`, and before its `until`.
+13. A brief comes from the bulletin that's in force. Edits and drafts don't change it until they're issued.
 
 ## Other rules
 - Forecasts' periods can't overlap, so a new model run for the same hours is put in as an edit, and
@@ -81,3 +86,8 @@ None.
 - Each issued warning whose hazard has gone gives its own `hazard_gone`, so two nights' frost can give
   two. `figure_changed` comes after the other reasons, in the order of the parts.
 - A draft's `is_changed` looks only at a part's own text. A change of warnings alone marks no part.
+- A part's brief has each warning that covers any of its hours, even one that's over by `at`. They're in
+  the bulletin's order and words, so a warning that runs on into another part keeps all of its hours.
+- A brief's `at` gets 400 if it's empty, and is read before the district is looked up.
+- A district that a new map has dropped gets briefs, or `no_forecast`, while it has any text in force.
+  After that it gets `not_found`.
