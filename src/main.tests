@@ -51,6 +51,7 @@ fn set_up_shift(name: Str) -> Customer {
   office.change(hills, :wind, :set(70))
   office.issue_all()
   office.change(coast, :rain, :add(1))
+  _ = forecaster.get("/districts/hills/brief?at={day}T12:30:00Z")
   _ = forecaster.get("{office.today}/bulletins/hills")
   _ = forecaster.get("{office.today}/bulletins/hills/2/grid")
 

@@ -70,14 +70,23 @@ pub fn with_vale(scene: fn(Office)) { with_vale_in(none, "2099-01-01T00:00:00Z",
 pub fn with_vale_in(time_zone: Text?, starts: Str, hours: Int, scene: fn(Office)) {
   rows = json.encode(List.filled(10, List.filled(10, "vale")))
   map = "\{\"districts\":[\{\"id\":\"vale\",\"name\":\"The Vale\"}],\"rows\":{rows}}"
-  fine = Layers {
+  today = NewForecast { starts, time_zone, hours: fine_vale_hours(hours) }
+  with_server(() => scene(open_office(map, today)))
+}
+
+fn fine_vale_hours(count: Int) -> List<Layers> {
+  List.filled(count, Layers {
     rain: List.filled(10, List.filled(10, 0)),
     wind: List.filled(10, List.filled(10, 10)),
     temperature: List.filled(10, List.filled(10, 18)),
-  }
+  })
+}
 
-  today = NewForecast { starts, time_zone, hours: List.filled(hours, fine) }
-  with_server(() => scene(open_office(map, today)))
+// Adds a fine forecast with no zone to the vale, and returns the office with that as its `today`.
+pub fn Office.add_vale_period(self, starts: Str, hours: Int) -> Office {
+  period = NewForecast { starts, time_zone: none, hours: fine_vale_hours(hours) }
+  id = @forecaster.post("/forecasts", json.encode(period)).text_at("id")
+  Office { ..self, today: "/forecasts/{id}" }
 }
 
 fn open_office(map: Str, today: NewForecast) -> Office {

@@ -9,13 +9,16 @@ import ../amendment { Reason }
 import ../area { Quadrant }
 import ../district_map { District, Label }
 import ../issuing
-import ../state { database, Bulletin, State }
+import ../prose
+import ../state { database, Bulletin, Forecast, State }
 import ../weather { Value }
+import ../wording { Wording }
 import ./views { Paging, PartView, StatementView, WarningView }
 
 pub fn add_routes(edit router: http.Router<Text>) {
   router.read("GET /districts", list_districts)
   router.read("GET /districts/:district", show_in_force)
+  router.read("GET /districts/:district/brief", show_brief)
   router.read("GET /forecasts/:id/bulletins/:district", show_history)
   router.with(views.whole_grid, group => {
     group.read("GET /forecasts/:id/bulletins/:district/:number/grid", show_issued_grid)
@@ -49,14 +52,14 @@ fn show_in_force(_: Anyone, request: Request, district: Str) -> InForce {
   now = Clock.now()
   database.read(request, state => {
     forecasts = in_force(state, district, now)
-
-    // A district that a new map has dropped is still shown while it has text in force.
-    if forecasts.is_empty() and not labels(state).any(label => label.id == district) {
-      fail error.not_found()
-    }
-
+    if forecasts.is_empty() and not is_known(state, district, now) { fail error.not_found() }
     InForce { forecasts }
   })
+}
+
+// A district that a new map has dropped is still known while it has text in force.
+fn is_known(state: State, district: Str, now: Moment) -> Bool {
+  labels(state).any(label => label.id == district) or not in_force(state, district, now).is_empty()
 }
 
 // Lists the district's last bulletin for each period that hasn't ended, earliest first.
@@ -133,6 +136,61 @@ spec fn shows_last_bulletin(
 spec fn last_bulletin(state: State, id: Str, district: Str) -> Bulletin? {
   last = state.issued_count(id, district)
   if 0 <= last <= Int.max_value() { state.bulletins.row((id, district, last)) } else { none }
+}
+
+// An empty `at` is refused, and isn't taken for the present.
+data BriefQuery { at: Moment? }
+BriefQuery is http.Query { null_is_none = false }
+
+data Brief is Json {
+  district_name: Text,
+  number: Int,
+  issued_at: Moment,
+  from: Moment,
+  until: Moment,
+  text: Text,
+}
+
+fn show_brief(_: Anyone, request: Request, district: Str, asked: BriefQuery) -> Brief {
+  now = Clock.now()
+  database.read(request, state => {
+    brief_for(state, district, asked.at else now, now) else {
+      if not is_known(state, district, now) { fail error.not_found() }
+      fail error.new(404, "no forecast is in force for that time", "no_forecast")
+    }
+  })
+}
+
+fn brief_for(state: State, district: Str, at: Moment, now: Moment) -> Brief? {
+  // Periods don't overlap, so only the next one to end can have `at`.
+  [(id, forecast)] =
+    state.forecasts.all_by(it => it.ends).after(at).limit(1).to_list() else return none
+  if at < forecast.starts or forecast.ends() <= now { return none }
+
+  number = state.last_number(id, district)
+  bulletin = try state.bulletins.get((id, district, number))
+  (from, until, text) = excerpt_at(at, bulletin.wording, forecast)
+  Brief {
+    district_name: bulletin.district_name,
+    number,
+    issued_at: bulletin.issued_at,
+    from,
+    until,
+    text,
+  }
+}
+
+// Returns the start, end and text of the part that has `at`, or with no zone, of the whole period.
+fn excerpt_at(at: Moment, worded: Wording, forecast: Forecast) -> (Moment, Moment, Text) {
+  if forecast.time_zone is none { return (forecast.starts, forecast.ends(), worded.text) }
+  for part in worded.parts {
+    (from, until) = forecast.times_of(part.hours)
+    if from <= at < until {
+      return (from, until, prose.under_heading(part.name, part.text))
+    }
+  }
+
+  panic("with a zone, each hour of a period is in a part")
 }
 
 data BulletinView {

@@ -1,6 +1,6 @@
-import server/scenarios { anonymous, move_clock }
+import server/scenarios { Reply, anonymous, kill, move_clock, start }
 import ../grid { Edit, Span }
-import ../scenes { Office, coast, post_forecast, with_office }
+import ../scenes { Office, coast, post_forecast, two_districts, with_office, with_vale_in }
 
 fn public_text() -> Text {
   anonymous().get("/districts/coast").text_at("forecasts.0.text")
@@ -101,5 +101,180 @@ test "the history says who issued each bulletin, and where and when its phrases 
     expect shown.text_at("forecasts.0.district_name") == "The Coast"
     expect shown.text_at("forecasts.0.issued_at") == latest.text_at("bulletins.0.issued_at")
     expect shown.text_at("forecasts.0.issued_at").starts_with("2027-03-01T09:")
+  })
+}
+
+fn brief_at(at: Str) -> Reply {
+  anonymous().get("/districts/vale/brief?at={at.percent_encode()}")
+}
+
+fn times_and_text(brief: Reply) -> [Text; 3] {
+  [brief.text_at("from"), brief.text_at("until"), brief.text_at("text")]
+}
+
+fn refusal(reply: Reply) -> Text { "{reply.status()} {reply.text_at("error")}" }
+
+// Thursday has a warm corner, and Friday a wet morning.
+fn with_two_days(scene: fn(Office)) {
+  with_vale_in("Europe/London", "2099-01-01T06:00:00Z", 48, office => {
+    rain = Edit { element: :rain, change: :set(1), hours: Span { first: 24, last: 29 } }
+    expect office.send_edits([rain]).status() == 204
+    office.set_corner_temperature(26.5, 8)
+    scene(office)
+  })
+}
+
+const friday_morning = "2099-01-02T09:00:00Z"
+
+test "a brief is one day or night of the bulletin, once that's issued" with scenarios {
+  with_two_days(office => {
+    expect refusal(brief_at(friday_morning)) == "404 no_forecast"
+    office.issue_all()
+    issued_at = anonymous().get("/districts/vale").text_at("forecasts.0.issued_at")
+    expect brief_at(friday_morning).body
+      == json.object()
+        .put("district_name", "The Vale")
+        .put("number", 1)
+        .put("issued_at", issued_at)
+        .put("from", "2099-01-02T06:00:00.000Z")
+        .put("until", "2099-01-02T18:00:00.000Z")
+        .put("text", "Friday: Rain, clearing later. Light winds. High 18.")
+        .finish()
+  })
+}
+
+test "a part or a period has its start, and not its end" with scenarios {
+  with_two_days(office => {
+    office.issue_all()
+    for at in ["2099-01-01T06:00:00Z", "2099-01-01T17:59:59Z", "2099-01-01T17:59:59.999999Z"] {
+      expect brief_at(at).text_at("text") == "Thursday: Dry. Light winds. High 18 to 27."
+    }
+
+    expect brief_at("2099-01-01T18:00:00Z").text_at("text")
+      == "Thursday night: Dry. Light winds. Low 18."
+    for at in ["2099-01-01T05:59:59Z", "2099-01-03T06:00:00Z"] {
+      expect refusal(brief_at(at)) == "404 no_forecast"
+    }
+  })
+}
+
+test "a draft doesn't change a brief until it's issued, and nor does a restart" with scenarios {
+  with_two_days(office => {
+    office.issue_all()
+    first = brief_at(friday_morning)
+    office.set_corner_temperature(24, 32)
+    expect office.drafts().size == 1
+    expect brief_at(friday_morning).body == first.body
+
+    office.issue_all()
+    second = brief_at(friday_morning)
+    expect second.int_at("number") == 2
+    expect second.text_at("text") == "Friday: Rain, clearing later. Light winds. High 18 to 24."
+    kill()
+    start([])
+    expect brief_at(friday_morning).body == second.body
+  })
+}
+
+test "with no zone, a brief is the whole of its own period" with scenarios {
+  with_two_days(office => {
+    office.issue_all()
+    saturday = office.add_vale_period("2099-01-03T06:00:00Z", 24)
+    office.add_vale_period("2099-01-04T06:00:00Z", 24).issue_all()
+    expect refusal(brief_at("2099-01-03T06:00:00Z")) == "404 no_forecast"
+
+    saturday.issue_all()
+    expect times_and_text(brief_at("2099-01-03T06:00:00Z"))
+      == ["2099-01-03T06:00:00.000Z", "2099-01-04T06:00:00.000Z", "Dry. Light winds. Mild."]
+    expect brief_at("2099-01-03T05:59:59Z").text_at("text")
+      == "Friday night: Dry. Light winds. Low 18."
+  })
+}
+
+test "a brief goes by its part's hours, and not by the local clock at that moment" with scenarios {
+  with_vale_in("Australia/Adelaide", "2099-01-01T00:00:00Z", 24, office => {
+    office.issue_all()
+    expect times_and_text(brief_at("2099-01-01T07:45:00Z")) == [
+      "2099-01-01T00:00:00.000Z",
+      "2099-01-01T08:00:00.000Z",
+      "Thursday (from 10:30): Dry. Light winds. Mild.",
+    ]
+    expect anonymous().get("/districts/vale/brief?at=2099-01-01T18:30:00%2B10:30").text_at("text")
+      == "Thursday night: Dry. Light winds. Low 18."
+  })
+}
+
+test "with no time, a brief is for the present, and an ended period has none" with scenarios {
+  with_vale_in(none, "2027-03-01T08:00:00Z", 3, office => {
+    office.issue_all()
+    office.add_vale_period("2027-02-28T23:00:00Z", 3).issue_all()
+    expect times_and_text(anonymous().get("/districts/vale/brief"))
+      == ["2027-03-01T08:00:00.000Z", "2027-03-01T11:00:00.000Z", "Dry. Light winds. Mild."]
+    expect refusal(brief_at("2027-03-01T00:00:00Z")) == "404 no_forecast"
+  })
+}
+
+test "a part that has passed is still given until its period ends" with scenarios {
+  with_vale_in("Europe/London", "2027-03-01T06:00:00Z", 24, office => {
+    office.issue_all()
+    move_clock(20h + 55m)
+    expect anonymous().get("/districts/vale/brief").text_at("text").starts_with("Monday night:")
+    expect brief_at("2027-03-01T09:00:00Z").text_at("text").starts_with("Monday:")
+    move_clock(10m)
+    expect refusal(anonymous().get("/districts/vale/brief")) == "404 no_forecast"
+    expect refusal(brief_at("2027-03-01T09:00:00Z")) == "404 no_forecast"
+  })
+}
+
+test "a brief needs a time that can be read, and a district that's known" with scenarios {
+  with_two_days(office => {
+    office.issue_all()
+    for at in ["tomorrow", "", "2099-01-02", "2099-01-02T09:00:00", "2099-02-30T09:00:00Z"] {
+      expect brief_at(at).status() == 400
+    }
+
+    expect refusal(anonymous().get("/districts/nowhere/brief")) == "404 not_found"
+    expect anonymous().get("/districts/nowhere/brief?at=tomorrow").status() == 400
+  })
+}
+
+test "a brief's time can be in just the forms that a forecast's start can" with scenarios {
+  at = each(
+    "2099-01-01T06:00:00Z",
+    "2099-01-01t06:00:00z",
+    "2099-01-01 06:00:00Z",
+    "2099-01-01T06:00:00.000500Z",
+    "2099-01-01T06:00:00.123456789Z",
+    "2099-01-01T06:00:00-00:00",
+    "2099-01-01T06:00:00+23:59",
+    "2099-01-01T06:00:00+0100",
+    "2099-01-01T06:00Z",
+    "2098-12-31T23:59:60Z",
+    " 2099-01-01T06:00:00Z",
+    "9999-12-31T23:30:00Z",
+    "4070930400",
+  )
+  with_office(office => {
+    created = post_forecast(office.forecaster, at, 1)
+    path = "/districts/coast/brief?at={at.percent_encode()}"
+    if created.status() == 201 {
+      Office { ..office, today: "/forecasts/{created.text_at("id")}" }.issue_all()
+      expect anonymous().get(path).text_at("from") == created.text_at("starts")
+    } else {
+      expect created.status() == 400 and anonymous().get(path).status() == 400
+    }
+  })
+}
+
+test "a district that a new map has dropped is known while it has text in force" with scenarios {
+  with_vale_in(none, "2027-03-01T12:00:00Z", 3, office => {
+    office.issue_all()
+    expect office.chief.put("/map", two_districts).status() == 204
+    expect brief_at("2027-03-01T12:00:00Z").text_at("district_name") == "The Vale"
+    expect refusal(brief_at("2027-03-01T15:00:00Z")) == "404 no_forecast"
+    expect refusal(anonymous().get("/districts/coast/brief?at=2027-03-01T12:00:00Z"))
+      == "404 no_forecast"
+    move_clock(6h)
+    expect refusal(brief_at("2027-03-01T12:00:00Z")) == "404 not_found"
   })
 }
