@@ -81,6 +81,15 @@ pub fn warning_sentence(warning: Warning, calendar: Calendar) -> Text {
   "Warning: {warning.hazard.text}{place_and_hours(warning, calendar)}."
 }
 
+// Cuts an issued text after its first sentence, which is this warning's. A hazard's own words may
+// have a full stop, but its place and hours never do.
+pub fn cut_after_warning(text: Str, warning: Warning) -> (Text, Str) {
+  opening = "Warning: {warning.hazard.text}"
+  rest = text.strip_prefix(opening) else panic("a text starts with its warnings, in order")
+  (details, after) = rest.cut_text(". ")
+  ("{opening}{details}.", after else panic("something follows a text's warnings"))
+}
+
 fn place_and_hours(warning: Warning, calendar: Calendar) -> Text {
   Scope { area, hours } = warning.scope
   place = if warning.is_in_places() { "in places" } else { area.words }

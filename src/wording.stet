@@ -33,6 +33,22 @@ pub fn Wording.compare_parts(self, earlier: [WordedPart]) -> List<Bool> {
   @parts.map(part => not earlier.any(was => was.hours == part.hours and was.text == part.text))
 }
 
+// Returns one part's text, to be read by itself, so it's led by the warnings for its hours. Those
+// are cut from the whole text, since wording them again by newer rules for the zone could give
+// times that nobody approved.
+pub fn Wording.brief_of(self, part: WordedPart) -> Text {
+  var pieces = List<Text>(), rest: Str = @text
+  for warning in @warnings {
+    (sentence, after) = prose.cut_after_warning(rest, warning)
+    Span { first, last } = warning.scope.hours
+    if first <= part.hours.last and part.hours.first <= last { pieces.push(sentence) }
+    rest = after
+  }
+
+  pieces.push(prose.under_heading(part.name, part.text))
+  pieces.join(" ")
+}
+
 // Rules 1 and 2 of NOTES.md.
 pub spec fn Wording.is_true_of(
   self,

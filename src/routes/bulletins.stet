@@ -9,7 +9,6 @@ import ../amendment { Reason }
 import ../area { Quadrant }
 import ../district_map { District, Label }
 import ../issuing
-import ../prose
 import ../state { database, Bulletin, Forecast, State }
 import ../weather { Value }
 import ../wording { Wording }
@@ -185,9 +184,7 @@ fn excerpt_at(at: Moment, worded: Wording, forecast: Forecast) -> (Moment, Momen
   if forecast.time_zone is none { return (forecast.starts, forecast.ends(), worded.text) }
   for part in worded.parts {
     (from, until) = forecast.times_of(part.hours)
-    if from <= at < until {
-      return (from, until, prose.under_heading(part.name, part.text))
-    }
+    if from <= at < until { return (from, until, worded.brief_of(part)) }
   }
 
   panic("with a zone, each hour of a period is in a part")

@@ -1,6 +1,6 @@
 import server/scenarios { Reply, anonymous, kill, move_clock, start }
 import ../grid { Edit, Span }
-import ../scenes { Office, coast, post_forecast, two_districts, with_office, with_vale_in }
+import ../scenes { Office, coast, only, post_forecast, two_districts, with_office, with_vale_in }
 
 fn public_text() -> Text {
   anonymous().get("/districts/coast").text_at("forecasts.0.text")
@@ -276,5 +276,37 @@ test "a district that a new map has dropped is known while it has text in force"
       == "404 no_forecast"
     move_clock(6h)
     expect refusal(brief_at("2027-03-01T12:00:00Z")) == "404 not_found"
+  })
+}
+
+test "a brief is led by the issued warnings for its own part, even of one cell for one hour"
+    with scenarios {
+  with_two_days(office => {
+    office.set_corner_temperature(-1, 22)
+    office.set_corner_wind(65, Span { first: 23, last: 24 })
+    office.issue_all()
+    office.set_corner_wind(65, only(3))
+    office.set_corner_wind(10, only(24))
+
+    frost = "Warning: frost in the north-west from 04:00 Friday to 05:00 Friday GMT."
+    gales = "Warning: gales in the north-west from 05:00 Friday to 07:00 Friday GMT."
+    expect ["01T09", "01T21", "02T09", "02T21"].map(
+      hour => brief_at("2099-01-{hour}:00:00Z").text_at("text")
+    )
+      == [
+        "Thursday: Dry. Light winds. High 18 to 27.",
+        "{frost} {gales} Thursday night: Dry. Light winds. Low -1 to 18.",
+        "{gales} Friday: Rain, clearing later. Light winds. High 18.",
+        "Friday night: Dry. Light winds. Low 18.",
+      ]
+  })
+}
+
+test "with no zone, a brief has its bulletin's warnings just once" with scenarios {
+  with_vale_in(none, "2099-01-01T00:00:00Z", 24, office => {
+    office.set_corner_wind(65, only(3))
+    office.issue_all()
+    expect brief_at("2099-01-01T20:00:00Z").text_at("text")
+      == "Warning: gales in the north-west from 03:00 Thursday to 04:00 Thursday UTC. Dry. Light winds. Mild."
   })
 }
