@@ -184,6 +184,22 @@ fn compare_draft(draft: SeenDraft, expected: Model, region: Region) {
   }
 }
 
+data SeenBrief is Json { number: Int, from: Moment, until: Moment, text: Text }
+
+// Asks for the brief at the first or the last instant of the hour.
+fn compare_brief(expected: Model, region: Region, hour: u16, is_at_end: Bool) {
+  (first, end) = times_of(span(hour, hour))
+  at = if is_at_end { end - 1us } else { first }
+  reply = anonymous().get("/districts/{region.id}/brief?at={at}")
+  if expected.brief(region, hour) is some((hours, text)) {
+    (from, until) = times_of(hours)
+    expect json.decode<SeenBrief>(reply.body)
+      == SeenBrief { number: region.issues.size, from, until, text }
+  } else {
+    expect reply.status() == 404 and reply.text_at("error") == "no_forecast"
+  }
+}
+
 // The approvals are accepted just if each is one of the `present` drafts.
 fn approve(office: Office, edit expected: Model, approved: [SeenDraft], present: [SeenDraft]) {
   if approved.is_empty() { return }
@@ -255,6 +271,9 @@ fn run_steps(office: Office, seed: u32, period: Int, parts: [Stretch], hours: [S
     }
 
     present = compare(office, expected)
+    for region in expected.regions {
+      compare_brief(expected, region, u16(rng.below(period)), rng.below(2) == 0)
+    }
   }
 }
 

@@ -1,6 +1,6 @@
-// A plain model of who should have a draft, written from README.md and NOTES.md. It has to stay
-// apart from the code that it checks, so it only borrows that code's types. Its map is the one in
-// scenes.tests.
+// A plain model of who should have a draft, and of what a brief says, written from README.md and
+// NOTES.md. It has to stay apart from the code that it checks, so it only borrows that code's
+// types. Its map is the one in scenes.tests.
 import ./grid { Edit, Layers, Span }
 import ./rulebook { Condition, Hazard, Rulebook, Threshold }
 import ./weather { Element, Value }
@@ -217,4 +217,19 @@ fn is_crossed(threshold: Threshold, issued: [Point], now: [Point]) -> Bool {
 
   // Each of a district's four cells is 25 percent of it.
   changed_by_hour.any((_, cells) => 25 * cells >= threshold.coverage)
+}
+
+// Returns the hours and text of the region's brief for one of the period's hours, or none if it has
+// none. The model's hazards have no full stops, so a text's first sentences are its alerts'.
+pub fn Model.brief(self, region: Region, hour: Int) -> (Span, Text)? {
+  last = try region.issues.last()
+  at = @parts.find_where(part => is_in(part.hours, hour))
+    else return (try span_around(last.points.map(point => point.hour)), last.text)
+  own = last.points.filter(point => is_in(@parts[at].hours, point.hour))
+  var text = ""
+  for i, sentence in last.text.split_text(". ").list().first_items(last.alerts.size) {
+    if own.any(point => last.alerts[i].warns_of(point)) { text.add("{sentence}. ") }
+  }
+
+  (@parts[at].hours, "{text}{@parts[at].name}: {last.part_texts[at]}")
 }
