@@ -1,6 +1,7 @@
 // Takes the largest forecast through the built server: a week of hours, a million cell-hours and
 // 500 districts. It's issued, the server is killed, and then one cell-hour has to amend one
 // district. Then a week with a time zone, whose nights each have 20 long warnings, is issued whole.
+// Each week then has to give a brief.
 import exec
 import json
 import settings
@@ -84,6 +85,7 @@ data Session is json.Json { token: Text }
 data Created is json.Json { id: Text }
 data Draft { district: Text, number: Int, text: Text }
 data Preview is json.Json { drafts: List<Draft> }
+data Brief is json.Json { text: Text }
 
 const gust = `{"edits":[{"element":"wind","change":{"set":70},"columns":{"first":0,"last":0},"rows":{"first":0,"last":0},"hours":{"first":167,"last":167}}]}`
 
@@ -94,7 +96,7 @@ fn issue_wordy_week(api: web.Client) {
   })
 
   week = NewForecast {
-    starts: "2030-02-01T12:00:00Z",
+    starts: "2098-02-01T12:00:00Z",
     time_zone: "Europe/London",
     hours: List.filled_by(hours, stormy_layers),
   }
@@ -110,6 +112,11 @@ fn issue_wordy_week(api: web.Client) {
   if not api.get_json<Preview>("/forecasts/{id}/drafts").drafts.is_empty() {
     panic("a draft is left after the issue")
   }
+
+  night = api.get_json<Brief>("/districts/d499/brief?at=2098-02-08T00:00:00Z").text
+  if night.count("Warning: ") != 20 or not night.contains(" GMT. Friday night: ") {
+    panic("the last night's brief doesn't have just its own warnings")
+  }
 }
 
 fn main() {
@@ -119,7 +126,7 @@ fn main() {
   api.auth = web.bearer_from_secret(copy session.token, url)
   _ = api.request("/map", web.Request { method: "PUT", body: :json(json.encode(map())) })
 
-  forecast = NewForecast { starts: "2030-01-01T00:00:00Z", hours: List.filled_by(hours, layers) }
+  forecast = NewForecast { starts: "2098-01-01T00:00:00Z", hours: List.filled_by(hours, layers) }
   id = api.post_json<Created>("/forecasts", json.encode(forecast)).id
   first = api.get_json<Preview>("/forecasts/{id}/drafts")
   if first.drafts.size != districts { panic("a district has no first draft") }
@@ -137,6 +144,11 @@ fn main() {
       and draft.number == 2
       and draft.text.starts_with("Warning: gales")) {
     panic("the amendment doesn't warn of the gust")
+  }
+
+  if api.get_json<Brief>("/districts/d0/brief?at=2098-01-07T23:00:00Z").text
+      != first.drafts[0].text {
+    panic("the brief isn't the issued text")
   }
 
   issue_wordy_week(api)
