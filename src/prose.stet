@@ -84,6 +84,9 @@ pub fn warning_sentence(warning: Warning, calendar: Calendar) -> Text {
 // Cuts an issued text after its first sentence, which is this warning's. A hazard's own words may
 // have a full stop, but its place and hours never do.
 pub fn cut_after_warning(text: Str, warning: Warning) -> (Text, Str) {
+  claim result.0.contains(warning.hazard.text)
+  claim text.bytes == result.0.bytes + " ".bytes + result.1.bytes
+
   opening = "Warning: {warning.hazard.text}"
   rest = text.strip_prefix(opening) else panic("a text starts with its warnings, in order")
   (details, after) = rest.cut_text(". ")
@@ -154,8 +157,13 @@ pub fn figure_sentence(figure: Figure) -> Text {
   }
 }
 
+pub spec fn part_in_words(name: Str, text: Str) -> [u8] {
+  name.bytes + if text.is_empty() { ":".bytes } else { ": ".bytes + text.bytes }
+}
+
 pub fn under_heading(name: Str, text: Str) -> Text {
   claim result.contains(text)
+  claim result.bytes == part_in_words(name, text)
 
   "{name}:{spaced(text)}"
 }

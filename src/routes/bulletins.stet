@@ -161,9 +161,32 @@ fn show_brief(_: Anyone, request: Request, district: Str, asked: BriefQuery) -> 
 }
 
 fn brief_for(state: State, district: Str, at: Moment, now: Moment) -> Brief? {
+  // Rules 12 and 13 of NOTES.md.
+  claim if result is some(brief) { brief.from <= at < brief.until }
+  claim if result is some(brief) {
+    any id: Text { is_from_last_bulletin(brief, state, id, district, at, now) }
+  }
+
+  // None is held back, if no other period overlaps its own.
+  claim every id: Text {
+    if state.forecasts.row(id) is some(forecast)
+        and forecast.starts <= at < forecast.ends()
+        and now < forecast.ends()
+        and last_bulletin(state, id, district) is not none
+        and overlaps_no_other(state, id, forecast) {
+      result is not none
+    }
+  }
+
   // Periods don't overlap, so only the next one to end can have `at`.
-  [(id, forecast)] =
-    state.forecasts.all_by(it => it.ends).after(at).limit(1).to_list() else return none
+  next = state.forecasts.all_by(it => it.ends).after(at).limit(1).to_list()
+  prove every id: Text {
+    if state.forecasts.row(id) is some(forecast) and at < forecast.ends() {
+      next.size == 1 and at < next[0].1.ends() <= forecast.ends()
+    }
+  }
+
+  [(id, forecast)] = next else return none
   if at < forecast.starts or forecast.ends() <= now { return none }
 
   number = state.last_number(id, district)
@@ -179,8 +202,54 @@ fn brief_for(state: State, district: Str, at: Moment, now: Moment) -> Brief? {
   }
 }
 
+spec fn overlaps_no_other(state: State, id: Str, forecast: Forecast) -> Bool {
+  every other_id: Text {
+    if other_id != id and state.forecasts.row(other_id) is some(other) {
+      other.ends() <= forecast.starts or forecast.ends() <= other.starts < other.ends()
+    }
+  }
+}
+
+spec fn is_from_last_bulletin(
+  brief: Brief,
+  state: State,
+  id: Str,
+  district: Str,
+  at: Moment,
+  now: Moment,
+) -> Bool {
+  state.forecasts.row(id) is some(forecast)
+    and last_bulletin(state, id, district) is some(bulletin)
+    and forecast.starts <= at < forecast.ends()
+    and now < forecast.ends()
+    and brief.number == state.issued_count(id, district)
+    and (brief.district_name, brief.issued_at) == (bulletin.district_name, bulletin.issued_at)
+    and is_excerpt(brief.from, brief.until, brief.text, bulletin.wording, forecast)
+}
+
+spec fn is_excerpt(
+  from: Moment,
+  until: Moment,
+  text: Str,
+  worded: Wording,
+  forecast: Forecast,
+) -> Bool {
+  if forecast.time_zone is none {
+    (from, until) == (forecast.starts, forecast.ends()) and text == worded.text
+  } else {
+    any part in worded.parts {
+      from == forecast.starts + 1h * Int(part.hours.first)
+        and until == forecast.starts + 1h * (Int(part.hours.last) + 1)
+        and worded.has_brief(part, text)
+    }
+  }
+}
+
 // Returns the start, end and text of the part that has `at`, or with no zone, of the whole period.
 fn excerpt_at(at: Moment, worded: Wording, forecast: Forecast) -> (Moment, Moment, Text) {
+  require forecast.starts <= at < forecast.ends()
+  claim result.0 <= at < result.1 and is_excerpt(result.0, result.1, result.2, worded, forecast)
+
   if forecast.time_zone is none { return (forecast.starts, forecast.ends(), worded.text) }
   for part in worded.parts {
     (from, until) = forecast.times_of(part.hours)
