@@ -41,6 +41,7 @@ The roles are `forecaster`, `senior` and `admin`, and each may do all that the o
 |-|-|-|
 | `GET /districts` | anyone | The districts |
 | `GET /districts/:district` | anyone | Its issued text, warnings and parts, for each period that hasn't ended |
+| `GET /districts/:district/brief` | anyone | One day or night of that by itself, for the time `?at=` or else for now |
 | `POST /login` | anyone | `{name, password}`, for a bearer token |
 | `POST /logout`, `POST /password` | forecaster | The second takes `{old_password, new_password}` |
 | `GET /map`, `GET /rulebook` | forecaster | In the form that `PUT` takes |
@@ -82,6 +83,19 @@ With no zone, the whole period is worded as one, and warnings are in UTC.
 - **Replies.** Drafts, bulletins and the public's forecasts have `parts`, a list of
   `{name, from, until, text}` that's empty with no zone. In a draft each also has `is_changed`, which
   is false if the last bulletin had the same text for it. Every `from` and `until` is in UTC.
+
+## Briefs
+
+A brief is one short text, for a phone's home screen or a sign. `GET /districts/:district/brief` gives
+`{district_name, number, issued_at, from, until, text}`, from the district's last bulletin for the period
+that has `at`. That's written as a forecast's `starts` is, with `%2B` for a plus sign, or it gets 400.
+A period or a part has its start, and not its end.
+
+- With a zone, it's the part that has `at`, as in "Friday: Rain, clearing later. Light winds. High 18."
+  Any of the bulletin's warnings for that part's hours come first, since nothing else is shown.
+- With no zone, it's the whole period and the whole text.
+- It's 404 `no_forecast` if no period has `at`, or if that one is unissued for the district or has
+  ended. A part that has passed is given until then. An unknown district gets 404 `not_found`.
 
 ## The rulebook
 
@@ -150,8 +164,12 @@ nothing of a request that panics, which saves nothing.
 - An issue that succeeds saves each approved text word for word, and no other bulletin. That text has
   the place and hours of each warning that's saved with it, and no two hours of a week read the same
   at the same offset from UTC.
-- The public is given the last bulletin of each period that hasn't ended, with its warnings' areas and
-  times, and its parts' names, times and texts, and nothing else.
+- A district's forecasts give the public the last bulletin of each period that hasn't ended, with its
+  warnings' areas and times, and its parts' names, times and texts, and nothing else.
+- A brief has `at` between its `from` and `until`, and comes from the last bulletin of a period that has
+  `at` and hasn't ended. There's one whenever there's such a bulletin, if periods don't overlap. With no
+  zone, it has that period's times and whole text. With one, it has a part's times, name and text, and
+  names each hazard that the issued grid has in those hours. If no warning covers them, it has nothing else.
 - An upload that's accepted is stored as it was sent. Edits that are accepted are made in order, and
   each changes just its own element, box and hours. Each replacement or batch adds one to the version.
   A replacement that names any version but the present one is refused, and changes nothing.
@@ -171,10 +189,13 @@ and an admin is left.
   zone changes its clocks without changing its abbreviation, which is what tells a repeated hour apart.
 - The order of parts and warnings, that a part reads as a forecast of only its hours, the times that
   replies give for its phrases, `is_changed`, and which zones and starts are refused.
+- That a brief has the whole sentence of each of its part's warnings, in order, and no other's. They're
+  cut from the issued text, and it's checked on every call that the text starts with them. Also which
+  404 a brief gets, and which forms of `at` are read.
 - That routes pass on what was sent and reply with what those functions return, that valid edits,
   grids and fresh previews are accepted, that a refused request changes nothing, and which reasons a
   draft lists.
-  Drawn runs of edits, new rulebooks and issues are compared with a plain model
+  Drawn runs of edits, new rulebooks, issues and briefs are compared with a plain model
   ([src/model.tests](src/model.tests)), on a map of two small districts, with a zone and without.
 - That divisions are useful. The proofs allow any division whose phrases are true. Tests check that
   weather in stripes is never placed along them, and that halves with different spells of rain are told
