@@ -131,8 +131,10 @@ A period or a part has its start, and not its end.
 
 ## What's proved, and what's only tested
 
-The proofs hold for every grid, map and rulebook. They take the store's library at its word, and say
-nothing of a request that panics, which saves nothing.
+The proofs hold for every grid, map and rulebook. They assume that the store's library is right, and
+say nothing of a request that panics, which gets 500 and saves nothing. What they say of a bulletin's
+words is true when it's issued. It keeps those words, even if they're from before warnings had clock
+times, or the rulebook or the zone's rules have changed since.
 
 **Proved of every route,** including any that's added later:
 
@@ -141,9 +143,9 @@ nothing of a request that panics, which saves nothing.
 - With a zone, each hour is in exactly one of its parts, which has all that the forecast has of one day
   or one night on the local clock. With no zone, it has no parts.
 - Each phrase chosen for it is the first in the table that meets its thresholds in its area and hours,
-  which are within its own part. If the table has a true phrase for every area and span, each cell-hour
-  gets just one for each element, unless a figure gives its temperature. If it has gaps, the proof allows
-  silence about any cell-hour that a gap could cover.
+  which are within its own part. Putting those phrases into the text is only tested.
+- Just one phrase is chosen for each element in each cell-hour, unless a figure gives its temperature. If
+  the table has no true phrase for some area and hours, the cell-hours there may get none.
 - A part has a figure just if it isn't cut short. That's exactly the range of its cells' rounded highs,
   or lows at night. It's in the part's text, and that's in the bulletin's.
 - Each hazardous value in the district's cells is inside a warning's area and hours, and the text has
@@ -155,21 +157,22 @@ nothing of a request that panics, which saves nothing.
 
 **Proved of the functions that today's routes call:**
 
-- A preview looks at every district of the forecast's map, on the present grid and rulebook. One has
-  a draft exactly when it has never been issued, or has crossed a threshold since its own last
-  bulletin, or its warnings would now differ, or a figure has moved too far. So one with no draft has in
-  force just the warnings that it would be given now, and no figure that's out by `figure_moves_by` or
-  more. A bulletin keeps its older words if it's from before clock times, or from a build with other
-  rules for its zone. Fresh wording never needs amending.
+- A preview looks at every district of the forecast's map, on the present grid and rulebook. A district
+  has a draft just if it has never been issued, or if since its own last bulletin it has crossed a
+  threshold, its warnings have changed, or a figure has moved too far. It's only tested that a figure's
+  smaller move, or a warning that would read the same, doesn't count.
+- A district with no draft has in force just the warnings that it would be given now, and no figure
+  that's out by `figure_moves_by` or more. Once a draft is issued, there's no other until something changes.
 - An issue that succeeds saves each approved text word for word, and no other bulletin. That text has
-  the place and hours of each warning that's saved with it, and no two hours of a week read the same
-  at the same offset from UTC.
-- A district's forecasts give the public the last bulletin of each period that hasn't ended, with its
-  warnings' areas and times, and its parts' names, times and texts, and nothing else.
+  the place and hours of each warning that's saved with it. Two times read differently if they're 1 to
+  167 hours apart at the same offset from UTC, but a whole week's start and end read the same.
+- The public gets a district's last bulletin for each period that hasn't ended, and no other. It has that
+  bulletin's text, its warnings' areas and times, and its parts' names, times and texts.
 - A brief has `at` between its `from` and `until`, and comes from the last bulletin of a period that has
-  `at` and hasn't ended. There's one whenever there's such a bulletin, if periods don't overlap. With no
-  zone, it has that period's times and whole text. With one, it has a part's times, name and text, and
-  names each hazard that the issued grid has in those hours. If no warning covers them, it has nothing else.
+  `at` and hasn't ended. If there's such a bulletin, and periods don't overlap, it never gets 404.
+- With no zone, a brief has its period's times and whole text. With one, it has a part's times, name and
+  text, and names each hazard that the issued grid has in those hours. If no warning covers those hours,
+  it has nothing else. This relies on the checks that are made on every call, below.
 - An upload that's accepted is stored as it was sent. Edits that are accepted are made in order, and
   each changes just its own element, box and hours. Each replacement or batch adds one to the version.
   A replacement that names any version but the present one is refused, and changes nothing.
@@ -177,11 +180,15 @@ nothing of a request that panics, which saves nothing.
 **Checked on every change:** only a senior or an admin issues, only an admin sets the map or rulebook,
 and an admin is left.
 
+**Checked on every call** for a brief with a zone: one of the bulletin's parts has `at`, and its text starts
+with its warnings, in order. If either check fails, the caller gets 500 and no brief. That a text always
+starts that way is only tested.
+
 **Only tested:**
 
-- That the text gives each phrase its own place and time, and says nothing besides its phrases,
-  figures, warnings and parts' names. A separate reader ([src/reader.tests](src/reader.tests)) parses the
-  English of drawn grids and rulebooks, and of every way to cut a short period. It also checks the areas'
+- That the text has each phrase that should be said, with its own place and time, and nothing besides its
+  phrases, figures, warnings and parts' names. A separate reader ([src/reader.tests](src/reader.tests)) parses
+  the English of drawn grids and rulebooks, and of every way to cut a short period. It also checks the areas'
   and weekdays' names, which the proof about warnings takes from the code. Another test checks that no
   two warnings of a hazard read the same if their places or hours differ.
 - That the local clock is the right one for the zone, which the proofs take from the code. It's compared
@@ -189,9 +196,8 @@ and an admin is left.
   zone changes its clocks without changing its abbreviation, which is what tells a repeated hour apart.
 - The order of parts and warnings, that a part reads as a forecast of only its hours, the times that
   replies give for its phrases, `is_changed`, and which zones and starts are refused.
-- That a brief has the whole sentence of each of its part's warnings, in order, and no other's. They're
-  cut from the issued text, and it's checked on every call that the text starts with them. Also which
-  404 a brief gets, and which forms of `at` are read.
+- That a brief has the whole sentence of each of its part's warnings, in order, and no other's. Also
+  which 404 a brief gets, and which forms of `at` are read.
 - That routes pass on what was sent and reply with what those functions return, that valid edits,
   grids and fresh previews are accepted, that a refused request changes nothing, and which reasons a
   draft lists.
