@@ -39,3 +39,52 @@ first. Unless it says otherwise, there's one district of 10 by 10 cells and the 
    later" of a gale from hour 8 of 24. It gets no draft, and its brief says the same.
 8. **A rulebook's slips are accepted without a word.** With only "heavy rain", "strong winds" and "hot" for
    phrases, a calm day with no zone is issued as an empty text. A hazard that's listed twice is warned of twice.
+
+## 2027-01-08, at 409d41b: one bug
+
+The last review checked that phrases meet their thresholds. This one looked at what the words leave out.
+Unless it says otherwise, each case has one district of 10 by 10 cells, the built-in rulebook, and 12 hours
+from 2099-01-01T06:00:00Z in `Europe/London`, with rain 0, wind 10 and temperature 18. Rows, columns and
+hours count from 0, and a range has both of its ends, as in an edit.
+
+### Bug: adding strong wind to a district amends its forecast to "Light winds"
+- **Input.** Set the wind to 60 in rows 0 to 3, hours 1 to 5, and issue the draft: "Thursday: Dry. Strong
+  winds in the north for a time, easing later. High 18." Then also set it to 60 in rows 6 to 9, hours 6 to 10.
+- **Right answer.** The draft still tells of strong winds, now in both halves, as in "Strong winds in the
+  north for a time, easing later; strong winds in the south for a time, easing later." The north hasn't
+  changed, and either edit alone gets its own clause. 80% of the district has five hours just short of a gale.
+- **What it did.** The draft is "Thursday: Dry. Light winds. High 18.", and its reason is the wind's
+  `threshold_crossed`. Once it's issued, that's the public's brief.
+- **Also seen.** A band of wind of 55 crosses from north to south, for three hours in every cell, reaching row
+  `r` in hour `2 + floor(2r / 3)`. It reads "Light winds". In 24 hours with no zone, 36 °C in rows 0 to 3,
+  hours 4 to 11, and in rows 6 to 9, hours 12 to 19, reads "Mild". In both, the weather of either half alone
+  is told, as "strong winds" or "hot".
+- **Why it counts.** "Light winds" does meet its threshold, so no claim is broken, and NOTES.md lets halves
+  that would read the same go undivided. But here what both would read is replaced by its opposite. No owner
+  would want more wind to withdraw the public's only word of it.
+
+### What else I tried, on the built server
+- Over 30 drawn patterns, such as fronts, coasts, repeated spells and odd districts, and 770 bands of wind.
+- Odd names and passwords, a change of password, and logging out, with a kill afterwards. A restart doesn't
+  bring back a removed `ADMIN_NAME`, or promote someone who has that name.
+- Misspelt, doubled and overflowing fields in edits, which are refused. An `add` with one `Idempotency-Key`,
+  sent eight times at once and again after a kill, is made once.
+- Data reached through a link, which works. A second server on the same data refuses to start, and with one
+  bit flipped in a data file, the server either refuses to start or reads as before.
+- One district of 77 by 77 cells for 168 hours, with 140 warnings, a batch of 100 edits and eight previews
+  at once. No request took 2 seconds. A history of 205 long bulletins pages with none left out.
+
+### For the owner to decide
+Neither README.md nor NOTES.md rules these out, but each could hurt a user. The worst is first.
+
+1. **"Easing later" can be said of the day's worst wind,** since an area's hours get at most three spans. With
+   45 everywhere in hours 3 to 6, and 60 in hours 10 and 11, it's "Strong winds for a time, easing later."
+   With 100 for the 60, those words follow a warning of storm-force winds from 16:00 to 18:00.
+2. **Weather that fits no half or quarter is lost or played down.** A wind of 60 all day in rows 3 to 6, or
+   in the two columns at each side, is "Light winds". Rain of 19 all day in rows 3 to 6 is "Showers". Rain of
+   5 all day in the north-west and south-east is "Heavy rain in the north-west; showers elsewhere".
+3. **There's no word for the middle.** A gale in the central cell of 3 by 3 is "in the south-east".
+4. **An approval doesn't name its forecast.** One week's preview, sent by mistake to the next week's `issue`,
+   is accepted if the words match. That forecast then can't be withdrawn.
+5. **Rain can't be turned down over a box that has a dry cell.** `{"add": -1}` gets 400 `out_of_range` for
+   the whole batch, and the reply doesn't say which edit or cell.
