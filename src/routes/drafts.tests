@@ -4,7 +4,7 @@ import server/scenarios { anonymous, kill, start }
 import ../grid { Edit, Span }
 import ../rulebook { Rulebook }
 import ../scenes { Office, coast, hills, only, two_districts, with_office, with_vale, with_vale_in }
-import ../weather { Value }
+import ../weather { Element, Value }
 
 fn drafted(office: Office) -> List<Text> {
   reply = office.preview()
@@ -496,5 +496,60 @@ test "a hazard that moves to the repeated hour after the preview stops the issue
       )
     refusal = office.issue(seen)
     expect refusal.status() == 409 and refusal.text_at("error") == "stale_draft"
+  })
+}
+
+fn span(first: u16, last: u16) -> Span { Span { first, last } }
+
+fn set_rows(office: Office, element: Element, value: Value, rows: Span?, hours: Span?) {
+  expect office.send_edits([Edit { element, change: :set(value), rows, hours }]).status() == 204
+}
+
+fn draft_text(office: Office) -> Text { office.preview().text_at("drafts.0.text") }
+
+fn on_thursday(scene: fn(Office)) { in_london("2099-01-01T06:00:00Z", 12, scene) }
+
+const strong_in_each_half = "Thursday: Dry. Strong winds in the north for a time, easing later; strong winds in the south for a time, easing later. High 18."
+
+test "strong wind that's added to the other half is told of in both" with scenarios {
+  on_thursday(office => {
+    set_rows(office, :wind, 60, span(0, 3), span(1, 5))
+    expect draft_text(office)
+      == "Thursday: Dry. Strong winds in the north for a time, easing later. High 18."
+    office.issue_all()
+
+    set_rows(office, :wind, 60, span(6, 9), span(6, 10))
+    expect office.drafts() == [(strong_in_each_half, ["threshold_crossed"])]
+    office.issue_all()
+    expect anonymous().get("/districts/vale/brief?at=2099-01-01T12:00:00Z").text_at("text")
+      == strong_in_each_half
+  })
+}
+
+test "strong wind at each edge in turn is told of" with scenarios {
+  on_thursday(office => {
+    set_rows(office, :wind, 60, span(0, 2), span(2, 4))
+    set_rows(office, :wind, 60, span(7, 9), span(7, 9))
+    expect draft_text(office) == strong_in_each_half
+  })
+}
+
+test "a band of strong wind that crosses the district is told of" with scenarios {
+  on_thursday(office => {
+    for row in 0..10 {
+      arrives = u16(2 + 2 * row / 3)
+      set_rows(office, :wind, 55, only(u16(row)), span(arrives, arrives + 2))
+    }
+
+    expect draft_text(office).lower_ascii().contains("strong winds")
+  })
+}
+
+test "heat in each half in turn is told of" with scenarios {
+  with_vale_in(none, "2099-01-01T06:00:00Z", 24, office => {
+    set_rows(office, :temperature, 36, span(0, 3), span(4, 11))
+    set_rows(office, :temperature, 36, span(6, 9), span(12, 19))
+    expect draft_text(office)
+      == "Dry. Light winds. Mild in the north at first, hot for a time, mild later; mild in the south at first, hot for a time, mild later."
   })
 }
