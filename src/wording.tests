@@ -1,8 +1,10 @@
 import random
 import ./area { Area }
+import ./grid { Frame }
 import ./reader
 import ./rulebook { Words }
-import ./sketches { Scribble, calendar_in, sketch, thursday }
+import ./sketches { Scribble, calendar_in, fine, sketch, thursday }
+import ./weather { Weather }
 
 fn text_of(hours: [Str]) -> Text { describe(sketch(hours), thursday, rulebook.standard()).text }
 
@@ -287,4 +289,75 @@ test "the brief of a part with nothing to say is its warnings and its name" {
     "Saturday (from 17:00):",
     "Warning: frost from 18:00 Saturday to 19:00 Saturday BST. Saturday night (until 19:00):",
   ]
+}
+
+// Some weather in a box of cells and hours.
+data Outbreak { weather: Weather, rows: Span, columns: Span, hours: Span }
+
+// It's often all of `from..to`.
+fn draw_span(edit rng: random.Rng, from: Int, to: Int) -> Span {
+  if rng.below(3) == 0 { return Span { first: u16(from), last: u16(to - 1) } }
+  (a, b) = (from + rng.below(to - from), from + rng.below(to - from))
+  Span { first: u16(min(a, b)), last: u16(max(a, b)) }
+}
+
+// Returns a square district that's fine but for the outbreaks.
+fn with_outbreaks(side: Int, period: Int, outbreaks: [Outbreak]) -> DistrictGrid {
+  sketches.whole_map(List.filled_by(period, hour => Frame {
+    rows: List.filled_by(side, y => List.filled_by(side, x => {
+      outbreaks.last_where(
+        it => it.hours.has(hour) and it.rows.has(y) and it.columns.has(x)
+      )?.weather else fine
+    })),
+  }))
+}
+
+// Returns the place in the table of the first condition that's told of, out of those that set this
+// weather apart from fine weather. So "showers" tell of rain, but not of heavy rain.
+fn best_told(weather: Weather, said: [Statement], book: Rulebook) -> Int? {
+  book.phrases.find_where(phrase => {
+    phrase.when.holds(weather)
+      and not phrase.when.holds(fine)
+      and said.any(it => it.phrase.when == phrase.when)
+  })
+}
+
+// Returns outbreaks of the same weather in opposite halves, in hours that don't overlap.
+fn draw_turns(edit rng: random.Rng, side: Int, period: Int) -> List<Outbreak> {
+  weather = sketches.weather_of("rRwhc"[rng.below(5)])
+  turn = 1 + rng.below(period - 1)
+  var times = [draw_span(edit rng, 0, turn), draw_span(edit rng, turn, period)]
+  rng.shuffle(edit times)
+  halves = [draw_span(edit rng, 0, side / 2), draw_span(edit rng, side / 2, side)]
+  is_north_and_south = rng.below(2) == 0
+  List.filled_by(2, i => {
+    along = draw_span(edit rng, 0, side)
+    (rows, columns) = if is_north_and_south { (halves[i], along) } else { (along, halves[i]) }
+    Outbreak { weather, rows, columns, hours: times[i] }
+  })
+}
+
+test "weather that's told of in either half alone is told of when each has it in turn" (
+  seed: u32,
+  tweaks: List<Tweak>,
+) {
+  set_time_limit(2m)
+  var rng = random.new(seed)
+  books = [rulebook.standard(), tweaked(tweaks)]
+  for _ in 0..40 {
+    (side, period) = (2 + rng.below(9), 2 + rng.below(if rng.below(8) == 0 { 40 } else { 12 }))
+    (both, book) = (draw_turns(edit rng, side, period), books[rng.below(2)])
+    weather = both[0].weather
+    element = Element.all.first_where(it => weather.value(it) != fine.value(it))
+      else panic("an outbreak isn't fine")
+    alone = both.filter_map(outbreak => {
+      said = summarize(with_outbreaks(side, period, [outbreak]), book, element)
+      best_told(weather, said.filter(it => not it.phrase.is_quiet), book)
+    })
+
+    [one, other] = alone else continue
+    together =
+      best_told(weather, summarize(with_outbreaks(side, period, both), book, element), book)
+    expect together is some(place) and place <= max(one, other)
+  }
 }
