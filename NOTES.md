@@ -55,8 +55,11 @@
 - Wording and comparison cover a forecast's whole period, including hours that have passed.
 - A forecast keeps the map that it was created on.
 - A district is divided at the mean position of its cells. A cell on the line is in the south or east.
-- It's only cut in two if the two sides would read differently, in their phrases or their times. A
+- It's only cut in two if the two sides would read differently, in their phrases or their times, or if
+  either side's weather would otherwise go untold. "Showers" tell of rain, but not of heavy rain. A
   quarter isn't singled out if a quarter beside it would get the same phrases in the same hours.
+- Weather that two halves or quarters would each be told of by themselves, at different times, is told
+  of in at least one, unless weather that's earlier in the table needs the district's one cut.
 - With no zone, a period of over 24 hours is only divided at every second hour, or third, and so on.
   Warnings keep their exact hours.
 - A phrase is "for most of the period" if it's for over two thirds of it. A shorter span is "at first"

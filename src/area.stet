@@ -10,6 +10,12 @@ pub fn Scope.covers(self, hour: Int, quadrant: Quadrant) -> Bool {
   @hours.has(hour) and @area.has(quadrant)
 }
 
+pub fn Scope.overlaps(self, other: Scope) -> Bool {
+  @area.overlaps(other.area)
+    and @hours.first <= other.hours.last
+    and other.hours.first <= @hours.last
+}
+
 pub type Quadrant = north_west | north_east | south_west | south_east
 
 pub table Area       | words: Str                 | is_remainder: Bool {
@@ -44,6 +50,14 @@ pub fn Area.has(self, quadrant: Quadrant) -> Bool {
     :all_but_south_west => quadrant is not :south_west
     :all_but_south_east => quadrant is not :south_east
   }
+}
+
+pub fn Area.overlaps(self, other: Area) -> Bool {
+  Quadrant.all.any(quadrant => @has(quadrant) and other.has(quadrant))
+}
+
+pub fn Area.has_all_of(self, other: Area) -> Bool {
+  Quadrant.all.all(quadrant => @has(quadrant) or not other.has(quadrant))
 }
 
 // Every area follows from the north and the west, which district_grid.stet ties to the map.

@@ -4,6 +4,7 @@
 // A division costs the variance that's left within its scopes, plus a price for each scope, and the
 // cheapest wins. The variance is of whether each phrase's condition holds, and not of the raw
 // values, so one extreme cell or a difference that the table has no words for doesn't decide it.
+// But if the cheapest leaves out weather that has to be told, the district is cut around that.
 //
 // This only proposes scopes. Their phrases are chosen in statements.stet, from the grid itself, so
 // a mistake here could make wording dull but not false.
@@ -11,7 +12,7 @@ import ./area { Area, Quadrant, Scope }
 import ./district_grid { DistrictGrid }
 import ./grid { Span }
 import ./prose
-import ./rulebook { Phrase, reaches }
+import ./rulebook { Condition, Phrase, reaches }
 import ./statements { Statement }
 
 // Each extra clause has to explain this share of the whole district's variance.
@@ -52,33 +53,106 @@ pub fn best_scopes(grid: DistrictGrid, phrases: [Phrase]) -> List<Scope> {
   claim divides(result, :whole, grid.hours.size)
 
   counts = count_by_quadrant(grid, phrases)
-  whole = Tally.of(:whole, counts, phrases)
-  price = clause_price * whole.variance(0, whole.hours())
+  tallies = Tallies { by_area: Area.all.map(area => Tally.of(area, counts, phrases)) }
+  cheapest = tallies.cheapest_scopes()
+  missed = tallies.spells_in_turn(tallies.spells_in(cheapest))
+  if missed.is_empty() { cheapest } else { tallies.scopes_around(missed) }
+}
 
-  var best = whole.best_timeline(price)
+type Tallies { by_area: List<Tally> }
+
+fn Tallies.of(self, area: Area) -> read Tally { @by_area[Int(area)] }
+
+fn Tallies.cheapest_scopes(self) -> List<Scope> {
+  price = @of(:whole).price()
+  var best = @of(:whole).best_timeline(price), alike = List<Division>()
   for (one, other) in area_pairs {
-    tallies = [Tally.of(one, counts, phrases), Tally.of(other, counts, phrases)]
-    if tallies.any(tally => tally.is_empty()) { continue }
-    (first, second) = (tallies[0].best_timeline(price), tallies[1].best_timeline(price))
-    cost = first.cost + second.cost
-    if cost >= best.cost { continue }
-
-    // A cut is only useful if its two sides would read differently.
-    if tallies[0].words_for(first.scopes) == tallies[1].words_for(second.scopes) { continue }
+    if @of(one).is_empty() or @of(other).is_empty() { continue }
+    (first, second) = (@of(one).best_timeline(price), @of(other).best_timeline(price))
+    cut = Division { scopes: first.scopes + second.scopes, cost: first.cost + second.cost }
+    if cut.cost >= best.cost { continue }
 
     // A corner that's like its neighbor is just part of a half. To name it would tell the public
     // that the neighbor is different.
     is_part_of_half = neighbors_of(one).any(neighbor => {
-      Tally.of(neighbor, counts, phrases).gists_of(first.scopes)
-        == tallies[0].gists_of(first.scopes)
+      @of(neighbor).gists_of(first.scopes) == @of(one).gists_of(first.scopes)
     })
 
     if is_part_of_half { continue }
 
-    best = Division { scopes: first.scopes + second.scopes, cost }
+    if @of(one).words_for(first.scopes) == @of(other).words_for(second.scopes) {
+      alike.push(cut)
+    } else {
+      best = cut
+    }
+  }
+
+  // A cut whose two sides would read the same is only useful if their weather is lost without it.
+  for cut in alike {
+    told = @spells_in(best.scopes)
+    if cut.cost < best.cost
+        and @spells_in(cut.scopes).any(spell => not told.any(it => it.tells_of(spell))) {
+      best = cut
+    }
   }
 
   best.scopes
+}
+
+// Weather that isn't quiet. `phrase` is the position of its phrase, and `when` is that one's
+// condition, which "rain" and "showers" share.
+data Spell { scope: Scope, phrase: Int, when: Condition }
+
+fn Spell.tells_of(self, other: Spell) -> Bool {
+  @when == other.when and @scope.overlaps(other.scope)
+}
+
+fn Tallies.spells_in(self, scopes: [Scope]) -> List<Spell> {
+  scopes.filter_map(scope => @of(scope.area).spell_in(scope.hours))
+}
+
+// A clause's price rises with the weather in the rest of the district, so weather that comes to two
+// places in turn can price itself out of both. This finds it in the halves and quarters themselves.
+fn Tallies.spells_in_turn(self, told: [Spell]) -> List<Spell> {
+  untold = Area.all
+    .filter(area => area is not :whole and not area.is_remainder and not @of(area).is_empty())
+    .flat_map(area => @spells_in(@of(area).own_scopes()))
+    .filter(spell => told.all(it => it.when != spell.when and @rank(spell) < @rank(it)))
+  untold.filter(spell => untold.any(twin => {
+    Scope { area, hours } = twin.scope
+    hours != spell.scope.hours
+      and not area.overlaps(spell.scope.area)
+      and @of(area).matches(spell.phrase, hours.first, hours.last + 1) > 0
+  }))
+}
+
+// There's only one cut in space, and the spell with the least rank has the first call on it. That
+// goes by the table's order, but what prevails comes last, so a cold spell outranks mild weather.
+fn Tallies.rank(self, spell: Spell) -> (Bool, Int) {
+  whole = @of(:whole)
+  (2 * whole.matches(spell.phrase, 0, whole.hours()) > whole.total(0, whole.hours()), spell.phrase)
+}
+
+// Gives a clause to the spell with the least rank, and to any on the other side of its cut.
+fn Tallies.scopes_around(self, missed: [Spell]) -> List<Scope> {
+  spells = missed.map(spell => @widened(spell)).sorted_by(spell => @rank(spell))
+  area = spells[0].scope.area
+  (one, other) = area_pairs.first_where(((one, other)) => area == one or area == other)
+    else return @of(:whole).scopes_around(spells)
+  @of(one).scopes_around(spells) + @of(other).scopes_around(spells)
+}
+
+// Returns the spell in the largest area that has it, so that no place is wrongly singled out.
+fn Tallies.widened(self, spell: Spell) -> Spell {
+  for tally in @by_area {
+    if tally.area.has_all_of(spell.scope.area)
+        and tally.spell_in(spell.scope.hours) is some(wider)
+        and wider.phrase == spell.phrase {
+      return wider
+    }
+  }
+
+  panic("a spell's own area has it")
 }
 
 data Division { scopes: List<Scope>, cost: F64 }
@@ -161,18 +235,34 @@ fn Tally.find_phrase(self, hours: Span) -> Int? {
   none
 }
 
+fn Tally.spell_in(self, hours: Span) -> Spell? {
+  phrase = try @find_phrase(hours)
+  if @phrases[phrase].is_quiet { return none }
+  Spell { scope: Scope { area: @area, hours }, phrase, when: @phrases[phrase].when }
+}
+
 // Only the scopes' hours count, so they may be another area's.
 fn Tally.gists_of(self, scopes: [Scope]) -> List<Gist> {
-  scopes.map(scope => match @find_phrase(scope.hours) {
-    some(i) if not @phrases[i].is_quiet => Gist.phrase(i)
-    else => Gist.nothing_much
-  })
+  scopes.map(scope => @spell_in(scope.hours).map(it => Gist.phrase(it.phrase)) else :nothing_much)
 }
 
 fn Tally.words_for(self, scopes: [Scope]) -> Text {
   said =
     scopes.filter_map(scope => Statement { scope, phrase: @phrases[try @find_phrase(scope.hours)] })
   prose.words_for_area(said, @hours())
+}
+
+fn Tally.price(self) -> F64 { clause_price * @variance(0, @hours()) }
+
+// How the area's hours would be cut if it were a district by itself.
+fn Tally.own_scopes(self) -> List<Scope> { @best_timeline(@price()).scopes }
+
+// Cuts before and after the first of the spells that's in this area, if there is one.
+fn Tally.scopes_around(self, spells: [Spell]) -> List<Scope> {
+  spell = spells.first_where(spell => spell.scope.area == @area) else return @own_scopes()
+  var edges: List<Int> = [0, spell.scope.hours.first, spell.scope.hours.last + 1, @hours()]
+  edges.dedup()
+  @cut_at(edges, 0.0).scopes
 }
 
 fn Tally.best_timeline(self, price: F64) -> Division {

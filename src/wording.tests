@@ -43,6 +43,26 @@ test "halves that would read the same are told as one, and no corner is singled 
   expect opening([dry, in_the_west, in_the_east, dry]) == "Showers for a time, clearing later."
 }
 
+test "halves that would read the same are told apart if their weather would be lost" {
+  (north, south, dry) = ("RRRR/RRR./..../....", "..../..../.RRR/RRRR", "..../..../..../....")
+  expect opening([dry, north, dry, south, dry])
+    == "Heavy rain in the north for a time, clearing later; heavy rain in the south for a time, clearing later."
+}
+
+test "slight weather in two places in turn doesn't price itself out of both" {
+  dry = "......../......../......../........"
+  (north_west, south_east) =
+    ("rrr...../......../......../........", "......../......../......../.....rrr")
+  expect opening([
+    "{dry}/{dry}",
+    "{north_west}/{dry}",
+    "{dry}/{dry}",
+    "{dry}/{south_east}",
+    "{dry}/{dry}",
+  ])
+    == "Isolated showers in the north for a time, clearing later; isolated showers in the south for a time, clearing later."
+}
+
 test "each element has its own division" {
   expect text_of(["wh", ".h"])
     == "Dry. Strong winds in the west, easing later. Mild in the west; hot in the east."
@@ -360,4 +380,35 @@ test "weather that's told of in either half alone is told of when each has it in
       best_told(weather, summarize(with_outbreaks(side, period, both), book, element), book)
     expect together is some(place) and place <= max(one, other)
   }
+}
+
+fn outbreak(symbol: u8, rows: (u16, u16), columns: (u16, u16), hours: (u16, u16)) -> Outbreak {
+  spans = [rows, columns, hours].map(((first, last)) => Span { first, last })
+  Outbreak {
+    weather: sketches.weather_of(symbol),
+    rows: spans[0],
+    columns: spans[1],
+    hours: spans[2],
+  }
+}
+
+test "cold in two corners in turn is told of, though mild comes before it in the table" {
+  drawn = with_outbreaks(7, 12, [
+    outbreak('c', (0, 2), (0, 3), (1, 2)),
+    outbreak('c', (3, 6), (2, 6), (10, 10)),
+  ])
+  expect describe(drawn, thursday, tweaked([:cover(99)])).text.contains("cold")
+}
+
+test "wind in two corners in turn is told of, though each would get a different phrase" {
+  drawn = with_outbreaks(5, 12, [
+    outbreak('w', (0, 0), (0, 1), (7, 8)),
+    outbreak('w', (2, 2), (0, 2), (4, 6)),
+  ])
+  var book = rulebook.standard()
+  for edit phrase in book.phrases {
+    if phrase.text == "moderate winds" { phrase.coverage = 33 }
+  }
+
+  expect describe(drawn, thursday, book).text.contains("Strong winds in the north-west")
 }
