@@ -553,3 +553,42 @@ test "heat in each half in turn is told of" with scenarios {
       == "Dry. Light winds. Mild in the north at first, hot for a time, mild later; mild in the south at first, hot for a time, mild later."
   })
 }
+
+// Returns the hours of that Thursday that are under a phrase that tells of strong winds.
+fn hours_of_strong_winds(office: Office) -> List<Int> {
+  draft = office.preview()
+  var hours = List<Int>()
+  for i in 0..draft.int_at("drafts.0.statements.size") {
+    said = "drafts.0.statements.{i}"
+    if not draft.text_at("{said}.text").contains("strong winds") { continue }
+    (from, until) = (draft.text_at("{said}.from"), draft.text_at("{said}.until"))
+    for hour in 0..12 {
+      if from <= "2099-01-01T{(6 + hour).zero_pad(2)}:00:00.000Z" < until { hours.push(hour) }
+    }
+  }
+
+  hours
+}
+
+test "a storm at the end of a windy day isn't called easing" with scenarios {
+  on_thursday(office => {
+    set_rows(office, :wind, 45, none, span(3, 6))
+    expect draft_text(office) == "Thursday: Dry. Strong winds for a time, easing later. High 18."
+
+    set_rows(office, :wind, 100, none, span(10, 11))
+    hours = "from 16:00 Thursday to 18:00 Thursday GMT"
+    expect draft_text(office)
+      == "Warning: gales {hours}. Warning: storm-force winds {hours}. Thursday: Dry. Strong winds for a time, easing for a time, strong winds later. High 18."
+    expect hours_of_strong_winds(office) == [3, 4, 5, 6, 10, 11]
+  })
+}
+
+test "a last hour of strong wind that gets no warning isn't called easing" with scenarios {
+  on_thursday(office => {
+    set_rows(office, :wind, 45, none, span(2, 4))
+    set_rows(office, :wind, 60, none, only(11))
+    expect draft_text(office)
+      == "Thursday: Dry. Strong winds for a time, easing for a time, strong winds later. High 18."
+    expect hours_of_strong_winds(office) == [2, 3, 4, 11]
+  })
+}
