@@ -412,3 +412,37 @@ test "wind in two corners in turn is told of, though each would get a different 
 
   expect describe(drawn, thursday, book).text.contains("Strong winds in the north-west")
 }
+
+test "what's said of an area never ends by quieting, if its last hour isn't quiet" (
+  seed: u32,
+  tweaks: List<Tweak>,
+) {
+  set_time_limit(2m)
+  var rng = random.new(seed)
+  books = [rulebook.standard(), tweaked(tweaks)]
+  kinds: [(Element, Str)] = [(:rain, "rR"), (:wind, "wG"), (:temperature, "hc")]
+  for _ in 0..40 {
+    (side, period) = (1 + rng.below(5), 1 + rng.below(if rng.below(8) == 0 { 168 } else { 13 }))
+    (element, symbols) = kinds[rng.below(kinds.size)]
+
+    // Every other outbreak is in the last two hours.
+    outbreaks = List.filled_by(2 + rng.below(3), i => Outbreak {
+      weather: sketches.weather_of(symbols[rng.below(2)]),
+      rows: draw_span(edit rng, 0, side),
+      columns: draw_span(edit rng, 0, side),
+      hours: if i % 2 == 0 {
+        draw_span(edit rng, rng.below(period.ceil_div(2)), period.ceil_div(2))
+      } else {
+        draw_span(edit rng, max(period - 2, 0), period)
+      },
+    })
+
+    (drawn, book) = (with_outbreaks(side, period, outbreaks), books[rng.below(2)])
+    for timeline in summarize(drawn, book, element).chunks_by(said => said.scope.area) {
+      ending = timeline[timeline.size - 1]
+      if not ending.phrase.is_quiet or timeline.all(said => said.phrase.is_quiet) { continue }
+      last_hour = sketches.scope_of(ending.scope.area, u16(period - 1), u16(period - 1))
+      expect statement_for(drawn, book.phrases, element, last_hour)?.phrase.is_quiet else true
+    }
+  }
+}
