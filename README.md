@@ -103,6 +103,7 @@ A period or a part has its start, and not its end.
 
 - **Phrases.** For each element, a district is left whole or cut in two by the compass, and each
   area's hours are cut into at most three spans, where that explains enough to be worth a clause.
+  Weather that's back by the last hour gets a span of its own, even a fourth, and isn't called easing.
   Each span gets the first phrase whose `when` holds for `coverage` percent of its cell-hours, and
   at least one. A phrase that `is_quiet` goes unsaid beside other weather, unless it ends it, and
   `change_text` is how a phrase is put after weather that isn't quiet.

@@ -4,7 +4,8 @@
 // A division costs the variance that's left within its scopes, plus a price for each scope, and the
 // cheapest wins. The variance is of whether each phrase's condition holds, and not of the raw
 // values, so one extreme cell or a difference that the table has no words for doesn't decide it.
-// But if the cheapest leaves out weather that has to be told, the district is cut around that.
+// But if the cheapest leaves out weather that has to be told, the district is cut around that, and
+// a spell that ends the period may get a fourth span.
 //
 // This only proposes scopes. Their phrases are chosen in statements.stet, from the grid itself, so
 // a mistake here could make wording dull but not false.
@@ -56,7 +57,7 @@ pub fn best_scopes(grid: DistrictGrid, phrases: [Phrase]) -> List<Scope> {
   tallies = Tallies { by_area: Area.all.map(area => Tally.of(area, counts, phrases)) }
   cheapest = tallies.cheapest_scopes()
   missed = tallies.spells_in_turn(tallies.spells_in(cheapest))
-  if missed.is_empty() { cheapest } else { tallies.scopes_around(missed) }
+  tallies.with_last_spells(if missed.is_empty() { cheapest } else { tallies.scopes_around(missed) })
 }
 
 type Tallies { by_area: List<Tally> }
@@ -153,6 +154,22 @@ fn Tallies.widened(self, spell: Spell) -> Spell {
   }
 
   panic("a spell's own area has it")
+}
+
+// "Easing later" mustn't be the last word on an area whose weather has come back by its last hour,
+// so that gets a span of its own, whatever it costs.
+fn Tallies.with_last_spells(self, scopes: [Scope]) -> List<Scope> {
+  var finer = List<Scope>()
+  for scope in scopes {
+    if @of(scope.area).find_last_spell(scope.hours) is some(start) {
+      finer.push(Scope { ..scope, hours: Span { ..scope.hours, last: start - 1 } })
+      finer.push(Scope { ..scope, hours: Span { ..scope.hours, first: start } })
+    } else {
+      finer.push(scope)
+    }
+  }
+
+  finer
 }
 
 data Division { scopes: List<Scope>, cost: F64 }
@@ -263,6 +280,19 @@ fn Tally.scopes_around(self, spells: [Spell]) -> List<Scope> {
   var edges: List<Int> = [0, spell.scope.hours.first, spell.scope.hours.last + 1, @hours()]
   edges.dedup()
   @cut_at(edges, 0.0).scopes
+}
+
+// If a change to quiet weather in these hours would hide a spell that ends the period, returns the
+// hour at which that starts. A quiet span that isn't the first always follows one that's not quiet.
+fn Tally.find_last_spell(self, hours: Span) -> u16? {
+  (from, end) = (Int(hours.first), @hours())
+  if from == 0 or hours.last != end - 1 { return none }
+  if not @phrases[try @find_phrase(hours)].is_quiet { return none }
+  if @spell_in(Span { ..hours, first: hours.last }) is none { return none }
+  List
+    .filled_by(hours.size() - 1, i => u16(from + 1 + i))
+    .filter(start => @spell_in(Span { ..hours, first: start }) is not none)
+    .min_by(start => @variance(from, start) + @variance(start, end))
 }
 
 fn Tally.best_timeline(self, price: F64) -> Division {

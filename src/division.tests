@@ -33,7 +33,7 @@ test "one wet cell-hour among many isn't worth a clause" {
 test "the scopes cover each cell-hour once" (scribble: Scribble) {
   drawn = scribble.to_grid()
   found = best_scopes(drawn, rain_phrases())
-  expect found.size <= 6 and found.all(scope => scope.hours.last < drawn.hours.size)
+  expect found.size <= 8 and found.all(scope => scope.hours.last < drawn.hours.size)
   for hour, samples in drawn.hours {
     for sample in samples {
       expect found.count(scope => scope.hours.has(hour) and scope.area.has(sample.quadrant)) == 1

@@ -48,6 +48,13 @@ test "every way to cut a period is read back with its own times" {
   }
 }
 
+test "a fourth span is read back with its own time" {
+  kinds = [each(Kind.all), each(Kind.all), each(Kind.all), Kind.loud]
+  for edges in [[0, 1, 2, 3, 4], [0, 3, 7, 10, 12], [0, 1, 2, 11, 12], [0, 1, 2, 3, 12]] {
+    check(timeline(:whole, edges, kinds), edges[4])
+  }
+}
+
 test "every way to cut a district is read back with its own places" {
   (one, other) = each(
     (Area.north, Area.south),

@@ -32,6 +32,12 @@ test "times" {
   expect opening(["r", ".", "R"]) == "Rain at first, clearing for a time, heavy rain later."
 }
 
+test "rain that's back for the last hour of a week isn't said to clear" {
+  week = [(".", 49), ("r", 49), (".", 69), ("r", 1)]
+  expect opening(week.flat_map(((hour, count)) => List.filled(count, hour)))
+    == "Rain for a time, clearing for a time, rain later."
+}
+
 test "a front that crosses a district is told by its halves" {
   (wet, in_the_east, dry) = ("rr/rr", ".r/.r", "../..")
   expect opening([wet, in_the_east, in_the_east, in_the_east, in_the_east, dry])
