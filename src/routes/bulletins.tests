@@ -310,3 +310,34 @@ test "with no zone, a brief has its bulletin's warnings just once" with scenario
       == "Warning: gales in the north-west from 03:00 Thursday to 04:00 Thursday UTC. Dry. Light winds. Mild."
   })
 }
+
+test "a warning has dates if it ends seven days or more after it starts" with scenarios {
+  (last, hours) = each(
+    (167, "06:00 Sunday 1 March to 06:00 Sunday 8 March"),
+    (161, "06:00 Sunday 1 March to 00:00 Sunday 8 March"),
+    (160, "06:00 Sunday to 23:00 Saturday"),
+  )
+  with_vale_in("Europe/London", "2099-03-01T06:00:00Z", 168, office => {
+    gale = Edit { element: :wind, change: :set(65), hours: Span { first: 0, last: u16(last) } }
+    expect office.send_edits([gale]).status() == 204
+    office.issue_all()
+    expect brief_at("2099-03-04T12:00:00Z").text_at("text")
+      == "Warning: gales from {hours} GMT. Wednesday: Dry. Strong winds. High 18."
+  })
+}
+
+test "a week's warning has dates across a change of the clocks, or of the year" with scenarios {
+  (time_zone, starts, hours): (Text?, Str, Str) = each(
+    (
+      "Europe/London",
+      "2099-03-23T23:00:00Z",
+      "23:00 Monday 23 March GMT to 00:00 Tuesday 31 March BST",
+    ),
+    (none, "2099-12-28T00:00:00Z", "00:00 Monday 28 December to 00:00 Monday 4 January UTC"),
+  )
+  with_vale_in(time_zone, starts, 168, office => {
+    expect office.send_edits([Edit { element: :wind, change: :set(65) }]).status() == 204
+    office.issue_all()
+    expect brief_at(starts).text_at("text").starts_with("Warning: gales from {hours}. ")
+  })
+}
