@@ -180,3 +180,38 @@ test "no two warnings of a forecast read the same, if they differ in place, hour
     }
   }
 }
+
+// Returns the first day, from `day` on, that words such as "06:00 Sunday 1 March GMT" could mean.
+fn day_meant(words: Str, day: time.Date) -> time.Date {
+  said = words.trim_suffix(".").split(' ').list()
+  days = ["Monday", "Tuesday", "Wednesday", "Thursday", "Friday", "Saturday", "Sunday"]
+  is_meant = days[day.weekday() - 1] == said[1]
+    and (said.size < 4 or said[2..4].join(" ") == "{day.day} {time.month_names[day.month - 1]}")
+  if is_meant {
+    day
+  } else {
+    day_meant(words, day.plus_days(1) else panic("no day is meant"))
+  }
+}
+
+// These are the years 2027 to 2999.
+type FutureSecond = Int where 1_798_761_600 <= it < 32_503_680_000
+
+test "someone who knows the day that a warning starts can tell the day that it ends" (
+  which: u16,
+  second: FutureSecond,
+  lead: Hour,
+) {
+  names = tzdata.names()
+  place = tzdata.load(names[which % names.size]) else panic("every listed zone loads")
+  at = Moment.from_seconds(second)
+  starts = each(at, (place.next_change(at) else at) - 1h * Int(lead))
+  local = Calendar.in_zone(place, starts, 168)
+  for last in [Int(lead), 142, 143, 144, 155, 166, 167] {
+    (from, until) = warning_sentence(floods(0, u16(last)), local).cut_text(" to ")
+    (first_day, last_day) =
+      (place.to_local(starts).date, place.to_local(starts + 1h * (last + 1)).date)
+    expect day_meant(from.trim_prefix("Warning: floods from "), first_day) == first_day
+    expect day_meant(until else "", first_day) == last_day
+  }
+}
