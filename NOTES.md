@@ -42,8 +42,8 @@
   entry has `hazard_not_warned` or `hazard_gone`. It stays in force until the draft is issued.
 - A new rulebook applies at once to all drafts. Rewording a phrase doesn't amend anything, and nor
   does reordering the hazards, or listing the same entry more or fewer times.
-- A bulletin from before warnings had clock times keeps its text. It's compared by the warnings that
-  were saved with it, so it gets no draft just for how they were worded.
+- A bulletin from before warnings had clock times or dates keeps its text. It's compared by the warnings
+  that were saved with it, so it gets no draft just for how they were worded.
 - A grid's `version` starts at 1, also for a forecast from before there were versions. Each accepted
   replacement or batch of edits adds one, even if it changes no value. Issuing doesn't.
 - A `PUT` of a grid with another `version` gets 409 `stale_grid`, even if its shape is wrong too. With
@@ -75,7 +75,7 @@
   It's "at times" just if some hour between its first and last is free of it.
 - A warning always gives the start of its first hour and the end of its last, in the forecast's zone or
   else UTC, with midnight as 00:00 of the new day. Seconds are dropped, as they are from a part's name.
-  It has no date, so a whole week's reads "from 00:00 Thursday to 00:00 Thursday UTC".
+  Both ends have a date if the end's is seven or more days after the start's, on that clock.
 - A forecast whose period has ended can still be edited and issued, but the public doesn't see it.
 - Removing someone leaves their id on their bulletins.
 - A zone's name is case-sensitive, and an old one such as `US/Eastern` is accepted and shown as sent.

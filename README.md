@@ -109,6 +109,7 @@ A period or a part has its start, and not its end.
   `change_text` is how a phrase is put after weather that isn't quiet.
 - **Hazards.** One cell for one hour is enough for a warning, which leads the text and gives its
   hours: "Warning: gales in the north-west at times from 00:00 Thursday to 16:00 Thursday UTC."
+  One that ends seven or more dates after it starts is "from 06:00 Sunday 1 March to 06:00 Sunday 8 March".
 - **Thresholds.** A cell has changed if it's `moves_by` or more from its issued value, or on the other
   side of a level in `crosses`. A district gets a draft if `coverage` percent of its cells have
   changed in any one hour (`threshold_crossed`), if a hazard is outside its issued warnings
@@ -150,9 +151,10 @@ times, or the rulebook or the zone's rules have changed since.
 - A part has a figure just if it isn't cut short. That's exactly the range of its cells' rounded highs,
   or lows at night. It's in the part's text, and that's in the bulletin's.
 - Each hazardous value in the district's cells is inside a warning's area and hours, and the text has
-  that warning's sentence, with its place, and its hours on the clock. No warning is of a hazard that
-  isn't there, starts before it, ends after it, or names a larger area where a quarter or half would do.
-  With a zone, each is of one whole run of consecutive parts that have its hazard.
+  that warning's sentence, with its place, its hours on the clock, and dates just if they're seven or more
+  days apart. No warning is of a hazard that isn't there, starts before it, ends after it, or names a larger
+  area where a quarter or half would do. With a zone, each is of one whole run of consecutive parts that
+  have its hazard.
 - No bulletin, issued grid, map or rulebook is ever changed or removed, and no forecast's zone changes.
 - A grid never changes without its version. That starts at 1, and only ever goes up by one.
 
@@ -166,7 +168,7 @@ times, or the rulebook or the zone's rules have changed since.
   that's out by `figure_moves_by` or more. Once a draft is issued, there's no other until something changes.
 - An issue that succeeds saves each approved text word for word, and no other bulletin. That text has
   the place and hours of each warning that's saved with it. Two times read differently if they're 1 to
-  167 hours apart at the same offset from UTC, but a whole week's start and end read the same.
+  167 hours apart at the same offset from UTC. That dates tell a whole week's ends apart is only tested.
 - The public gets a district's last bulletin for each period that hasn't ended, and no other. It has that
   bulletin's text, its warnings' areas and times, and its parts' names, times and texts.
 - A brief has `at` between its `from` and `until`, and comes from the last bulletin of a period that has
@@ -190,7 +192,7 @@ starts that way is only tested.
 - That the text has each phrase that should be said, with its own place and time, and nothing besides its
   phrases, figures, warnings and parts' names. A separate reader ([src/reader.tests](src/reader.tests)) parses
   the English of drawn grids and rulebooks, and of every way to cut a short period. It also checks the areas'
-  and weekdays' names, which the proof about warnings takes from the code. Another test checks that no
+  and weekdays' names and the dates, which the proof about warnings takes from the code. Another test checks that no
   two warnings of a hazard read the same if their places or hours differ.
 - That the local clock is the right one for the zone, which the proofs take from the code. It's compared
   with the library's own local times in drawn zones and weeks, as are the parts' names. From 2027 on, no

@@ -137,3 +137,13 @@ test "each part whose figure has moved is named once, even if both ends have" {
 test "a cool hour by day, a warm one by night, or any in a part that's cut short moves no figure" {
   expect why_spots([], [(3, 10), (15, 30), (24, 30)]) == []
 }
+
+test "a week's warning that was issued with no dates keeps its briefs, and isn't amended" {
+  (drawn, book) = (sketch(List<Str>.filled(168, "G")), rulebook.standard())
+  local = calendar_in("Europe/London", "2099-03-01T06:00:00Z", 168)
+  var issued = wording.describe(drawn, local, book)
+  issued.text = issued.text.replace(" 1 March", "").replace(" 8 March", "")
+  expect reasons(drawn, issued, drawn, local, book) == []
+  expect issued.brief_of(issued.parts[6])
+    == "Warning: gales from 06:00 Sunday to 06:00 Sunday GMT. Wednesday: Dry. Strong winds. High 20."
+}

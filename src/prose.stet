@@ -1,5 +1,6 @@
 // Putting statements and warnings into English. `period` is how many hours are being described,
 // which is the whole forecast or one of its parts.
+import time
 import unicode
 import ./area { Scope }
 import ./calendar { Calendar, Part }
@@ -37,15 +38,19 @@ pub spec fn warning_in_words(warning: Warning, calendar: Calendar) -> [u8] {
   gaps = if warning.is_intermittent { " at times" } else { "" }
   (first, end) = (Int(hours.first), Int(hours.last) + 1)
   is_one_zone = calendar.abbreviation_at(first) == calendar.abbreviation_at(end)
+  is_dated = calendar.clock_at(end).seconds().floor_div(86_400)
+    >= calendar.clock_at(first).seconds().floor_div(86_400) + 7
   "Warning: ".bytes
     + warning.hazard.text.bytes
     + place
     + gaps.bytes
     + " from ".bytes
     + time_in_words(calendar.clock_at(first))
+    + (if is_dated { date_in_words(calendar.clock_at(first)) } else { "".bytes })
     + (if is_one_zone { "".bytes } else { " ".bytes + calendar.abbreviation_at(first).bytes })
     + " to ".bytes
     + time_in_words(calendar.clock_at(end))
+    + (if is_dated { date_in_words(calendar.clock_at(end)) } else { "".bytes })
     + " ".bytes
     + calendar.abbreviation_at(end).bytes
     + ".".bytes
@@ -63,6 +68,14 @@ spec fn time_in_words(at: Moment) -> [u8] {
     + two_digits(minute % 60)
     + " ".bytes
     + weekdays[minute / (24 * 60)].bytes
+}
+
+// The calendar repeats every 400 years, which keeps any day within the range of std's dates.
+const days_in_400_years = 146_097
+
+spec fn date_in_words(at: Moment) -> [u8] {
+  date = time.Date.from_day_number(at.seconds().floor_div(86_400).floor_mod(days_in_400_years))
+  " ".bytes + signed_decimal(date.day) + " ".bytes + time.month_names[date.month - 1].bytes
 }
 
 spec fn two_digits(n: Int) -> [u8] { [u8(48 + (n / 10).floor_mod(10)), u8(48 + n.floor_mod(10))] }
@@ -98,7 +111,15 @@ fn place_and_hours(warning: Warning, calendar: Calendar) -> Text {
   place = if warning.is_in_places() { "in places" } else { area.words }
   gaps = if warning.is_intermittent { " at times" } else { "" }
   (first, end) = (Int(hours.first), Int(hours.last) + 1)
-  (from, until) = (clock_time(calendar.clock_at(first)), clock_time(calendar.clock_at(end)))
+  (starts, ends) = (calendar.clock_at(first), calendar.clock_at(end))
+  var from = clock_time(starts), until = clock_time(ends)
+
+  // After a week, a weekday no longer says which day is meant.
+  if day_number(ends) - day_number(starts) >= 7 {
+    from.add(spaced_date(starts))
+    until.add(spaced_date(ends))
+  }
+
   (from_zone, until_zone) = (calendar.abbreviation_at(first), calendar.abbreviation_at(end))
   own_zone = if from_zone == until_zone { "" } else { " {from_zone}" }
   "{spaced(place)}{gaps} from {from}{own_zone} to {until} {until_zone}"
@@ -111,12 +132,21 @@ fn clock_time(at: Moment) -> Text {
   "{time_of_day(at)} {weekday(at)}"
 }
 
+fn spaced_date(at: Moment) -> Text {
+  claim result.bytes == date_in_words(at)
+
+  date = time.Date.from_day_number(day_number(at).floor_mod(days_in_400_years))
+  " {date.day} {time.month_names[date.month - 1]}"
+}
+
 fn time_of_day(at: Moment) -> Text {
   second = at.seconds().floor_mod(86_400)
   "{(second / 3_600).zero_pad(2)}:{(second / 60 % 60).zero_pad(2)}"
 }
 
-fn weekday(at: Moment) -> Str { weekdays[at.seconds().floor_div(86_400).floor_mod(7)] }
+fn day_number(at: Moment) -> Int { at.seconds().floor_div(86_400) }
+
+fn weekday(at: Moment) -> Str { weekdays[day_number(at).floor_mod(7)] }
 
 pub fn part_name(part: Part, calendar: Calendar) -> Text {
   first = Int(part.hours.first)

@@ -114,9 +114,22 @@ test "a warning's hours are read back whenever its forecast starts" (
   reader.check_text(Wording { text, statements: [], warnings: [warning] }, utc, 168)
 }
 
+test "a long warning is read back on the local clock, with dates or without" (hour: Hour) {
+  first = each(0, 20)
+  starts = time.format(Moment.from_seconds(4_077_907_200) + 1h * Int(hour))  // from 23 March 2099
+  (local, warning) = (calendar_in("Europe/London", starts, 168), floods(u16(first), 167))
+  text = warning_sentence(warning, local)
+  reader.check_text(Wording { text, statements: [], warnings: [warning] }, local, 168)
+}
+
 test "a warning's times are in UTC, to the minute, on any date" {
   (starts, last, hours) = each(
-    ("2099-01-01T00:00:00Z", 167, "00:00 Thursday to 00:00 Thursday"),
+    ("2099-01-01T00:00:00Z", 167, "00:00 Thursday 1 January to 00:00 Thursday 8 January"),
+    ("2099-01-01T00:00:00Z", 166, "00:00 Thursday to 23:00 Wednesday"),
+    ("2096-02-22T23:00:00Z", 144, "23:00 Wednesday 22 February to 00:00 Wednesday 29 February"),
+    ("2100-02-22T00:00:00Z", 167, "00:00 Monday 22 February to 00:00 Monday 1 March"),
+    ("1969-12-25T12:00:00Z", 167, "12:00 Thursday 25 December to 12:00 Thursday 1 January"),
+    ("9999-12-31T23:00:00Z", 167, "23:00 Friday 31 December to 23:00 Friday 7 January"),
     ("2099-01-01T01:00:00+05:30", 4, "19:30 Wednesday to 00:30 Thursday"),
     ("1969-12-31T23:59:59.9Z", 0, "23:59 Wednesday to 00:59 Thursday"),
     ("9999-12-31T23:00:00Z", 2, "23:00 Friday to 02:00 Saturday"),

@@ -92,10 +92,13 @@ fn check_warning(sentence: Str, warning: Warning, local: Calendar) {
   (area, hours) = (warning.scope.area, warning.scope.hours)
   (from, until) = (local.starts + 1h * Int(hours.first), local.starts + 1h * Int(hours.last) + 1h)
   ending = if local.zone is some(place) {
+    is_dated = dates.days_between(place.to_local(from).date, place.to_local(until).date) >= 7
+    day = if is_dated { "%A %-d %B" } else { "%A" }
     own_zone = if place.format("%Z", from) == place.format("%Z", until) { "" } else { " %Z" }
-    place.format(" from %H:%M %A{own_zone}", from) + place.format(" to %H:%M %A %Z", until)
+    place.format(" from %H:%M {day}{own_zone}", from) + place.format(" to %H:%M {day} %Z", until)
   } else {
-    " from {on_the_clock(from)} to {on_the_clock(until)} UTC"
+    is_dated = dates.days_between(dates.date(from), dates.date(until)) >= 7
+    " from {on_the_clock(from, is_dated)} to {on_the_clock(until, is_dated)} UTC"
   }
 
   expect sentence.starts_with("Warning: ") and sentence.ends_with(ending)
@@ -107,10 +110,12 @@ fn check_warning(sentence: Str, warning: Warning, local: Calendar) {
   expect clause.time == if warning.is_intermittent { "at times" } else { "" }
 }
 
-// This goes by std's calendar, which prose.stet doesn't use.
-fn on_the_clock(at: Moment) -> Text {
+// This goes by std's weekdays and times of day, which prose.stet doesn't use.
+fn on_the_clock(at: Moment, is_dated: Bool) -> Text {
   days = ["Monday", "Tuesday", "Wednesday", "Thursday", "Friday", "Saturday", "Sunday"]
-  "{dates.format(at)[11..16]} {days[dates.date(at).weekday() - 1]}"
+  date = dates.date(at)
+  month = if is_dated { " {date.day} {dates.month_names[date.month - 1]}" } else { "" }
+  "{dates.format(at)[11..16]} {days[date.weekday() - 1]}{month}"
 }
 
 // Each clause stands for a statement of its own, in that statement's place and time, and each
