@@ -592,3 +592,19 @@ test "a last hour of strong wind that gets no warning isn't called easing" with 
     expect hours_of_strong_winds(office) == [2, 3, 4, 11]
   })
 }
+
+test "strong wind on a quarter of a district is told of, wherever it lies" with scenarios {
+  strong = Edit { element: :wind, change: :set(60) }
+  (edits, wind): (List<Edit>, Str) = each(
+    ([Edit { ..strong, rows: span(3, 6) }], "Some strong winds"),
+    (
+      [Edit { ..strong, columns: span(0, 1) }, Edit { ..strong, columns: span(8, 9) }],
+      "Some strong winds",
+    ),
+    ([Edit { ..strong, rows: span(4, 5) }], "Light winds"),
+  )
+  on_thursday(office => {
+    expect office.send_edits(edits).status() == 204
+    expect draft_text(office) == "Thursday: Dry. {wind}. High 18."
+  })
+}
