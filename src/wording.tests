@@ -452,3 +452,33 @@ test "what's said of an area never ends by quieting, if its last hour isn't quie
     }
   }
 }
+
+// The wind is light, but for `percent` of the cell-hours, which get one of the `speeds`.
+fn draw_gusts(
+  edit rng: random.Rng,
+  percent: Int,
+  speeds: [weather.Wind],
+  period: Int,
+) -> List<Frame> {
+  (width, height) = (1 + rng.below(10), 1 + rng.below(10))
+  List.filled_by(period, _ => Frame {
+    rows: List.filled_by(height, _ => List.filled_by(width, _ => {
+      if rng.below(100) >= percent { return fine }
+      Weather { ..fine, wind: speeds[rng.below(speeds.size)] }
+    })),
+  })
+}
+
+test "the built-in table tells of strong winds wherever they're a quarter of a phrase's scope" (
+  seed: u32,
+) {
+  var rng = random.new(seed)
+  (percent, period) = (15 + rng.below(60), 1 + rng.below(4))
+  drawn = sketches.whole_map(draw_gusts(edit rng, percent, [39.9, 40, 60], period))
+  for said in summarize(drawn, rulebook.standard(), :wind) {
+    samples =
+      drawn.only(said.scope.hours).hours.flatten().filter(it => said.scope.area.has(it.quadrant))
+    is_quarter_strong = 4 * samples.count(it => it.weather.wind >= 40) >= samples.size
+    expect said.phrase.text.contains("strong winds") == is_quarter_strong
+  }
+}
