@@ -51,7 +51,8 @@
 - An admin may remove or demote another admin, with effect at once. Removing oneself, or setting one's
   own role, gets 403.
 - An issued forecast can't be withdrawn or superseded, even if it has the wrong dates or map.
-- The built-in phrases, hazards and thresholds are placeholders, for an admin to replace.
+- The built-in phrases, hazards and thresholds are placeholders, for an admin to replace. They have
+  "some strong winds" for 40 km/h or more in a quarter of an area. An admin's table gains no phrases.
 - A hazard in a cell that's in no district is told to nobody.
 - Wind is a speed, with no direction.
 - Wording and comparison cover a forecast's whole period, including hours that have passed.

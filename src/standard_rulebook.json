@@ -8,6 +8,7 @@
     {"text": "mainly dry", "when": {"element": "rain", "below": 0.2}, "coverage": 95, "change_text": "mostly clearing", "is_quiet": true},
 
     {"text": "strong winds", "when": {"element": "wind", "at_least": 40}, "coverage": 50},
+    {"text": "some strong winds", "when": {"element": "wind", "at_least": 40}, "coverage": 25},
     {"text": "moderate winds", "when": {"element": "wind", "at_least": 20}, "coverage": 50},
     {"text": "light winds", "when": {"element": "wind", "below": 20}, "coverage": 50, "change_text": "easing", "is_quiet": true},
 

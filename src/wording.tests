@@ -75,8 +75,8 @@ test "each element has its own division" {
 }
 
 test "a hazard too small to change any phrase still leads the text" {
-  calm = "..../..../..../...."
-  expect text_of([calm, calm, calm, "...G/..../..../...."])
+  calm = "....../....../....../......"
+  expect text_of([calm, calm, calm, ".....G/....../....../......"])
     == "Warning: gales in the north-east from 03:00 Thursday to 04:00 Thursday UTC. Dry. Light winds. Mild."
 }
 
@@ -369,10 +369,10 @@ test "weather that's told of in either half alone is told of when each has it in
 ) {
   set_time_limit(2m)
   var rng = random.new(seed)
-  books = [rulebook.standard(), tweaked(tweaks)]
+  books = [rulebook.standard(), sketches.without_some_strong_winds(), tweaked(tweaks)]
   for _ in 0..40 {
     (side, period) = (2 + rng.below(9), 2 + rng.below(if rng.below(8) == 0 { 40 } else { 12 }))
-    (both, book) = (draw_turns(edit rng, side, period), books[rng.below(2)])
+    (both, book) = (draw_turns(edit rng, side, period), books[rng.below(books.size)])
     weather = both[0].weather
     element = Element.all.first_where(it => weather.value(it) != fine.value(it))
       else panic("an outbreak isn't fine")
@@ -411,7 +411,7 @@ test "wind in two corners in turn is told of, though each would get a different 
     outbreak('w', (0, 0), (0, 1), (7, 8)),
     outbreak('w', (2, 2), (0, 2), (4, 6)),
   ])
-  var book = rulebook.standard()
+  var book = sketches.without_some_strong_winds()
   for edit phrase in book.phrases {
     if phrase.text == "moderate winds" { phrase.coverage = 33 }
   }
@@ -425,7 +425,7 @@ test "what's said of an area never ends by quieting, if its last hour isn't quie
 ) {
   set_time_limit(2m)
   var rng = random.new(seed)
-  books = [rulebook.standard(), tweaked(tweaks)]
+  books = [rulebook.standard(), sketches.without_some_strong_winds(), tweaked(tweaks)]
   kinds: [(Element, Str)] = [(:rain, "rR"), (:wind, "wG"), (:temperature, "hc")]
   for _ in 0..40 {
     (side, period) = (1 + rng.below(5), 1 + rng.below(if rng.below(8) == 0 { 168 } else { 13 }))
@@ -443,7 +443,7 @@ test "what's said of an area never ends by quieting, if its last hour isn't quie
       },
     })
 
-    (drawn, book) = (with_outbreaks(side, period, outbreaks), books[rng.below(2)])
+    (drawn, book) = (with_outbreaks(side, period, outbreaks), books[rng.below(books.size)])
     for timeline in summarize(drawn, book, element).chunks_by(said => said.scope.area) {
       ending = timeline[timeline.size - 1]
       if not ending.phrase.is_quiet or timeline.all(said => said.phrase.is_quiet) { continue }

@@ -4,6 +4,7 @@ import server/scenarios { anonymous, kill, start }
 import ../grid { Edit, Span }
 import ../rulebook { Rulebook }
 import ../scenes { Office, coast, hills, only, two_districts, with_office, with_vale, with_vale_in }
+import ../sketches
 import ../weather { Element, Value }
 
 fn drafted(office: Office) -> List<Text> {
@@ -509,25 +510,41 @@ fn draft_text(office: Office) -> Text { office.preview().text_at("drafts.0.text"
 
 fn on_thursday(scene: fn(Office)) { in_london("2099-01-01T06:00:00Z", 12, scene) }
 
+// Runs the test with each table, and returns whether this is the one with no "some strong winds".
+fn choose_table(office: Office) -> Bool {
+  if each(true, false) { return false }
+  own = json.encode(sketches.without_some_strong_winds())
+  expect office.chief.put("/rulebook", own).status() == 204
+  expect office.chief.get("/rulebook").body == own
+  true
+}
+
 const strong_in_each_half = "Thursday: Dry. Strong winds in the north for a time, easing later; strong winds in the south for a time, easing later. High 18."
 
-test "strong wind that's added to the other half is told of in both" with scenarios {
+test "strong wind that's added to the other half is still told of" with scenarios {
   on_thursday(office => {
+    is_own_table = choose_table(office)
     set_rows(office, :wind, 60, span(0, 3), span(1, 5))
     expect draft_text(office)
       == "Thursday: Dry. Strong winds in the north for a time, easing later. High 18."
     office.issue_all()
 
     set_rows(office, :wind, 60, span(6, 9), span(6, 10))
-    expect office.drafts() == [(strong_in_each_half, ["threshold_crossed"])]
+    text = if is_own_table {
+      strong_in_each_half
+    } else {
+      "Thursday: Dry. Some strong winds. High 18."
+    }
+
+    expect office.drafts() == [(text, ["threshold_crossed"])]
     office.issue_all()
-    expect anonymous().get("/districts/vale/brief?at=2099-01-01T12:00:00Z").text_at("text")
-      == strong_in_each_half
+    expect anonymous().get("/districts/vale/brief?at=2099-01-01T12:00:00Z").text_at("text") == text
   })
 }
 
 test "strong wind at each edge in turn is told of" with scenarios {
   on_thursday(office => {
+    _ = choose_table(office)
     set_rows(office, :wind, 60, span(0, 2), span(2, 4))
     set_rows(office, :wind, 60, span(7, 9), span(7, 9))
     expect draft_text(office) == strong_in_each_half
@@ -536,6 +553,7 @@ test "strong wind at each edge in turn is told of" with scenarios {
 
 test "a band of strong wind that crosses the district is told of" with scenarios {
   on_thursday(office => {
+    _ = choose_table(office)
     for row in 0..10 {
       arrives = u16(2 + 2 * row / 3)
       set_rows(office, :wind, 55, only(u16(row)), span(arrives, arrives + 2))
@@ -547,6 +565,7 @@ test "a band of strong wind that crosses the district is told of" with scenarios
 
 test "heat in each half in turn is told of" with scenarios {
   with_vale_in(none, "2099-01-01T06:00:00Z", 24, office => {
+    _ = choose_table(office)
     set_rows(office, :temperature, 36, span(0, 3), span(4, 11))
     set_rows(office, :temperature, 36, span(6, 9), span(12, 19))
     expect draft_text(office)
@@ -572,19 +591,27 @@ fn hours_of_strong_winds(office: Office) -> List<Int> {
 
 test "a storm at the end of a windy day isn't called easing" with scenarios {
   on_thursday(office => {
+    is_own_table = choose_table(office)
     set_rows(office, :wind, 45, none, span(3, 6))
     expect draft_text(office) == "Thursday: Dry. Strong winds for a time, easing later. High 18."
 
     set_rows(office, :wind, 100, none, span(10, 11))
     hours = "from 16:00 Thursday to 18:00 Thursday GMT"
+    (ending, told): (Str, List<Int>) = if is_own_table {
+      ("easing for a time, strong winds later", [3, 4, 5, 6, 10, 11])
+    } else {
+      ("some strong winds later", [3, 4, 5, 6, 7, 8, 9, 10, 11])
+    }
+
     expect draft_text(office)
-      == "Warning: gales {hours}. Warning: storm-force winds {hours}. Thursday: Dry. Strong winds for a time, easing for a time, strong winds later. High 18."
-    expect hours_of_strong_winds(office) == [3, 4, 5, 6, 10, 11]
+      == "Warning: gales {hours}. Warning: storm-force winds {hours}. Thursday: Dry. Strong winds for a time, {ending}. High 18."
+    expect hours_of_strong_winds(office) == told
   })
 }
 
 test "a last hour of strong wind that gets no warning isn't called easing" with scenarios {
   on_thursday(office => {
+    _ = choose_table(office)
     set_rows(office, :wind, 45, none, span(2, 4))
     set_rows(office, :wind, 60, none, only(11))
     expect draft_text(office)
@@ -606,5 +633,20 @@ test "strong wind on a quarter of a district is told of, wherever it lies" with 
   on_thursday(office => {
     expect office.send_edits(edits).status() == 204
     expect draft_text(office) == "Thursday: Dry. {wind}. High 18."
+  })
+}
+
+test "an admin's table gains no phrase, and a phrase that's added amends nothing" with scenarios {
+  on_thursday(office => {
+    set_rows(office, :wind, 60, span(3, 6), none)
+    own = json.encode(sketches.without_some_strong_winds())
+    expect office.chief.put("/rulebook", own).status() == 204
+    expect draft_text(office) == "Thursday: Dry. Light winds. High 18."
+    office.issue_all()
+
+    expect office.chief.put("/rulebook", json.encode(rulebook.standard())).status() == 204
+    expect office.drafts() == []
+    expect anonymous().get("/districts/vale").text_at("forecasts.0.text")
+      == "Thursday: Dry. Light winds. High 18."
   })
 }
