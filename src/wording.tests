@@ -69,6 +69,12 @@ test "slight weather in two places in turn doesn't price itself out of both" {
     == "Isolated showers in the north for a time, clearing later; isolated showers in the south for a time, clearing later."
 }
 
+test "three hours of strong wind in half of the north aren't lost among scattered gusts" {
+  (gusty, windy) = ("........../.w......w./...w..w...", "w.w.w.w.w./.w......../......w...")
+  expect text_of(List.filled(4, gusty) + List.filled(3, windy) + List.filled(5, gusty))
+    == "Dry. Strong winds in the north for a time, easing later. Mild."
+}
+
 test "each element has its own division" {
   expect text_of(["wh", ".h"])
     == "Dry. Strong winds in the west, easing later. Mild in the west; hot in the east."
