@@ -488,3 +488,28 @@ test "the built-in table tells of strong winds wherever they're a quarter of a p
     expect said.phrase.text.contains("strong winds") == is_quarter_strong
   }
 }
+
+test "three hours of strong wind in half of any half never leave a part with just light winds" (
+  seed: u32,
+) {
+  set_time_limit(2m)
+  var rng = random.new(seed)
+  book = rulebook.standard()
+  for _ in 0..20 {
+    (percent, period) = (rng.below(50), 3 + rng.below(11))
+    var drawn = sketches.whole_map(draw_gusts(edit rng, percent, [25, 25, 60], period))
+    (half, start) = ([Area.north, :south, :west, :east][rng.below(4)], rng.below(period - 2))
+    var cells = List.filled_by(drawn.hours[0].size, i => i)
+    cells.retain(i => half.has(drawn.hours[0][i].quadrant))
+    if cells.is_empty() { continue }
+    for hour in start..start + 3 {
+      rng.shuffle(edit cells)
+      for i in cells[..cells.size.ceil_div(2)] { drawn.hours[hour][i].weather.wind = 40 }
+    }
+
+    // The night on which the clocks go back has room for 13 hours.
+    [night] = describe(drawn, autumn_weekend(17, period), book).parts else panic("it's one night")
+    text = night.text.lower_ascii()
+    expect text.contains("strong winds") or text.contains("moderate winds")
+  }
+}
