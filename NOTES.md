@@ -27,6 +27,8 @@
 13. A brief comes from the bulletin that's in force. Edits and drafts don't change it until they're issued.
 14. With any table, what's said of an area never ends with a change to quiet weather, such as "easing"
     or "clearing", if that area's last hour, taken alone, would get a phrase that isn't quiet.
+15. With the built-in table, a day or night never has just "Light winds" if at least half the cells of
+    its north, south, east or west have 40 km/h or more in each of three hours running.
 
 ## Other rules
 - Forecasts' periods can't overlap, so a new model run for the same hours is put in as an edit, and
@@ -64,7 +66,9 @@
 - Weather that two halves or quarters would each be told of by themselves, at different times, is told
   of in at least one, unless weather that's earlier in the table needs the district's one cut.
 - With no zone, a period of over 24 hours is only divided at every second hour, or third, and so on.
-  Warnings keep their exact hours, and so does a last spell that rule 14 calls for.
+  Warnings keep their exact hours, and so do the spells that rules 14 and 15 call for.
+- Rule 15 is applied to any table, element and period: if a half would get the element's first phrase in
+  each of three hours running, and that isn't quiet, the element's sentence isn't all quiet.
 - A phrase is "for most of the period" if it's for over two thirds of it. A shorter span is "at first"
   if it starts the period, "later" if it ends it, and otherwise "for a time". With a zone, the period
   is the phrase's own day or night.

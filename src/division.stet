@@ -22,6 +22,11 @@ const clause_price = 0.05
 // A period with more hours than this is only cut at every second or third hour, and so on.
 const max_steps = 24
 
+// A half that has an element's first phrase for this many hours running is never all called quiet.
+const lasting_hours = 3
+
+const halves: List<Area> = [:north, :south, :west, :east]
+
 // An earlier pair wins a tie.
 const area_pairs: List<(Area, Area)> = [
   (:north, :south),
@@ -56,7 +61,12 @@ pub fn best_scopes(grid: DistrictGrid, phrases: [Phrase]) -> List<Scope> {
   counts = count_by_quadrant(grid, phrases)
   tallies = Tallies { by_area: Area.all.map(area => Tally.of(area, counts, phrases)) }
   cheapest = tallies.cheapest_scopes()
-  missed = tallies.spells_in_turn(tallies.spells_in(cheapest))
+  told = tallies.spells_in(cheapest)
+  var missed = tallies.spells_in_turn(told)
+  if told.is_empty() {
+    missed.append(halves.filter_map(half => tallies.of(half).lasting_spell()))
+  }
+
   tallies.with_last_spells(if missed.is_empty() { cheapest } else { tallies.scopes_around(missed) })
 }
 
@@ -256,6 +266,15 @@ fn Tally.spell_in(self, hours: Span) -> Spell? {
   phrase = try @find_phrase(hours)
   if @phrases[phrase].is_quiet { return none }
   Spell { scope: Scope { area: @area, hours }, phrase, when: @phrases[phrase].when }
+}
+
+// Returns the longest run of hours that each get the first phrase, if that lasts long enough.
+fn Tally.lasting_spell(self) -> Spell? {
+  hours = List.filled_by(@hours(), hour => u16(hour))
+  runs = hours.split_where(hour => @find_phrase(Span { first: hour, last: hour }) != 0)
+  longest = try runs.max_by(run => run.size)
+  if longest.size < lasting_hours { return none }
+  @spell_in(Span { first: longest[0], last: longest[longest.size - 1] })
 }
 
 // Only the scopes' hours count, so they may be another area's.
