@@ -1,7 +1,7 @@
 // Takes the largest forecast through the built server: a week of hours, a million cell-hours and
 // 500 districts. It's issued, the server is killed, and then one cell-hour has to amend one
 // district. Then a week with a time zone, whose nights each have 20 long warnings, is issued whole.
-// Each week then has to give a brief.
+// Each week then has to give a brief. Huge grids of the wrong shape have to be refused.
 import exec
 import json
 import settings
@@ -119,6 +119,35 @@ fn issue_wordy_week(api: web.Client) {
   }
 }
 
+fn list_of(count: Int, item: Str) -> Text { "[{"{item},".repeat(count - 1)}{item}]" }
+
+fn saved_so_far(api: web.Client, id: Str) -> List<u8> {
+  api.get("/forecasts").body
+    + api.request("/forecasts/{id}/grid", web.Request { max_body: 32 << 20 }).body
+}
+
+// Sends the JSON of these hours as a new forecast, and as the grid of an old one.
+fn expect_refused(api: web.Client, id: Str, sent: Str) {
+  forecast: Text = "\{\"starts\":\"2200-01-01T00:00:00Z\",\"hours\":{sent}}"
+  grid: Text = "\{\"hours\":{sent}}"
+  outcomes = [
+    api.send("/forecasts", web.Request { method: "POST", body: :json(forecast) }),
+    api.send("/forecasts/{id}/grid", web.Request { method: "PUT", body: :json(grid) }),
+  ]
+
+  for outcome in outcomes {
+    :response(response) = outcome else panic("a huge bad grid got no response")
+    if response.status != 400 { panic("a huge bad grid got {response.status}") }
+  }
+}
+
+fn send_huge_bad_grids(api: web.Client, id: Str) {
+  before = saved_so_far(api, id)
+  expect_refused(api, id, "[\{\"rain\":{list_of(10_600_000, "[]")}}]")
+  expect_refused(api, id, "[\{\"rain\":{list_of(7_900_000, "[0]")}}]")
+  if saved_so_far(api, id) != before { panic("a huge bad grid changed something") }
+}
+
 fn main() {
   url = settings.url("URL") else panic("URL isn't set")
   var api = web.Client { site: web.site(url), timeout: 60s }, server = start()
@@ -151,6 +180,7 @@ fn main() {
     panic("the brief isn't the issued text")
   }
 
+  send_huge_bad_grids(api, id)
   issue_wordy_week(api)
   if exec.stop(server, :term, 30s) is not :exited(0) { panic("the server didn't stop cleanly") }
 }
