@@ -1,7 +1,8 @@
 // Takes the largest forecast through the built server: a week of hours, a million cell-hours and
 // 500 districts. It's issued, the server is killed, and then one cell-hour has to amend one
 // district. Then a week with a time zone, whose nights each have 20 long warnings, is issued whole.
-// Each week then has to give a brief. Huge grids of the wrong shape have to be refused.
+// Each week then has to give a brief. Huge grids of the wrong shape have to be refused, and
+// the widest valid one accepted.
 import exec
 import json
 import settings
@@ -141,11 +142,45 @@ fn expect_refused(api: web.Client, id: Str, sent: Str) {
   }
 }
 
+fn hour_of(rows: Int, columns: Int, value: Str) -> Text {
+  layer = list_of(rows, list_of(columns, value))
+  "\{\"rain\":{layer},\"wind\":{layer},\"temperature\":{layer}}"
+}
+
 fn send_huge_bad_grids(api: web.Client, id: Str) {
   before = saved_so_far(api, id)
+
+  // Each shape fills the largest body. A list that's just over a power of two wastes the most room.
+  for (rows, columns) in [
+    (256, 129),
+    (129, 129),
+    (256, 256),
+    (17_000, 1),
+    (1_000, 33),
+    (1, 5_000_000),
+  ] {
+    hour = hour_of(rows, columns, "0")
+    expect_refused(api, id, list_of(((32 << 20) - 100) / (hour.size + 1), hour))
+  }
+
   expect_refused(api, id, "[\{\"rain\":{list_of(10_600_000, "[]")}}]")
   expect_refused(api, id, "[\{\"rain\":{list_of(7_900_000, "[0]")}}]")
   if saved_so_far(api, id) != before { panic("a huge bad grid changed something") }
+}
+
+// The map is as large as one can be, and has as many hours as it may.
+fn send_widest_grid(api: web.Client) {
+  widest = NewMap {
+    districts: [Label { id: "all", name: "All" }],
+    rows: List.filled(256, List.filled(256, "all")),
+  }
+
+  _ = api.request("/map", web.Request { method: "PUT", body: :json(json.encode(widest)) })
+  sent = list_of(15, hour_of(256, 256, "100.0"))
+  forecast: Text = "\{\"starts\":\"2200-01-01T00:00:00Z\",\"hours\":{sent}}"
+  id = api.post_json<Created>("/forecasts", forecast).id
+  grid: Text = "\{\"hours\":{sent}}"
+  _ = api.request("/forecasts/{id}/grid", web.Request { method: "PUT", body: :json(grid) })
 }
 
 fn main() {
@@ -182,5 +217,6 @@ fn main() {
 
   send_huge_bad_grids(api, id)
   issue_wordy_week(api)
+  send_widest_grid(api)
   if exec.stop(server, :term, 30s) is not :exited(0) { panic("the server didn't stop cleanly") }
 }
