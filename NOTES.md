@@ -50,6 +50,8 @@
   replacement or batch of edits adds one, even if it changes no value. Issuing doesn't.
 - A `PUT` of a grid with another `version` gets 409 `stale_grid`, even if its shape is wrong too. With
   none, or `null`, it replaces whatever is there.
+- A grid with more than 256 rows or columns fits no map, so it gets 400 `bad_request` as it's read, as
+  one of over 168 hours does. That's before its version or anything else is looked at.
 - An admin may remove or demote another admin, with effect at once. Removing oneself, or setting one's
   own role, gets 403.
 - An issued forecast can't be withdrawn or superseded, even if it has the wrong dates or map.

@@ -1,5 +1,6 @@
 // A forecast's hourly grids, and the edits that forecasters make to them.
 import json { Json }
+import ./district_map
 import ./weather { Element, Rain, Temperature, Value, Weather, Wind }
 
 pub const max_hours = 168
@@ -23,11 +24,15 @@ pub data Shape { width: u16, height: u16, hours: u16 }
 // One hour of the whole map, by row and then by column.
 pub data Frame { rows: List<List<Weather>> }
 
+// A layer's rows, or a row's values. Reading stops at one that's too long for any map, before it
+// can use up a request's memory.
+pub type Side<T> = List<T> where it.size <= district_map.max_side, "must have at most 256 items"
+
 // A frame as it's sent and received, with a grid for each element.
 pub data Layers {
-  rain: List<List<Rain>>,
-  wind: List<List<Wind>>,
-  temperature: List<List<Temperature>>,
+  rain: Side<Side<Rain>>,
+  wind: Side<Side<Wind>>,
+  temperature: Side<Side<Temperature>>,
 }
 
 pub Layers is Json

@@ -17,6 +17,13 @@ test "each layer has to have the map's shape" {
   expect Layers { ..layers(), wind: [[1, 2, 3], [1, 2]] }.to_frame(shape) fails :wrong_shape
 }
 
+test "a layer can't be read if it has a side that's longer than a map's can be" {
+  (rows, columns) = (each(1, 256, 257), each(1, 256, 257))
+  layer = List.filled(rows, List.filled(columns, 0))
+  sent = json.object().put("rain", layer).put("wind", layer).put("temperature", layer).finish()
+  expect (json.try_decode<Layers>(sent) is none) == (max(rows, columns) == 257)
+}
+
 test "an edit changes one element, and only in its box" {
   var frame = layers().to_frame(shape)
   frame.apply(Edit { element: :wind, change: :add(0.5), columns: Span { first: 1, last: 2 } })

@@ -11,10 +11,16 @@ import ./views { Paging }
 
 pub fn add_routes(edit router: http.Router<Text>) {
   router.read("GET /forecasts", list)
-  router.with(views.whole_grid, group => {
+
+  // A grid is read before its shape is checked. The most that `Hours` can hold is 168 hours of
+  // three layers of 256 by 256 values, which is just over the usual limit of 256 MiB.
+  router.with(http.Options { ..views.whole_grid, memory: 384 << 20 }, group => {
     group.write("POST /forecasts", create)
-    group.read("GET /forecasts/:id/grid", show_grid)
     group.write("PUT /forecasts/:id/grid", replace_grid)
+  })
+
+  router.with(views.whole_grid, group => {
+    group.read("GET /forecasts/:id/grid", show_grid)
     group.write("POST /forecasts/:id/edits", apply_edits)
     group.write("DELETE /forecasts/:id", discard)
   })
