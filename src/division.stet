@@ -58,8 +58,7 @@ pub spec fn divides(scopes: [Scope], area: Area, period: Int) -> Bool {
 pub fn best_scopes(grid: DistrictGrid, phrases: [Phrase]) -> List<Scope> {
   claim divides(result, :whole, grid.hours.size)
 
-  counts = count_by_quadrant(grid, phrases)
-  tallies = Tallies { by_area: Area.all.map(area => Tally.of(area, counts, phrases)) }
+  tallies = Tallies.from(count_by_quadrant(grid, phrases), phrases)
   cheapest = tallies.cheapest_scopes()
   told = tallies.spells_in(cheapest)
   var missed = tallies.spells_in_turn(told)
@@ -70,14 +69,31 @@ pub fn best_scopes(grid: DistrictGrid, phrases: [Phrase]) -> List<Scope> {
   tallies.with_last_spells(if missed.is_empty() { cheapest } else { tallies.scopes_around(missed) })
 }
 
-type Tallies { by_area: List<Tally> }
+// Each area has a tally, and they're all of the same period.
+type Tallies { by_area: List<Tally>, period: Int }
+  claim @by_area.size == Area.all.size
+  claim every i, tally in @by_area { Int(tally.area) == i and tally.hours() == @period }
 
-fn Tallies.of(self, area: Area) -> read Tally { @by_area[Int(area)] }
+fn Tallies.from(counts: [List<Counts>], phrases: [Phrase]) -> Tallies {
+  claim result.period == counts.size
+
+  Tallies { by_area: Area.all.map(area => Tally.of(area, counts, phrases)), period: counts.size }
+}
+
+fn Tallies.of(self, area: Area) -> read Tally {
+  claim result.area == area and result.hours() == @period
+
+  @by_area[Int(area)]
+}
 
 fn Tallies.cheapest_scopes(self) -> List<Scope> {
+  claim divides(result, :whole, @period)
+
   price = @of(:whole).price()
   var best = @of(:whole).best_timeline(price), alike = List<Division>()
   for (one, other) in area_pairs {
+    invariant every cut in alike { divides(cut.scopes, :whole, @period) }
+
     if @of(one).is_empty() or @of(other).is_empty() { continue }
     (first, second) = (@of(one).best_timeline(price), @of(other).best_timeline(price))
     cut = Division { scopes: first.scopes + second.scopes, cost: first.cost + second.cost }
@@ -146,6 +162,8 @@ fn Tallies.rank(self, spell: Spell) -> (Bool, Int) {
 
 // Gives a clause to the spell with the least rank, and to any on the other side of its cut.
 fn Tallies.scopes_around(self, missed: [Spell]) -> List<Scope> {
+  claim divides(result, :whole, @period)
+
   spells = missed.map(spell => @widened(spell)).sorted_by(spell => @rank(spell))
   area = spells[0].scope.area
   (one, other) = area_pairs.first_where(((one, other)) => area == one or area == other)
@@ -169,8 +187,19 @@ fn Tallies.widened(self, spell: Spell) -> Spell {
 // "Easing later" mustn't be the last word on an area whose weather has come back by its last hour,
 // so that gets a span of its own, whatever it costs.
 fn Tallies.with_last_spells(self, scopes: [Scope]) -> List<Scope> {
+  proved require divides(scopes, :whole, @period)
+  claim divides(result, :whole, @period)
+
   var finer = List<Scope>()
-  for scope in scopes {
+  for done, scope in scopes {
+    invariant every each in finer { each.hours.last < @period }
+    invariant every hour in 0..@period {
+      every quadrant: Quadrant {
+        finer.count(each => each.covers(hour, quadrant))
+          == scopes[..done].count(each => each.covers(hour, quadrant))
+      }
+    }
+
     if @of(scope.area).find_last_spell(scope.hours) is some(start) {
       finer.push(Scope { ..scope, hours: Span { ..scope.hours, last: start - 1 } })
       finer.push(Scope { ..scope, hours: Span { ..scope.hours, first: start } })
@@ -295,6 +324,8 @@ fn Tally.own_scopes(self) -> List<Scope> { @best_timeline(@price()).scopes }
 
 // Cuts before and after the first of the spells that's in this area, if there is one.
 fn Tally.scopes_around(self, spells: [Spell]) -> List<Scope> {
+  claim divides(result, @area, @hours())
+
   spell = spells.first_where(spell => spell.scope.area == @area) else return @own_scopes()
   var edges: List<Int> = [0, spell.scope.hours.first, spell.scope.hours.last + 1, @hours()]
   edges.dedup()
