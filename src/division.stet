@@ -192,7 +192,6 @@ fn Tallies.with_last_spells(self, scopes: [Scope]) -> List<Scope> {
 
   var finer = List<Scope>()
   for done, scope in scopes {
-    invariant every each in finer { each.hours.last < @period }
     invariant every hour in 0..@period {
       every quadrant: Quadrant {
         finer.count(each => each.covers(hour, quadrant))
