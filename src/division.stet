@@ -349,22 +349,25 @@ fn Tally.best_timeline(self, price: F64) -> Division {
 
   end = @hours()
   step = end.ceil_div(max_steps)
-  var best = @cut_at([0, end], @variance(0, end) + price)
+  closing_costs = List.filled_by(end, from => @variance(from, end) + price)
+  var best = @cut_at([0, end], closing_costs[0])
   for first in step..end by step {
-    @consider([0, first, end], price, edit best)
-    for second in first + step..end by step { @consider([0, first, second, end], price, edit best) }
+    opening = @variance(0, first) + price
+    @consider([0, first, end], opening + closing_costs[first], edit best)
+    for second in first + step..end by step {
+      middle = @variance(first, second) + price
+      @consider([0, first, second, end], opening + middle + closing_costs[second], edit best)
+    }
   }
 
   best
 }
 
 // `edges` has the hour at which each span begins, and then the end of the period.
-fn Tally.consider(self, edges: [Int], price: F64, edit best: Division) {
+fn Tally.consider(self, edges: [Int], cost: F64, edit best: Division) {
   proved require edges.size >= 2 and edges[0] == 0 and edges[edges.size - 1] == @hours()
   claim if divides(old best.scopes, @area, @hours()) { divides(best.scopes, @area, @hours()) }
 
-  var cost = 0.0
-  for i in 1..edges.size { cost += @variance(edges[i - 1], edges[i]) + price }
   if cost >= best.cost { return }
 
   candidate = @cut_at(edges, cost)
