@@ -321,13 +321,23 @@ fn Tally.price(self) -> F64 { clause_price * @variance(0, @hours()) }
 // How the area's hours would be cut if it were a district by itself.
 fn Tally.own_scopes(self) -> List<Scope> { @best_timeline(@price()).scopes }
 
-// Cuts before and after the first of the spells that's in this area, if there is one.
+// Cuts around the first of the spells that's in this area, on each side where the phrase changes.
 fn Tally.scopes_around(self, spells: [Spell]) -> List<Scope> {
   claim divides(result, @area, @hours())
 
   spell = spells.first_where(spell => spell.scope.area == @area) else return @own_scopes()
-  var edges: List<Int> = [0, spell.scope.hours.first, spell.scope.hours.last + 1, @hours()]
-  edges.dedup()
+  Span { first, last } = spell.scope.hours
+  end = u16(@hours())
+  var edges: List<Int> = [0]
+  if first > 0 and @find_phrase(Span { first: 0, last: first - 1 }) != spell.phrase {
+    edges.push(first)
+  }
+
+  if last + 1 < end and @find_phrase(Span { first: last + 1, last: end - 1 }) != spell.phrase {
+    edges.push(last + 1)
+  }
+
+  edges.push(end)
   @cut_at(edges, 0.0).scopes
 }
 

@@ -69,6 +69,10 @@ test "slight weather in two places in turn doesn't price itself out of both" {
     == "Isolated showers in the north for a time, clearing later; isolated showers in the south for a time, clearing later."
 }
 
+test "a spell that's cut around isn't followed by its own phrase" {
+  expect opening(["r.rr/rR.R", "RRR./R.rr", "r..R/RRR."]) == "Rain, heavy rain later."
+}
+
 test "three hours of strong wind in half of the north aren't lost among scattered gusts" {
   (gusty, windy) = ("........../.w......w./...w..w...", "w.w.w.w.w./.w......../......w...")
   expect text_of(List.filled(4, gusty) + List.filled(3, windy) + List.filled(5, gusty))
