@@ -66,7 +66,7 @@
   either side's weather would otherwise go untold. "Showers" tell of rain, but not of heavy rain. A
   quarter isn't singled out if a quarter beside it would get the same phrases in the same hours.
 - Weather that two halves or quarters would each be told of by themselves, at different times, is told
-  of in at least one, unless weather that's earlier in the table needs the district's one cut.
+  of in at least one, unless other weather needs the district's one cut.
 - With no zone, a period of over 24 hours is only divided at every second hour, or third, and so on.
   Warnings keep their exact hours, and so do the spells that rules 14 and 15 call for.
 - Rule 15 is applied to any table, element and period: if a half would get the element's first phrase in

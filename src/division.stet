@@ -66,7 +66,9 @@ pub fn best_scopes(grid: DistrictGrid, phrases: [Phrase]) -> List<Scope> {
     missed.append(halves.filter_map(half => tallies.of(half).lasting_spell()))
   }
 
-  tallies.with_last_spells(if missed.is_empty() { cheapest } else { tallies.scopes_around(missed) })
+  if missed.is_empty() { return tallies.with_last_spells(cheapest) }
+  fuller = tallies.scopes_around(missed)
+  tallies.with_last_spells(if tallies.still_tell(fuller, told) { fuller } else { cheapest })
 }
 
 // Each area has a tally, and they're all of the same period.
@@ -155,9 +157,18 @@ fn Tallies.spells_in_turn(self, told: [Spell]) -> List<Spell> {
 
 // There's only one cut in space, and the spell with the least rank has the first call on it. That
 // goes by the table's order, but what prevails comes last, so a cold spell outranks mild weather.
-fn Tallies.rank(self, spell: Spell) -> (Bool, Int) {
-  whole = @of(:whole)
-  (2 * whole.matches(spell.phrase, 0, whole.hours()) > whole.total(0, whole.hours()), spell.phrase)
+fn Tallies.rank(self, spell: Spell) -> (Bool, Int) { (@prevails(spell), spell.phrase) }
+
+// The spell's condition holds for most of the district and the period.
+fn Tallies.prevails(self, spell: Spell) -> Bool {
+  2 * @of(:whole).matches(spell.phrase, 0, @period) > @of(:whole).total(0, @period)
+}
+
+// The scopes give up none of the weather that was `told`, unless it prevails. Heavy rain tells of
+// rain too, but mild weather doesn't tell of cold.
+fn Tallies.still_tell(self, scopes: [Scope], told: [Spell]) -> Bool {
+  kept = @spells_in(scopes)
+  told.all(spell => @prevails(spell) or kept.any(it => it.when.implies(spell.when)))
 }
 
 // Gives a clause to the spell with the least rank, and to any on the other side of its cut.

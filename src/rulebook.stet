@@ -30,6 +30,16 @@ pub fn Condition.holds(self, weather: Weather) -> Bool {
   (@at_least.map(low => value >= low) else true) and (@below.map(high => value < high) else true)
 }
 
+pub fn Condition.implies(self, other: Condition) -> Bool {
+  claim if result {
+    every weather: Weather { not @holds(weather) or other.holds(weather) }
+  }
+
+  @element == other.element
+    and (other.at_least.map(low => @at_least is some(own) and own >= low) else true)
+    and (other.below.map(high => @below is some(own) and own <= high) else true)
+}
+
 // These are written as they'd appear in the middle of a sentence.
 pub type Words = Text where not it.is_blank() and it.size <= 100, "must be 1 to 100 bytes"
 

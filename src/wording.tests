@@ -517,3 +517,17 @@ test "three hours of strong wind in half of any half never leave a part with jus
     expect text.contains("strong winds") or text.contains("moderate winds")
   }
 }
+
+test "cold in one corner isn't given up to tell of mild spells in two others" {
+  drawn = with_outbreaks(10, 12, [
+    Outbreak {
+      ..outbreak('.', (0, 9), (0, 9), (0, 11)),
+      weather: Weather { ..fine, temperature: 10 },
+    },
+    outbreak('c', (0, 4), (5, 9), (0, 11)),
+    outbreak('.', (0, 2), (0, 4), (2, 3)),
+    outbreak('.', (7, 9), (0, 4), (6, 7)),
+  ])
+  expect describe(drawn, thursday, rulebook.standard()).text
+    == "Dry. Light winds. Cold in the north-east; cool elsewhere."
+}
