@@ -1,9 +1,9 @@
 # Notes
 
 ## Open questions
-- Should a brief leave out its part's warnings? The ticket for briefs gives just the part's name and
-  text, but that could read "Light winds" during a gale in one cell, which breaks rule 2. So a part that
-  has a hazard is led by its warnings, and every other brief is just as the ticket says.
+- Should a second spell get its own clause if it ends before the last hour? Rule 14 looks only at that
+  hour, so 45 km/h in hours 2 to 4 of a day, and 100 in hour 10 alone, is still "Strong winds for a time,
+  easing later", after the storm's warning.
 
 ## Rules that must always hold
 1. Every phrase that we publish meets its thresholds on the grid that was issued. With a time zone,
@@ -14,7 +14,7 @@
    gradual drift gets a draft.
 4. An issued district gets a new draft only if it has crossed an amendment threshold. Any difference
    between its issued warnings and those that it would be given now counts as crossing one, and so
-   does a figure that has moved by `figure_moves_by`.
+   does a figure that has moved by `figure_moves_by`. That it would now be worded differently doesn't.
 5. The public reads only text that a senior forecaster approved, word for word.
 6. What has been issued is never changed or lost, and no draft is issued twice.
 7. The public is never given a warning whose place or hours differ from those in the approved text.
@@ -56,7 +56,7 @@
   own role, gets 403.
 - An issued forecast can't be withdrawn or superseded, even if it has the wrong dates or map.
 - The built-in phrases, hazards and thresholds are placeholders, for an admin to replace. They have
-  "some strong winds" for 40 km/h or more in a quarter of an area. An admin's table gains no phrases.
+  "some strong winds" for 40 km/h or more in 25% of an area. An admin's table gains no phrases.
 - A hazard in a cell that's in no district is told to nobody.
 - Wind is a speed, with no direction.
 - Wording and comparison cover a forecast's whole period, including hours that have passed.

@@ -103,10 +103,12 @@ A period or a part has its start, and not its end.
 
 - **Phrases.** For each element, a district is left whole or cut in two by the compass, and each
   area's hours are cut into at most three spans, where that explains enough to be worth a clause.
-  Weather that's back by the last hour gets a span of its own, even a fourth, and isn't called easing.
   Each span gets the first phrase whose `when` holds for `coverage` percent of its cell-hours, and
   at least one. A phrase that `is_quiet` goes unsaid beside other weather, unless it ends it, and
   `change_text` is how a phrase is put after weather that isn't quiet.
+- **Weather that's always worth a clause.** If it's back by the last hour, it gets a span of its own, even
+  a fourth, and isn't called easing. If it comes to each half in turn, it's told of, even if the halves
+  then read the same. Three hours of strong wind in half of any half never leave just "Light winds".
 - **Hazards.** One cell for one hour is enough for a warning, which leads the text and gives its
   hours: "Warning: gales in the north-west at times from 00:00 Thursday to 16:00 Thursday UTC."
   One that ends seven or more dates after it starts is "from 06:00 Sunday 1 March to 06:00 Sunday 8 March".
@@ -122,6 +124,8 @@ A period or a part has its start, and not its end.
 
 - The built-in phrases, hazards and thresholds are placeholders. An admin should set the bureau's own.
 - A table of phrases with gaps can leave things unsaid, and can even give an empty text.
+- Weather that comes to each half in turn can still go unsaid with an odd table, such as one in which
+  "hot" is quiet but "warm" isn't.
 - A cell that's in no district is never warned of.
 - Wind has no direction.
 - Hours that have passed still count, both in the wording and toward an amendment.
@@ -209,6 +213,10 @@ starts that way is only tested.
 - That divisions are useful. The proofs allow any division whose phrases are true. Tests check that
   weather in stripes is never placed along them, and that halves with different spells of rain are told
   apart unless they'd read the same.
+- That weather in each half in turn is told of, that an area's words don't end by easing or clearing if
+  its last hour isn't quiet, and that three hours of strong wind in half of a half never leave just
+  "Light winds". These are tried on drawn grids, and the first two on drawn tables too.
 - That the standard table has no gaps, that periods don't overlap and end when they should, the order
   of the public's list, the staff's history, who may call each route, whom an admin may remove or
-  demote, and what happens in crashes, races and at the largest size.
+  demote, and what happens in crashes, races and at the largest size, where a grid of the wrong shape has
+  to get 400.
