@@ -106,9 +106,9 @@ A period or a part has its start, and not its end.
   Each span gets the first phrase whose `when` holds for `coverage` percent of its cell-hours, and
   at least one. A phrase that `is_quiet` goes unsaid beside other weather, unless it ends it, and
   `change_text` is how a phrase is put after weather that isn't quiet.
-- **Weather that's always worth a clause.** If it's back by the last hour, it gets a span of its own, even
-  a fourth, and isn't called easing. If it comes to each half in turn, it's told of, even if the halves
-  then read the same. Three hours of strong wind in half of any half never leave just "Light winds".
+- **Weather that's always told.** If it's back by the last hour, it isn't called easing, even if that takes
+  a fourth span. If it comes to each half in turn, it's told of, even if the halves then read the same.
+  Three hours of strong wind in half of any half never leave just "Light winds".
 - **Hazards.** One cell for one hour is enough for a warning, which leads the text and gives its
   hours: "Warning: gales in the north-west at times from 00:00 Thursday to 16:00 Thursday UTC."
   One that ends seven or more dates after it starts is "from 06:00 Sunday 1 March to 06:00 Sunday 8 March".
