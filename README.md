@@ -56,7 +56,7 @@ The roles are `forecaster`, `senior` and `admin`, and each may do all that the o
 | `DELETE /forecasts/:id` | senior | Only if none of it has been issued |
 | `PUT /map`, `PUT /rulebook` | admin | A map's cell is a district's id, or `null` |
 | `GET`, `POST /staff` | admin | `{name, password, role}` |
-| `PUT /staff/:id/role`, `DELETE /staff/:id` | admin | The first takes `{role}`. Either works on another admin, and gets 403 on oneself |
+| `PUT /staff/:id/role`, `DELETE /staff/:id` | admin | The first takes `{role}`. Either works at once, even on another admin, and gets 403 on oneself |
 
 Rain is in mm an hour (0 to 1000), wind in km/h (0 to 600) and temperature in °C (-100 to 100), with
 at most one decimal place. An edit's `change` is `{"set": n}` or `{"add": n}`. It may have `columns`,
@@ -126,10 +126,21 @@ A period or a part has its start, and not its end.
 - A table of phrases with gaps can leave things unsaid, and can even give an empty text.
 - Weather that comes to each half in turn can still go unsaid with an odd table, such as one in which
   "hot" is quiet but "warm" isn't.
+- For each element, a district has only one cut. So of two corners that have weather in turn, the text
+  may name just one, and give the other a weaker phrase.
+- A second spell that ends before the last hour may get no clause. With 45 km/h in hours 2 to 4 of a day,
+  and 100 in hour 10 alone, it's "Strong winds for a time, easing later", after the storm's warning.
+- A phrase is only sure to be true of the grid that was issued, since edits get no draft until they cross
+  a threshold. With the built-in ones, "Light winds" stays if the wind goes from 19.9 to 34.8 everywhere.
+- A bulletin from before warnings had clock times or dates keeps its vaguer words, in its briefs too, and
+  gets no draft just for that.
 - A cell that's in no district is never warned of.
 - Wind has no direction.
+- A brief doesn't look ahead, so at 17:59 it doesn't tell of a storm at 18:00. It does look back: it keeps
+  the weather and warnings of all its hours, even those that are over by `at`.
 - Hours that have passed still count, both in the wording and toward an amendment.
-- An issued forecast can't be withdrawn, and no other forecast can overlap its hours.
+- An issued forecast can't be withdrawn, and no other forecast can overlap its hours. So a new model run
+  for the same hours has to be put in as an edit, or as a replacement of the grid.
 - The zones' rules are built into the program (IANA's 2026f). If a country changes its clocks, local
   times there are wrong until the program is built with newer rules.
 - With a zone, 500 districts and the wordiest rulebook, a preview is over 100 MB, and the server needs

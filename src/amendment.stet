@@ -21,7 +21,7 @@ pub data NamedPart { part: Text }
 
 pub Reason is Json { tag = :member("kind") }
 
-// Rules 3, 4, 8 and 11 of NOTES.md. `in_force` is what was issued on the grid `issued`.
+// Rules 3 and 4 of NOTES.md. `in_force` is what was issued on the grid `issued`.
 pub spec fn is_due(
   issued: DistrictGrid,
   in_force: Wording,
@@ -78,7 +78,7 @@ pub proof fn fresh_wording_is_not_due(
   claim not is_due(grid, worded, grid, calendar, book)
 }
 
-// Rule 8 of NOTES.md. `worded` is what the district would be given now.
+// Rule 4 of NOTES.md, for warnings. `worded` is what the district would be given now.
 pub proof fn warnings_in_force_are_fresh(
   issued: DistrictGrid,
   in_force: Wording,
@@ -124,8 +124,8 @@ spec fn tell_the_same(one: Warning, other: Warning, calendar: Calendar) -> Bool 
     and prose.warning_in_words(one, calendar) == prose.warning_in_words(other, calendar)
 }
 
-// Rule 11 of NOTES.md. Part by part, the figures in force are close to those that would be given
-// now.
+// Rule 4 of NOTES.md, for figures. Part by part, those in force are close to those that would be
+// given now.
 pub proof fn figures_in_force_are_close(
   issued: DistrictGrid,
   in_force: Wording,

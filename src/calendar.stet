@@ -54,7 +54,7 @@ pub proof fn parts_are_in_order(calendar: Calendar) {
   }
 }
 
-// Rule 10 of NOTES.md.
+// Rule 8 of NOTES.md.
 pub spec fn Calendar.divides(self, period: Int) -> Bool {
   (every part in @parts { @is_day_or_night(part, period) }) and every hour in 0..period {
     @parts.count(part => part.hours.has(hour)) == Int(@zone is not none)

@@ -24,7 +24,7 @@ fn Timing.of(span: Span, period: Int) -> Timing {
   if span.last == period - 1 { :later } else { :for_a_time }
 }
 
-// A warning names its hazard, its place and its hours, as NOTES.md puts them.
+// A warning names its hazard, its place and its hours, as README.md and NOTES.md put them.
 pub spec fn warning_in_words(warning: Warning, calendar: Calendar) -> [u8] {
   Scope { area, hours } = warning.scope
   place = if area is not :whole {
@@ -80,7 +80,7 @@ spec fn date_in_words(at: Moment) -> [u8] {
 
 spec fn two_digits(n: Int) -> [u8] { [u8(48 + (n / 10).floor_mod(10)), u8(48 + n.floor_mod(10))] }
 
-// Rule 7 of NOTES.md rests on this: a time with no date still picks out one hour of a forecast.
+// Rule 5 of NOTES.md rests on this: a time with no date still picks out one hour of a forecast.
 // Where the clocks change, the zone's abbreviation tells the hours apart.
 pub proof fn hours_of_a_week_read_differently(one: Moment, other: Moment) {
   require 1h <= other - one <= 1h * (grid.max_hours - 1)

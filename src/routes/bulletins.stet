@@ -161,7 +161,7 @@ fn show_brief(_: Anyone, request: Request, district: Str, asked: BriefQuery) -> 
 }
 
 fn brief_for(state: State, district: Str, at: Moment, now: Moment) -> Brief? {
-  // Rules 12 and 13 of NOTES.md.
+  // Rules 5 and 9 of NOTES.md.
   claim if result is some(brief) { brief.from <= at < brief.until }
   claim if result is some(brief) {
     any id: Text { is_from_last_bulletin(brief, state, id, district, at, now) }
