@@ -123,7 +123,11 @@ A period or a part has its start, and not its end.
 ## Limits that a bureau must know of
 
 - The built-in phrases, hazards and thresholds are placeholders. An admin should set the bureau's own.
-- A table of phrases with gaps can leave things unsaid, and can even give an empty text.
+- A rulebook's slips are accepted without a word. A table of phrases with gaps can leave things unsaid,
+  and can even give an empty text. A hazard that's listed twice is warned of twice.
+- Weather that fits no half or quarter is played down. Rain of 19 all day in the middle four rows of ten
+  is "Showers", and a wind of 60 in the middle two is "Light winds".
+- There's no word for the middle, so a gale in the central cell of 3 by 3 is "in the south-east".
 - Weather that comes to each half in turn can still go unsaid with an odd table, such as one in which
   "hot" is quiet but "warm" isn't.
 - For each element, a district has only one cut. So of two corners that have weather in turn, the text
@@ -141,6 +145,10 @@ A period or a part has its start, and not its end.
 - Hours that have passed still count, both in the wording and toward an amendment.
 - An issued forecast can't be withdrawn, and no other forecast can overlap its hours. So a new model run
   for the same hours has to be put in as an edit, or as a replacement of the grid.
+- An approval doesn't name its forecast. A preview that's sent to another forecast's `issue` by mistake is
+  accepted if its districts, numbers and words match.
+- Rain can't be turned down over a box that has a dry cell. `{"add": -1}` gets 400 `out_of_range` for the
+  whole batch, and the reply doesn't say which edit or cell.
 - The zones' rules are built into the program (IANA's 2026f). If a country changes its clocks, local
   times there are wrong until the program is built with newer rules.
 - With a zone, 500 districts and the wordiest rulebook, a preview is over 100 MB, and the server needs
