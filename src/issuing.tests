@@ -8,6 +8,7 @@ import ./grid { Change, Edit, Layers, Span }
 import ./model { Model, Region, Stretch }
 import ./rulebook { Condition, Hazard, Threshold }
 import ./scenes { Office, coast, fine_hours, hills, two_districts, with_office, with_office_in }
+import ./sketches { span }
 import ./weather { Element, Value }
 
 // A few changes for each element: nudges that add up, jumps to the edge of a hazard or over it,
@@ -62,8 +63,6 @@ const karachi_hour_choices: List<Span?> = [
   span(20, 20),
   span(26, 26),
 ]
-
-fn span(first: u16, last: u16) -> Span { Span { first, last } }
 
 fn pick<T: Copy>(edit rng: random.Rng, choices: [T]) -> T { choices[rng.below(choices.size)] }
 
@@ -253,7 +252,7 @@ fn run_steps(office: Office, seed: u32, period: Int, parts: [Stretch], hours: [S
       }
       16 | 17 => {
         expected.book = draw_rulebook(edit rng)
-        expect office.chief.put("/rulebook", json.encode(expected.book)).status() == 204
+        office.set_rulebook(expected.book)
       }
       18 => {
         version = pick<Int?>(edit rng, [none, expected.version, expected.version - 1])

@@ -3,6 +3,8 @@ import json
 import server/scenarios { Reply, TestClient, anonymous, as_user }
 import ./grid { Change, Edit, Layers, Span }
 import ./main
+import ./rulebook { Rulebook }
+import ./sketches { only, span }
 import ./weather { Element, Value }
 
 pub fn with_server(scene: fn()) {
@@ -74,6 +76,22 @@ pub fn with_vale_in(time_zone: Text?, starts: Str, hours: Int, scene: fn(Office)
   with_server(() => scene(open_office(map, today)))
 }
 
+pub fn in_london(starts: Str, hours: Int, scene: fn(Office)) {
+  with_vale_in("Europe/London", starts, hours, scene)
+}
+
+// The vale's forecast is one whole day in London.
+pub fn on_thursday(scene: fn(Office)) { in_london("2099-01-01T06:00:00Z", 12, scene) }
+
+// Thursday has a warm corner, and Friday a wet morning.
+pub fn with_two_days(scene: fn(Office)) {
+  in_london("2099-01-01T06:00:00Z", 48, office => {
+    office.set(:rain, 1, hours: span(24, 29))
+    office.set_corner_temperature(26.5, 8)
+    scene(office)
+  })
+}
+
 fn fine_vale_hours(count: Int) -> List<Layers> {
   List.filled(count, Layers {
     rain: List.filled(10, List.filled(10, 0)),
@@ -100,34 +118,47 @@ pub fn Office.send_edits(self, edits: [Edit]) -> Reply {
   @forecaster.post("{@today}/edits", json.object().put("edits", edits).finish())
 }
 
-pub const hills = Span { first: 0, last: 1 }
-pub const coast = Span { first: 2, last: 3 }
+pub const hills = span(0, 1)
+pub const coast = span(2, 3)
+
+pub fn Office.make_edits(self, edits: [Edit]) { expect @send_edits(edits).status() == 204 }
 
 pub fn Office.change(self, columns: Span, element: Element, change: Change) {
-  expect @send_edits([Edit { element, change, columns }]).status() == 204
+  @make_edits([Edit { element, change, columns }])
 }
 
-pub fn only(index: u16) -> Span { Span { first: index, last: index } }
+// A span that's left out stands for all of them, as in an edit.
+pub fn Office.set(
+  self,
+  element: Element,
+  value: Value,
+  rows: Span? = none,
+  columns: Span? = none,
+  hours: Span? = none,
+) {
+  @make_edits([Edit { element, change: :set(value), rows, columns, hours }])
+}
 
-// Sets the wind in row 0, column 0.
+// The corner is row 0, column 0.
 pub fn Office.set_corner_wind(self, wind: Value, hours: Span? = none) {
-  gust = Edit { element: :wind, change: :set(wind), columns: only(0), rows: only(0), hours }
-  expect @send_edits([gust]).status() == 204
+  @set(:wind, wind, rows: only(0), columns: only(0), hours: hours)
 }
 
 pub fn Office.set_corner_temperature(self, temperature: Value, hour: u16) {
-  spot = Edit {
-    element: :temperature,
-    change: :set(temperature),
-    columns: only(0),
-    rows: only(0),
-    hours: only(hour),
-  }
+  @set(:temperature, temperature, rows: only(0), columns: only(0), hours: only(hour))
+}
 
-  expect @send_edits([spot]).status() == 204
+// Sets the rulebook as the admin, and checks that it reads back unchanged.
+pub fn Office.set_rulebook(self, book: Rulebook) {
+  sent = json.encode(book)
+  expect @chief.put("/rulebook", sent).status() == 204
+  expect @chief.get("/rulebook").body == sent
 }
 
 pub fn Office.preview(self) -> Reply { @senior.get("{@today}/drafts") }
+
+// Returns the text of the first draft.
+pub fn Office.draft_text(self) -> Text { @preview().text_at("drafts.0.text") }
 
 pub fn Office.issue(self, preview: Reply) -> Reply { @senior.post("{@today}/issue", preview.body) }
 
@@ -142,3 +173,10 @@ pub fn Office.drafts(self) -> List<(Text, List<Text>)> {
     (reply.text_at("drafts.{i}.text"), kinds)
   })
 }
+
+// Returns the district's text in the first period that the public is shown.
+pub fn public_text(district: Str) -> Text {
+  anonymous().get("/districts/{district}").text_at("forecasts.0.text")
+}
+
+pub fn status_and_error(reply: Reply) -> Text { "{reply.status()} {reply.text_at("error")}" }

@@ -58,8 +58,12 @@ pub fn whole_map(frames: [Frame]) -> DistrictGrid {
   DistrictGrid.cut_from(frames, cells)
 }
 
+pub fn span(first: u16, last: u16) -> Span { Span { first, last } }
+
+pub fn only(index: u16) -> Span { span(index, index) }
+
 pub fn scope_of(area: Area, first: u16, last: u16) -> Scope {
-  Scope { area, hours: Span { first, last } }
+  Scope { area, hours: span(first, last) }
 }
 
 type Side = Int where 1 <= it <= 5

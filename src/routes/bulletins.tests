@@ -1,10 +1,9 @@
 import server/scenarios { Reply, anonymous, kill, move_clock, start }
-import ../grid { Edit, Span }
-import ../scenes { Office, coast, only, post_forecast, two_districts, with_office, with_vale_in }
-
-fn public_text() -> Text {
-  anonymous().get("/districts/coast").text_at("forecasts.0.text")
+import ../scenes {
+  Office, coast, in_london, post_forecast, public_text, status_and_error, two_districts,
+  with_office, with_two_days, with_vale_in,
 }
+import ../sketches { only, span }
 
 test "the public reads the last issued text, and never a draft" with scenarios {
   with_office(office => {
@@ -14,9 +13,9 @@ test "the public reads the last issued text, and never a draft" with scenarios {
 
     office.issue_all()
     office.change(coast, :rain, :set(5))
-    expect public_text() == "Dry. Light winds. Mild."
+    expect public_text("coast") == "Dry. Light winds. Mild."
     office.issue_all()
-    expect public_text() == "Heavy rain. Light winds. Mild."
+    expect public_text("coast") == "Heavy rain. Light winds. Mild."
   })
 }
 
@@ -32,8 +31,7 @@ test "a forecast is shown until its period ends" with scenarios {
 
 test "the public is told a warning's hours" with scenarios {
   with_office(office => {
-    frost = Edit { element: :temperature, change: :set(-1), hours: Span { first: 2, last: 3 } }
-    expect office.send_edits([frost]).status() == 204
+    office.set(:temperature, -1, hours: span(2, 3))
     office.issue_all()
     shown = anonymous().get("/districts/coast")
     expect shown.text_at("forecasts.0.warnings.0.from") == "2027-03-01T14:00:00.000Z"
@@ -80,10 +78,7 @@ test "the history says who issued each bulletin, and where and when its phrases 
     with scenarios {
   with_office(office => {
     office.issue_all()
-    (west, early) = (Span { first: 2, last: 2 }, Span { first: 0, last: 2 })
-    expect office.send_edits([
-      Edit { element: :rain, change: :set(1), columns: west, hours: early },
-    ]).status() == 204
+    office.set(:rain, 1, columns: only(2), hours: span(0, 2))
     expect office.chief.post("{office.today}/issue", office.preview().body).status() == 204
 
     (path, staff) = ("{office.today}/bulletins/coast?limit=1", office.chief.get("/staff"))
@@ -112,23 +107,11 @@ fn times_and_text(brief: Reply) -> [Text; 3] {
   [brief.text_at("from"), brief.text_at("until"), brief.text_at("text")]
 }
 
-fn refusal(reply: Reply) -> Text { "{reply.status()} {reply.text_at("error")}" }
-
-// Thursday has a warm corner, and Friday a wet morning.
-fn with_two_days(scene: fn(Office)) {
-  with_vale_in("Europe/London", "2099-01-01T06:00:00Z", 48, office => {
-    rain = Edit { element: :rain, change: :set(1), hours: Span { first: 24, last: 29 } }
-    expect office.send_edits([rain]).status() == 204
-    office.set_corner_temperature(26.5, 8)
-    scene(office)
-  })
-}
-
 const friday_morning = "2099-01-02T09:00:00Z"
 
 test "a brief is one day or night of the bulletin, once that's issued" with scenarios {
   with_two_days(office => {
-    expect refusal(brief_at(friday_morning)) == "404 no_forecast"
+    expect status_and_error(brief_at(friday_morning)) == "404 no_forecast"
     office.issue_all()
     issued_at = anonymous().get("/districts/vale").text_at("forecasts.0.issued_at")
     expect brief_at(friday_morning).body
@@ -153,7 +136,7 @@ test "a part or a period has its start, and not its end" with scenarios {
     expect brief_at("2099-01-01T18:00:00Z").text_at("text")
       == "Thursday night: Dry. Light winds. Low 18."
     for at in ["2099-01-01T05:59:59Z", "2099-01-03T06:00:00Z"] {
-      expect refusal(brief_at(at)) == "404 no_forecast"
+      expect status_and_error(brief_at(at)) == "404 no_forecast"
     }
   })
 }
@@ -181,7 +164,7 @@ test "with no zone, a brief is the whole of its own period" with scenarios {
     office.issue_all()
     saturday = office.add_vale_period("2099-01-03T06:00:00Z", 24)
     office.add_vale_period("2099-01-04T06:00:00Z", 24).issue_all()
-    expect refusal(brief_at("2099-01-03T06:00:00Z")) == "404 no_forecast"
+    expect status_and_error(brief_at("2099-01-03T06:00:00Z")) == "404 no_forecast"
 
     saturday.issue_all()
     expect times_and_text(brief_at("2099-01-03T06:00:00Z"))
@@ -210,19 +193,19 @@ test "with no time, a brief is for the present, and an ended period has none" wi
     office.add_vale_period("2027-02-28T23:00:00Z", 3).issue_all()
     expect times_and_text(anonymous().get("/districts/vale/brief"))
       == ["2027-03-01T08:00:00.000Z", "2027-03-01T11:00:00.000Z", "Dry. Light winds. Mild."]
-    expect refusal(brief_at("2027-03-01T00:00:00Z")) == "404 no_forecast"
+    expect status_and_error(brief_at("2027-03-01T00:00:00Z")) == "404 no_forecast"
   })
 }
 
 test "a part that has passed is still given until its period ends" with scenarios {
-  with_vale_in("Europe/London", "2027-03-01T06:00:00Z", 24, office => {
+  in_london("2027-03-01T06:00:00Z", 24, office => {
     office.issue_all()
     move_clock(20h + 55m)
     expect anonymous().get("/districts/vale/brief").text_at("text").starts_with("Monday night:")
     expect brief_at("2027-03-01T09:00:00Z").text_at("text").starts_with("Monday:")
     move_clock(10m)
-    expect refusal(anonymous().get("/districts/vale/brief")) == "404 no_forecast"
-    expect refusal(brief_at("2027-03-01T09:00:00Z")) == "404 no_forecast"
+    expect status_and_error(anonymous().get("/districts/vale/brief")) == "404 no_forecast"
+    expect status_and_error(brief_at("2027-03-01T09:00:00Z")) == "404 no_forecast"
   })
 }
 
@@ -233,7 +216,7 @@ test "a brief needs a time that can be read, and a district that's known" with s
       expect brief_at(at).status() == 400
     }
 
-    expect refusal(anonymous().get("/districts/nowhere/brief")) == "404 not_found"
+    expect status_and_error(anonymous().get("/districts/nowhere/brief")) == "404 not_found"
     expect anonymous().get("/districts/nowhere/brief?at=tomorrow").status() == 400
   })
 }
@@ -271,11 +254,11 @@ test "a district that a new map has dropped is known while it has text in force"
     office.issue_all()
     expect office.chief.put("/map", two_districts).status() == 204
     expect brief_at("2027-03-01T12:00:00Z").text_at("district_name") == "The Vale"
-    expect refusal(brief_at("2027-03-01T15:00:00Z")) == "404 no_forecast"
-    expect refusal(anonymous().get("/districts/coast/brief?at=2027-03-01T12:00:00Z"))
+    expect status_and_error(brief_at("2027-03-01T15:00:00Z")) == "404 no_forecast"
+    expect status_and_error(anonymous().get("/districts/coast/brief?at=2027-03-01T12:00:00Z"))
       == "404 no_forecast"
     move_clock(6h)
-    expect refusal(brief_at("2027-03-01T12:00:00Z")) == "404 not_found"
+    expect status_and_error(brief_at("2027-03-01T12:00:00Z")) == "404 not_found"
   })
 }
 
@@ -283,7 +266,7 @@ test "a brief is led by the issued warnings for its own part, even of one cell f
     with scenarios {
   with_two_days(office => {
     office.set_corner_temperature(-1, 22)
-    office.set_corner_wind(65, Span { first: 23, last: 24 })
+    office.set_corner_wind(65, span(23, 24))
     office.issue_all()
     office.set_corner_wind(65, only(3))
     office.set_corner_wind(10, only(24))
@@ -317,9 +300,8 @@ test "a warning has dates if it ends seven days or more after it starts" with sc
     (161, "06:00 Sunday 1 March to 00:00 Sunday 8 March"),
     (160, "06:00 Sunday to 23:00 Saturday"),
   )
-  with_vale_in("Europe/London", "2099-03-01T06:00:00Z", 168, office => {
-    gale = Edit { element: :wind, change: :set(65), hours: Span { first: 0, last: u16(last) } }
-    expect office.send_edits([gale]).status() == 204
+  in_london("2099-03-01T06:00:00Z", 168, office => {
+    office.set(:wind, 65, hours: span(0, u16(last)))
     office.issue_all()
     expect brief_at("2099-03-04T12:00:00Z").text_at("text")
       == "Warning: gales from {hours} GMT. Wednesday: Dry. Strong winds. High 18."
@@ -336,7 +318,7 @@ test "a week's warning has dates across a change of the clocks, or of the year" 
     (none, "2099-12-28T00:00:00Z", "00:00 Monday 28 December to 00:00 Monday 4 January UTC"),
   )
   with_vale_in(time_zone, starts, 168, office => {
-    expect office.send_edits([Edit { element: :wind, change: :set(65) }]).status() == 204
+    office.set(:wind, 65)
     office.issue_all()
     expect brief_at(starts).text_at("text").starts_with("Warning: gales from {hours}. ")
   })

@@ -3,8 +3,11 @@ import tasks
 import server/scenarios { anonymous, kill, start }
 import ../grid { Edit, Span }
 import ../rulebook { Rulebook }
-import ../scenes { Office, coast, hills, only, two_districts, with_office, with_vale, with_vale_in }
-import ../sketches
+import ../scenes {
+  Office, coast, hills, in_london, on_thursday, public_text, status_and_error, two_districts,
+  with_office, with_two_days, with_vale, with_vale_in,
+}
+import ../sketches { only, span }
 import ../weather { Element, Value }
 
 fn drafted(office: Office) -> List<Text> {
@@ -57,9 +60,7 @@ test "small edits add up, through a restart and a neighbor's amendment" with sce
 test "a hazard in one cell gets a draft, which undoing the edit withdraws" with scenarios {
   with_office(office => {
     office.issue_all()
-    (top, fourth) = (Span { first: 0, last: 0 }, Span { first: 3, last: 3 })
-    gust = Edit { element: :wind, change: :set(70), columns: fourth, rows: top, hours: fourth }
-    expect office.send_edits([gust]).status() == 204
+    office.set(:wind, 70, rows: only(0), columns: only(3), hours: only(3))
     warned = office.preview()
     expect drafted(office) == ["coast"]
     expect warned.text_at("drafts.0.text")
@@ -142,14 +143,13 @@ test "dropping a hazard from the rulebook gets a draft, but reordering them does
     office.set_corner_wind(65)
     office.issue_all()
     book = rulebook.standard()
-    reordered = Rulebook { ..book, hazards: book.hazards.reversed() }
-    expect office.chief.put("/rulebook", json.encode(reordered)).status() == 204
+    office.set_rulebook(Rulebook { ..book, hazards: book.hazards.reversed() })
     expect office.drafts() == []
 
     no_gales = Rulebook { ..book, hazards: book.hazards.filter(hazard => hazard.text != "gales") }
-    expect office.chief.put("/rulebook", json.encode(no_gales)).status() == 204
+    office.set_rulebook(no_gales)
     expect office.drafts() == [("Dry. Light winds. Mild.", ["warning_changed"])]
-    expect anonymous().get("/districts/vale").text_at("forecasts.0.text") == all_day_gales
+    expect public_text("vale") == all_day_gales
 
     office.issue_all()
     kill()
@@ -162,12 +162,11 @@ test "dropping a hazard from the rulebook gets a draft, but reordering them does
 
 test "a warning gets a draft when its hazard is only left in places" with scenarios {
   with_vale(office => {
-    gale = Edit { element: :wind, change: :set(65) }
-    expect office.send_edits([gale]).status() == 204
+    office.set(:wind, 65)
     office.issue_all()
 
-    corners = [only(0), only(9)].map(at => Edit { ..gale, columns: at, rows: at })
-    expect office.send_edits([Edit { ..gale, change: :set(55) }] + corners).status() == 204
+    office.set(:wind, 55)
+    for corner in [only(0), only(9)] { office.set(:wind, 65, rows: corner, columns: corner) }
     patchy =
       "Warning: gales in places from 00:00 Thursday to 00:00 Friday UTC. Dry. Strong winds. Mild."
     expect office.drafts() == [(patchy, ["warning_changed"])]
@@ -175,9 +174,8 @@ test "a warning gets a draft when its hazard is only left in places" with scenar
 }
 
 fn rain_along_the_top(office: Office, cells: u16, rain: Value) {
-  dry = Edit { element: :rain, change: :set(0) }
-  wet = Edit { ..dry, change: :set(rain), columns: Span.whole(cells), rows: only(0) }
-  expect office.send_edits([dry, wet]).status() == 204
+  office.set(:rain, 0)
+  office.set(:rain, rain, rows: only(0), columns: Span.whole(cells))
 }
 
 test "heavy rain in a twentieth of a district gets a draft, unless an admin's rulebook is laxer"
@@ -194,9 +192,7 @@ test "heavy rain in a twentieth of a district gets a draft, unless an admin's ru
       == [("Isolated showers in the north-west. Light winds. Mild.", ["threshold_crossed"])]
 
     book = rulebook.standard()
-    own = json.encode(Rulebook { ..book, thresholds: copy book.thresholds[..3] })
-    expect office.chief.put("/rulebook", own).status() == 204
-    expect office.chief.get("/rulebook").body == own
+    office.set_rulebook(Rulebook { ..book, thresholds: copy book.thresholds[..3] })
     expect office.drafts() == []
   })
 }
@@ -204,7 +200,7 @@ test "heavy rain in a twentieth of a district gets a draft, unless an admin's ru
 test "a warning gives its hours, and says if the hazard has gaps" with scenarios {
   with_vale(office => {
     for hour in [0, 15] { office.set_corner_wind(65, only(u16(hour))) }
-    expect office.preview().text_at("drafts.0.text")
+    expect office.draft_text()
       == "Warning: gales in the north-west at times from 00:00 Thursday to 16:00 Thursday UTC. Dry. Light winds. Mild."
   })
 }
@@ -216,8 +212,7 @@ test "a hazard that moves after the preview stops the issue" with scenarios {
     office.set_corner_wind(10, only(2))
     office.set_corner_wind(65, only(21))
 
-    refusal = office.issue(seen)
-    expect refusal.status() == 409 and refusal.text_at("error") == "stale_draft"
+    expect status_and_error(office.issue(seen)) == "409 stale_draft"
     expect anonymous().get("/districts/vale").int_at("forecasts.size") == 0
     expect seen.text_at("drafts.0.text")
       .starts_with("Warning: gales in the north-west from 02:00 Thursday to 03:00 Thursday UTC.")
@@ -262,10 +257,6 @@ test "a batch that names a district twice issues nothing" with scenarios {
   })
 }
 
-fn in_london(starts: Str, hours: Int, scene: fn(Office)) {
-  with_vale_in("Europe/London", starts, hours, scene)
-}
-
 fn changed_parts(draft: scenarios.Reply) -> List<Bool> {
   List.filled_by(
     draft.int_at("drafts.0.parts.size"),
@@ -275,11 +266,7 @@ fn changed_parts(draft: scenarios.Reply) -> List<Bool> {
 
 test "with a time zone, each day and night is worded by itself, with its high or low"
     with scenarios {
-  in_london("2099-01-01T06:00:00Z", 48, office => {
-    expect office.send_edits([
-      Edit { element: :rain, change: :set(1), hours: Span { first: 24, last: 29 } },
-    ]).status() == 204
-    office.set_corner_temperature(26.5, 8)
+  with_two_days(office => {
     draft = office.preview()
     expect draft.text_at("drafts.0.text")
       == "Thursday: Dry. Light winds. High 18 to 27. Thursday night: Dry. Light winds. Low 18. Friday: Rain, clearing later. Light winds. High 18. Friday night: Dry. Light winds. Low 18."
@@ -366,11 +353,9 @@ test "with no time zone, there are no parts, and no figure to amend" with scenar
 // Frost on Thursday night and Saturday night, and a gale across 18:00 on Friday.
 fn with_two_frosts(scene: fn(Office)) {
   in_london("2099-01-01T06:00:00Z", 72, office => {
-    expect office.send_edits([Edit { element: :temperature, change: :set(-0.4), hours: only(22) }])
-        .status()
-      == 204
+    office.set(:temperature, -0.4, hours: only(22))
     office.set_corner_temperature(-2.5, 70)
-    office.set_corner_wind(65, Span { first: 35, last: 36 })
+    office.set_corner_wind(65, span(35, 36))
     scene(office)
   })
 }
@@ -461,11 +446,9 @@ test "a part is changed if it differs from its own text in the last bulletin, wh
 test "a warning gets a draft when a part in the middle of its run loses the hazard" with scenarios {
   in_london("2099-01-01T06:00:00Z", 36, office => {
     for hour in [0, 18, 30] { office.set_corner_wind(65, only(u16(hour))) }
-    expect office.preview()
-      .text_at("drafts.0.text")
-      .starts_with(
-        "Warning: gales in the north-west at times from 06:00 Thursday to 13:00 Friday GMT. Thursday:"
-      )
+    expect office.draft_text().starts_with(
+      "Warning: gales in the north-west at times from 06:00 Thursday to 13:00 Friday GMT. Thursday:"
+    )
     office.issue_all()
 
     office.set_corner_wind(10, only(18))
@@ -490,52 +473,33 @@ test "a hazard that moves to the repeated hour after the preview stops the issue
 
     office.set_corner_wind(10, only(19))
     office.set_corner_wind(65, only(20))
-    expect office.preview()
-      .text_at("drafts.0.text")
-      .starts_with(
-        "Warning: gales in the north-west from 01:00 Sunday to 02:00 Sunday GMT. Saturday:"
-      )
-    refusal = office.issue(seen)
-    expect refusal.status() == 409 and refusal.text_at("error") == "stale_draft"
+    expect office.draft_text().starts_with(
+      "Warning: gales in the north-west from 01:00 Sunday to 02:00 Sunday GMT. Saturday:"
+    )
+    expect status_and_error(office.issue(seen)) == "409 stale_draft"
   })
 }
 
-fn span(first: u16, last: u16) -> Span { Span { first, last } }
+// The admin's table has no "some strong winds".
+type PhraseTable = built_in | admins
 
-fn set_rows(office: Office, element: Element, value: Value, rows: Span?, hours: Span?) {
-  expect office.send_edits([Edit { element, change: :set(value), rows, hours }]).status() == 204
-}
-
-fn draft_text(office: Office) -> Text { office.preview().text_at("drafts.0.text") }
-
-fn on_thursday(scene: fn(Office)) { in_london("2099-01-01T06:00:00Z", 12, scene) }
-
-// Runs the test with each table, and returns whether this is the one with no "some strong winds".
-fn choose_table(office: Office) -> Bool {
-  if each(true, false) { return false }
-  own = json.encode(sketches.without_some_strong_winds())
-  expect office.chief.put("/rulebook", own).status() == 204
-  expect office.chief.get("/rulebook").body == own
-  true
+fn Office.use_table(self, phrases: PhraseTable) {
+  if phrases is :admins { @set_rulebook(sketches.without_some_strong_winds()) }
 }
 
 const strong_in_each_half = "Thursday: Dry. Strong winds in the north for a time, easing later; strong winds in the south for a time, easing later. High 18."
 
 test "strong wind that's added to the other half is still told of" with scenarios {
+  (phrases, text): (PhraseTable, Str) =
+    each((:built_in, "Thursday: Dry. Some strong winds. High 18."), (:admins, strong_in_each_half))
   on_thursday(office => {
-    is_own_table = choose_table(office)
-    set_rows(office, :wind, 60, span(0, 3), span(1, 5))
-    expect draft_text(office)
+    office.use_table(phrases)
+    office.set(:wind, 60, rows: span(0, 3), hours: span(1, 5))
+    expect office.draft_text()
       == "Thursday: Dry. Strong winds in the north for a time, easing later. High 18."
     office.issue_all()
 
-    set_rows(office, :wind, 60, span(6, 9), span(6, 10))
-    text = if is_own_table {
-      strong_in_each_half
-    } else {
-      "Thursday: Dry. Some strong winds. High 18."
-    }
-
+    office.set(:wind, 60, rows: span(6, 9), hours: span(6, 10))
     expect office.drafts() == [(text, ["threshold_crossed"])]
     office.issue_all()
     expect anonymous().get("/districts/vale/brief?at=2099-01-01T12:00:00Z").text_at("text") == text
@@ -544,31 +508,31 @@ test "strong wind that's added to the other half is still told of" with scenario
 
 test "strong wind at each edge in turn is told of" with scenarios {
   on_thursday(office => {
-    _ = choose_table(office)
-    set_rows(office, :wind, 60, span(0, 2), span(2, 4))
-    set_rows(office, :wind, 60, span(7, 9), span(7, 9))
-    expect draft_text(office) == strong_in_each_half
+    office.use_table(each(PhraseTable.all))
+    office.set(:wind, 60, rows: span(0, 2), hours: span(2, 4))
+    office.set(:wind, 60, rows: span(7, 9), hours: span(7, 9))
+    expect office.draft_text() == strong_in_each_half
   })
 }
 
 test "a band of strong wind that crosses the district is told of" with scenarios {
   on_thursday(office => {
-    _ = choose_table(office)
+    office.use_table(each(PhraseTable.all))
     for row in 0..10 {
       arrives = u16(2 + 2 * row / 3)
-      set_rows(office, :wind, 55, only(u16(row)), span(arrives, arrives + 2))
+      office.set(:wind, 55, rows: only(u16(row)), hours: span(arrives, arrives + 2))
     }
 
-    expect draft_text(office).lower_ascii().contains("strong winds")
+    expect office.draft_text().lower_ascii().contains("strong winds")
   })
 }
 
 test "heat in each half in turn is told of" with scenarios {
   with_vale_in(none, "2099-01-01T06:00:00Z", 24, office => {
-    _ = choose_table(office)
-    set_rows(office, :temperature, 36, span(0, 3), span(4, 11))
-    set_rows(office, :temperature, 36, span(6, 9), span(12, 19))
-    expect draft_text(office)
+    office.use_table(each(PhraseTable.all))
+    office.set(:temperature, 36, rows: span(0, 3), hours: span(4, 11))
+    office.set(:temperature, 36, rows: span(6, 9), hours: span(12, 19))
+    expect office.draft_text()
       == "Dry. Light winds. Mild in the north at first, hot for a time, mild later; mild in the south at first, hot for a time, mild later."
   })
 }
@@ -590,20 +554,18 @@ fn hours_of_strong_winds(office: Office) -> List<Int> {
 }
 
 test "a storm at the end of a windy day isn't called easing" with scenarios {
+  (phrases, ending, told): (PhraseTable, Str, List<Int>) = each(
+    (:built_in, "some strong winds later", [3, 4, 5, 6, 7, 8, 9, 10, 11]),
+    (:admins, "easing for a time, strong winds later", [3, 4, 5, 6, 10, 11]),
+  )
   on_thursday(office => {
-    is_own_table = choose_table(office)
-    set_rows(office, :wind, 45, none, span(3, 6))
-    expect draft_text(office) == "Thursday: Dry. Strong winds for a time, easing later. High 18."
+    office.use_table(phrases)
+    office.set(:wind, 45, hours: span(3, 6))
+    expect office.draft_text() == "Thursday: Dry. Strong winds for a time, easing later. High 18."
 
-    set_rows(office, :wind, 100, none, span(10, 11))
+    office.set(:wind, 100, hours: span(10, 11))
     hours = "from 16:00 Thursday to 18:00 Thursday GMT"
-    (ending, told): (Str, List<Int>) = if is_own_table {
-      ("easing for a time, strong winds later", [3, 4, 5, 6, 10, 11])
-    } else {
-      ("some strong winds later", [3, 4, 5, 6, 7, 8, 9, 10, 11])
-    }
-
-    expect draft_text(office)
+    expect office.draft_text()
       == "Warning: gales {hours}. Warning: storm-force winds {hours}. Thursday: Dry. Strong winds for a time, {ending}. High 18."
     expect hours_of_strong_winds(office) == told
   })
@@ -611,10 +573,10 @@ test "a storm at the end of a windy day isn't called easing" with scenarios {
 
 test "a last hour of strong wind that gets no warning isn't called easing" with scenarios {
   on_thursday(office => {
-    _ = choose_table(office)
-    set_rows(office, :wind, 45, none, span(2, 4))
-    set_rows(office, :wind, 60, none, only(11))
-    expect draft_text(office)
+    office.use_table(each(PhraseTable.all))
+    office.set(:wind, 45, hours: span(2, 4))
+    office.set(:wind, 60, hours: only(11))
+    expect office.draft_text()
       == "Thursday: Dry. Strong winds for a time, easing for a time, strong winds later. High 18."
     expect hours_of_strong_winds(office) == [2, 3, 4, 11]
   })
@@ -631,22 +593,20 @@ test "strong wind on a quarter of a district is told of, wherever it lies" with 
     ([Edit { ..strong, rows: span(4, 5) }], "Light winds"),
   )
   on_thursday(office => {
-    expect office.send_edits(edits).status() == 204
-    expect draft_text(office) == "Thursday: Dry. {wind}. High 18."
+    office.make_edits(edits)
+    expect office.draft_text() == "Thursday: Dry. {wind}. High 18."
   })
 }
 
 test "an admin's table gains no phrase, and a phrase that's added amends nothing" with scenarios {
   on_thursday(office => {
-    set_rows(office, :wind, 60, span(3, 6), none)
-    own = json.encode(sketches.without_some_strong_winds())
-    expect office.chief.put("/rulebook", own).status() == 204
-    expect draft_text(office) == "Thursday: Dry. Light winds. High 18."
+    office.set(:wind, 60, rows: span(3, 6))
+    office.set_rulebook(sketches.without_some_strong_winds())
+    expect office.draft_text() == "Thursday: Dry. Light winds. High 18."
     office.issue_all()
 
-    expect office.chief.put("/rulebook", json.encode(rulebook.standard())).status() == 204
+    office.set_rulebook(rulebook.standard())
     expect office.drafts() == []
-    expect anonymous().get("/districts/vale").text_at("forecasts.0.text")
-      == "Thursday: Dry. Light winds. High 18."
+    expect public_text("vale") == "Thursday: Dry. Light winds. High 18."
   })
 }

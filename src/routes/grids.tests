@@ -1,9 +1,10 @@
 import tasks
 import server/scenarios { anonymous, power_loss, start }
-import ../grid { Span }
 import ../scenes {
   fine_hours, log_in, post_forecast, with_office, with_server, with_vale, Office, hills,
+  status_and_error,
 }
+import ../sketches { only, span }
 
 test "a forecast needs a map" with scenarios {
   with_server(() => {
@@ -51,7 +52,7 @@ test "a forecast in an unknown time zone is refused, and isn't stored" with scen
   with_office(office => {
     for name in ["Mars/Olympus", "", "europe/london", "Europe", "../UTC", "+01:00", "JST-9"] {
       refusal = post_forecast(office.forecaster, "2099-01-01T06:00:00Z", 24, name)
-      expect refusal.status() == 400 and refusal.text_at("error") == "unknown_time_zone"
+      expect status_and_error(refusal) == "400 unknown_time_zone"
     }
 
     expect office.forecaster.get("/forecasts").int_at("forecasts.size") == 1
@@ -85,8 +86,7 @@ test "a senior can discard a forecast, which frees its hours" with scenarios {
 
 test "an edit changes just its hours, and outlasts a power failure" with scenarios {
   with_office(office => {
-    shower = Edit { element: :rain, change: :set(1.5), hours: Span { first: 1, last: 2 } }
-    expect office.send_edits([shower]).status() == 204
+    office.set(:rain, 1.5, hours: span(1, 2))
 
     power_loss()
     start([])
@@ -101,7 +101,7 @@ test "a batch with one bad edit, or a grid of the wrong shape, changes nothing" 
   with_office(office => {
     before = office.forecaster.get("{office.today}/grid").body
     good = Edit { element: :rain, change: :set(1) }
-    bad = Edit { element: :wind, change: :add(-11), hours: Span { first: 5, last: 5 } }
+    bad = Edit { element: :wind, change: :add(-11), hours: only(5) }
     expect office.send_edits([good, bad]).text_at("error") == "out_of_range"
 
     short = json.object().put("hours", fine_hours(5)).finish()
@@ -130,11 +130,11 @@ test "a grid that was read before a colleague's edit can't replace it" with scen
     path = "{office.today}/grid"
     read = office.senior.get(path)
     expect read.int_at("version") == 1
-    expect office.send_edits([Edit { element: :wind, change: :set(65) }]).status() == 204
+    office.set(:wind, 65)
 
     for version in [1, 0, -1, 3] {
       refusal = office.senior.put(path, read.body.replace(`"version":1`, "\"version\":{version}"))
-      expect refusal.status() == 409 and refusal.text_at("error") == "stale_grid"
+      expect status_and_error(refusal) == "409 stale_grid"
     }
 
     edited = office.senior.get(path)
@@ -154,9 +154,7 @@ test "a batch of any size adds one to its own forecast's version, and an issue d
   with_office(office => {
     id = post_forecast(office.forecaster, "2027-03-01T18:00:00Z", 2).text_at("id")
     nudge = Edit { element: :temperature, change: :add(0.1) }
-    for edits in [3, 0] {
-      expect office.send_edits(List.filled(edits, nudge)).status() == 204
-    }
+    for edits in [3, 0] { office.make_edits(List.filled(edits, nudge)) }
 
     office.issue_all()
     expect grid_version(office) == 3
