@@ -164,6 +164,12 @@ pub fn Office.issue(self, preview: Reply) -> Reply { @senior.post("{@today}/issu
 
 pub fn Office.issue_all(self) { expect @issue(@preview()).status() == 204 }
 
+// Returns the districts that have a draft.
+pub fn Office.drafted(self) -> List<Text> {
+  reply = @preview()
+  List.filled_by(reply.int_at("drafts.size"), i => reply.text_at("drafts.{i}.district"))
+}
+
 // Returns the text of each draft, with the kinds of its reasons.
 pub fn Office.drafts(self) -> List<(Text, List<Text>)> {
   reply = @preview()
@@ -172,6 +178,14 @@ pub fn Office.drafts(self) -> List<(Text, List<Text>)> {
     kinds = List.filled_by(count, at => reply.text_at("drafts.{i}.reasons.{at}.kind"))
     (reply.text_at("drafts.{i}.text"), kinds)
   })
+}
+
+// Returns the `is_changed` of each part of a preview's first draft.
+pub fn part_marks(preview: Reply) -> List<Bool> {
+  List.filled_by(
+    preview.int_at("drafts.0.parts.size"),
+    i => json.decode<Bool>(preview.json_at("drafts.0.parts.{i}.is_changed")),
+  )
 }
 
 // Returns the district's text in the first period that the public is shown.
