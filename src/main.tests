@@ -8,6 +8,10 @@ import ./scenes {
   with_office, with_server,
 }
 
+test "anyone can ask whether the server is up" with scenarios {
+  with_server(() => { expect anonymous().get("/healthz").status() == 200 })
+}
+
 test "whatever fails, an issue is saved whole or not at all, and a retry doesn't repeat it"
     with scenarios {
   set_time_limit(5m)

@@ -70,10 +70,13 @@ pub fn with_office_in(time_zone: Text?, hours: Int, scene: fn(Office)) {
 pub fn with_vale(scene: fn(Office)) { with_vale_in(none, "2099-01-01T00:00:00Z", 24, scene) }
 
 pub fn with_vale_in(time_zone: Text?, starts: Str, hours: Int, scene: fn(Office)) {
-  rows = json.encode(List.filled(10, List.filled(10, "vale")))
-  map = "\{\"districts\":[\{\"id\":\"vale\",\"name\":\"The Vale\"}],\"rows\":{rows}}"
   today = NewForecast { starts, time_zone, hours: fine_vale_hours(hours) }
-  with_server(() => scene(open_office(map, today)))
+  with_server(() => scene(open_office(vale_map(), today)))
+}
+
+pub fn vale_map(side: Int = 10) -> Text {
+  rows = json.encode(List.filled(side, List.filled(side, "vale")))
+  "\{\"districts\":[\{\"id\":\"vale\",\"name\":\"The Vale\"}],\"rows\":{rows}}"
 }
 
 pub fn in_london(starts: Str, hours: Int, scene: fn(Office)) {
@@ -100,9 +103,9 @@ fn fine_vale_hours(count: Int) -> List<Layers> {
   })
 }
 
-// Adds a fine forecast with no zone to the vale, and returns the office with that as its `today`.
-pub fn Office.add_vale_period(self, starts: Str, hours: Int) -> Office {
-  period = NewForecast { starts, time_zone: none, hours: fine_vale_hours(hours) }
+// Adds a fine forecast to the vale, and returns the office with that as its `today`.
+pub fn Office.add_vale_period(self, starts: Str, hours: Int, time_zone: Text? = none) -> Office {
+  period = NewForecast { starts, time_zone, hours: fine_vale_hours(hours) }
   id = @forecaster.post("/forecasts", json.encode(period)).text_at("id")
   Office { ..self, today: "/forecasts/{id}" }
 }

@@ -159,3 +159,24 @@ test "a last hour of strong wind that gets no warning isn't called easing" with 
     expect hours_of_strong_winds(office) == [2, 3, 4, 11]
   })
 }
+
+// Limits that README.md lists
+
+test "a second spell that ends before the last hour is only told of by its warning" with scenarios {
+  on_thursday(office => {
+    office.set(:wind, 45, hours: span(2, 4))
+    office.set(:wind, 100, hours: only(10))
+    hours = "from 16:00 Thursday to 17:00 Thursday GMT"
+    expect office.draft_text()
+      == "Warning: gales {hours}. Warning: storm-force winds {hours}. Thursday: Dry. Strong winds for a time, easing later. High 18."
+  })
+}
+
+test "a district has only one cut, so just one of two corners is named" with scenarios {
+  on_thursday(office => {
+    office.set(:rain, 5, rows: span(0, 4), columns: span(0, 4), hours: span(1, 4))
+    office.set(:rain, 5, rows: span(5, 9), columns: span(5, 9), hours: span(7, 10))
+    expect office.draft_text()
+      == "Thursday: Heavy rain in the north-west for a time, clearing later; showers elsewhere later. Light winds. High 18."
+  })
+}

@@ -1,6 +1,6 @@
 import tasks
 import server/scenarios { Reply, TestClient, anonymous, kill, start }
-import ../scenes { add_staff, hire, two_districts, with_server }
+import ../scenes { add_staff, hire, on_thursday, two_districts, with_server }
 
 test "only an admin adds staff or gives out roles" with scenarios {
   with_server(() => {
@@ -20,6 +20,15 @@ test "someone who is removed is signed out at once" with scenarios {
     (chief, fay) = (scenes.log_in("chief"), hire("fay", "forecaster"))
     expect chief.delete("/staff/{chief.get("/staff").text_at("staff.1.id")}").status() == 204
     expect fay.get("/map").status() == 401
+  })
+}
+
+test "logging out ends just that session" with scenarios {
+  on_thursday(_ => {
+    (first, second) = (scenes.log_in("fay"), scenes.log_in("fay"))
+    expect first.post("/logout", "").status() == 204
+    expect first.get("/map").status() == 401
+    expect second.get("/map").status() == 200
   })
 }
 

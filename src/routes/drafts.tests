@@ -3,8 +3,8 @@
 import tasks
 import server/scenarios { anonymous, kill, start }
 import ../scenes {
-  coast, hills, in_london, part_marks, status_and_error, with_office, with_two_days, with_vale,
-  with_vale_in,
+  coast, hills, in_london, on_thursday, part_marks, status_and_error, with_office, with_two_days,
+  with_vale, with_vale_in,
 }
 import ../sketches { only }
 
@@ -40,6 +40,22 @@ test "a batch that names a district twice issues nothing" with scenarios {
     }
 
     expect office.drafted() == ["hills", "coast"]
+  })
+}
+
+test "an issue with an unknown district, or with no drafts, issues nothing" with scenarios {
+  on_thursday(office => {
+    seen = office.preview()
+    vale = seen.json_at("drafts.0")
+    moors = vale.replace(`"district":"vale"`, `"district":"moors"`)
+    for (drafts, code) in [("{vale},{moors}", "unknown_district"), ("", "bad_request")] {
+      refusal = office.senior.post("{office.today}/issue", "\{\"drafts\":[{drafts}]}")
+      expect status_and_error(refusal) == "400 {code}"
+    }
+
+    expect office.preview().body == seen.body
+    expect office.senior.get("{office.today}/bulletins/vale").body == `{"bulletins":[]}`
+    expect status_and_error(office.senior.get("{office.today}/bulletins/moors")) == "404 not_found"
   })
 }
 

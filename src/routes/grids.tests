@@ -2,9 +2,31 @@ import tasks
 import server/scenarios { anonymous, power_loss, start }
 import ../scenes {
   fine_hours, log_in, post_forecast, with_office, with_server, with_vale, Office, hills,
-  status_and_error,
+  status_and_error, on_thursday,
 }
 import ../sketches { only, span }
+import ../weather { Temperature }
+
+fn grid_version(office: Office) -> Int {
+  office.senior.get("{office.today}/grid").int_at("version")
+}
+
+// Returns each temperature that's anywhere in the grid.
+fn temperatures(office: Office) -> List<Temperature> {
+  saved = json.decode<WholeGrid>(office.senior.get("{office.today}/grid").body)
+  Set.of(saved.hours.flat_map(hour => hour.temperature.flatten())).keys()
+}
+
+fn listed_starts(page: scenarios.Reply) -> List<Text> {
+  List.filled_by(page.int_at("forecasts.size"), i => page.text_at("forecasts.{i}.starts"))
+}
+
+// Returns the JSON of some fine hours. A `Layers` can't hold a side that's too long.
+fn hours_json(hours: Int, rows: Int, columns: Int) -> Text {
+  layers = [0, 10, 18].map(value => json.encode(List.filled(rows, List.filled(columns, value))))
+  hour = "\{\"rain\":{layers[0]},\"wind\":{layers[1]},\"temperature\":{layers[2]}}"
+  "[{List.filled(hours, hour).join(",")}]"
+}
 
 test "a forecast needs a map" with scenarios {
   with_server(() => {
@@ -22,6 +44,37 @@ test "forecasts may meet, but not overlap" with scenarios {
     expect post_forecast(office.forecaster, "2027-03-01T10:00:00Z", 2).status() == 201
     expect office.forecaster.get("/forecasts").text_at("forecasts.0.ends")
       == "2027-03-01T20:00:00.000Z"
+  })
+}
+
+test "forecasts are listed latest first, in pages of 1 to 200" with scenarios {
+  on_thursday(office => {
+    for day in [3, 2] {
+      _ = office.add_vale_period("2099-01-0{day}T06:00:00Z", 12, "Europe/London")
+    }
+
+    first = office.forecaster.get("/forecasts?limit=2")
+    expect listed_starts(first) == ["2099-01-03T06:00:00.000Z", "2099-01-02T06:00:00.000Z"]
+    second = office.forecaster.get("/forecasts?limit=2&from={first.text_at("next")}")
+    expect listed_starts(second) == ["2099-01-01T06:00:00.000Z"]
+    expect not second.body.contains("next")
+
+    expect [200, 0, 201].map(limit => office.forecaster.get("/forecasts?limit={limit}").status())
+      == [200, 400, 400]
+  })
+}
+
+test "a forecast can have just a million cell-hours" with scenarios {
+  set_time_limit(2m)
+  on_thursday(office => {
+    expect office.chief.put("/map", scenes.vale_map(100)).status() == 204
+    replies = [101, 100].map(hours => {
+      sent = "\{\"starts\":\"2200-01-01T00:00:00Z\",\"hours\":{hours_json(hours, 100, 100)}}"
+      office.forecaster.post("/forecasts", sent)
+    })
+
+    expect status_and_error(replies[0]) == "413 too_large"
+    expect replies[1].status() == 201
   })
 }
 
@@ -110,6 +163,30 @@ test "a batch with one bad edit, or a grid of the wrong shape, changes nothing" 
   })
 }
 
+test "a batch has at most 100 edits, which all have to be inside the grid" with scenarios {
+  on_thursday(office => {
+    nudge = Edit { element: :temperature, change: :add(0.1) }
+    too_late = Edit { element: :wind, change: :set(20), hours: only(12) }
+    expect status_and_error(office.send_edits(List.filled(101, nudge))) == "400 bad_request"
+    expect status_and_error(office.send_edits([nudge, too_late])) == "400 outside_grid"
+    expect grid_version(office) == 1 and temperatures(office) == [18]
+
+    office.make_edits(List.filled(100, nudge))
+    expect grid_version(office) == 2 and temperatures(office) == [28]
+  })
+}
+
+test "a grid is refused for too long a side, then for its version, and then for its shape"
+    with scenarios {
+  (rows, version, refusal) =
+    each((257, 7, "400 bad_request"), (256, 7, "409 stale_grid"), (256, 1, "400 wrong_shape"))
+  on_thursday(office => {
+    sent = "\{\"version\":{version},\"hours\":{hours_json(12, rows, 10)}}"
+    expect status_and_error(office.forecaster.put("{office.today}/grid", sent)) == refusal
+    expect grid_version(office) == 1
+  })
+}
+
 test "edits that are made at the same time all count" with scenarios {
   with_office(office => {
     nudge = Edit { element: :temperature, change: :add(0.1) }
@@ -119,10 +196,6 @@ test "edits that are made at the same time all count" with scenarios {
     expect office.forecaster.get("{office.today}/grid").json_at("hours.5.temperature.1.4") == "20.3"
     expect grid_version(office) == 4
   })
-}
-
-fn grid_version(office: Office) -> Int {
-  office.senior.get("{office.today}/grid").int_at("version")
 }
 
 test "a grid that was read before a colleague's edit can't replace it" with scenarios {
