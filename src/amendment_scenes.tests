@@ -1,6 +1,7 @@
 // Which edits and rulebooks give an issued district a draft, on the real server.
 import server/scenarios { Reply, anonymous, kill, start }
 import ./grid { Span }
+import ./phrase_tables
 import ./rulebook { Rulebook }
 import ./scenes {
   Office, coast, hills, in_london, on_thursday, part_marks, public_text, two_districts, with_office,
@@ -283,7 +284,7 @@ test "dropping a hazard from the rulebook gets a draft, but reordering them does
 test "an admin's table gains no phrase, and a phrase that's added amends nothing" with scenarios {
   on_thursday(office => {
     office.set(:wind, 60, rows: span(3, 6))
-    office.set_rulebook(sketches.without_some_strong_winds())
+    office.set_rulebook(phrase_tables.without_some_strong_winds())
     expect office.draft_text() == "Thursday: Dry. Light winds. High 18."
     office.issue_all()
 

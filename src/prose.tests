@@ -35,6 +35,22 @@ fn check(said: [Statement], period: Int) {
   if not said.is_empty() { reader.check_sentence(sentence(said, period), said, period) }
 }
 
+fn floods(
+  first: u16,
+  last: u16,
+  area: Area = :whole,
+  is_patchy: Bool = false,
+  is_intermittent: Bool = false,
+) -> Warning {
+  hazard = Hazard { text: "floods", when: wet }
+  Warning { scope: scope_of(area, first, last), hazard, is_patchy, is_intermittent }
+}
+
+fn check_warning(warning: Warning, local: Calendar, period: Int) {
+  text = warning_sentence(warning, local)
+  reader.check_text(Wording { text, statements: [], warnings: [warning] }, local, period)
+}
+
 test "every way to cut a period is read back with its own times" {
   kinds = [each(Kind.all), each(Kind.all), each(Kind.all)]
   for period in [1, 2, 3, 4, 5, 6, 7, 12, 24] {
@@ -77,26 +93,8 @@ test "every warning is read back with its own place and time" {
   (is_patchy, is_intermittent) = (each(false, true), each(false, true))
   for first in 0..6 {
     for last in first..6 {
-      scope = scope_of(area, u16(first), u16(last))
-      warning = Warning {
-        scope,
-        hazard: Hazard { text: "floods", when: wet },
-        is_patchy,
-        is_intermittent,
-      }
-
-      text = warning_sentence(warning, thursday)
-      reader.check_text(Wording { text, statements: [], warnings: [warning] }, thursday, 6)
+      check_warning(floods(u16(first), u16(last), area, is_patchy, is_intermittent), thursday, 6)
     }
-  }
-}
-
-fn floods(first: u16, last: u16) -> Warning {
-  Warning {
-    scope: scope_of(:whole, first, last),
-    hazard: Hazard { text: "floods", when: wet },
-    is_patchy: false,
-    is_intermittent: false,
   }
 }
 
@@ -109,17 +107,13 @@ test "a warning's hours are read back whenever its forecast starts" (
   a: Hour,
   b: Hour,
 ) {
-  (utc, warning) = (Calendar { starts: Moment.from_seconds(second) }, floods(min(a, b), max(a, b)))
-  text = warning_sentence(warning, utc)
-  reader.check_text(Wording { text, statements: [], warnings: [warning] }, utc, 168)
+  check_warning(floods(min(a, b), max(a, b)), Calendar { starts: Moment.from_seconds(second) }, 168)
 }
 
 test "a long warning is read back on the local clock, with dates or without" (hour: Hour) {
   first = each(0, 20)
   starts = time.format(Moment.from_seconds(4_077_907_200) + 1h * Int(hour))  // from 23 March 2099
-  (local, warning) = (calendar_in("Europe/London", starts, 168), floods(u16(first), 167))
-  text = warning_sentence(warning, local)
-  reader.check_text(Wording { text, statements: [], warnings: [warning] }, local, 168)
+  check_warning(floods(u16(first), 167), calendar_in("Europe/London", starts, 168), 168)
 }
 
 test "a warning's times are in UTC, to the minute, on any date" {
@@ -180,13 +174,7 @@ test "no two warnings of a forecast read the same, if they differ in place, hour
     for first in 0..period {
       for last in first..period {
         for is_intermittent in [false, true] {
-          warning = Warning {
-            scope: scope_of(area, u16(first), u16(last)),
-            hazard: Hazard { text: "floods", when: wet },
-            is_patchy: false,
-            is_intermittent,
-          }
-
+          warning = floods(u16(first), u16(last), area, is_intermittent: is_intermittent)
           expect meanings.get_or_insert(warning_sentence(warning, local), warning) == warning
         }
       }

@@ -6,7 +6,6 @@ import ./calendar { Calendar }
 import ./district_grid { DistrictGrid }
 import ./district_map { Cell }
 import ./grid { Frame, Span }
-import ./rulebook { Rulebook }
 import ./weather { Weather }
 
 pub const fine = Weather { rain: 0, wind: 10, temperature: 20 }
@@ -17,12 +16,6 @@ pub const thursday = Calendar { starts: Moment.epoch() }
 pub fn calendar_in(zone_name: Str, starts: Str, period: Int) -> Calendar {
   local = tzdata.load(zone_name) else panic("that isn't a zone")
   Calendar.in_zone(local, time.parse(starts) else panic("that isn't a time"), period)
-}
-
-// An admin's table, in which strong wind needs half of an area to be told of.
-pub fn without_some_strong_winds() -> Rulebook {
-  book = rulebook.standard()
-  Rulebook { ..book, phrases: book.phrases.filter(phrase => phrase.text != "some strong winds") }
 }
 
 pub fn weather_of(symbol: u8) -> Weather {

@@ -1,6 +1,7 @@
 import random
 import ./area { Area }
 import ./grid { Frame }
+import ./phrase_tables { Tweak, tweaked }
 import ./reader
 import ./rulebook { Words }
 import ./sketches { Scribble, calendar_in, fine, sketch, thursday }
@@ -190,26 +191,6 @@ test "halves that differ for a third of the period are told apart, unless they'd
   }
 }
 
-// What a drawn rulebook does with one of the standard phrases.
-type Tweak = keep | drop | flip_quiet | add_change_text | cover(rulebook.Coverage)
-
-fn tweaked(tweaks: [Tweak]) -> Rulebook {
-  book = rulebook.standard()
-  var phrases = List<Phrase>()
-  for i, phrase in book.phrases {
-    is_elements_first = not phrases.any(other => other.when.element == phrase.when.element)
-    phrases.push(match if tweaks.is_empty() { Tweak.keep } else { tweaks[i % tweaks.size] } {
-      :drop if not is_elements_first => continue
-      :keep | :drop => phrase
-      :flip_quiet => Phrase { ..phrase, is_quiet: not phrase.is_quiet }
-      :add_change_text => Phrase { ..phrase, change_text: "turning {phrase.text}" }
-      :cover(coverage) => Phrase { ..phrase, coverage }
-    })
-  }
-
-  Rulebook { ..book, phrases }
-}
-
 test "the text reads back as its statements and warnings, and nothing else" (
   scribble: Scribble,
   tweaks: List<Tweak>,
@@ -272,12 +253,7 @@ test "with a zone, the text reads back as its warnings and then its parts" (
 }
 
 test "a part with nothing to say is just its name" {
-  standard = rulebook.standard()
-  book = Rulebook {
-    ..standard,
-    phrases: standard.phrases.filter(it => it.text is "rain" | "strong winds" | "hot"),
-  }
-
+  book = phrase_tables.only_three_phrases()
   expect describe(sketch([".", "r"]), autumn_weekend(16, 2), book).text
     == "Saturday (from 17:00): Saturday night (until 19:00): Rain."
 }
@@ -314,12 +290,7 @@ test "a part's brief has the whole warning of each hazard in its hours, and no o
 }
 
 test "the brief of a part with nothing to say is its warnings and its name" {
-  standard = rulebook.standard()
-  book = Rulebook {
-    ..standard,
-    phrases: standard.phrases.filter(it => it.text is "rain" | "strong winds" | "hot"),
-  }
-
+  book = phrase_tables.only_three_phrases()
   worded = describe(sketch([".", "F"]), autumn_weekend(16, 2), book)
   expect worded.parts.map(part => worded.brief_of(part)) == [
     "Saturday (from 17:00):",
@@ -379,7 +350,7 @@ test "weather that's told of in either half alone is told of when each has it in
 ) {
   set_time_limit(2m)
   var rng = random.new(seed)
-  books = [rulebook.standard(), sketches.without_some_strong_winds(), tweaked(tweaks)]
+  books = phrase_tables.built_in_admins_and_drawn(tweaks)
   for _ in 0..40 {
     (side, period) = (2 + rng.below(9), 2 + rng.below(if rng.below(8) == 0 { 40 } else { 12 }))
     (both, book) = (draw_turns(edit rng, side, period), books[rng.below(books.size)])
@@ -421,7 +392,7 @@ test "wind in two corners in turn is told of, though each would get a different 
     outbreak('w', (0, 0), (0, 1), (7, 8)),
     outbreak('w', (2, 2), (0, 2), (4, 6)),
   ])
-  var book = sketches.without_some_strong_winds()
+  var book = phrase_tables.without_some_strong_winds()
   for edit phrase in book.phrases {
     if phrase.text == "moderate winds" { phrase.coverage = 33 }
   }
@@ -435,7 +406,7 @@ test "what's said of an area never ends by quieting, if its last hour isn't quie
 ) {
   set_time_limit(2m)
   var rng = random.new(seed)
-  books = [rulebook.standard(), sketches.without_some_strong_winds(), tweaked(tweaks)]
+  books = phrase_tables.built_in_admins_and_drawn(tweaks)
   kinds: [(Element, Str)] = [(:rain, "rR"), (:wind, "wG"), (:temperature, "hc")]
   for _ in 0..40 {
     (side, period) = (1 + rng.below(5), 1 + rng.below(if rng.below(8) == 0 { 168 } else { 13 }))

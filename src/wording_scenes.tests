@@ -1,6 +1,7 @@
 // What a draft says of some weather, on the real server.
 import server/scenarios { anonymous }
 import ./grid { Edit }
+import ./phrase_tables
 import ./scenes { Office, on_thursday, with_vale, with_vale_in }
 import ./sketches { only, span }
 
@@ -8,7 +9,7 @@ import ./sketches { only, span }
 type PhraseTable = built_in | admins
 
 fn Office.use_table(self, phrases: PhraseTable) {
-  if phrases is :admins { @set_rulebook(sketches.without_some_strong_winds()) }
+  if phrases is :admins { @set_rulebook(phrase_tables.without_some_strong_winds()) }
 }
 
 const strong_in_each_half = "Thursday: Dry. Strong winds in the north for a time, easing later; strong winds in the south for a time, easing later. High 18."
