@@ -18,20 +18,23 @@ pub fn calendar_in(zone_name: Str, starts: Str, period: Int) -> Calendar {
   Calendar.in_zone(local, time.parse(starts) else panic("that isn't a time"), period)
 }
 
-pub fn weather_of(symbol: u8) -> Weather {
-  match symbol {
-    '.' => fine
-    'r' => Weather { ..fine, rain: 1 }
-    'R' => Weather { ..fine, rain: 5 }
-    'T' => Weather { ..fine, rain: 20 }
-    'w' => Weather { ..fine, wind: 61.9 }
-    'G' => Weather { ..fine, wind: 62 }
-    'S' => Weather { ..fine, wind: 89 }
-    'h' => Weather { ..fine, temperature: 30 }
-    'c' => Weather { ..fine, temperature: 0 }
-    'F' => Weather { ..fine, temperature: -0.1 }
-    else => panic("that isn't one of a sketch's symbols")
-  }
+// The kinds of weather that can be drawn.
+pub table Sky | symbol: u8 | weather: Weather {
+  fair        | '.'        | fine
+  rain        | 'r'        | Weather { ..fine, rain: 1 }
+  heavy_rain  | 'R'        | Weather { ..fine, rain: 5 }
+  torrent     | 'T'        | Weather { ..fine, rain: 20 }
+  strong_wind | 'w'        | Weather { ..fine, wind: 61.9 }
+  gale        | 'G'        | Weather { ..fine, wind: 62 }
+  storm       | 'S'        | Weather { ..fine, wind: 89 }
+  heat        | 'h'        | Weather { ..fine, temperature: 30 }
+  cold        | 'c'        | Weather { ..fine, temperature: 0 }
+  frost       | 'F'        | Weather { ..fine, temperature: -0.1 }
+}
+
+fn weather_of(symbol: u8) -> Weather {
+  Sky.all.first_where(sky => sky.symbol == symbol)?.weather
+    else panic("that isn't one of a sketch's symbols")
 }
 
 // Each text is one hour, with a slash between its rows. So "rr/.." is rain in the north.
@@ -59,24 +62,27 @@ pub fn scope_of(area: Area, first: u16, last: u16) -> Scope {
   Scope { area, hours: span(first, last) }
 }
 
-type Side = Int where 1 <= it <= 5
-type Length = Int where 1 <= it <= 30
+// Both ends of some rows, columns or hours. They can be in either order, and wrap around the grid,
+// so that any that a test generates land on it.
+pub type Ends = (u8, u8)
 
-// A box of one kind of weather. Its numbers wrap around the grid, so that every one lands on it.
-pub data Patch { symbol: u8, corner: (u8, u8, u8), opposite: (u8, u8, u8) }
+// A box of one kind of weather.
+pub data Patch { sky: Sky, rows: Ends, columns: Ends, hours: Ends }
 
-// A grid for a test to generate, made of boxes so that it has edges to find.
-pub data Scribble { width: Side, height: Side, hours: Length, patches: List<Patch> }
-
-pub fn Scribble.to_grid(self) -> DistrictGrid {
-  symbols = ".rRTwGShcF"
-  var frames = List.filled(@hours, Frame { rows: List.filled(@height, List.filled(@width, fine)) })
-  for Patch { symbol, corner, opposite } in @patches {
-    for hour in between(corner.0, opposite.0, @hours) {
-      for y in between(corner.1, opposite.1, @height) {
-        for x in between(corner.2, opposite.2, @width) {
-          frames[hour].rows[y][x] = weather_of(symbols[symbol % symbols.size])
-        }
+// Where patches overlap, the last is on top.
+pub fn patched(
+  width: Int,
+  height: Int,
+  period: Int,
+  patches: [Patch],
+  background: Weather = fine,
+) -> DistrictGrid {
+  var frames =
+    List.filled(period, Frame { rows: List.filled(height, List.filled(width, background)) })
+  for Patch { sky, rows, columns, hours } in patches {
+    for hour in between(hours, period) {
+      for y in between(rows, height) {
+        for x in between(columns, width) { frames[hour].rows[y][x] = sky.weather }
       }
     }
   }
@@ -84,7 +90,15 @@ pub fn Scribble.to_grid(self) -> DistrictGrid {
   whole_map(frames)
 }
 
-fn between(a: Int, b: Int, size: Int) -> List<Int> {
-  (low, high) = (min(a % size, b % size), max(a % size, b % size))
-  List.filled_by(high - low + 1, i => low + i)
+fn between(ends: Ends, size: Int) -> List<Int> {
+  (a, b) = (Int(ends.0) % size, Int(ends.1) % size)
+  List.filled_by((a - b).abs() + 1, i => min(a, b) + i)
 }
+
+type Side = Int where 1 <= it <= 5
+type Length = Int where 1 <= it <= 30
+
+// A grid for a test to generate, made of boxes so that it has edges to find.
+pub data Scribble { width: Side, height: Side, hours: Length, patches: List<Patch> }
+
+pub fn Scribble.to_grid(self) -> DistrictGrid { patched(@width, @height, @hours, @patches) }

@@ -4,7 +4,7 @@ import ./grid { Frame }
 import ./phrase_tables { Tweak, tweaked }
 import ./reader
 import ./rulebook { Words }
-import ./sketches { Scribble, calendar_in, fine, sketch, thursday }
+import ./sketches { Ends, Patch, Scribble, Sky, calendar_in, fine, patched, sketch, thursday }
 import ./weather { Weather }
 
 fn text_of(hours: [Str]) -> Text { describe(sketch(hours), thursday, rulebook.standard()).text }
@@ -298,25 +298,10 @@ test "the brief of a part with nothing to say is its warnings and its name" {
   ]
 }
 
-// Some weather in a box of cells and hours.
-data Outbreak { weather: Weather, rows: Span, columns: Span, hours: Span }
-
 // It's often all of `from..to`.
-fn draw_span(edit rng: random.Rng, from: Int, to: Int) -> Span {
-  if rng.below(3) == 0 { return Span { first: u16(from), last: u16(to - 1) } }
-  (a, b) = (from + rng.below(to - from), from + rng.below(to - from))
-  Span { first: u16(min(a, b)), last: u16(max(a, b)) }
-}
-
-// Returns a square district that's fine but for the outbreaks.
-fn with_outbreaks(side: Int, period: Int, outbreaks: [Outbreak]) -> DistrictGrid {
-  sketches.whole_map(List.filled_by(period, hour => Frame {
-    rows: List.filled_by(side, y => List.filled_by(side, x => {
-      outbreaks.last_where(
-        it => it.hours.has(hour) and it.rows.has(y) and it.columns.has(x)
-      )?.weather else fine
-    })),
-  }))
+fn draw_ends(edit rng: random.Rng, from: Int, to: Int) -> Ends {
+  if rng.below(3) == 0 { return (u8(from), u8(to - 1)) }
+  (u8(from + rng.below(to - from)), u8(from + rng.below(to - from)))
 }
 
 // Returns the place in the table of the first condition that's told of, out of those that set this
@@ -329,18 +314,18 @@ fn best_told(weather: Weather, said: [Statement], book: Rulebook) -> Int? {
   })
 }
 
-// Returns outbreaks of the same weather in opposite halves, in hours that don't overlap.
-fn draw_turns(edit rng: random.Rng, side: Int, period: Int) -> List<Outbreak> {
-  weather = sketches.weather_of("rRwhc"[rng.below(5)])
+// Returns patches of the same weather in opposite halves, in hours that don't overlap.
+fn draw_turns(edit rng: random.Rng, side: Int, period: Int) -> List<Patch> {
+  sky = [Sky.rain, :heavy_rain, :strong_wind, :heat, :cold][rng.below(5)]
   turn = 1 + rng.below(period - 1)
-  var times = [draw_span(edit rng, 0, turn), draw_span(edit rng, turn, period)]
+  var times = [draw_ends(edit rng, 0, turn), draw_ends(edit rng, turn, period)]
   rng.shuffle(edit times)
-  halves = [draw_span(edit rng, 0, side / 2), draw_span(edit rng, side / 2, side)]
+  halves = [draw_ends(edit rng, 0, side / 2), draw_ends(edit rng, side / 2, side)]
   is_north_and_south = rng.below(2) == 0
   List.filled_by(2, i => {
-    along = draw_span(edit rng, 0, side)
+    along = draw_ends(edit rng, 0, side)
     (rows, columns) = if is_north_and_south { (halves[i], along) } else { (along, halves[i]) }
-    Outbreak { weather, rows, columns, hours: times[i] }
+    Patch { sky, rows, columns, hours: times[i] }
   })
 }
 
@@ -354,43 +339,32 @@ test "weather that's told of in either half alone is told of when each has it in
   for _ in 0..40 {
     (side, period) = (2 + rng.below(9), 2 + rng.below(if rng.below(8) == 0 { 40 } else { 12 }))
     (both, book) = (draw_turns(edit rng, side, period), books[rng.below(books.size)])
-    weather = both[0].weather
+    weather = both[0].sky.weather
     element = Element.all.first_where(it => weather.value(it) != fine.value(it))
-      else panic("an outbreak isn't fine")
-    alone = both.filter_map(outbreak => {
-      said = summarize(with_outbreaks(side, period, [outbreak]), book, element)
+      else panic("a patch in turn isn't fine")
+    alone = both.filter_map(patch => {
+      said = summarize(patched(side, side, period, [patch]), book, element)
       best_told(weather, said.filter(it => not it.phrase.is_quiet), book)
     })
 
     [one, other] = alone else continue
-    together =
-      best_told(weather, summarize(with_outbreaks(side, period, both), book, element), book)
+    together = best_told(weather, summarize(patched(side, side, period, both), book, element), book)
     expect together is some(place) and place <= max(one, other)
   }
 }
 
-fn outbreak(symbol: u8, rows: (u16, u16), columns: (u16, u16), hours: (u16, u16)) -> Outbreak {
-  spans = [rows, columns, hours].map(((first, last)) => Span { first, last })
-  Outbreak {
-    weather: sketches.weather_of(symbol),
-    rows: spans[0],
-    columns: spans[1],
-    hours: spans[2],
-  }
-}
-
 test "cold in two corners in turn is told of, though mild comes before it in the table" {
-  drawn = with_outbreaks(7, 12, [
-    outbreak('c', (0, 2), (0, 3), (1, 2)),
-    outbreak('c', (3, 6), (2, 6), (10, 10)),
+  drawn = patched(7, 7, 12, [
+    Patch { sky: :cold, rows: (0, 2), columns: (0, 3), hours: (1, 2) },
+    Patch { sky: :cold, rows: (3, 6), columns: (2, 6), hours: (10, 10) },
   ])
   expect describe(drawn, thursday, tweaked([:cover(99)])).text.contains("cold")
 }
 
 test "wind in two corners in turn is told of, though each would get a different phrase" {
-  drawn = with_outbreaks(5, 12, [
-    outbreak('w', (0, 0), (0, 1), (7, 8)),
-    outbreak('w', (2, 2), (0, 2), (4, 6)),
+  drawn = patched(5, 5, 12, [
+    Patch { sky: :strong_wind, rows: (0, 0), columns: (0, 1), hours: (7, 8) },
+    Patch { sky: :strong_wind, rows: (2, 2), columns: (0, 2), hours: (4, 6) },
   ])
   var book = phrase_tables.without_some_strong_winds()
   for edit phrase in book.phrases {
@@ -407,24 +381,28 @@ test "what's said of an area never ends by quieting, if its last hour isn't quie
   set_time_limit(2m)
   var rng = random.new(seed)
   books = phrase_tables.built_in_admins_and_drawn(tweaks)
-  kinds: [(Element, Str)] = [(:rain, "rR"), (:wind, "wG"), (:temperature, "hc")]
+  kinds: [(Element, [Sky; 2])] = [
+    (:rain, [:rain, :heavy_rain]),
+    (:wind, [:strong_wind, :gale]),
+    (:temperature, [:heat, :cold]),
+  ]
   for _ in 0..40 {
     (side, period) = (1 + rng.below(5), 1 + rng.below(if rng.below(8) == 0 { 168 } else { 13 }))
-    (element, symbols) = kinds[rng.below(kinds.size)]
+    (element, skies) = kinds[rng.below(kinds.size)]
 
-    // Every other outbreak is in the last two hours.
-    outbreaks = List.filled_by(2 + rng.below(3), i => Outbreak {
-      weather: sketches.weather_of(symbols[rng.below(2)]),
-      rows: draw_span(edit rng, 0, side),
-      columns: draw_span(edit rng, 0, side),
+    // Every other patch is in the last two hours.
+    patches = List.filled_by(2 + rng.below(3), i => Patch {
+      sky: skies[rng.below(2)],
+      rows: draw_ends(edit rng, 0, side),
+      columns: draw_ends(edit rng, 0, side),
       hours: if i % 2 == 0 {
-        draw_span(edit rng, rng.below(period.ceil_div(2)), period.ceil_div(2))
+        draw_ends(edit rng, rng.below(period.ceil_div(2)), period.ceil_div(2))
       } else {
-        draw_span(edit rng, max(period - 2, 0), period)
+        draw_ends(edit rng, max(period - 2, 0), period)
       },
     })
 
-    (drawn, book) = (with_outbreaks(side, period, outbreaks), books[rng.below(books.size)])
+    (drawn, book) = (patched(side, side, period, patches), books[rng.below(books.size)])
     for timeline in summarize(drawn, book, element).chunks_by(said => said.scope.area) {
       ending = timeline[timeline.size - 1]
       if not ending.phrase.is_quiet or timeline.all(said => said.phrase.is_quiet) { continue }
@@ -490,15 +468,18 @@ test "three hours of strong wind in half of any half never leave a part with jus
 }
 
 test "cold in one corner isn't given up to tell of mild spells in two others" {
-  drawn = with_outbreaks(10, 12, [
-    Outbreak {
-      ..outbreak('.', (0, 9), (0, 9), (0, 11)),
-      weather: Weather { ..fine, temperature: 10 },
-    },
-    outbreak('c', (0, 4), (5, 9), (0, 11)),
-    outbreak('.', (0, 2), (0, 4), (2, 3)),
-    outbreak('.', (7, 9), (0, 4), (6, 7)),
-  ])
+  cool = Weather { ..fine, temperature: 10 }
+  drawn = patched(
+    10,
+    10,
+    12,
+    [
+      Patch { sky: :cold, rows: (0, 4), columns: (5, 9), hours: (0, 11) },
+      Patch { sky: :fair, rows: (0, 2), columns: (0, 4), hours: (2, 3) },
+      Patch { sky: :fair, rows: (7, 9), columns: (0, 4), hours: (6, 7) },
+    ],
+    background: cool,
+  )
   expect describe(drawn, thursday, rulebook.standard()).text
     == "Dry. Light winds. Cold in the north-east; cool elsewhere."
 }
