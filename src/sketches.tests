@@ -1,4 +1,5 @@
 // Helpers for tests that draw a district's weather.
+import random
 import time
 import tzdata
 import ./area { Area, Scope }
@@ -6,7 +7,9 @@ import ./calendar { Calendar }
 import ./district_grid { DistrictGrid }
 import ./district_map { Cell }
 import ./grid { Frame, Span }
-import ./weather { Weather }
+import ./rulebook
+import ./weather { Weather, Wind }
+import ./wording
 
 pub const fine = Weather { rain: 0, wind: 10, temperature: 20 }
 
@@ -16,6 +19,13 @@ pub const thursday = Calendar { starts: Moment.epoch() }
 pub fn calendar_in(zone_name: Str, starts: Str, period: Int) -> Calendar {
   local = tzdata.load(zone_name) else panic("that isn't a zone")
   Calendar.in_zone(local, time.parse(starts) else panic("that isn't a time"), period)
+}
+
+pub type StartingHour = Int where 0 <= it < 24
+
+// The clocks go back on the Sunday.
+pub fn autumn_weekend(hour: StartingHour, period: Int) -> Calendar {
+  calendar_in("Europe/London", "2099-10-24T{hour.zero_pad(2)}:00:00Z", period)
 }
 
 // The kinds of weather that can be drawn.
@@ -43,6 +53,14 @@ pub fn sketch(hours: [Str]) -> DistrictGrid {
     Frame { rows: hour.split('/').map(row => row.bytes.map(symbol => weather_of(symbol))) }
   }))
 }
+
+// Returns a sketch's text, with the built-in rulebook and no zone.
+pub fn text_of(hours: [Str]) -> Text {
+  wording.describe(sketch(hours), thursday, rulebook.standard()).text
+}
+
+// Returns the first sentence of that.
+pub fn opening(hours: [Str]) -> Text { "{text_of(hours).cut('.').0}." }
 
 // Returns the grid of a district that fills these frames.
 pub fn whole_map(frames: [Frame]) -> DistrictGrid {
@@ -102,3 +120,14 @@ type Length = Int where 1 <= it <= 30
 pub data Scribble { width: Side, height: Side, hours: Length, patches: List<Patch> }
 
 pub fn Scribble.to_grid(self) -> DistrictGrid { patched(@width, @height, @hours, @patches) }
+
+// The wind is light, but for `percent` of the cell-hours, which get one of the `speeds`.
+pub fn draw_gusts(edit rng: random.Rng, percent: Int, speeds: [Wind], period: Int) -> List<Frame> {
+  (width, height) = (1 + rng.below(10), 1 + rng.below(10))
+  List.filled_by(period, _ => Frame {
+    rows: List.filled_by(height, _ => List.filled_by(width, _ => {
+      if rng.below(100) >= percent { return fine }
+      Weather { ..fine, wind: speeds[rng.below(speeds.size)] }
+    })),
+  })
+}

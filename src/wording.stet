@@ -244,7 +244,8 @@ fn choose_phrases(grid: DistrictGrid, book: Rulebook, elements: [Element]) -> Li
   said
 }
 
-fn summarize(grid: DistrictGrid, book: Rulebook, element: Element) -> List<Statement> {
+// Returns one element's statements, by area and then by time.
+pub fn summarize(grid: DistrictGrid, book: Rulebook, element: Element) -> List<Statement> {
   claim every said in result {
     said.phrase.when.element == element and is_first_true(said, grid, book.phrases)
   }
