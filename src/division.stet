@@ -25,6 +25,9 @@ const max_steps = 24
 // A half that has an element's first phrase for this many hours running is never all called quiet.
 const lasting_hours = 3
 
+// The position in the table of an element's first phrase, which is usually its strongest.
+const first_phrase = 0
+
 const halves: List<Area> = [:north, :south, :west, :east]
 
 // An earlier pair wins a tie.
@@ -74,7 +77,7 @@ pub fn best_scopes(grid: DistrictGrid, phrases: [Phrase]) -> List<Scope> {
 // Each area has a tally, and they're all of the same period.
 type Tallies { by_area: List<Tally>, period: Int }
   claim @by_area.size == Area.all.size
-  claim every i, tally in @by_area { Int(tally.area) == i and tally.hours() == @period }
+  claim every i, tally in @by_area { Int(tally.area) == i and tally.period() == @period }
 
 fn Tallies.from(counts: [List<Counts>], phrases: [Phrase]) -> Tallies {
   claim result.period == counts.size
@@ -83,7 +86,7 @@ fn Tallies.from(counts: [List<Counts>], phrases: [Phrase]) -> Tallies {
 }
 
 fn Tallies.of(self, area: Area) -> read Tally {
-  claim result.area == area and result.hours() == @period
+  claim result.area == area and result.period() == @period
 
   @by_area[Int(area)]
 }
@@ -151,7 +154,7 @@ fn Tallies.spells_in_turn(self, told: [Spell]) -> List<Spell> {
     Scope { area, hours } = twin.scope
     hours != spell.scope.hours
       and not area.overlaps(spell.scope.area)
-      and @of(area).matches(spell.phrase, hours.first, hours.last + 1) > 0
+      and @of(area).matches(spell.phrase, hours) > 0
   }))
 }
 
@@ -161,7 +164,8 @@ fn Tallies.rank(self, spell: Spell) -> (Bool, Int) { (@prevails(spell), spell.ph
 
 // The spell's condition holds for most of the district and the period.
 fn Tallies.prevails(self, spell: Spell) -> Bool {
-  2 * @of(:whole).matches(spell.phrase, 0, @period) > @of(:whole).total(0, @period)
+  whole = @of(:whole)
+  2 * whole.matches(spell.phrase, whole.all_hours()) > whole.total(whole.all_hours())
 }
 
 // The scopes give up none of the weather that was `told`, unless it prevails. Heavy rain tells of
@@ -211,8 +215,9 @@ fn Tallies.with_last_spells(self, scopes: [Scope]) -> List<Scope> {
     }
 
     if @of(scope.area).find_last_spell(scope.hours) is some(start) {
-      finer.push(Scope { ..scope, hours: Span { ..scope.hours, last: start - 1 } })
-      finer.push(Scope { ..scope, hours: Span { ..scope.hours, first: start } })
+      (lull, spell) = scope.hours.split_at(start)
+      finer.push(Scope { ..scope, hours: lull })
+      finer.push(Scope { ..scope, hours: spell })
     } else {
       finer.push(scope)
     }
@@ -247,12 +252,11 @@ fn count_by_quadrant(grid: DistrictGrid, phrases: [Phrase]) -> List<List<Counts>
   })
 }
 
-// One area's running counts: `before[hour]` covers the hours before that one. A method with
-// `from` and `to` takes the hours `from..to`.
+// One area's running counts: `before[hour]` covers the hours before that one.
 type Tally { area: Area, phrases: [Phrase], before: List<Counts> }
 
 fn Tally.of(area: Area, counts: [List<Counts>], phrases: [Phrase]) -> Tally {
-  claim result.area == area and result.hours() == counts.size
+  claim result.area == area and result.period() == counts.size
 
   var running = Counts.zero(phrases)
   var before: List<Counts> = [running]
@@ -269,22 +273,26 @@ fn Tally.of(area: Area, counts: [List<Counts>], phrases: [Phrase]) -> Tally {
   Tally { area, phrases, before }
 }
 
-fn Tally.hours(self) -> Int { @before.size - 1 }
+fn Tally.period(self) -> Int { @before.size - 1 }
 
-fn Tally.is_empty(self) -> Bool { @total(0, @hours()) == 0 }
+fn Tally.all_hours(self) -> Span { Span.whole(@period()) }
 
-fn Tally.total(self, from: Int, to: Int) -> Size { @before[to].total - @before[from].total }
+fn Tally.is_empty(self) -> Bool { @total(@all_hours()) == 0 }
 
-fn Tally.matches(self, phrase: Int, from: Int, to: Int) -> Size {
-  @before[to].matches[phrase] - @before[from].matches[phrase]
+fn Tally.total(self, hours: Span) -> Size {
+  @before[Int(hours.last) + 1].total - @before[hours.first].total
 }
 
-// This is summed over the cell-hours, so that the parts of a division can be added up.
-fn Tally.variance(self, from: Int, to: Int) -> F64 {
-  total = @total(from, to)
+fn Tally.matches(self, phrase: Int, hours: Span) -> Size {
+  @before[Int(hours.last) + 1].matches[phrase] - @before[hours.first].matches[phrase]
+}
+
+// This is summed over the cell-hours, so that a division's scopes can be added up.
+fn Tally.variance(self, hours: Span) -> F64 {
+  total = @total(hours)
   var pairs_that_differ = 0
   for phrase in 0..@phrases.size {
-    count = @matches(phrase, from, to)
+    count = @matches(phrase, hours)
     pairs_that_differ += count * (total - count)
   }
 
@@ -293,9 +301,8 @@ fn Tally.variance(self, from: Int, to: Int) -> F64 {
 
 // Returns the position of the first phrase that's true of this area in those hours.
 fn Tally.find_phrase(self, hours: Span) -> Int? {
-  (from, to) = (Int(hours.first), Int(hours.last) + 1)
   for i, phrase in @phrases {
-    if reaches(@matches(i, from, to), @total(from, to), phrase.coverage) { return i }
+    if reaches(@matches(i, hours), @total(hours), phrase.coverage) { return i }
   }
 
   none
@@ -309,8 +316,8 @@ fn Tally.spell_in(self, hours: Span) -> Spell? {
 
 // Returns the longest run of hours that each get the first phrase, if that lasts long enough.
 fn Tally.lasting_spell(self) -> Spell? {
-  hours = List.filled_by(@hours(), hour => u16(hour))
-  runs = hours.split_where(hour => @find_phrase(Span { first: hour, last: hour }) != 0)
+  hours = List.filled_by(@period(), hour => u16(hour))
+  runs = hours.split_where(hour => @find_phrase(Span.single(hour)) != first_phrase)
   longest = try runs.max_by(run => run.size)
   if longest.size < lasting_hours { return none }
   @spell_in(Span { first: longest[0], last: longest[longest.size - 1] })
@@ -324,91 +331,100 @@ fn Tally.gists_of(self, scopes: [Scope]) -> List<Gist> {
 fn Tally.words_for(self, scopes: [Scope]) -> Text {
   said =
     scopes.filter_map(scope => Statement { scope, phrase: @phrases[try @find_phrase(scope.hours)] })
-  prose.words_for_area(said, @hours())
+  prose.words_for_area(said, @period())
 }
 
-fn Tally.price(self) -> F64 { clause_price * @variance(0, @hours()) }
+fn Tally.price(self) -> F64 { clause_price * @variance(@all_hours()) }
 
 // How the area's hours would be cut if it were a district by itself.
 fn Tally.own_scopes(self) -> List<Scope> { @best_timeline(@price()).scopes }
 
 // Cuts around the first of the spells that's in this area, on each side where the phrase changes.
 fn Tally.scopes_around(self, spells: [Spell]) -> List<Scope> {
-  claim divides(result, @area, @hours())
+  claim divides(result, @area, @period())
 
   spell = spells.first_where(spell => spell.scope.area == @area) else return @own_scopes()
-  Span { first, last } = spell.scope.hours
-  end = u16(@hours())
-  var edges: List<Int> = [0]
-  if first > 0 and @find_phrase(Span { first: 0, last: first - 1 }) != spell.phrase {
-    edges.push(first)
+  (first, after) = (Int(spell.scope.hours.first), Int(spell.scope.hours.last) + 1)
+  var spans = List<Span>(), rest = @all_hours()
+  if first > 0 {
+    (earlier, from_spell) = rest.split_at(first)
+    if @find_phrase(earlier) != spell.phrase {
+      spans.push(earlier)
+      rest = from_spell
+    }
   }
 
-  if last + 1 < end and @find_phrase(Span { first: last + 1, last: end - 1 }) != spell.phrase {
-    edges.push(last + 1)
+  if after < @period() {
+    (through_spell, later) = rest.split_at(after)
+    if @find_phrase(later) != spell.phrase {
+      spans.push(through_spell)
+      rest = later
+    }
   }
 
-  edges.push(end)
-  @cut_at(edges, 0.0).scopes
+  spans.push(rest)
+  @scopes_of(spans)
 }
 
 // If a change to quiet weather in these hours would hide a spell that ends the period, returns the
 // hour at which that starts. A quiet span that isn't the first always follows one that's not quiet.
-fn Tally.find_last_spell(self, hours: Span) -> u16? {
-  (from, end) = (Int(hours.first), @hours())
-  if from == 0 or hours.last != end - 1 { return none }
+fn Tally.find_last_spell(self, hours: Span) -> Int? {
+  if hours.first == 0 or hours.last != @period() - 1 { return none }
   if not @phrases[try @find_phrase(hours)].is_quiet { return none }
-  if @spell_in(Span { ..hours, first: hours.last }) is none { return none }
+  if @spell_in(Span.single(hours.last)) is none { return none }
   List
-    .filled_by(hours.size() - 1, i => u16(from + 1 + i))
-    .filter(start => @spell_in(Span { ..hours, first: start }) is not none)
-    .min_by(start => @variance(from, start) + @variance(start, end))
+    .filled_by(hours.size() - 1, i => hours.split_at(hours.first + 1 + i))
+    .filter(((_, spell)) => @spell_in(spell) is not none)
+    .min_by(((lull, spell)) => @variance(lull) + @variance(spell))
+    .map(((_, spell)) => Int(spell.first))
 }
 
 fn Tally.best_timeline(self, price: F64) -> Division {
-  claim divides(result.scopes, @area, @hours())
+  claim divides(result.scopes, @area, @period())
 
-  end = @hours()
+  (all, end) = (@all_hours(), @period())
   step = end.ceil_div(max_steps)
-  closing_costs = List.filled_by(end, from => @variance(from, end) + price)
-  var best = @cut_at([0, end], closing_costs[0])
+  closing_costs = List.filled_by(end, first => @variance(Span { ..all, first: u16(first) }) + price)
+  var best = Division { scopes: @scopes_of([all]), cost: closing_costs[0] }
   for first in step..end by step {
-    opening = @variance(0, first) + price
-    @consider([0, first, end], opening + closing_costs[first], edit best)
+    (opening, rest) = all.split_at(first)
+    opening_cost = @variance(opening) + price
+    @consider([opening, rest], opening_cost + closing_costs[first], edit best)
     for second in first + step..end by step {
-      middle = @variance(first, second) + price
-      @consider([0, first, second, end], opening + middle + closing_costs[second], edit best)
+      (middle, closing) = rest.split_at(second)
+      middle_cost = @variance(middle) + price
+      cost = opening_cost + middle_cost + closing_costs[second]
+      @consider([opening, middle, closing], cost, edit best)
     }
   }
 
   best
 }
 
-// `edges` has the hour at which each span begins, and then the end of the period.
-fn Tally.consider(self, edges: [Int], cost: F64, edit best: Division) {
-  proved require edges.size >= 2 and edges[0] == 0 and edges[edges.size - 1] == @hours()
-  claim if divides(old best.scopes, @area, @hours()) { divides(best.scopes, @area, @hours()) }
+fn Tally.consider(self, spans: [Span], cost: F64, edit best: Division) {
+  proved require fills(spans, @period())
+  claim if divides(old best.scopes, @area, @period()) { divides(best.scopes, @area, @period()) }
 
   if cost >= best.cost { return }
 
-  candidate = @cut_at(edges, cost)
-  gists = @gists_of(candidate.scopes)
+  scopes = @scopes_of(spans)
+  gists = @gists_of(scopes)
   for i in 1..gists.size {
     if gists[i - 1] == gists[i] { return }
   }
 
-  best = candidate
+  best = Division { scopes, cost }
 }
 
-fn Tally.cut_at(self, edges: [Int], cost: F64) -> Division {
-  proved require edges.size >= 2 and edges[0] == 0
-  claim divides(result.scopes, @area, edges[edges.size - 1])
+fn Tally.scopes_of(self, spans: [Span]) -> List<Scope> {
+  proved require fills(spans, @period())
+  claim divides(result, @area, @period())
 
-  var division = Division { scopes: [], cost }
-  for i in 1..edges.size {
-    hours = Span { first: u16(edges[i - 1]), last: u16(edges[i] - 1) }
-    division.scopes.push(Scope { area: @area, hours })
-  }
+  spans.map(hours => Scope { area: @area, hours })
+}
 
-  division
+// The spans have each hour of the period once, and no other.
+spec fn fills(spans: [Span], period: Int) -> Bool {
+  (every span in spans { span.last < period })
+    and every hour in 0..period { spans.count(span => span.has(hour)) == 1 }
 }

@@ -11,9 +11,18 @@ pub data Span { first: u16, last: u16 } where first <= last, "first can't be aft
 
 pub fn Span.whole(size: Int) -> Span { Span { first: 0, last: u16(size - 1) } }
 
+pub fn Span.single(index: Int) -> Span { Span { first: u16(index), last: u16(index) } }
+
 pub fn Span.size(self) -> Int { Int(@last) - @first + 1 }
 
 pub fn Span.has(self, index: Int) -> Bool { @first <= index <= @last }
+
+// Returns the indexes before `at`, and the rest.
+pub fn Span.split_at(self, at: Int) -> (Span, Span) {
+  require @first < at <= @last
+
+  (Span { first: @first, last: u16(at - 1) }, Span { first: u16(at), last: @last })
+}
 
 pub spec fn Span.overlaps(self, other: Span) -> Bool {
   @first <= other.last and other.first <= @last
