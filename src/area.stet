@@ -16,6 +16,15 @@ pub fn Scope.overlaps(self, other: Scope) -> Bool {
     and other.hours.first <= @hours.last
 }
 
+// The scopes cover each of the area's quadrants once in each hour of the period, and nothing else.
+pub spec fn divides(scopes: [Scope], area: Area, period: Int) -> Bool {
+  (every scope in scopes { scope.hours.last < period }) and every hour in 0..period {
+    every quadrant: Quadrant {
+      scopes.count(scope => scope.covers(hour, quadrant)) == Int(area.has(quadrant))
+    }
+  }
+}
+
 pub type Quadrant = north_west | north_east | south_west | south_east
 
 pub table Area       | words: Str                 | is_remainder: Bool {

@@ -5,7 +5,7 @@ import ./sketches {
   Ends, Patch, Scribble, Sky, autumn_weekend, draw_gusts, fine, opening, patched, scope_of, sketch,
   text_of, thursday,
 }
-import ./statements { statement_for }
+import ./statements { Statement, statement_for }
 import ./weather { Element, Weather }
 import ./wording { describe, summarize }
 
