@@ -11,9 +11,7 @@ pub fn Scope.covers(self, hour: Int, quadrant: Quadrant) -> Bool {
 }
 
 pub fn Scope.overlaps(self, other: Scope) -> Bool {
-  @area.overlaps(other.area)
-    and @hours.first <= other.hours.last
-    and other.hours.first <= @hours.last
+  @area.overlaps(other.area) and @hours.intersects(other.hours)
 }
 
 // The scopes cover each of the area's quadrants once in each hour of the period, and nothing else.

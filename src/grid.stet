@@ -24,8 +24,15 @@ pub fn Span.split_at(self, at: Int) -> (Span, Span) {
   (Span { first: @first, last: u16(at - 1) }, Span { first: u16(at), last: @last })
 }
 
+// This is for claims, and has to stay apart from `intersects`, which the code calls.
 pub spec fn Span.overlaps(self, other: Span) -> Bool {
   @first <= other.last and other.first <= @last
+}
+
+pub fn Span.intersects(self, other: Span) -> Bool {
+  claim result == @overlaps(other)
+
+  max(@first, other.first) <= min(@last, other.last)
 }
 
 pub data Shape { width: u16, height: u16, hours: u16 }

@@ -126,13 +126,11 @@ fn draft_for(
       and draft.wording.is_true_of(grid, calendar, book)
   }
 
-  last = state.last_number(id, district)
-  if last == 0 {
+  (last, bulletin) = state.last_issue(id, district) else {
     first = wording.describe(grid, calendar, book)
     return Draft { district, number: 1, is_part_changed: first.compare_parts([]), wording: first }
   }
 
-  bulletin = state.bulletins.get((id, district, last)) else panic("bulletins are numbered from 1")
   issued = state.issued_grids.get((id, district, last)) else panic("every bulletin has its grid")
   reasons = amendment.reasons(issued, bulletin.wording, grid, calendar, book)
   if reasons.is_empty() { return none }

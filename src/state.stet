@@ -108,6 +108,25 @@ pub fn State.last_number(self, id: Str, district: Str) -> Int {
   @bulletins.count_under((id, district))
 }
 
+// `State.rules` numbers a district's bulletins from 1 with no gaps, so the last has their count.
+pub spec fn State.last_bulletin(self, id: Str, district: Str) -> Bulletin? {
+  last = @issued_count(id, district)
+  if 0 <= last <= Int.max_value() { @bulletins.row((id, district, last)) } else { none }
+}
+
+// Returns the district's last bulletin with its number, or none until it has been issued.
+pub fn State.last_issue(self, id: Str, district: Str) -> (Int, Bulletin)? {
+  claim match result {
+    some((number, bulletin)) =>
+      number == @issued_count(id, district) and @last_bulletin(id, district) == some(bulletin)
+    none => @issued_count(id, district) == 0
+  }
+
+  number = @last_number(id, district)
+  if number == 0 { return none }
+  (number, @bulletins.get((id, district, number)) else panic("bulletins are numbered from 1"))
+}
+
 pub State is saved_state.Stored {
   keeps_members = true
 

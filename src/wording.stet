@@ -51,8 +51,7 @@ pub fn Wording.brief_of(self, part: WordedPart) -> Text {
       or any at in 0..done { @warnings[at].scope.hours.overlaps(part.hours) }
 
     (sentence, after) = prose.cut_after_warning(rest, warning)
-    Span { first, last } = warning.scope.hours
-    if first <= part.hours.last and part.hours.first <= last { pieces.push(sentence) }
+    if warning.scope.hours.intersects(part.hours) { pieces.push(sentence) }
     rest = after
   }
 

@@ -58,7 +58,13 @@ fn show_in_force(_: Anyone, request: Request, district: Str) -> InForce {
 
 // A district that a new map has dropped is still known while it has text in force.
 fn is_known(state: State, district: Str, now: Moment) -> Bool {
-  labels(state).any(label => label.id == district) or not in_force(state, district, now).is_empty()
+  labels(state).any(label => label.id == district)
+    or running_at(state, now).any(((id, _)) => state.last_number(id, district) > 0)
+}
+
+// Lists the forecasts that haven't ended, with their ids, earliest first.
+fn running_at(state: State, now: Moment) -> List<(Text, Forecast)> {
+  state.forecasts.all_by(it => it.ends).after(now).to_list()
 }
 
 // Lists the district's last bulletin for each period that hasn't ended, earliest first.
@@ -71,12 +77,12 @@ fn in_force(state: State, district: Str, now: Moment) -> List<PublicForecast> {
   claim every id: Text {
     if state.forecasts.row(id) is some(forecast)
         and now < forecast.ends()
-        and last_bulletin(state, id, district) is not none {
+        and state.last_bulletin(id, district) is not none {
       any shown in result { shows_last_bulletin(shown, state, id, district, now) }
     }
   }
 
-  running = state.forecasts.all_by(it => it.ends).after(now).to_list()
+  running = running_at(state, now)
   prove every id: Text {
     if state.forecasts.row(id) is some(forecast) and now < forecast.ends() {
       running.has((id, forecast))
@@ -90,13 +96,12 @@ fn in_force(state: State, district: Str, now: Moment) -> List<PublicForecast> {
     }
 
     invariant every at in 0..done {
-      last_bulletin(state, running[at].0, district) is none or any shown in found {
+      state.last_bulletin(running[at].0, district) is none or any shown in found {
         shows_last_bulletin(shown, state, running[at].0, district, now)
       }
     }
 
-    number = state.last_number(id, district)
-    bulletin = state.bulletins.get((id, district, number)) else continue
+    (number, bulletin) = state.last_issue(id, district) else continue
     found.push(PublicForecast {
       district_name: bulletin.district_name,
       starts: forecast.starts,
@@ -122,19 +127,13 @@ spec fn shows_last_bulletin(
   now: Moment,
 ) -> Bool {
   state.forecasts.row(id) is some(forecast)
-    and last_bulletin(state, id, district) is some(bulletin)
+    and state.last_bulletin(id, district) is some(bulletin)
     and (shown.starts, shown.ends) == (forecast.starts, forecast.ends())
     and now < shown.ends
     and shown.number == state.issued_count(id, district)
     and shown.text == bulletin.wording.text
     and views.shows_warnings(shown.warnings, bulletin.wording, forecast)
     and views.shows_parts(shown.parts, bulletin.wording, forecast)
-}
-
-// `State.rules` numbers a district's bulletins from 1 with no gaps, so the last has their count.
-spec fn last_bulletin(state: State, id: Str, district: Str) -> Bulletin? {
-  last = state.issued_count(id, district)
-  if 0 <= last <= Int.max_value() { state.bulletins.row((id, district, last)) } else { none }
 }
 
 // An empty `at` is refused, and isn't taken for the present.
@@ -172,7 +171,7 @@ fn brief_for(state: State, district: Str, at: Moment, now: Moment) -> Brief? {
     if state.forecasts.row(id) is some(forecast)
         and forecast.starts <= at < forecast.ends()
         and now < forecast.ends()
-        and last_bulletin(state, id, district) is not none
+        and state.last_bulletin(id, district) is not none
         and overlaps_no_other(state, id, forecast) {
       result is not none
     }
@@ -189,8 +188,7 @@ fn brief_for(state: State, district: Str, at: Moment, now: Moment) -> Brief? {
   [(id, forecast)] = next else return none
   if at < forecast.starts or forecast.ends() <= now { return none }
 
-  number = state.last_number(id, district)
-  bulletin = try state.bulletins.get((id, district, number))
+  (number, bulletin) = try state.last_issue(id, district)
   (from, until, text) = excerpt_at(at, bulletin.wording, forecast)
   Brief {
     district_name: bulletin.district_name,
@@ -219,7 +217,7 @@ spec fn is_from_last_bulletin(
   now: Moment,
 ) -> Bool {
   state.forecasts.row(id) is some(forecast)
-    and last_bulletin(state, id, district) is some(bulletin)
+    and state.last_bulletin(id, district) is some(bulletin)
     and forecast.starts <= at < forecast.ends()
     and now < forecast.ends()
     and brief.number == state.issued_count(id, district)
