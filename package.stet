@@ -7,6 +7,6 @@ limits src/main.stet
   // `including` lets an operator link a subfolder to another disk, which they name in MORE_DATA.
   may edit ($DATA or data) including $MORE_DATA
   only src/routes/drafts may use src/issuing.issue_all
-  only src/routes/accounts, src/routes/bulletins may use http.Anyone.admit
+  only src/routes/accounts, src/routes/briefs, src/routes/districts may use http.Anyone.admit
   only src/access may use members.allowed_by_app
   nobody may use saved_state.Tx.skip_proof

@@ -1,4 +1,5 @@
 import ./grid { Frame }
+import ./routes/briefs
 import ./sketches { Scribble, calendar_in, fine, sketch, thursday, whole_map }
 
 fn reasons_between(
@@ -144,6 +145,6 @@ test "a week's warning that was issued with no dates keeps its briefs, and isn't
   var issued = wording.describe(drawn, local, book)
   issued.text = issued.text.replace(" 1 March", "").replace(" 8 March", "")
   expect reasons(drawn, issued, drawn, local, book) == []
-  expect issued.brief_of(issued.parts[6])
+  expect briefs.brief_of(issued, issued.parts[6])
     == "Warning: gales from 06:00 Sunday to 06:00 Sunday GMT. Wednesday: Dry. Strong winds. High 20."
 }

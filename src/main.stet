@@ -12,10 +12,12 @@ import server/saved_state
 import server/saved_state_disk
 import ./access { Role }
 import ./routes/accounts
-import ./routes/bulletins
+import ./routes/briefs
 import ./routes/bureau
+import ./routes/districts
 import ./routes/drafts
 import ./routes/grids
+import ./routes/history
 import ./state { database }
 
 fn add_routes(edit router: http.Router<Text>) {
@@ -23,7 +25,9 @@ fn add_routes(edit router: http.Router<Text>) {
   bureau.add_routes(edit router)
   grids.add_routes(edit router)
   drafts.add_routes(edit router)
-  bulletins.add_routes(edit router)
+  districts.add_routes(edit router)
+  briefs.add_routes(edit router)
+  history.add_routes(edit router)
   router.health("/healthz", () => true)
 }
 

@@ -91,20 +91,11 @@ pub fn warning_sentence(warning: Warning, calendar: Calendar) -> Text {
   claim result.contains(warning.hazard.text)
   claim result.bytes == warning_in_words(warning, calendar)
 
-  "Warning: {warning.hazard.text}{place_and_hours(warning, calendar)}."
+  "{warning_opening(warning)}{place_and_hours(warning, calendar)}."
 }
 
-// Cuts an issued text after its first sentence, which is this warning's. A hazard's own words may
-// have a full stop, but its place and hours never do.
-pub fn cut_after_warning(text: Str, warning: Warning) -> (Text, Str) {
-  claim result.0.contains(warning.hazard.text)
-  claim text.bytes == result.0.bytes + " ".bytes + result.1.bytes
-
-  opening = "Warning: {warning.hazard.text}"
-  rest = text.strip_prefix(opening) else panic("a text starts with its warnings, in order")
-  (details, after) = rest.cut_text(". ")
-  ("{opening}{details}.", after else panic("something follows a text's warnings"))
-}
+// A brief finds a warning in an issued text by these words, so saved texts rely on them.
+pub fn warning_opening(warning: Warning) -> Text { "Warning: {warning.hazard.text}" }
 
 fn place_and_hours(warning: Warning, calendar: Calendar) -> Text {
   Scope { area, hours } = warning.scope

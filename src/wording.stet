@@ -33,63 +33,6 @@ pub fn Wording.compare_parts(self, earlier: [WordedPart]) -> List<Bool> {
   @parts.map(part => not earlier.any(was => was.hours == part.hours and was.text == part.text))
 }
 
-// Returns one part's text, to be read by itself, so it's led by the warnings for its hours. Those
-// are cut from the whole text, since wording them again by newer rules for the zone could give
-// times that nobody approved.
-pub fn Wording.brief_of(self, part: WordedPart) -> Text {
-  claim @has_brief(part, result)
-
-  var pieces = List<Text>(), rest: Str = @text
-  for done, warning in @warnings {
-    invariant every at in 0..done {
-      if @warnings[at].scope.hours.overlaps(part.hours) {
-        any piece in pieces { piece.contains(@warnings[at].hazard.text) }
-      }
-    }
-
-    invariant pieces.is_empty()
-      or any at in 0..done { @warnings[at].scope.hours.overlaps(part.hours) }
-
-    (sentence, after) = prose.cut_after_warning(rest, warning)
-    if warning.scope.hours.intersects(part.hours) { pieces.push(sentence) }
-    rest = after
-  }
-
-  pieces.push(prose.under_heading(part.name, part.text))
-  pieces.join(" ")
-}
-
-// The brief has the part's name and text, and names each hazard that's warned of in its hours. If
-// there's none, it has nothing else.
-pub spec fn Wording.has_brief(self, part: WordedPart, brief: Str) -> Bool {
-  own = prose.part_in_words(part.name, part.text)
-  brief.bytes.contains(own)
-    and (every warning in @warnings {
-      if warning.scope.hours.overlaps(part.hours) { brief.contains(warning.hazard.text) }
-    })
-    and (brief.bytes == own
-      or any warning in @warnings { warning.scope.hours.overlaps(part.hours) })
-}
-
-// Rule 2 of NOTES.md, for someone who reads only a brief.
-pub proof fn a_brief_hides_no_hazard(
-  worded: Wording,
-  part: WordedPart,
-  brief: Str,
-  grid: DistrictGrid,
-  calendar: Calendar,
-  book: Rulebook,
-) {
-  require worded.is_true_of(grid, calendar, book) and worded.has_brief(part, brief)
-  claim every hazard in book.hazards {
-    every hour, samples in grid.hours {
-      if part.hours.has(hour) and any sample in samples { hazard.when.holds(sample.weather) } {
-        brief.contains(hazard.text)
-      }
-    }
-  }
-}
-
 // Rules 1 and 2 of NOTES.md.
 pub spec fn Wording.is_true_of(
   self,

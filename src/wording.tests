@@ -1,7 +1,6 @@
 import random
 import ./phrase_tables { Tweak, tweaked }
 import ./reader
-import ./rulebook { Words }
 import ./sketches {
   Scribble, StartingHour, autumn_weekend, draw_gusts, opening, sketch, text_of, thursday,
 }
@@ -145,46 +144,6 @@ test "a part with nothing to say is just its name" {
   book = phrase_tables.only_three_phrases()
   expect describe(sketch([".", "r"]), autumn_weekend(16, 2), book).text
     == "Saturday (from 17:00): Saturday night (until 19:00): Rain."
-}
-
-// Two of the hazards are given words that could be mistaken for the end or start of a warning.
-fn with_odd_hazards(own_words: Words) -> Rulebook {
-  var book = rulebook.standard()
-  book.hazards[0].text = own_words
-  book.hazards[1].text = "gales. Warning: frost. Sunday: é."
-  book.hazards.push(book.hazards[4])
-  book
-}
-
-test "a part's brief has the whole warning of each hazard in its hours, and no other" (
-  scribble: Scribble,
-  own_words: Words,
-  hour: StartingHour,
-) {
-  (drawn, book) = (scribble.to_grid(), with_odd_hazards(own_words))
-  local = autumn_weekend(hour, drawn.hours.size)
-  worded = describe(drawn, local, book)
-  for part in worded.parts {
-    samples = drawn.only(part.hours).hours.flatten()
-    hours = List.filled_by(part.hours.size(), i => i + part.hours.first)
-    due = worded.warnings.filter(warning => hours.any(at => warning.scope.hours.has(at)))
-    for hazard in book.hazards {
-      expect due.any(warning => warning.hazard == hazard)
-        == samples.any(sample => hazard.when.holds(sample.weather))
-    }
-
-    lead = due.map(warning => "{prose.warning_sentence(warning, local)} ").join("")
-    expect worded.brief_of(part) == "{lead}{part.name}: {part.text}"
-  }
-}
-
-test "the brief of a part with nothing to say is its warnings and its name" {
-  book = phrase_tables.only_three_phrases()
-  worded = describe(sketch([".", "F"]), autumn_weekend(16, 2), book)
-  expect worded.parts.map(part => worded.brief_of(part)) == [
-    "Saturday (from 17:00):",
-    "Warning: frost from 18:00 Saturday to 19:00 Saturday BST. Saturday night (until 19:00):",
-  ]
 }
 
 test "the built-in table tells of strong winds wherever they're a quarter of a phrase's scope" (

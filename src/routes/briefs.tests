@@ -1,103 +1,11 @@
 import server/scenarios { Reply, anonymous, kill, move_clock, start }
+import ../phrase_tables
+import ../rulebook { Words }
 import ../scenes {
-  Office, coast, in_london, post_forecast, public_text, status_and_error, two_districts,
-  with_office, with_two_days, with_vale_in,
+  Office, in_london, post_forecast, status_and_error, two_districts, with_office, with_two_days,
+  with_vale_in,
 }
-import ../sketches { only, span }
-
-test "the public reads the last issued text, and never a draft" with scenarios {
-  with_office(office => {
-    expect anonymous().get("/districts").text_at("districts.1.name") == "The Coast"
-    expect anonymous().get("/districts/coast").int_at("forecasts.size") == 0
-    expect anonymous().get("/districts/moors").status() == 404
-
-    office.issue_all()
-    office.change(coast, :rain, :set(5))
-    expect public_text("coast") == "Dry. Light winds. Mild."
-    office.issue_all()
-    expect public_text("coast") == "Heavy rain. Light winds. Mild."
-  })
-}
-
-test "a forecast is shown until its period ends" with scenarios {
-  with_office(office => {
-    office.issue_all()
-    move_clock(8h + 55m)
-    expect anonymous().get("/districts/coast").int_at("forecasts.size") == 1
-    move_clock(10m)
-    expect anonymous().get("/districts/coast").int_at("forecasts.size") == 0
-  })
-}
-
-test "the public is told a warning's hours" with scenarios {
-  with_office(office => {
-    office.set(:temperature, -1, hours: span(2, 3))
-    office.issue_all()
-    shown = anonymous().get("/districts/coast")
-    expect shown.text_at("forecasts.0.warnings.0.from") == "2027-03-01T14:00:00.000Z"
-    expect shown.text_at("forecasts.0.warnings.0.until") == "2027-03-01T16:00:00.000Z"
-  })
-}
-
-test "each bulletin keeps its reasons and the grid that it was issued on" with scenarios {
-  with_office(office => {
-    office.issue_all()
-    office.change(coast, :wind, :set(70))
-    office.issue_all()
-    office.change(coast, :wind, :set(75))
-
-    path = "{office.today}/bulletins/coast"
-    history = office.forecaster.get(path)
-    expect history.text_at("bulletins.0.reasons.0.kind") == "hazard_not_warned"
-    expect history.text_at("bulletins.1.text") == "Dry. Light winds. Mild."
-    expect office.forecaster.get("{path}/1/grid").json_at("hours.5.wind") == "[10.0,10.0,10.0,10.0]"
-    second = office.forecaster.get("{path}/2/grid")
-    expect second.json_at("hours.5.wind") == "[70.0,70.0,70.0,70.0]"
-    expect second.json_at("cells.1") == `{"column":3,"row":0,"quadrant":"north_east"}`
-    expect office.forecaster.get("{path}/3/grid").status() == 404
-  })
-}
-
-test "each period shows its own last bulletin, earliest first" with scenarios {
-  with_office(office => {
-    id = post_forecast(office.forecaster, "2027-03-01T10:00:00Z", 2).text_at("id")
-    morning = Office { ..office, today: "/forecasts/{id}" }
-    office.issue_all()
-    morning.issue_all()
-    morning.change(coast, :rain, :set(5))
-    morning.issue_all()
-
-    shown = anonymous().get("/districts/coast")
-    expect [0, 1].map(
-      i => (shown.int_at("forecasts.{i}.number"), shown.text_at("forecasts.{i}.text"))
-    ) == [(2, "Heavy rain. Light winds. Mild."), (1, "Dry. Light winds. Mild.")]
-  })
-}
-
-test "the history says who issued each bulletin, and where and when its phrases hold"
-    with scenarios {
-  with_office(office => {
-    office.issue_all()
-    office.set(:rain, 1, columns: only(2), hours: span(0, 2))
-    expect office.chief.post("{office.today}/issue", office.preview().body).status() == 204
-
-    (path, staff) = ("{office.today}/bulletins/coast?limit=1", office.chief.get("/staff"))
-    latest = office.forecaster.get(path)
-    expect latest.text_at("bulletins.0.issued_by") == staff.text_at("staff.0.id")
-    expect ["text", "area", "from", "until"].map(
-      field => latest.text_at("bulletins.0.statements.0.{field}")
-    ) == ["rain", "west", "2027-03-01T12:00:00.000Z", "2027-03-01T15:00:00.000Z"]
-
-    earlier = office.forecaster.get("{path}&from={latest.text_at("next")}")
-    expect earlier.int_at("bulletins.0.number") == 1
-    expect earlier.text_at("bulletins.0.issued_by") == staff.text_at("staff.1.id")
-
-    shown = anonymous().get("/districts/coast")
-    expect shown.text_at("forecasts.0.district_name") == "The Coast"
-    expect shown.text_at("forecasts.0.issued_at") == latest.text_at("bulletins.0.issued_at")
-    expect shown.text_at("forecasts.0.issued_at").starts_with("2027-03-01T09:")
-  })
-}
+import ../sketches { Scribble, StartingHour, autumn_weekend, only, sketch, span }
 
 fn brief_at(at: Str) -> Reply {
   anonymous().get("/districts/vale/brief?at={at.percent_encode()}")
@@ -108,6 +16,15 @@ fn times_and_text(brief: Reply) -> [Text; 3] {
 }
 
 const friday_morning = "2099-01-02T09:00:00Z"
+
+// Two of the hazards are given words that could be mistaken for the end or start of a warning.
+fn with_odd_hazards(own_words: Words) -> Rulebook {
+  var book = rulebook.standard()
+  book.hazards[0].text = own_words
+  book.hazards[1].text = "gales. Warning: frost. Sunday: é."
+  book.hazards.push(book.hazards[4])
+  book
+}
 
 test "a brief is one day or night of the bulletin, once that's issued" with scenarios {
   with_two_days(office => {
@@ -322,4 +239,35 @@ test "a week's warning has dates across a change of the clocks, or of the year" 
     office.issue_all()
     expect brief_at(starts).text_at("text").starts_with("Warning: gales from {hours}. ")
   })
+}
+
+test "a part's brief has the whole warning of each hazard in its hours, and no other" (
+  scribble: Scribble,
+  own_words: Words,
+  hour: StartingHour,
+) {
+  (drawn, book) = (scribble.to_grid(), with_odd_hazards(own_words))
+  local = autumn_weekend(hour, drawn.hours.size)
+  worded = wording.describe(drawn, local, book)
+  for part in worded.parts {
+    samples = drawn.only(part.hours).hours.flatten()
+    hours = List.filled_by(part.hours.size(), i => i + part.hours.first)
+    due = worded.warnings.filter(warning => hours.any(at => warning.scope.hours.has(at)))
+    for hazard in book.hazards {
+      expect due.any(warning => warning.hazard == hazard)
+        == samples.any(sample => hazard.when.holds(sample.weather))
+    }
+
+    lead = due.map(warning => "{prose.warning_sentence(warning, local)} ").join("")
+    expect brief_of(worded, part) == "{lead}{part.name}: {part.text}"
+  }
+}
+
+test "the brief of a part with nothing to say is its warnings and its name" {
+  book = phrase_tables.only_three_phrases()
+  worded = wording.describe(sketch([".", "F"]), autumn_weekend(16, 2), book)
+  expect worded.parts.map(part => brief_of(worded, part)) == [
+    "Saturday (from 17:00):",
+    "Warning: frost from 18:00 Saturday to 19:00 Saturday BST. Saturday night (until 19:00):",
+  ]
 }
