@@ -4,7 +4,7 @@ import json { Json }
 import ./calendar { Calendar }
 import ./district_grid { DistrictGrid, Sample }
 import ./figures { Figure }
-import ./prose
+import ./prose_spec
 import ./rulebook { Hazard, Rulebook, Threshold, reaches }
 import ./warnings { Warning, is_called_for, is_warranted, warns_of }
 import ./weather { Weather }
@@ -121,7 +121,7 @@ pub proof fn warnings_in_force_are_fresh(
 spec fn tell_the_same(one: Warning, other: Warning, calendar: Calendar) -> Bool {
   one.hazard == other.hazard
     and one.scope == other.scope
-    and prose.warning_in_words(one, calendar) == prose.warning_in_words(other, calendar)
+    and prose_spec.warning_in_words(one, calendar) == prose_spec.warning_in_words(other, calendar)
 }
 
 // Rule 4 of NOTES.md, for figures. Part by part, those in force are close to those that would be

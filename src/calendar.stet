@@ -1,7 +1,17 @@
 // A forecast's hours on the local clock, and the days and nights that they fall into. Hours are
 // counted from the forecast's first, which is 0.
+import time
 import zone { Offset, Zone }
 import ./grid { Span }
+
+// These are hours on the local clock.
+const day_starts = 6
+const night_starts = 18
+
+const seconds_in_day = 86_400
+
+// The calendar repeats every 400 years, which keeps any day within the range of std's dates.
+const days_in_400_years = 146_097
 
 // A day or a night. It's cut at an end where the forecast's next hour that way would belong to it.
 pub data Part { hours: Span, is_day: Bool, is_cut_at_start: Bool, is_cut_at_end: Bool }
@@ -37,11 +47,25 @@ pub fn Calendar.abbreviation_at(self, hour: Int) -> Text {
   @offset_at(hour).name
 }
 
-pub fn Calendar.hour_of_day(self, hour: Int) -> Int {
-  @clock_at(hour).seconds().floor_mod(86_400) / 3_600
+// Returns what the clock shows as the span's first hour starts, and as its last ends.
+pub fn Calendar.clocks_of(self, hours: Span) -> (Moment, Moment) {
+  (@clock_at(hours.first), @clock_at(Int(hours.last) + 1))
 }
 
-fn Calendar.is_day(self, hour: Int) -> Bool { 6 <= @hour_of_day(hour) < 18 }
+pub fn Calendar.abbreviations_of(self, hours: Span) -> (Text, Text) {
+  (@abbreviation_at(hours.first), @abbreviation_at(Int(hours.last) + 1))
+}
+
+fn Calendar.hour_of_day(self, hour: Int) -> Int { time_of_day(@clock_at(hour)).0 }
+
+fn Calendar.is_day(self, hour: Int) -> Bool { day_starts <= @hour_of_day(hour) < night_starts }
+
+// Returns what the clock shows at some time on the day that the part is named for. In the small
+// hours, that's the day that it was 12 hours before.
+pub fn Calendar.day_of(self, part: Part) -> Moment {
+  first = Int(part.hours.first)
+  @clock_at(if @hour_of_day(first) < day_starts { first - 12 } else { first })
+}
 
 // Returns the position of the hour's part. With no zone, that's 0 for every hour.
 pub fn Calendar.part_at(self, hour: Int) -> Int { @parts.count(part => part.hours.last < hour) }
@@ -98,4 +122,29 @@ fn Calendar.find_parts(self, period: Int) -> List<Part> {
   }
 
   parts
+}
+
+// Reading a clock
+//
+// These take what `clock_at` returns. They do their own arithmetic, since std's dates stop at the
+// end of the year 9999, and would give the same time for every later hour.
+
+// Returns the hour and the minute.
+pub fn time_of_day(at: Moment) -> (Int, Int) {
+  second = at.seconds().floor_mod(seconds_in_day)
+  (second / 3_600, second / 60 % 60)
+}
+
+// Day 0 is Thursday 1 January 1970.
+fn day_number(at: Moment) -> Int { at.seconds().floor_div(seconds_in_day) }
+
+pub fn days_since_monday(at: Moment) -> Int { (day_number(at) + 3).floor_mod(7) }
+
+// This counts midnights, so from 23:00 to 01:00 is one day.
+pub fn days_between(from: Moment, until: Moment) -> Int { day_number(until) - day_number(from) }
+
+// Both count from 1.
+pub fn day_and_month(at: Moment) -> (Int, Int) {
+  date = time.Date.from_day_number(day_number(at).floor_mod(days_in_400_years))
+  (date.day, date.month)
 }

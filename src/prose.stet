@@ -1,13 +1,21 @@
 // Putting statements and warnings into English. `period` is how many hours are being described,
-// which is the whole forecast or one of its parts.
+// which is the whole forecast or one of its parts. prose_spec.stet has what the claims here
+// promise, and calendar.stet has the clock.
 import time
 import unicode
 import ./area { Scope }
-import ./calendar { Calendar, Part }
+import ./calendar { Calendar, Part, day_and_month, days_between, days_since_monday, time_of_day }
 import ./figures { Figure }
 import ./grid { Span }
+import ./prose_spec {
+  date_in_words, figure_in_words, part_in_words, time_in_words, warning_in_words,
+}
 import ./statements { Statement }
 import ./warnings { Warning }
+
+const weekday_names: [Str; 7] = [
+  "Monday", "Tuesday", "Wednesday", "Thursday", "Friday", "Saturday", "Sunday",
+]
 
 table Timing | words: Str {
   throughout | ""
@@ -24,69 +32,6 @@ fn Timing.of(span: Span, period: Int) -> Timing {
   if span.last == period - 1 { :later } else { :for_a_time }
 }
 
-// A warning names its hazard, its place and its hours, as README.md and NOTES.md put them.
-pub spec fn warning_in_words(warning: Warning, calendar: Calendar) -> [u8] {
-  Scope { area, hours } = warning.scope
-  place = if area is not :whole {
-    " ".bytes + area.words.bytes
-  } else if warning.is_patchy {
-    " in places".bytes
-  } else {
-    "".bytes
-  }
-
-  gaps = if warning.is_intermittent { " at times" } else { "" }
-  (first, end) = (Int(hours.first), Int(hours.last) + 1)
-  is_one_zone = calendar.abbreviation_at(first) == calendar.abbreviation_at(end)
-  is_dated = calendar.clock_at(end).seconds().floor_div(86_400)
-    >= calendar.clock_at(first).seconds().floor_div(86_400) + 7
-  "Warning: ".bytes
-    + warning.hazard.text.bytes
-    + place
-    + gaps.bytes
-    + " from ".bytes
-    + time_in_words(calendar.clock_at(first))
-    + (if is_dated { date_in_words(calendar.clock_at(first)) } else { "".bytes })
-    + (if is_one_zone { "".bytes } else { " ".bytes + calendar.abbreviation_at(first).bytes })
-    + " to ".bytes
-    + time_in_words(calendar.clock_at(end))
-    + (if is_dated { date_in_words(calendar.clock_at(end)) } else { "".bytes })
-    + " ".bytes
-    + calendar.abbreviation_at(end).bytes
-    + ".".bytes
-}
-
-// 1970 began on a Thursday.
-const weekdays: [Str; 7] = [
-  "Thursday", "Friday", "Saturday", "Sunday", "Monday", "Tuesday", "Wednesday",
-]
-
-spec fn time_in_words(at: Moment) -> [u8] {
-  minute = at.seconds().floor_div(60).floor_mod(7 * 24 * 60)
-  two_digits(minute / 60 % 24)
-    + ":".bytes
-    + two_digits(minute % 60)
-    + " ".bytes
-    + weekdays[minute / (24 * 60)].bytes
-}
-
-// The calendar repeats every 400 years, which keeps any day within the range of std's dates.
-const days_in_400_years = 146_097
-
-spec fn date_in_words(at: Moment) -> [u8] {
-  date = time.Date.from_day_number(at.seconds().floor_div(86_400).floor_mod(days_in_400_years))
-  " ".bytes + signed_decimal(date.day) + " ".bytes + time.month_names[date.month - 1].bytes
-}
-
-spec fn two_digits(n: Int) -> [u8] { [u8(48 + (n / 10).floor_mod(10)), u8(48 + n.floor_mod(10))] }
-
-// Rule 5 of NOTES.md rests on this: a time with no date still picks out one hour of a forecast.
-// Where the clocks change, the zone's abbreviation tells the hours apart.
-pub proof fn hours_of_a_week_read_differently(one: Moment, other: Moment) {
-  require 1h <= other - one <= 1h * (grid.max_hours - 1)
-  claim time_in_words(one) != time_in_words(other)
-}
-
 pub fn warning_sentence(warning: Warning, calendar: Calendar) -> Text {
   claim result.contains(warning.hazard.text)
   claim result.bytes == warning_in_words(warning, calendar)
@@ -101,51 +46,44 @@ fn place_and_hours(warning: Warning, calendar: Calendar) -> Text {
   Scope { area, hours } = warning.scope
   place = if warning.is_in_places() { "in places" } else { area.words }
   gaps = if warning.is_intermittent { " at times" } else { "" }
-  (first, end) = (Int(hours.first), Int(hours.last) + 1)
-  (starts, ends) = (calendar.clock_at(first), calendar.clock_at(end))
+  (starts, ends) = calendar.clocks_of(hours)
   var from = clock_time(starts), until = clock_time(ends)
 
   // After a week, a weekday no longer says which day is meant.
-  if day_number(ends) - day_number(starts) >= 7 {
+  if days_between(starts, ends) >= 7 {
     from.add(spaced_date(starts))
     until.add(spaced_date(ends))
   }
 
-  (from_zone, until_zone) = (calendar.abbreviation_at(first), calendar.abbreviation_at(end))
+  (from_zone, until_zone) = calendar.abbreviations_of(hours)
   own_zone = if from_zone == until_zone { "" } else { " {from_zone}" }
   "{spaced(place)}{gaps} from {from}{own_zone} to {until} {until_zone}"
 }
 
-// std's dates stop at the end of the year 9999, and would give the same time for every later hour.
 fn clock_time(at: Moment) -> Text {
   claim result.bytes == time_in_words(at)
 
-  "{time_of_day(at)} {weekday(at)}"
+  "{hour_and_minute(at)} {weekday_name(at)}"
 }
 
 fn spaced_date(at: Moment) -> Text {
   claim result.bytes == date_in_words(at)
 
-  date = time.Date.from_day_number(day_number(at).floor_mod(days_in_400_years))
-  " {date.day} {time.month_names[date.month - 1]}"
+  (day, month) = day_and_month(at)
+  " {day} {time.month_names[month - 1]}"
 }
 
-fn time_of_day(at: Moment) -> Text {
-  second = at.seconds().floor_mod(86_400)
-  "{(second / 3_600).zero_pad(2)}:{(second / 60 % 60).zero_pad(2)}"
+fn hour_and_minute(at: Moment) -> Text {
+  (hour, minute) = time_of_day(at)
+  "{hour.zero_pad(2)}:{minute.zero_pad(2)}"
 }
 
-fn day_number(at: Moment) -> Int { at.seconds().floor_div(86_400) }
-
-fn weekday(at: Moment) -> Str { weekdays[day_number(at).floor_mod(7)] }
+fn weekday_name(at: Moment) -> Str { weekday_names[days_since_monday(at)] }
 
 pub fn part_name(part: Part, calendar: Calendar) -> Text {
-  first = Int(part.hours.first)
-
-  // In the small hours, a night is named for the day that it was 12 hours before.
-  day = weekday(calendar.clock_at(if calendar.hour_of_day(first) < 6 { first - 12 } else { first }))
-  from = time_of_day(calendar.clock_at(first))
-  until = time_of_day(calendar.clock_at(Int(part.hours.last) + 1))
+  day = weekday_name(calendar.day_of(part))
+  (starts, ends) = calendar.clocks_of(part.hours)
+  (from, until) = (hour_and_minute(starts), hour_and_minute(ends))
   cuts = match (part.is_cut_at_start, part.is_cut_at_end) {
     (true, true) => " ({from} to {until})"
     (true, false) => " (from {from})"
@@ -154,17 +92,6 @@ pub fn part_name(part: Part, calendar: Calendar) -> Text {
   }
 
   if part.is_day { "{day}{cuts}" } else { "{day} night{cuts}" }
-}
-
-pub spec fn figure_in_words(figure: Figure) -> [u8] {
-  word = if figure.extreme is :high { "High " } else { "Low " }
-  upper = if figure.least == figure.greatest {
-    "".bytes
-  } else {
-    " to ".bytes + signed_decimal(figure.greatest)
-  }
-
-  word.bytes + signed_decimal(figure.least) + upper + ".".bytes
 }
 
 pub fn figure_sentence(figure: Figure) -> Text {
@@ -176,10 +103,6 @@ pub fn figure_sentence(figure: Figure) -> Text {
   } else {
     "{extreme.word} {least} to {greatest}."
   }
-}
-
-pub spec fn part_in_words(name: Str, text: Str) -> [u8] {
-  name.bytes + if text.is_empty() { ":".bytes } else { ": ".bytes + text.bytes }
 }
 
 pub fn under_heading(name: Str, text: Str) -> Text {

@@ -6,6 +6,7 @@ import ./division
 import ./figures { Figure }
 import ./grid { Span }
 import ./prose
+import ./prose_spec
 import ./rulebook { Phrase, Rulebook }
 import ./statements { Statement, is_first_true, is_gap, statement_for }
 import ./warnings { Warning, is_called_for, warns_of }
@@ -50,7 +51,7 @@ pub spec fn Wording.is_true_of(
       book.hazards.has(warning.hazard)
         and is_called_for(warning, grid, calendar)
         and @text.contains(warning.hazard.text)
-        and @text.bytes.contains(prose.warning_in_words(warning, calendar))
+        and @text.bytes.contains(prose_spec.warning_in_words(warning, calendar))
     })
 }
 
@@ -70,7 +71,7 @@ spec fn WordedPart.is_true_of(self, part: Part, grid: DistrictGrid, book: Rulebo
       some(figure) => not part.is_cut_short()
         and (figure.extreme is :high) == part.is_day
         and figure.is_true_of(grid, @hours)
-        and @text.bytes.contains(prose.figure_in_words(figure))
+        and @text.bytes.contains(prose_spec.figure_in_words(figure))
       none => part.is_cut_short()
     }
 }
@@ -224,7 +225,7 @@ fn phrase_sentences(said: [Statement], period: Int) -> List<Text> {
 fn compose(found: [Warning], phrases: [Text], parts: [WordedPart], calendar: Calendar) -> Text {
   claim every warning in found { result.contains(warning.hazard.text) }
   claim every warning in found {
-    result.bytes.contains(prose.warning_in_words(warning, calendar))
+    result.bytes.contains(prose_spec.warning_in_words(warning, calendar))
   }
 
   claim every part in parts { result.contains(part.text) }

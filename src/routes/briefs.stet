@@ -6,6 +6,7 @@ import server/verbs { Verbs }
 import ../calendar { Calendar }
 import ../district_grid { DistrictGrid }
 import ../prose
+import ../prose_spec
 import ../rulebook { Rulebook }
 import ../state { database, Forecast, State }
 import ../warnings { Warning }
@@ -180,7 +181,7 @@ spec fn is_excerpt(
 // The brief has the part's name and text, and names each hazard that's warned of in its hours. If
 // there's none, it has nothing else.
 spec fn is_brief_of(brief: Str, worded: Wording, part: WordedPart) -> Bool {
-  own = prose.part_in_words(part.name, part.text)
+  own = prose_spec.part_in_words(part.name, part.text)
   brief.bytes.contains(own)
     and (every warning in worded.warnings {
       if warning.scope.hours.overlaps(part.hours) { brief.contains(warning.hazard.text) }
