@@ -1,4 +1,4 @@
-// The parts of a district that wording can name.
+// The areas of a district that wording can name.
 import ./grid { Span }
 
 // Where and when something is said to be so.

@@ -1,4 +1,4 @@
-// Creating a stored forecast, and changing its grid. A call that fails may have made part of its
+// Creating a stored forecast, and changing its grid. A call that fails may have made some of its
 // change, which the store then discards.
 import error
 import time

@@ -12,12 +12,12 @@ import ./state { Bulletin, BulletinKey, State }
 import ./wording { Wording }
 
 // Draft 1 is a district's first text, and has no reasons. The later ones are amendments.
-// `is_part_changed` has an item for each of the wording's parts.
+// `changed_parts` has the positions of the parts whose text the last bulletin didn't have.
 pub data Draft {
   district: Text,
   number: Int,
   wording: Wording,
-  is_part_changed: List<Bool>,
+  changed_parts: List<Int>,
   reasons: List<Reason> = [],
   replaces: Text? = none,
 }
@@ -128,7 +128,12 @@ fn draft_for(
 
   (last, bulletin) = state.last_issue(id, district) else {
     first = wording.describe(grid, calendar, book)
-    return Draft { district, number: 1, is_part_changed: first.compare_parts([]), wording: first }
+    return Draft {
+      district,
+      number: 1,
+      changed_parts: first.parts_changed_since([]),
+      wording: first,
+    }
   }
 
   issued = state.issued_grids.get((id, district, last)) else panic("every bulletin has its grid")
@@ -138,7 +143,7 @@ fn draft_for(
   Draft {
     district,
     number: last + 1,
-    is_part_changed: amended.compare_parts(bulletin.wording.parts),
+    changed_parts: amended.parts_changed_since(bulletin.wording.parts),
     wording: amended,
     reasons,
     replaces: bulletin.wording.text,

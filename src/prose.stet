@@ -117,15 +117,15 @@ pub fn sentence(said: [Statement], period: Int) -> Text {
   require not said.is_empty()
 
   is_all_quiet = said.all(statement => statement.phrase.is_quiet)
-  var parts = List<Text>()
+  var by_area = List<Text>()
   for timeline in said.chunks_by(statement => statement.scope.area) {
     start = if is_all_quiet { 0 } else { first_worth_saying(timeline) else continue }
     area = timeline[0].scope.area
-    place = if area.is_remainder and not parts.is_empty() { "elsewhere" } else { area.words }
-    parts.push(timeline_text(timeline[start..], place, period))
+    place = if area.is_remainder and not by_area.is_empty() { "elsewhere" } else { area.words }
+    by_area.push(timeline_text(timeline[start..], place, period))
   }
 
-  capitalized("{parts.join("; ")}.")
+  capitalized("{by_area.join("; ")}.")
 }
 
 // Beside other weather, quiet weather is only worth saying as the end of it.

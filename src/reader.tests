@@ -123,8 +123,8 @@ fn on_the_clock(at: Moment, is_dated: Bool) -> Text {
 pub fn check_sentence(sentence: Str, said: [Statement], period: Int) {
   expect sentence[0] is 'A'..='Z' and sentence.ends_with(".")
   var earlier = List<Quadrant>(), heard = 0
-  for part in sentence.lower_ascii().trim_suffix(".").split_text("; ") {
-    clauses = part.split_text(", ").map(text => read_clause(text))
+  for of_area in sentence.lower_ascii().trim_suffix(".").split_text("; ") {
+    clauses = of_area.split_text(", ").map(text => read_clause(text))
     here = quadrants_named(clauses[0].place, earlier)
     expect not here.any(quadrant => earlier.has(quadrant))
     expect clauses[1..].all(clause => clause.place.is_empty())

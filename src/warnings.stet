@@ -14,7 +14,7 @@ pub data Warning {
 
 pub fn Warning.covers(self, hour: Int, quadrant: Quadrant) -> Bool { @scope.covers(hour, quadrant) }
 
-// A warning for part of a district names that part instead, however little of it the hazard fills.
+// A warning for a half or a quarter names that area instead, however little of it the hazard fills.
 pub fn Warning.is_in_places(self) -> Bool { @is_patchy and @scope.area is :whole }
 
 // The two are of the same entry in the rulebook, and tell the public the same.
@@ -47,9 +47,9 @@ pub spec fn is_warranted(warning: Warning, grid: DistrictGrid) -> Bool {
   }
 }
 
-// A spell is from a hazard's first hour to its last, in a run of consecutive parts that have it.
+// An episode is from a hazard's first hour to its last, in a run of consecutive parts that have it.
 // With no zone, that's its first hour and its last in the whole forecast.
-spec fn is_spell(span: Span, grid: DistrictGrid, hazard: Hazard, calendar: Calendar) -> Bool {
+spec fn is_episode(span: Span, grid: DistrictGrid, hazard: Hazard, calendar: Calendar) -> Bool {
   (first_part, last_part) = (calendar.part_at(span.first), calendar.part_at(span.last))
   is_unbroken(span, grid, hazard, calendar) and every hour in 0..grid.hours.size {
     if is_in_hour(hazard, grid, hour)
@@ -121,9 +121,9 @@ spec fn fits_its_hours(warning: Warning, grid: DistrictGrid) -> Bool {
       == (any samples in hours { cells_with(warning.hazard, samples) == 0 })
 }
 
-// This is the warning that the grid calls for, of one spell of this hazard.
+// This is the warning that the grid calls for, of one episode of this hazard.
 pub spec fn is_called_for(warning: Warning, grid: DistrictGrid, calendar: Calendar) -> Bool {
-  is_spell(warning.scope.hours, grid, warning.hazard, calendar)
+  is_episode(warning.scope.hours, grid, warning.hazard, calendar)
     and is_warranted(warning, grid)
     and fits_its_hours(warning, grid)
 }
@@ -146,8 +146,8 @@ pub proof fn only_one_is_called_for(warning: Warning, grid: DistrictGrid, calend
       other.scope.hours == warning.scope.hours
     }
   } by {
-    spell_is_inside(other.scope.hours, warning.scope.hours, grid, warning.hazard, calendar)
-    spell_is_inside(warning.scope.hours, other.scope.hours, grid, warning.hazard, calendar)
+    episode_is_inside(other.scope.hours, warning.scope.hours, grid, warning.hazard, calendar)
+    episode_is_inside(warning.scope.hours, other.scope.hours, grid, warning.hazard, calendar)
   }
 }
 
@@ -165,15 +165,15 @@ pub proof fn is_among(given: [Warning], warning: Warning, grid: DistrictGrid, ca
   only_one_is_called_for(warning, grid, calendar)
 }
 
-// Just outside a spell is a part without the hazard, which another spell can't reach across.
-proof fn spell_is_inside(
+// Just outside an episode is a part without the hazard, which another episode can't reach across.
+proof fn episode_is_inside(
   inner: Span,
   outer: Span,
   grid: DistrictGrid,
   hazard: Hazard,
   calendar: Calendar,
 ) {
-  require is_spell(inner, grid, hazard, calendar) and is_spell(outer, grid, hazard, calendar)
+  require is_episode(inner, grid, hazard, calendar) and is_episode(outer, grid, hazard, calendar)
   require calendar.parts.is_empty() or inner.overlaps(outer)
   claim outer.first <= inner.first and inner.last <= outer.last
 
@@ -213,14 +213,14 @@ pub fn find(grid: DistrictGrid, hazard: Hazard, calendar: Calendar) -> List<Warn
 
   claim every warning: Warning { result.count_of(warning) <= Int(warning.hazard == hazard) }
 
-  spells(grid, hazard, calendar).map(spell => warning_for(grid, hazard, spell))
+  episodes(grid, hazard, calendar).map(episode => warning_for(grid, hazard, episode))
 }
 
-fn spells(grid: DistrictGrid, hazard: Hazard, calendar: Calendar) -> List<Span> {
-  claim every spell in result { is_spell(spell, grid, hazard, calendar) }
+fn episodes(grid: DistrictGrid, hazard: Hazard, calendar: Calendar) -> List<Span> {
+  claim every episode in result { is_episode(episode, grid, hazard, calendar) }
   claim every hour in 0..grid.hours.size {
     if is_in_hour(hazard, grid, hour) {
-      any spell in result { spell.has(hour) }
+      any episode in result { episode.has(hour) }
     }
   }
 
@@ -231,13 +231,13 @@ fn spells(grid: DistrictGrid, hazard: Hazard, calendar: Calendar) -> List<Span> 
   proof parts_are_in_order(calendar)
   var found = List<Span>()
   for hour, samples in grid.hours {
-    invariant every spell in found {
-      spell.last < hour and is_unbroken(spell, grid, hazard, calendar)
+    invariant every episode in found {
+      episode.last < hour and is_unbroken(episode, grid, hazard, calendar)
     }
 
     invariant every at in 0..hour {
       if is_in_hour(hazard, grid, at) {
-        any spell in found { spell.has(at) }
+        any episode in found { episode.has(at) }
       }
     }
 
@@ -248,9 +248,9 @@ fn spells(grid: DistrictGrid, hazard: Hazard, calendar: Calendar) -> List<Span> 
     }
 
     if not has_hazard(samples, hazard) { continue }
-    if edit found.last() is some(spell)
-        and calendar.part_at(hour) <= calendar.part_at(spell.last) + 1 {
-      spell = Span { first: spell.first, last: u16(hour) }
+    if edit found.last() is some(episode)
+        and calendar.part_at(hour) <= calendar.part_at(episode.last) + 1 {
+      episode = Span { first: episode.first, last: u16(hour) }
     } else {
       found.push(Span { first: u16(hour), last: u16(hour) })
     }
@@ -259,12 +259,12 @@ fn spells(grid: DistrictGrid, hazard: Hazard, calendar: Calendar) -> List<Span> 
   found
 }
 
-fn warning_for(grid: DistrictGrid, hazard: Hazard, spell: Span) -> Warning {
-  claim result.hazard == hazard and result.scope.hours == spell and fits_its_hours(result, grid)
+fn warning_for(grid: DistrictGrid, hazard: Hazard, episode: Span) -> Warning {
+  claim result.hazard == hazard and result.scope.hours == episode and fits_its_hours(result, grid)
 
-  hours = grid.during(spell)
+  hours = grid.during(episode)
   Warning {
-    scope: Scope { area: smallest_area(hours, hazard), hours: spell },
+    scope: Scope { area: smallest_area(hours, hazard), hours: episode },
     hazard,
     is_patchy: hours.all(
       samples => 2 * samples.count(sample => hazard.when.holds(sample.weather)) < samples.size

@@ -29,9 +29,11 @@ pub data WordedPart {
   figure: Figure?,
 }
 
-// Returns whether each part reads differently than it did in `earlier`.
-pub fn Wording.compare_parts(self, earlier: [WordedPart]) -> List<Bool> {
-  @parts.map(part => not earlier.any(was => was.hours == part.hours and was.text == part.text))
+// Returns the positions of the parts that read differently than they did in `earlier`.
+pub fn Wording.parts_changed_since(self, earlier: [WordedPart]) -> List<Int> {
+  List.filled_by(@parts.size, i => i).filter(i => {
+    not earlier.any(was => was.hours == @parts[i].hours and was.text == @parts[i].text)
+  })
 }
 
 // Rules 1 and 2 of NOTES.md.

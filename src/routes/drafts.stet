@@ -58,7 +58,7 @@ fn preview(_: Forecaster, request: Request, id: Str) -> Preview {
 
 fn marked_parts(draft: Draft, forecast: Forecast) -> List<PartView> {
   var parts = views.parts(draft.wording, forecast)
-  for i, is_changed in draft.is_part_changed { parts[i].is_changed = is_changed }
+  for i in 0..parts.size { parts[i].is_changed = draft.changed_parts.has(i) }
   parts
 }
 

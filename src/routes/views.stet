@@ -1,4 +1,4 @@
-// The parts of requests and replies that several routes share.
+// The pieces of requests and replies that several routes share.
 import server/http
 import ../area { Area }
 import ../rulebook { Condition }
