@@ -6,7 +6,7 @@ import ./area { Area, Scope, divides }
 import ./grid { Span }
 import ./prose
 import ./statements { Statement }
-import ./tally { Tallies, Tally, fills }
+import ./tally { Tallies, Tally }
 
 // Each extra clause has to explain this share of the whole district's variance.
 const clause_price = 0.05
@@ -26,8 +26,8 @@ pub const area_pairs: List<(Area, Area)> = [
 
 pub data Division { scopes: List<Scope>, cost: F64 }
 
-// Returns the district left whole, and then each cut that's cheaper than that. Every area has its
-// cheapest timeline.
+// Returns the district left whole, and then each cut that's cheaper than that and singles out no
+// corner wrongly. Every area has its cheapest timeline.
 pub fn candidates(tallies: Tallies) -> List<Division> {
   claim every each in result { divides(each.scopes, :whole, tallies.period) }
 
@@ -36,9 +36,11 @@ pub fn candidates(tallies: Tallies) -> List<Division> {
   for (one, other) in area_pairs {
     if tallies.of(one).is_empty() or tallies.of(other).is_empty() { continue }
     first = best_timeline(tallies.of(one), price)
+    if is_like_a_neighbor(tallies, one, first.scopes) { continue }
+
     second = best_timeline(tallies.of(other), price)
     cost = first.cost + second.cost
-    if cost < found[0].cost and not is_like_a_neighbor(tallies, one, first.scopes) {
+    if cost < found[0].cost {
       found.push(Division { scopes: first.scopes + second.scopes, cost })
     }
   }
@@ -71,7 +73,7 @@ fn price_in(district: Tally) -> F64 { clause_price * district.variance(district.
 // the neighbor is different.
 fn is_like_a_neighbor(tallies: Tallies, area: Area, scopes: [Scope]) -> Bool {
   neighbors_of(area).any(neighbor => {
-    gists_of(tallies.of(neighbor), scopes) == gists_of(tallies.of(area), scopes)
+    scopes.all(it => gist_of(tallies.of(neighbor), it.hours) == gist_of(tallies.of(area), it.hours))
   })
 }
 
@@ -107,41 +109,34 @@ fn best_timeline(tally: Tally, price: F64) -> Division {
   for first in step..end by step {
     (opening, rest) = all.split_at(first)
     opening_cost = tally.variance(opening) + price
-    consider(tally, [opening, rest], opening_cost + closing_costs[first], edit best)
+    cost_of_two = opening_cost + closing_costs[first]
+    if cost_of_two < best.cost and changes_between(tally, opening, rest) {
+      best = Division { scopes: tally.scopes_of([opening, rest]), cost: cost_of_two }
+    }
+
     for second in first + step..end by step {
       (middle, closing) = rest.split_at(second)
       middle_cost = tally.variance(middle) + price
       cost = opening_cost + middle_cost + closing_costs[second]
-      consider(tally, [opening, middle, closing], cost, edit best)
+      if cost < best.cost
+          and changes_between(tally, opening, middle)
+          and changes_between(tally, middle, closing) {
+        best = Division { scopes: tally.scopes_of([opening, middle, closing]), cost }
+      }
     }
   }
 
   best
 }
 
-fn consider(tally: Tally, spans: [Span], cost: F64, edit best: Division) {
-  proved require fills(spans, tally.period())
-  claim if divides(old best.scopes, tally.area, tally.period()) {
-    divides(best.scopes, tally.area, tally.period())
-  }
-
-  if cost >= best.cost { return }
-
-  scopes = tally.scopes_of(spans)
-  gists = gists_of(tally, scopes)
-  for i in 1..gists.size {
-    if gists[i - 1] == gists[i] { return }
-  }
-
-  best = Division { scopes, cost }
-}
-
-// What a span of hours would tell a reader. A cut in time is only useful if that changes there.
+// What a span of hours would tell a reader.
 type Gist = nothing_much | phrase(Int)
 
-// Only the scopes' hours count, so they may be another area's.
-fn gists_of(tally: Tally, scopes: [Scope]) -> List<Gist> {
-  scopes.map(scope => {
-    tally.spell_in(scope.hours).map(it => Gist.phrase(it.phrase)) else :nothing_much
-  })
+fn gist_of(tally: Tally, hours: Span) -> Gist {
+  tally.spell_in(hours).map(it => Gist.phrase(it.phrase)) else :nothing_much
+}
+
+// A cut in time is only useful if the gist changes there.
+fn changes_between(tally: Tally, earlier: Span, later: Span) -> Bool {
+  gist_of(tally, earlier) != gist_of(tally, later)
 }

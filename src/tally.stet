@@ -126,7 +126,7 @@ pub fn Tally.scopes_of(self, spans: [Span]) -> List<Scope> {
 }
 
 // The spans have each hour of the period once, and no other.
-pub spec fn fills(spans: [Span], period: Int) -> Bool {
+spec fn fills(spans: [Span], period: Int) -> Bool {
   (every span in spans { span.last < period })
     and every hour in 0..period { spans.count(span => span.has(hour)) == 1 }
 }
